@@ -1,0 +1,15 @@
+// The names of topics, facts, choices and calls. They have one spelling, so they compare exactly.
+import ./rejection
+
+const max_name_size = 40
+
+pub type Name = Text where is_name(it)
+
+fn is_name(text: Str) -> Bool {
+  1 <= text.size <= max_name_size and text.bytes.all(c => c is 'a'..='z' | '0'..='9' | '-' | '_')
+}
+
+pub fn parse(text: Str) -> Name {
+  Name.of(text)
+    else fail rejection.invalid("a name is 1 to {max_name_size} of a-z, 0-9, - and _, not '{text}'")
+}

@@ -1,0 +1,48 @@
+// Parses a line into a request. Requests are grouped by who may make them.
+import ./names { Name }
+import ./rejection { Rejection }
+
+pub type Request =
+  | ping
+  | sign_in(SignIn)  // for a connection that hasn't signed in
+  | query(Query)     // for anyone who has
+  | staff(StaffCommand)
+
+pub type SignIn = staff(token: Text)
+pub type Query = topics
+pub type StaffCommand = add_topic(Name)
+
+pub fn parse(bytes: [u8]) -> Request {
+  line = bytes.utf8() else fail not_a_command("a line has to be UTF-8")
+
+  // Staff's text is passed on to researchers, and mustn't be able to forge a line or an escape.
+  if line.chars.any(c => c.is_unsafe_to_print()) {
+    fail not_a_command("a line can't have control characters")
+  }
+
+  var arguments = Arguments { rest: line.trim() }
+  request: Request = match arguments.word("a command").upper_ascii() {
+    "PING" => :ping
+    "STAFF" => :sign_in(:staff(arguments.word("a token")))
+    "TOPICS" => :query(:topics)
+    "TOPIC" => :staff(:add_topic(arguments.name("a topic")))
+    else => fail not_a_command("there's no such command")
+  }
+
+  if not arguments.rest.is_empty() { fail rejection.invalid("there are too many arguments") }
+  request
+}
+
+fn not_a_command(message: Str) -> Rejection { Rejection { code: :command, message } }
+
+// The part of a line that has yet to be read, with no spaces around it.
+type Arguments { rest: Str }
+
+fn Arguments.word(edit self, what: Str) -> Text {
+  if @rest.is_empty() { fail rejection.invalid("expected {what}") }
+  (word, rest) = @rest.cut(' ')
+  @rest = (rest else "").trim_start()
+  word
+}
+
+fn Arguments.name(edit self, what: Str) -> Name { names.parse(@word(what)) }

@@ -1,0 +1,13 @@
+// Why a request was refused. The client gets "ERR", the code and the message.
+
+pub type Code =
+  | command  // The line isn't a command.
+  | invalid  // An argument is missing, malformed or out of range.
+  | token    // The token isn't valid.
+  | denied   // This connection may not do that.
+  | full     // A quota has been reached.
+  | later    // Nothing was done, and a later try may work.
+
+pub data Rejection { code: Code, message: Text }
+
+pub fn invalid(message: Str) -> Rejection { Rejection { code: :invalid, message } }
