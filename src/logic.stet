@@ -1,0 +1,147 @@
+// Conditions on numbered measures whose values may be only partly known.
+//
+// A *world* gives each measure a value, and in it a condition is simply true or false. What's known
+// is a list of *bounds*, with the range that each measure's value has to be in.
+
+// Both ends are included. It's empty if `high` is below `low`.
+pub data Range { low: Int, high: Int }
+
+// It passes if the measure's value is in any of the ranges, which mustn't touch each other.
+pub data Test { measure: Size, accepted: List<Range> }
+
+pub type Condition =
+  | settled(Bool)
+  | check(Test)
+  | opposite(Condition)
+  | both(Condition, Condition)
+  | either(Condition, Condition)
+
+// ## What a condition means
+
+pub spec fn holds(condition: Condition, world: [Int]) -> Bool {
+  match condition {
+    :settled(truth) => truth
+    :check(test) => {
+      world.get(test.measure) is some(value)
+        and any range in test.accepted { range.low <= value <= range.high }
+    }
+    :opposite(inner) => not holds(inner, world)
+    :both(left, right) => holds(left, world) and holds(right, world)
+    :either(left, right) => holds(left, world) or holds(right, world)
+  }
+}
+
+pub spec fn is_possible(world: [Int], bounds: [Range]) -> Bool {
+  world.size == bounds.size
+    and every i in 0..bounds.size { bounds[i].low <= world[i] <= bounds[i].high }
+}
+
+pub spec fn depends_on(condition: Condition, measure: Int) -> Bool {
+  match condition {
+    :settled(_) => false
+    :check(test) => test.measure == measure
+    :opposite(inner) => depends_on(inner, measure)
+    :both(left, right) | :either(left, right) =>
+      depends_on(left, measure) or depends_on(right, measure)
+  }
+}
+
+// A part's value in three-valued logic, where none is "unknown".
+pub spec fn truth_of(condition: Condition, bounds: [Range]) -> Bool? {
+  match condition {
+    :settled(truth) => truth
+    :check(test) => {
+      known = bounds.get(test.measure) else return false
+      if any range in test.accepted { range.low <= known.low and known.high <= range.high } {
+        return true
+      }
+
+      if every range in test.accepted { max(range.low, known.low) > min(range.high, known.high) } {
+        return false
+      }
+
+      none
+    }
+    :opposite(inner) => not (try truth_of(inner, bounds))
+    :both(left, right) => {
+      if truth_of(left, bounds) == false or truth_of(right, bounds) == false { return false }
+      if truth_of(left, bounds) == true and truth_of(right, bounds) == true { true } else { none }
+    }
+    :either(left, right) => {
+      if truth_of(left, bounds) == true or truth_of(right, bounds) == true { return true }
+      if truth_of(left, bounds) == false and truth_of(right, bounds) == false {
+        false
+      } else {
+        none
+      }
+    }
+  }
+}
+
+// Whether the measure has a test that's unknown, and isn't inside any part that's settled.
+pub spec fn is_open(condition: Condition, bounds: [Range], measure: Int) -> Bool {
+  if truth_of(condition, bounds) is not none { return false }
+  match condition {
+    :settled(_) => false
+    :check(test) => test.measure == measure
+    :opposite(inner) => is_open(inner, bounds, measure)
+    :both(left, right) | :either(left, right) =>
+      is_open(left, bounds, measure) or is_open(right, bounds, measure)
+  }
+}
+
+// ## Dropping the settled parts
+
+// Returns the condition without the parts that the bounds settle.
+pub fn simplify(condition: Condition, bounds: [Range]) -> Condition {
+  claim every world: [Int] {
+    if is_possible(world, bounds) { holds(result, world) == holds(condition, world) }
+  }
+
+  claim match result {
+    :settled(truth) => truth_of(condition, bounds) == truth
+    else => truth_of(condition, bounds) is none
+  }
+
+  claim every measure: Int {
+    depends_on(result, measure) == is_open(condition, bounds, measure)
+  }
+
+  match condition {
+    :settled(_) => condition
+    :check(test) => {
+      known = bounds[test.measure]
+      if test.accepted.any(range => range.covers(known)) { return :settled(true) }
+      if test.accepted.any(range => range.overlaps(known)) { condition } else { :settled(false) }
+    }
+    :opposite(inner) => match simplify(inner, bounds) {
+      :settled(truth) => :settled(not truth)
+      open => :opposite(open)
+    }
+    :both(left, right) => match (simplify(left, bounds), simplify(right, bounds)) {
+      (:settled(false), _) | (_, :settled(false)) => :settled(false)
+      (:settled(true), other) | (other, :settled(true)) => other
+      (open_left, open_right) => :both(open_left, open_right)
+    }
+    :either(left, right) => match (simplify(left, bounds), simplify(right, bounds)) {
+      (:settled(true), _) | (_, :settled(true)) => :settled(true)
+      (:settled(false), other) | (other, :settled(false)) => other
+      (open_left, open_right) => :either(open_left, open_right)
+    }
+  }
+}
+
+fn Range.covers(self, other: Range) -> Bool { @low <= other.low and other.high <= @high }
+
+fn Range.overlaps(self, other: Range) -> Bool { max(@low, other.low) <= min(@high, other.high) }
+
+pub fn Condition.mentions(self, measure: Int) -> Bool {
+  claim result == depends_on(self, measure)
+
+  match self {
+    :settled(_) => false
+    :check(test) => test.measure == measure
+    :opposite(inner) => inner.mentions(measure)
+    :both(left, right) | :either(left, right) => left.mentions(measure) or right.mentions(measure)
+  }
+}
