@@ -80,6 +80,8 @@ pub spec fn truth_of(condition: Condition, bounds: [Range]) -> Bool? {
 
 // Whether the measure has a test that's unknown, and isn't inside any part that's settled.
 pub spec fn is_open(condition: Condition, bounds: [Range], measure: Int) -> Bool {
+  claim if result { depends_on(condition, measure) }
+
   if truth_of(condition, bounds) is not none { return false }
   match condition {
     :settled(_) => false
@@ -144,4 +146,104 @@ pub fn Condition.mentions(self, measure: Int) -> Bool {
     :opposite(inner) => inner.mentions(measure)
     :both(left, right) | :either(left, right) => left.mentions(measure) or right.mentions(measure)
   }
+}
+
+// ## Trying each case
+//
+// `simplify` looks at one test at a time, which is exact unless a measure has several. It leaves
+// `(clinical and years <= 9) or (not clinical and years <= 7)` open at 5 years, though either
+// answer passes. So `reduce` tries each stretch of such a measure's values in turn.
+
+// Divides a measure's values into those below `at`, and the rest.
+data Cut { measure: Size, at: Int }
+
+// Returns what's left to decide. It's settled if every possible world agrees, and otherwise it
+// mentions only the measures that could change the answer.
+pub fn reduce(condition: Condition, bounds: [Range]) -> Condition {
+  claim every world: [Int] {
+    if is_possible(world, bounds) { holds(result, world) == holds(condition, world) }
+  }
+
+  claim if truth_of(condition, bounds) is some(truth) { result == :settled(truth) }
+  claim every measure: Int {
+    if depends_on(result, measure) { is_open(condition, bounds, measure) }
+  }
+
+  open = simplify(condition, bounds)
+  if open is :settled(_) { return open }
+  split(open, bounds, cuts_of(open, bounds))
+}
+
+// Whether `reduce` tries at most `limit` cases, for these bounds or any narrower ones.
+pub fn has_few_cases(condition: Condition, bounds: [Range], limit: u32) -> Bool {
+  var cases = 1
+  for cuts in cuts_of(condition, bounds).chunks_by(cut => cut.measure) {
+    cases *= cuts.size + 1
+    if cases > limit { return false }
+  }
+
+  true
+}
+
+// The points where a test's result changes, for each measure that has several tests, in order.
+fn cuts_of(condition: Condition, bounds: [Range]) -> List<Cut> {
+  var tests = List<Test>(), cuts = List<Cut>()
+  condition.list_tests(edit tests)
+  for test in tests {
+    if tests.count(other => other.measure == test.measure) == 1 { continue }
+    for range in test.accepted {
+      for at in [range.low, range.high + 1] {
+        cut = Cut { measure: test.measure, at }
+        if cut.divides(bounds) { cuts.push(cut) }
+      }
+    }
+  }
+
+  cuts.sort_by(cut => (cut.measure, cut.at))
+  cuts.dedup()
+  cuts
+}
+
+fn Condition.list_tests(self, edit tests: List<Test>) {
+  match self {
+    :settled(_) => {}
+    :check(test) => tests.push(test)
+    :opposite(inner) => inner.list_tests(edit tests)
+    :both(left, right) | :either(left, right) => {
+      left.list_tests(edit tests)
+      right.list_tests(edit tests)
+    }
+  }
+}
+
+fn Cut.divides(self, bounds: [Range]) -> Bool {
+  bounds[@measure].low < @at <= bounds[@measure].high
+}
+
+// Works out both sides of each cut. Both take the later cuts in the same order, so if they mean the
+// same they come out equal, and then the cut doesn't matter.
+fn split(condition: Condition, bounds: [Range], cuts: [Cut]) -> Condition {
+  claim every world: [Int] {
+    if is_possible(world, bounds) { holds(result, world) == holds(condition, world) }
+  }
+
+  claim every measure: Int {
+    if depends_on(result, measure) { depends_on(condition, measure) }
+  }
+
+  next = cuts.find_where(cut => cut.divides(bounds) and condition.mentions(cut.measure))
+    else return condition
+  Cut { measure, at } = cuts[next]
+  lower = Range { low: bounds[measure].low, high: at - 1 }
+  upper = Range { low: at, high: bounds[measure].high }
+
+  var lower_bounds = copy bounds, upper_bounds = copy bounds
+  lower_bounds[measure] = lower
+  upper_bounds[measure] = upper
+  if_lower = split(simplify(condition, lower_bounds), lower_bounds, cuts[next + 1..])
+  if_upper = split(simplify(condition, upper_bounds), upper_bounds, cuts[next + 1..])
+  if if_lower == if_upper { return if_lower }
+
+  is_lower = Condition.check(Test { measure, accepted: [lower] })
+  :either(:both(is_lower, if_lower), :both(:opposite(is_lower), if_upper))
 }

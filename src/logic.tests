@@ -1,3 +1,6 @@
+import arrays
+import random
+
 const no = Range { low: 0, high: 0 }
 const yes = Range { low: 1, high: 1 }
 const unknown = Range { low: 0, high: 1 }
@@ -32,4 +35,108 @@ test "a value that's only partly known can settle a test" {
   expect simplify(within(0, 0, 7), [Range { low: 7, high: 8 }]) == within(0, 0, 7)
   expect simplify(within(0, 0, 7), [Range { low: 8, high: 9 }]) == :settled(false)
   expect simplify(within(0, 5, 4), [Range { low: 0, high: 9 }]) == :settled(false)
+}
+
+test "a measure that's tested twice isn't open if its value can't matter" {
+  condition =
+    Condition.either(:both(flag(0), within(1, 0, 9)), :both(:opposite(flag(0)), within(1, 0, 7)))
+  expect reduce(condition, [unknown, Range { low: 5, high: 5 }]) == :settled(true)
+  expect reduce(condition, [unknown, Range { low: 10, high: 20 }]) == :settled(false)
+
+  undecided = reduce(condition, [unknown, Range { low: 8, high: 9 }])
+  expect undecided.mentions(0) and not undecided.mentions(1)
+}
+
+test "only the measures that are tested twice add cases" {
+  bounds = [unknown, Range { low: 0, high: 20 }]
+  expect has_few_cases(:both(flag(0), within(1, 2, 7)), bounds, 1)
+
+  twice = Condition.both(:either(flag(0), within(1, 2, 7)), :either(flag(0), within(1, 0, 9)))
+  expect has_few_cases(twice, bounds, 2 * 4) and not has_few_cases(twice, bounds, 2 * 4 - 1)
+}
+
+// ## Against a model that tries every world
+//
+// There are four measures, each from 0 to 3, so a world is a number below 4 ** 4.
+
+type Small = Int where 0 <= it <= 3
+
+type Formula =
+  | one_of(Small, [Bool; 4])
+  | negated(Formula)
+  | all_of(Formula, Formula)
+  | any_of(Formula, Formula)
+
+fn value_in(world: Int, measure: Int) -> Int { (world >> (2 * measure)) & 3 }
+
+fn Formula.is_true_in(self, world: Int) -> Bool {
+  match self {
+    :one_of(measure, passes) => passes[value_in(world, measure)]
+    :negated(inner) => not inner.is_true_in(world)
+    :all_of(left, right) => left.is_true_in(world) and right.is_true_in(world)
+    :any_of(left, right) => left.is_true_in(world) or right.is_true_in(world)
+  }
+}
+
+fn Formula.condition(self) -> Condition {
+  match self {
+    :one_of(measure, passes) => {
+      var accepted = List<Range>()
+      for value, does_pass in passes {
+        if not does_pass { continue }
+        if value == 0 or not passes[value - 1] { accepted.push(Range { low: value, high: value }) }
+        accepted[accepted.size - 1].high = value
+      }
+
+      :check(Test { measure, accepted })
+    }
+    :negated(inner) => :opposite(inner.condition())
+    :all_of(left, right) => :both(left.condition(), right.condition())
+    :any_of(left, right) => :either(left.condition(), right.condition())
+  }
+}
+
+fn random_formula(edit rng: random.Rng, depth: Int) -> Formula {
+  if depth == 0 {
+    measure = Small.of(rng.below(4)) else panic("it's below 4")
+    passing = rng.below(16)
+    return :one_of(measure, arrays.map([1, 2, 4, 8], bit => (passing & bit) != 0))
+  }
+
+  left = random_formula(edit rng, depth - 1)
+  match rng.below(5) {
+    0 => :negated(left)
+    1 | 2 => :all_of(left, random_formula(edit rng, rng.below(depth)))
+    else => :any_of(left, random_formula(edit rng, rng.below(depth)))
+  }
+}
+
+fn check_every_world(formula: Formula, bounds: [Range]) {
+  worlds = List.filled_by(256, world => world).filter(world => {
+    [0, 1, 2, 3].all(at => bounds[at].low <= value_in(world, at) <= bounds[at].high)
+  })
+
+  left = reduce(formula.condition(), bounds)
+  expect (left == :settled(true)) == worlds.all(world => formula.is_true_in(world))
+  expect (left == :settled(false)) == worlds.all(world => not formula.is_true_in(world))
+  for measure in 0..4 {
+    could_matter = worlds.any(world => {
+      at_lowest = world - ((value_in(world, measure) - bounds[measure].low) << (2 * measure))
+      formula.is_true_in(world) != formula.is_true_in(at_lowest)
+    })
+
+    expect left.mentions(measure) == could_matter
+  }
+}
+
+test "what's left mentions exactly the measures that could change the answer" (
+  seed: u64,
+  ends: [(Small, Small); 4],
+) {
+  var rng = random.new(seed)
+  for depth in 0..7 {
+    formula = random_formula(edit rng, depth)
+    check_every_world(formula, ends.map(((a, b)) => Range { low: min(a, b), high: max(a, b) }))
+    check_every_world(formula, List.filled(4, Range { low: 0, high: 3 }))
+  }
 }
