@@ -74,3 +74,22 @@ test "topics survive a power failure" {
     expect send("after", "TOPICS") == "OK 2\nart\nphysics"
   })
 }
+
+test "a fact's question can be reworded, but its kind is fixed" {
+  with_server(() => {
+    expect send("office", "DEFINE post choice:postdoc,lecturer Post?") == "OK"
+    expect send("office", "DEFINE doctorate date When was your doctorate awarded?") == "OK"
+    expect send("office", "DEFINE post choice:postdoc,lecturer What is your post?") == "OK"
+    expect send("office", "DEFINE post choice:lecturer,postdoc Post?")
+      == "ERR exists post is already a choice:postdoc,lecturer"
+    expect send("office", "DEFINE years number How many?")
+      == "ERR invalid 'years' can't be a fact's name"
+    expect send("office", "DEFINE papers number")
+      == "ERR invalid expected a question of 1 to 500 bytes"
+    expect send("office", "FACTS") == """
+      OK 2
+      doctorate date When was your doctorate awarded?
+      post choice:postdoc,lecturer What is your post?
+      """
+  })
+}

@@ -13,3 +13,16 @@ pub fn parse(text: Str) -> Name {
   Name.of(text)
     else fail rejection.invalid("a name is 1 to {max_name_size} of a-z, 0-9, - and _, not '{text}'")
 }
+
+// Reads names that are separated by commas.
+pub fn parse_list(text: Str) -> List<Name> {
+  var list = List<Name>(), seen = Set<Text>()
+  for part in text.split(',') {
+    list.push(parse(part))
+    if not seen.add(part) { fail rejection.invalid("'{part}' is listed twice") }
+  }
+
+  list
+}
+
+pub fn join(list: [Name]) -> Text { list.map(name => "{name}").join(",") }

@@ -1,6 +1,9 @@
 // Parses a line into a request. Requests are grouped by who may make them.
+import ./facts { Fact, Kind }
 import ./names { Name }
 import ./rejection { Rejection }
+
+const max_text_size = 500  // for a question or a title
 
 pub type Request =
   | ping
@@ -9,8 +12,8 @@ pub type Request =
   | staff(StaffCommand)
 
 pub type SignIn = staff(token: Text)
-pub type Query = topics
-pub type StaffCommand = add_topic(Name)
+pub type Query = topics | facts
+pub type StaffCommand = add_topic(Name) | define_fact(Name, Fact)
 
 pub fn parse(bytes: [u8]) -> Request {
   line = bytes.utf8() else fail not_a_command("a line has to be UTF-8")
@@ -25,6 +28,12 @@ pub fn parse(bytes: [u8]) -> Request {
     "PING" => :ping
     "STAFF" => :sign_in(:staff(arguments.word("a token")))
     "TOPICS" => :query(:topics)
+    "FACTS" => :query(:facts)
+    "DEFINE" => {
+      name = facts.parse_name(arguments.word("a fact's name"))
+      kind = Kind.parse(arguments.word("the fact's kind"))
+      :staff(:define_fact(name, Fact { kind, question: free_text(arguments.all(), "a question") }))
+    }
     "TOPIC" => :staff(:add_topic(arguments.name("a topic")))
     else => fail not_a_command("there's no such command")
   }
@@ -34,6 +43,14 @@ pub fn parse(bytes: [u8]) -> Request {
 }
 
 fn not_a_command(message: Str) -> Rejection { Rejection { code: :command, message } }
+
+fn free_text(text: Str, what: Str) -> Text {
+  if not 1 <= text.size <= max_text_size {
+    fail rejection.invalid("expected {what} of 1 to {max_text_size} bytes")
+  }
+
+  text
+}
 
 // The part of a line that has yet to be read, with no spaces around it.
 type Arguments { rest: Str }
@@ -46,3 +63,5 @@ fn Arguments.word(edit self, what: Str) -> Text {
 }
 
 fn Arguments.name(edit self, what: Str) -> Name { names.parse(@word(what)) }
+
+fn Arguments.all(edit self) -> Text { replace(edit @rest, "") }

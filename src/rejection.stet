@@ -5,6 +5,7 @@ pub type Code =
   | invalid  // An argument is missing, malformed or out of range.
   | token    // The token isn't valid.
   | denied   // This connection may not do that.
+  | exists   // That name is taken.
   | full     // A quota has been reached.
   | later    // Nothing was done, and a later try may work.
 

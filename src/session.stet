@@ -73,11 +73,13 @@ fn Session.sign_in(
 fn run_query(state: State, query: Query) -> List<Text> {
   match query {
     :topics => state.topic_names().map(name => "{name}")
+    :facts => state.all_facts().map(((name, fact)) => fact.describe(name))
   }
 }
 
 fn run_staff_command(edit state: State, command: StaffCommand) {
   match command {
     :add_topic(name) => state.add_topic(name)
+    :define_fact(name, fact) => state.define_fact(name, fact)
   }
 }

@@ -1,0 +1,102 @@
+// The kinds of fact that staff can define, and the answers to them.
+//
+// Every answer is kept as a number: 0 or 1 for no or yes, a choice's position, or a date's day
+// number. So one kind of test, whether a number is in a range, serves for all of them.
+import time
+import ./logic { Range }
+import ./names { Name }
+import ./rejection
+
+const max_choices = 300  // enough for every country
+const max_number = 1_000_000_000_000
+
+// The first and last days that a date can have.
+pub const real_days: Range = Range { low: -719_528, high: 2_932_896 }
+
+// The answer `none` to a date, as from someone who has no doctorate. It's after every deadline.
+pub const no_date = 2_932_897
+
+// These have a meaning in conditions, so no fact can have one as its name.
+const reserved_words: List<Text> = [
+  "and", "anyone", "breaks", "in", "less", "months", "not", "or", "since", "years",
+]
+
+pub type Kind = flag | number | date | choice(List<Name>)
+
+pub data Fact { kind: Kind, question: Text }
+
+pub fn Fact.describe(self, name: Str) -> Text { "{name} {@kind.describe()} {@question}" }
+
+pub fn parse_name(text: Str) -> Name {
+  if reserved_words.has(text) { fail rejection.invalid("'{text}' can't be a fact's name") }
+  names.parse(text)
+}
+
+// Reads `flag`, `number`, `date` or `choice:a,b,c`.
+pub fn Kind.parse(text: Str) -> Kind {
+  match text.cut(':') {
+    ("flag", none) => :flag
+    ("number", none) => :number
+    ("date", none) => :date
+    ("choice", some(list)) => {
+      choices = names.parse_list(list)
+      if not 2 <= choices.size <= max_choices {
+        fail rejection.invalid("a fact has 2 to {max_choices} choices")
+      }
+
+      :choice(choices)
+    }
+    else => fail rejection.invalid("a fact's kind is flag, number, date or choice:a,b,c")
+  }
+}
+
+pub fn Kind.describe(self) -> Text {
+  match self {
+    :flag => "flag"
+    :number => "number"
+    :date => "date"
+    :choice(choices) => "choice:{names.join(choices)}"
+  }
+}
+
+// All the answers that can be given.
+pub fn Kind.answers(self) -> Range {
+  match self {
+    :flag => Range { low: 0, high: 1 }
+    :number => Range { low: 0, high: max_number }
+    :date => Range { low: real_days.low, high: no_date }
+    :choice(choices) => Range { low: 0, high: choices.size - 1 }
+  }
+}
+
+pub fn Kind.parse_answer(self, text: Str) -> Int {
+  claim if succeeds { @answers().low <= result <= @answers().high }
+
+  match self {
+    :flag => match text {
+      "no" => 0
+      "yes" => 1
+      else => fail rejection.invalid("expected yes or no")
+    }
+    :number => {
+      if text.parse_digits(10) is some(number) and number <= max_number { return Int(number) }
+      fail rejection.invalid("expected a whole number from 0 to {max_number}")
+    }
+    :date => if text == "none" { no_date } else { parse_date(text).day_number() }
+    :choice(choices) => choices.find_where(choice => choice == text)
+      else fail rejection.invalid("expected one of {names.join(choices)}")
+  }
+}
+
+pub fn Kind.describe_answer(self, answer: Int) -> Text {
+  match self {
+    :flag => if answer == 1 { "yes" } else { "no" }
+    :number => "{answer}"
+    :date => if answer == no_date { "none" } else { "{time.Date.from_day_number(answer)}" }
+    :choice(choices) => choices[answer]
+  }
+}
+
+pub fn parse_date(text: Str) -> time.Date {
+  time.Date.parse(text) else fail rejection.invalid("expected a real date, as YYYY-MM-DD")
+}
