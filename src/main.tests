@@ -1,4 +1,5 @@
 // These tests run the real main on a simulated network, disk and clock. Each begins on 2027-03-01.
+import tasks
 import server/scenarios { checkpoint, power_loss, send_sigterm, start, write_bytes }
 
 with scenarios
@@ -20,6 +21,30 @@ fn send(connection: Str, request: Str) -> Text {
 }
 
 fn sign_in_staff(connection: Str) { expect send(connection, "STAFF {staff_token}") == "OK" }
+
+// Returns the new researcher's token.
+fn join(connection: Str) -> Text {
+  send(connection, "JOIN").strip_prefix("OK ") else panic("couldn't join")
+}
+
+fn send_all(connection: Str, requests: [Str]) {
+  for request in requests { expect send(connection, request) == "OK" }
+}
+
+// Like with_server, with some topics and facts.
+fn with_office(scenario: fn()) {
+  with_server(() => {
+    send_all("office", [
+      "TOPIC art",
+      "TOPIC biology",
+      "DEFINE doctorate date When was your doctorate awarded?",
+      "DEFINE clinical flag Are you a clinician?",
+      "DEFINE papers number How many papers have you published?",
+      "DEFINE post choice:postdoc,lecturer,other What is your post?",
+    ])
+    scenario()
+  })
+}
 
 // Returns what the server says before it closes the connection, or none if it stays open.
 fn last_words(connection: Str, bytes: [u8]) -> Text? {
@@ -91,5 +116,94 @@ test "a fact's question can be reworded, but its kind is fixed" {
       doctorate date When was your doctorate awarded?
       post choice:postdoc,lecturer What is your post?
       """
+  })
+}
+
+// ## Profiles
+
+test "a profile can be filled in bit by bit, and survives a power failure" {
+  with_office(() => {
+    token = join("ann")
+    expect send("ann", "PROFILE") == "OK 1\nINTERESTS all"
+    send_all("ann", [
+      "INTERESTS biology,art",
+      "SET post lecturer",
+      "SET papers 3",
+      "SET doctorate 2019-06-30",
+      "SET breaks 2021-01-01..2021-06-30,2021-03-01..2021-09-30",
+      "FORGET papers",
+    ])
+
+    power_loss()
+    start([])
+    expect send("later", "LOGIN {token}") == "OK"
+    expect send("later", "PROFILE") == """
+      OK 4
+      INTERESTS biology,art
+      SET doctorate 2019-06-30
+      SET post lecturer
+      SET breaks 2021-01-01..2021-06-30,2021-03-01..2021-09-30
+      """
+
+    send_all("later", ["INTERESTS all", "FORGET doctorate", "FORGET post", "SET breaks none"])
+    expect send("later", "PROFILE") == "OK 2\nINTERESTS all\nSET breaks none"
+  })
+}
+
+test "a slip in a profile is refused, and changes nothing" {
+  with_office(() => {
+    _ = join("ann")
+    expect send("ann", "INTERESTS art,biolgy") == "ERR unknown there's no topic named 'biolgy'"
+    expect send("ann", "SET phd 2019-06-30") == "ERR unknown there's no fact named 'phd'"
+    expect send("ann", "FORGET phd") == "ERR unknown there's no fact named 'phd'"
+    expect send("ann", "SET post dean") == "ERR invalid expected one of postdoc,lecturer,other"
+    expect send("ann", "SET breaks 2021-01-02..2021-01-01")
+      == "ERR invalid a break can't end before it begins"
+    expect send("ann", "SET breaks 2021-01-01..")
+      == "ERR invalid expected a real date, as YYYY-MM-DD"
+    expect send("ann", "SET breaks {"2021-01-01..2021-01-01,".repeat(100)}2022-01-01..2022-01-01")
+      == "ERR invalid there can be 100 breaks at most"
+    expect send("ann", "PROFILE") == "OK 1\nINTERESTS all"
+  })
+}
+
+test "a profile is its owner's alone, and a researcher isn't staff" {
+  with_office(() => {
+    token = join("ann")
+    _ = join("bob")
+    expect send("ann", "SET clinical yes") == "OK"
+    expect send("bob", "PROFILE") == "OK 1\nINTERESTS all"
+    for connection in ["office", "guest"] {
+      for request in ["PROFILE", "SET clinical no", "LEAVE"] {
+        expect send(connection, request) == "ERR denied only a researcher may do that"
+      }
+    }
+
+    expect send("ann", "TOPIC law") == "ERR denied only staff may do that"
+    expect send("ann", "JOIN") == "ERR denied this connection has already signed in"
+    expect last_words("a", "STAFF {token}\n") == "ERR token that token isn't valid\n"
+    expect last_words("b", "LOGIN {staff_token}\n") == "ERR token that token isn't valid\n"
+  })
+}
+
+test "after a researcher leaves, their token stops working everywhere" {
+  with_office(() => {
+    token = join("desk")
+    expect send("laptop", "LOGIN {token}") == "OK"
+    expect send("desk", "LEAVE") == "OK"
+    expect last_words("laptop", "FACTS\n") == "ERR token that token isn't valid\n"
+    expect last_words("phone", "LOGIN {token}\n") == "ERR token that token isn't valid\n"
+  })
+}
+
+test "answers that are given at once on two connections are both kept" {
+  with_office(() => {
+    token = join("desk")
+    expect send("laptop", "LOGIN {token}") == "OK"
+    simulate(only: [], () => {
+      _ = tasks.all(() => send("desk", "SET papers 3"), () => send("laptop", "SET clinical no"))
+    })
+
+    expect send("desk", "PROFILE") == "OK 3\nINTERESTS all\nSET clinical no\nSET papers 3"
   })
 }

@@ -26,3 +26,12 @@ pub fn parse_list(text: Str) -> List<Name> {
 }
 
 pub fn join(list: [Name]) -> Text { list.map(name => "{name}").join(",") }
+
+// A list of topics is written as `all` if it's empty.
+pub fn parse_topics(text: Str) -> List<Name> {
+  if text == "all" { [] } else { parse_list(text) }
+}
+
+pub fn describe_topics(topics: [Name]) -> Text {
+  if topics.is_empty() { "all" } else { join(topics) }
+}

@@ -1,6 +1,8 @@
 // Parses a line into a request. Requests are grouped by who may make them.
+import ./breaks { Break }
 import ./facts { Fact, Kind }
 import ./names { Name }
+import ./profiles
 import ./rejection { Rejection }
 
 const max_text_size = 500  // for a question or a title
@@ -10,10 +12,18 @@ pub type Request =
   | sign_in(SignIn)  // for a connection that hasn't signed in
   | query(Query)     // for anyone who has
   | staff(StaffCommand)
+  | researcher(ResearcherRequest)
 
-pub type SignIn = staff(token: Text)
+pub type SignIn = staff(token: Text) | join | log_in(token: Text)
 pub type Query = topics | facts
 pub type StaffCommand = add_topic(Name) | define_fact(Name, Fact)
+pub type ResearcherRequest = show_profile | edit_profile(ProfileEdit) | leave
+
+pub type ProfileEdit =
+  | set_interests(List<Name>)
+  | set_answer(Name, Text)
+  | forget_answer(Name)
+  | set_breaks(List<Break>?)
 
 pub fn parse(bytes: [u8]) -> Request {
   line = bytes.utf8() else fail not_a_command("a line has to be UTF-8")
@@ -27,6 +37,8 @@ pub fn parse(bytes: [u8]) -> Request {
   request: Request = match arguments.word("a command").upper_ascii() {
     "PING" => :ping
     "STAFF" => :sign_in(:staff(arguments.word("a token")))
+    "JOIN" => :sign_in(:join)
+    "LOGIN" => :sign_in(:log_in(arguments.word("a token")))
     "TOPICS" => :query(:topics)
     "FACTS" => :query(:facts)
     "DEFINE" => {
@@ -35,12 +47,30 @@ pub fn parse(bytes: [u8]) -> Request {
       :staff(:define_fact(name, Fact { kind, question: free_text(arguments.all(), "a question") }))
     }
     "TOPIC" => :staff(:add_topic(arguments.name("a topic")))
+    "PROFILE" => :researcher(:show_profile)
+    "INTERESTS" => edit_profile(:set_interests(names.parse_topics(arguments.word("topics"))))
+    "SET" => {
+      name = arguments.name("a fact")
+      answer = arguments.word("an answer")
+      if name == "breaks" {
+        edit_profile(:set_breaks(profiles.parse_breaks(answer)))
+      } else {
+        edit_profile(:set_answer(name, answer))
+      }
+    }
+    "FORGET" => {
+      name = arguments.name("a fact")
+      edit_profile(if name == "breaks" { :set_breaks(none) } else { :forget_answer(name) })
+    }
+    "LEAVE" => :researcher(:leave)
     else => fail not_a_command("there's no such command")
   }
 
   if not arguments.rest.is_empty() { fail rejection.invalid("there are too many arguments") }
   request
 }
+
+fn edit_profile(take change: ProfileEdit) -> Request { :researcher(:edit_profile(change)) }
 
 fn not_a_command(message: Str) -> Rejection { Rejection { code: :command, message } }
 

@@ -1,14 +1,20 @@
 // Who is on a connection, and what they may do. Every request goes through `Session.respond`. A
 // write gets its reply only once it's on disk, and a read sees only what's on disk.
-import net
+import codec
 import server/auth_throttle
 import server/config
+import server/listener
+import server/rate
 import server/rules
-import ./protocol { Query, Request, SignIn, StaffCommand }
+import ./commands
+import ./protocol { Request, ResearcherRequest, SignIn }
 import ./rejection { Rejection }
-import ./state { database, State }
+import ./state { database, ResearcherId }
 
-type Role = guest | staff
+// Anyone may join, so this keeps one address from using up the room for profiles in a day.
+const joins = rate.Rate { name: "joins", n: 10_000, per: 24h }
+
+type Role = guest | staff | researcher(ResearcherId)
 
 pub type Session { role: Role = :guest }
 
@@ -18,32 +24,55 @@ pub fn Session.new() -> Session { Session {} }
 pub fn Session.respond(
   edit self,
   request: Request,
-  socket: net.Conn,
+  connection: listener.Connection,
   staff_tokens: config.Tokens,
 ) -> Text {
+  // The researcher may have left since signing in, on this connection or another.
+  if @role is :researcher(id) and not database.state().has_profile(id) {
+    fail rejection.wrong_token()
+  }
+
   match request {
     :ping => "OK"
     :sign_in(sign_in) => {
       if @role is not :guest { fail denied("this connection has already signed in") }
-      @sign_in(sign_in, socket, staff_tokens)
+      @sign_in(sign_in, connection, staff_tokens)
     }
     :query(query) => {
       if @role is :guest { fail denied("sign in first") }
-      listing(run_query(database.state(), query))
+      listing(commands.run_query(database.state(), query))
     }
     :staff(command) => {
       if @role is not :staff { fail denied("only staff may do that") }
-      database.change(rules.no_caller(), (state, _) => run_staff_command(edit state, command))
+      database.change(
+        rules.no_caller(),
+        (state, _) => commands.run_staff_command(edit state, command),
+      )
       "OK"
+    }
+    :researcher(own_request) => {
+      :researcher(id) = @role else fail denied("only a researcher may do that")
+      respond_to_researcher(id, own_request)
     }
   }
 }
 
-fn denied(message: Str) -> Rejection { Rejection { code: :denied, message } }
+fn respond_to_researcher(id: ResearcherId, request: ResearcherRequest) -> Text {
+  match request {
+    :show_profile => return listing(commands.describe_profile(database.state(), id))
+    :edit_profile(change) => {
+      database.change(
+        rules.no_caller(),
+        (state, _) => commands.edit_profile(edit state, id, change),
+      )
+    }
+    :leave => database.change(rules.no_caller(), (state, _) => state.remove_profile(id))
+  }
 
-fn wrong_token() -> Rejection {
-  Rejection { code: :token, message: "that token isn't valid" }
+  "OK"
 }
+
+fn denied(message: Str) -> Rejection { Rejection { code: :denied, message } }
 
 fn listing(lines: [Text]) -> Text {
   var reply = "OK {lines.size}"
@@ -54,32 +83,35 @@ fn listing(lines: [Text]) -> Text {
 fn Session.sign_in(
   edit self,
   sign_in: SignIn,
-  socket: net.Conn,
+  connection: listener.Connection,
   staff_tokens: config.Tokens,
 ) -> Text {
   match sign_in {
     :staff(token) => {
-      match auth_throttle.verify_token_text(socket, token, staff_tokens) {
+      match auth_throttle.verify_token_text(connection.socket, token, staff_tokens) {
         :valid(_) => @role = :staff
-        :invalid => fail wrong_token()
+        :invalid => fail rejection.wrong_token()
         :try_later => fail Rejection { code: :later, message: "there were too many wrong tokens" }
       }
 
       "OK"
     }
-  }
-}
+    :join => {
+      if not rate.spend(joins, "{connection.source()}", 1) {
+        fail Rejection { code: :later, message: "too many have joined from this address" }
+      }
 
-fn run_query(state: State, query: Query) -> List<Text> {
-  match query {
-    :topics => state.topic_names().map(name => "{name}")
-    :facts => state.all_facts().map(((name, fact)) => fact.describe(name))
-  }
-}
-
-fn run_staff_command(edit state: State, command: StaffCommand) {
-  match command {
-    :add_topic(name) => state.add_topic(name)
-    :define_fact(name, fact) => state.define_fact(name, fact)
+      token = codec.hex(Random.bytes(16))
+      id = ResearcherId(rules.hash_key(token))
+      database.change(rules.no_caller(), (state, _) => state.add_profile(id))
+      @role = :researcher(id)
+      "OK {token}"
+    }
+    :log_in(token) => {
+      id = ResearcherId(rules.hash_key(token))
+      if not database.state().has_profile(id) { fail rejection.wrong_token() }
+      @role = :researcher(id)
+      "OK"
+    }
   }
 }

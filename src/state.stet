@@ -3,16 +3,22 @@ import server/saved_state
 import server/store
 import ./facts { Fact }
 import ./names { Name }
+import ./profiles { Profile }
 import ./rejection { Rejection }
 
 const max_topics = 1_000
 const max_facts = 1_000
+const max_profiles = 200_000
+
+// The hash of a researcher's token. The token itself is never saved.
+pub type ResearcherId = distinct Text
 
 data Topic {}
 
 pub type State {
   topics: store.Table<Name, Topic> = store.Table(),
   facts: store.Table<Name, Fact> = store.Table(),
+  profiles: store.Table<ResearcherId, Profile> = store.Table(),
 }
 
 pub State is store.Tables
@@ -34,11 +40,19 @@ pub State is saved_state.Stored {
 // ## Topics
 
 pub fn State.add_topic(edit self, name: Name) {
+  if name == "all" { fail rejection.invalid("'all' can't be a topic's name") }
   if not @topics.has(name) { check_room(@topics.size(), max_topics, "topics") }
   @topics.put(name, Topic {})
 }
 
 pub fn State.topic_names(self) -> List<Name> { @topics.all().keys() }
+
+// A misspelled topic would keep a call from people without anyone noticing.
+pub fn State.check_topics(self, topics: [Name]) {
+  for topic in topics {
+    if not @topics.has(topic) { fail rejection.unknown("topic", topic) }
+  }
+}
 
 // ## Facts
 
@@ -55,7 +69,31 @@ pub fn State.define_fact(edit self, name: Name, take fact: Fact) {
   @facts.put(name, fact)
 }
 
+pub fn State.fact(self, name: Name) -> Fact {
+  @facts.get(name) else fail rejection.unknown("fact", name)
+}
+
 pub fn State.all_facts(self) -> List<(Name, Fact)> { @facts.all().to_list() }
+
+// ## Profiles
+
+pub fn State.add_profile(edit self, id: ResearcherId) {
+  check_room(@profiles.size(), max_profiles, "researchers")
+  @profiles.insert(id, Profile {})
+}
+
+pub fn State.has_profile(self, id: ResearcherId) -> Bool { @profiles.has(id) }
+
+pub fn State.profile(self, id: ResearcherId) -> Profile {
+  @profiles.get(id) else fail rejection.wrong_token()
+}
+
+pub fn State.profile_to_edit(edit self, id: ResearcherId) -> edit Profile fails Rejection {
+  edit profile = @profiles.get_to_edit(id) else fail rejection.wrong_token()
+  profile
+}
+
+pub fn State.remove_profile(edit self, id: ResearcherId) { @profiles.remove(id) }
 
 // ## Quotas
 

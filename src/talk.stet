@@ -23,7 +23,7 @@ pub fn handle_connection(edit connection: listener.Connection, staff_tokens: con
     line = connection.read_line(max_line_size)
     if line.trim().is_empty() { continue }
 
-    reply = session.respond(protocol.parse(line), connection.socket, staff_tokens) catch e {
+    reply = session.respond(protocol.parse(line), connection, staff_tokens) catch e {
       match e {
         Rejection(rejection) => {
           refusal = "ERR {rejection.code.name} {rejection.message}"

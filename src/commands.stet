@@ -1,0 +1,49 @@
+// What each request reads or changes. A change edits a draft of the State, which is discarded if
+// the request is refused.
+import ./names
+import ./profiles
+import ./protocol { ProfileEdit, Query, StaffCommand }
+import ./state { ResearcherId, State }
+
+pub fn run_query(state: State, query: Query) -> List<Text> {
+  match query {
+    :topics => state.topic_names().map(name => "{name}")
+    :facts => state.all_facts().map(((name, fact)) => fact.describe(name))
+  }
+}
+
+pub fn run_staff_command(edit state: State, command: StaffCommand) {
+  match command {
+    :add_topic(name) => state.add_topic(name)
+    :define_fact(name, fact) => state.define_fact(name, fact)
+  }
+}
+
+pub fn edit_profile(edit state: State, id: ResearcherId, change: ProfileEdit) {
+  match change {
+    :set_interests(topics) => {
+      state.check_topics(topics)
+      state.profile_to_edit(id).interests = topics
+    }
+    :set_answer(name, text) => {
+      answer = state.fact(name).kind.parse_answer(text)
+      state.profile_to_edit(id).answers[name] = answer
+    }
+    :forget_answer(name) => {
+      _ = state.fact(name)  // Otherwise a misspelled name would seem to have been forgotten.
+      _ = state.profile_to_edit(id).answers.swap_remove(name)
+    }
+    :set_breaks(list) => state.profile_to_edit(id).breaks = list
+  }
+}
+
+pub fn describe_profile(state: State, id: ResearcherId) -> List<Text> {
+  profile = state.profile(id)
+  var lines: List<Text> = ["INTERESTS {names.describe_topics(profile.interests)}"]
+  for name in profile.answers.keys().sorted() {
+    lines.push("SET {name} {state.fact(name).kind.describe_answer(profile.answers[name])}")
+  }
+
+  if profile.breaks is some(list) { lines.push("SET breaks {profiles.describe_breaks(list)}") }
+  lines
+}
