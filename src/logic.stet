@@ -46,6 +46,10 @@ pub spec fn depends_on(condition: Condition, measure: Int) -> Bool {
   }
 }
 
+pub spec fn is_settled_or_has_test(condition: Condition) -> Bool {
+  condition is :settled(_) or any measure: Int { depends_on(condition, measure) }
+}
+
 // A part's value in three-valued logic, where none is "unknown".
 pub spec fn truth_of(condition: Condition, bounds: [Range]) -> Bool? {
   match condition {
@@ -81,6 +85,9 @@ pub spec fn truth_of(condition: Condition, bounds: [Range]) -> Bool? {
 // Whether the measure has a test that's unknown, and isn't inside any part that's settled.
 pub spec fn is_open(condition: Condition, bounds: [Range], measure: Int) -> Bool {
   claim if result { depends_on(condition, measure) }
+  claim if result {
+    bounds.get(measure) is some(known) and known.low < known.high
+  }
 
   if truth_of(condition, bounds) is not none { return false }
   match condition {
@@ -108,6 +115,8 @@ pub fn simplify(condition: Condition, bounds: [Range]) -> Condition {
   claim every measure: Int {
     depends_on(result, measure) == is_open(condition, bounds, measure)
   }
+
+  claim is_settled_or_has_test(result)
 
   match condition {
     :settled(_) => condition
@@ -168,6 +177,8 @@ pub fn reduce(condition: Condition, bounds: [Range]) -> Condition {
   claim every measure: Int {
     if depends_on(result, measure) { is_open(condition, bounds, measure) }
   }
+
+  claim is_settled_or_has_test(result)
 
   open = simplify(condition, bounds)
   if open is :settled(_) { return open }
@@ -230,6 +241,8 @@ fn split(condition: Condition, bounds: [Range], cuts: [Cut]) -> Condition {
   claim every measure: Int {
     if depends_on(result, measure) { depends_on(condition, measure) }
   }
+
+  claim if is_settled_or_has_test(condition) { is_settled_or_has_test(result) }
 
   next = cuts.find_where(cut => cut.divides(bounds) and condition.mentions(cut.measure))
     else return condition

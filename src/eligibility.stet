@@ -1,0 +1,169 @@
+// Decides whether a researcher meets a call's conditions. There's no clock here, so the only date
+// that anyone can be judged at is the deadline.
+import time { DayNumber }
+import ./breaks
+import ./facts
+import ./logic { Condition, Range }
+import ./names { Name }
+import ./profiles { Profile }
+
+// A number that conditions can test. The days since a date are negative if it's after the deadline.
+pub type Measure = answer(fact: Name, possible: Range) | days_since_less_breaks(fact: Name)
+
+// The condition's tests refer to the measures by position.
+pub data Criteria { deadline: DayNumber, measures: List<Measure>, condition: Condition }
+
+pub type Question = fact(Name) | breaks
+pub type Verdict = eligible | ineligible | uncertain(List<Question>)
+
+pub fn Measure.fact(self) -> Name {
+  match self {
+    :answer(fact, _) | :days_since_less_breaks(fact) => fact
+  }
+}
+
+// ## What it means to be eligible
+
+// Whether `truth` could be the whole truth about someone who has only told us `profile`.
+pub spec fn completes(truth: Profile, profile: Profile, criteria: Criteria) -> Bool {
+  truth.breaks is not none
+    and (profile.breaks is none or profile.breaks == truth.breaks)
+    and every measure in criteria.measures { is_answered_in(truth, profile, measure) }
+}
+
+pub spec fn is_answered_in(truth: Profile, profile: Profile, measure: Measure) -> Bool {
+  answer = truth.answers.get(measure.fact()) else return false
+  if profile.answers.get(measure.fact()) is some(given) { return answer == given }
+  match measure {
+    :answer(_, possible) => possible.low <= answer <= possible.high
+    :days_since_less_breaks(_) => facts.real_days.low <= answer <= facts.no_date
+  }
+}
+
+pub spec fn true_value(measure: Measure, deadline: Int, truth: Profile) -> Int {
+  answer = truth.answers.get(measure.fact()) else 0
+  match measure {
+    :answer(_, _) => answer
+    :days_since_less_breaks(_) =>
+      deadline - answer - breaks.count_days_away(truth.breaks else [], answer, deadline)
+  }
+}
+
+pub spec fn true_world(criteria: Criteria, truth: Profile) -> [Int] {
+  criteria.measures.map(measure => true_value(measure, criteria.deadline, truth))
+}
+
+pub spec fn qualifies(truth: Profile, criteria: Criteria) -> Bool {
+  logic.holds(criteria.condition, true_world(criteria, truth))
+}
+
+// Whether the measure needs the answer to this question, and the profile doesn't have it.
+pub spec fn lacks(profile: Profile, measure: Measure, question: Question) -> Bool {
+  match question {
+    :fact(name) => name == measure.fact() and not profile.answers.has(name)
+    :breaks => measure is :days_since_less_breaks(_) and profile.breaks is none
+  }
+}
+
+pub spec fn is_known(profile: Profile, measure: Measure) -> Bool {
+  not lacks(profile, measure, :fact(measure.fact())) and not lacks(profile, measure, :breaks)
+}
+
+// ## Deciding
+
+pub fn assess(criteria: Criteria, profile: Profile) -> Verdict {
+  // Nobody is excluded if the facts that they haven't given could make them eligible, and nobody is
+  // called eligible if those could rule them out.
+  claim every truth: Profile {
+    if completes(truth, profile, criteria) {
+      match result {
+        :ineligible => not qualifies(truth, criteria)
+        :eligible => qualifies(truth, criteria)
+        :uncertain(_) => true
+      }
+    }
+  }
+
+  // Each question is for a missing fact, in a part of the conditions that isn't settled.
+  claim if result is :uncertain(questions) {
+    every question in questions {
+      any at in 0..criteria.measures.size {
+        lacks(profile, criteria.measures[at], question)
+          and logic.is_open(criteria.condition, bounds_for(criteria, profile), at)
+      }
+    }
+  }
+
+  // There's always something to ask, so whoever keeps answering gets a definite verdict.
+  claim if result is :uncertain(questions) { not questions.is_empty() }
+
+  remaining = logic.reduce(criteria.condition, bounds_for(criteria, profile))
+  match remaining {
+    :settled(true) => :eligible
+    :settled(false) => :ineligible
+    else => :uncertain(questions_about(remaining, criteria.measures, profile))
+  }
+}
+
+pub fn bounds_for(criteria: Criteria, profile: Profile) -> List<Range> {
+  claim every truth: Profile {
+    if completes(truth, profile, criteria) {
+      logic.is_possible(true_world(criteria, truth), result)
+    }
+  }
+
+  criteria.measures.map(measure => measure.bounds(criteria.deadline, profile))
+}
+
+// The values that the measure could have at the deadline.
+fn Measure.bounds(self, deadline: DayNumber, profile: Profile) -> Range {
+  // Once its facts are given, it has just one.
+  claim if is_known(profile, self) { result.low == result.high }
+
+  answer = profile.answers.get(@fact()) else return match self {
+    :answer(_, possible) => possible
+    :days_since_less_breaks(_) => Range {
+      low: deadline - facts.no_date,
+      high: deadline - facts.real_days.low,
+    }
+  }
+
+  match self {
+    :answer(_, _) => exactly(answer)
+    :days_since_less_breaks(_) => {
+      elapsed = deadline - answer
+      if elapsed <= 0 { return exactly(elapsed) }
+
+      // Breaks that we haven't been told about could cover none of that time, or all of it.
+      taken = profile.breaks else return Range { low: 0, high: elapsed }
+      exactly(elapsed - breaks.days_away(taken, answer, deadline))
+    }
+  }
+}
+
+fn exactly(value: Int) -> Range { Range { low: value, high: value } }
+
+fn questions_about(remaining: Condition, measures: [Measure], profile: Profile) -> List<Question> {
+  claim every question in result {
+    any at in 0..measures.size {
+      lacks(profile, measures[at], question) and logic.depends_on(remaining, at)
+    }
+  }
+
+  claim every at in 0..measures.size {
+    if logic.depends_on(remaining, at) and not is_known(profile, measures[at]) {
+      not result.is_empty()
+    }
+  }
+
+  var questions = List<Question>()
+  for at, measure in measures {
+    if not remaining.mentions(at) { continue }
+    if not profile.answers.has(measure.fact()) { questions.push_unique(:fact(measure.fact())) }
+    if measure is :days_since_less_breaks(_) and profile.breaks is none {
+      questions.push_unique(:breaks)
+    }
+  }
+
+  questions
+}
