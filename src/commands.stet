@@ -1,21 +1,30 @@
 // What each request reads or changes. A change edits a draft of the State, which is discarded if
 // the request is refused.
+import time
 import ./names
 import ./profiles
 import ./protocol { ProfileEdit, Query, StaffCommand }
+import ./rejection
 import ./state { ResearcherId, State }
 
-pub fn run_query(state: State, query: Query) -> List<Text> {
+pub fn run_query(state: State, query: Query, today: time.Date) -> List<Text> {
   match query {
     :topics => state.topic_names().map(name => "{name}")
     :facts => state.all_facts().map(((name, fact)) => fact.describe(name))
+    :calls => state.open_calls(today).map(((name, call)) => call.posting.summary(name))
+    :show_call(name) => {
+      call = state.call(name) else fail rejection.unknown("call", name)
+      ["{call.posting.summary(name)} | {call.posting.conditions}"]
+    }
   }
 }
 
-pub fn run_staff_command(edit state: State, command: StaffCommand) {
+pub fn run_staff_command(edit state: State, command: StaffCommand, today: time.Date) {
   match command {
     :add_topic(name) => state.add_topic(name)
     :define_fact(name, fact) => state.define_fact(name, fact)
+    :publish(name, posting) => state.publish(name, posting, today)
+    :withdraw(name) => state.withdraw(name)
   }
 }
 

@@ -1,6 +1,6 @@
 // These tests run the real main on a simulated network, disk and clock. Each begins on 2027-03-01.
 import tasks
-import server/scenarios { checkpoint, power_loss, send_sigterm, start, write_bytes }
+import server/scenarios { checkpoint, move_clock, power_loss, send_sigterm, start, write_bytes }
 
 with scenarios
 
@@ -205,5 +205,87 @@ test "answers that are given at once on two connections are both kept" {
     })
 
     expect send("desk", "PROFILE") == "OK 3\nINTERESTS all\nSET clinical no\nSET papers 3"
+  })
+}
+
+// ## Calls
+
+test "a call is listed from when it's published until it's withdrawn or its deadline is over" {
+  with_office(() => {
+    send_all("office", [
+      "PUBLISH fellowship 2027-10-14 art,biology Fellowship | 5 years | years since doctorate <= 7",
+      "PUBLISH travel 2027-03-01 all Travel grant | anyone",
+    ])
+    expect send("office", "SHOW fellowship")
+      == "OK 1\nfellowship 2027-10-14 art,biology Fellowship | 5 years | years since doctorate <= 7"
+
+    move_clock(14h + 50m)
+    expect send("office", "CALLS") == """
+      OK 2
+      travel 2027-03-01 all Travel grant
+      fellowship 2027-10-14 art,biology Fellowship | 5 years
+      """
+
+    move_clock(10m)
+    expect send("office", "WITHDRAW fellowship") == "OK"
+    expect send("office", "CALLS") == "OK 0"
+    expect send("office", "SHOW fellowship") == "ERR unknown there's no call named 'fellowship'"
+  })
+}
+
+test "a call with a slip in it, or from a researcher, isn't published" {
+  with_office(() => {
+    expect send("office", "PUBLISH a 2027-02-28 all A | anyone")
+      == "ERR invalid that deadline has passed"
+    expect send("office", "PUBLISH a 2027-10-14 law A | anyone")
+      == "ERR unknown there's no topic named 'law'"
+    expect send("office", "PUBLISH a 2027-10-14 all A | phd")
+      == "ERR unknown there's no fact named 'phd'"
+    expect send("office", "PUBLISH a 2027-10-14 all A")
+      == "ERR invalid expected a title, '|' and the conditions"
+    expect send("office", "WITHDRAW a") == "ERR unknown there's no call named 'a'"
+
+    _ = join("ann")
+    expect send("ann", "PUBLISH a 2027-10-14 all A | anyone") == "ERR denied only staff may do that"
+    expect send("ann", "WITHDRAW a") == "ERR denied only staff may do that"
+    expect send("ann", "CALLS") == "OK 0"
+  })
+}
+
+test "when two staff publish under one name at once, only one succeeds" {
+  with_server(() => {
+    sign_in_staff("annex")
+    replies = simulate(only: [], () => {
+      tasks.map(["office", "annex"], name => send(name, "PUBLISH a 2027-10-14 all {name} | anyone"))
+    })
+
+    expect replies.sorted() == ["ERR exists there's already a call named 'a'", "OK"]
+
+    winner = if replies[0] == "OK" { "office" } else { "annex" }
+    expect send("office", "CALLS") == "OK 1\na 2027-10-14 all {winner}"
+  })
+}
+
+test "the most deeply nested conditions can be read back after a restart" {
+  with_office(() => {
+    conditions = "{"not ".repeat(31)}(clinical{" or clinical".repeat(63)})"
+    expect send("office", "PUBLISH deep 2027-10-14 all Deep | {conditions}") == "OK"
+    power_loss()
+    start([])
+    sign_in_staff("after")
+    expect send("after", "SHOW deep") == "OK 1\ndeep 2027-10-14 all Deep | {conditions}"
+  })
+}
+
+// This runs many times, with a crash, a power loss or a disk fault at each step.
+test "whatever fails, a confirmed call is kept and a refused one isn't" {
+  with_server(() => {
+    reply = simulate(() => send("office", "PUBLISH a 2027-10-14 all A | anyone"))
+
+    sign_in_staff("after")
+    listing = send("after", "CALLS")
+    was_saved = listing == "OK 1\na 2027-10-14 all A"
+    expect (was_saved and not reply.starts_with("ERR later"))
+      or (listing == "OK 0" and reply != "OK")
   })
 }

@@ -1,5 +1,6 @@
 // Parses a line into a request. Requests are grouped by who may make them.
 import ./breaks { Break }
+import ./calls { Posting }
 import ./facts { Fact, Kind }
 import ./names { Name }
 import ./profiles
@@ -15,8 +16,14 @@ pub type Request =
   | researcher(ResearcherRequest)
 
 pub type SignIn = staff(token: Text) | join | log_in(token: Text)
-pub type Query = topics | facts
-pub type StaffCommand = add_topic(Name) | define_fact(Name, Fact)
+pub type Query = topics | facts | calls | show_call(Name)
+
+pub type StaffCommand =
+  | add_topic(Name)
+  | define_fact(Name, Fact)
+  | publish(Name, Posting)
+  | withdraw(Name)
+
 pub type ResearcherRequest = show_profile | edit_profile(ProfileEdit) | leave
 
 pub type ProfileEdit =
@@ -47,6 +54,13 @@ pub fn parse(bytes: [u8]) -> Request {
       :staff(:define_fact(name, Fact { kind, question: free_text(arguments.all(), "a question") }))
     }
     "TOPIC" => :staff(:add_topic(arguments.name("a topic")))
+    "CALLS" => :query(:calls)
+    "SHOW" => :query(:show_call(arguments.name("a call")))
+    "PUBLISH" => {
+      name = arguments.name("a call's name")
+      :staff(:publish(name, parse_posting(edit arguments)))
+    }
+    "WITHDRAW" => :staff(:withdraw(arguments.name("a call")))
     "PROFILE" => :researcher(:show_profile)
     "INTERESTS" => edit_profile(:set_interests(names.parse_topics(arguments.word("topics"))))
     "SET" => {
@@ -68,6 +82,20 @@ pub fn parse(bytes: [u8]) -> Request {
 
   if not arguments.rest.is_empty() { fail rejection.invalid("there are too many arguments") }
   request
+}
+
+fn parse_posting(edit arguments: Arguments) -> Posting {
+  deadline = facts.parse_date(arguments.word("a deadline"))
+  topics = names.parse_topics(arguments.word("topics"))
+  rest = arguments.all()
+  (title, some(conditions)) =
+    rest.cut_last('|') else fail rejection.invalid("expected a title, '|' and the conditions")
+  Posting {
+    deadline,
+    topics,
+    title: free_text(title.trim(), "a title"),
+    conditions: conditions.trim(),
+  }
 }
 
 fn edit_profile(take change: ProfileEdit) -> Request { :researcher(:edit_profile(change)) }

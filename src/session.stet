@@ -1,6 +1,7 @@
 // Who is on a connection, and what they may do. Every request goes through `Session.respond`. A
 // write gets its reply only once it's on disk, and a read sees only what's on disk.
 import codec
+import time
 import server/auth_throttle
 import server/config
 import server/listener
@@ -40,13 +41,13 @@ pub fn Session.respond(
     }
     :query(query) => {
       if @role is :guest { fail denied("sign in first") }
-      listing(commands.run_query(database.state(), query))
+      listing(commands.run_query(database.state(), query, time.date(Clock.now())))
     }
     :staff(command) => {
       if @role is not :staff { fail denied("only staff may do that") }
       database.change(
         rules.no_caller(),
-        (state, _) => commands.run_staff_command(edit state, command),
+        (state, tx) => commands.run_staff_command(edit state, command, time.date(tx.now)),
       )
       "OK"
     }

@@ -1,6 +1,9 @@
 // The saved data.
+import time
 import server/saved_state
 import server/store
+import ./calls { Call, Posting }
+import ./conditions
 import ./facts { Fact }
 import ./names { Name }
 import ./profiles { Profile }
@@ -9,16 +12,25 @@ import ./rejection { Rejection }
 const max_topics = 1_000
 const max_facts = 1_000
 const max_profiles = 200_000
+const max_open_calls = 2_000
 
 // The hash of a researcher's token. The token itself is never saved.
 pub type ResearcherId = distinct Text
 
 data Topic {}
 
+data CallIndexes { deadline: store.Index<time.Date> }
+
+CallIndexes is store.Indexes<Name, Frozen<Call>> {
+  fn add_keys(edit self, _name: Name, call: Frozen<Call>) { @deadline.add(call.posting.deadline) }
+}
+
 pub type State {
   topics: store.Table<Name, Topic> = store.Table(),
   facts: store.Table<Name, Fact> = store.Table(),
   profiles: store.Table<ResearcherId, Profile> = store.Table(),
+  calls: store.Table<Name, Frozen<Call>, store.InMemory, CallIndexes> = store.Table(),
+  pub readonly calls_version: Int = 0,  // It goes up whenever a call is published or withdrawn.
 }
 
 pub State is store.Tables
@@ -94,6 +106,35 @@ pub fn State.profile_to_edit(edit self, id: ResearcherId) -> edit Profile fails 
 }
 
 pub fn State.remove_profile(edit self, id: ResearcherId) { @profiles.remove(id) }
+
+// ## Calls
+
+pub fn State.publish(edit self, name: Name, take posting: Posting, today: time.Date) {
+  if @calls.has(name) {
+    fail Rejection { code: :exists, message: "there's already a call named '{name}'" }
+  }
+
+  if posting.deadline < today { fail rejection.invalid("that deadline has passed") }
+  @check_topics(posting.topics)
+  criteria = conditions.parse(posting.conditions, posting.deadline, fact => @fact(fact).kind)
+  check_room(@calls.all_by(it => it.deadline).from(today).count(), max_open_calls, "open calls")
+
+  @calls_version += 1
+  @calls.insert(name, Frozen.of(Call { serial: @calls_version, posting, criteria }))
+}
+
+pub fn State.withdraw(edit self, name: Name) {
+  if not @calls.has(name) { fail rejection.unknown("call", name) }
+  @calls_version += 1
+  @calls.remove(name)
+}
+
+pub fn State.call(self, name: Name) -> Frozen<Call>? { @calls.get(name) }
+
+// The calls whose deadline is today or later, soonest first.
+pub fn State.open_calls(self, today: time.Date) -> List<(Name, Frozen<Call>)> {
+  @calls.all_by(it => it.deadline).from(today).to_list()
+}
 
 // ## Quotas
 
