@@ -1,6 +1,8 @@
 // These tests run the real main on a simulated network, disk and clock. Each begins on 2027-03-01.
 import tasks
-import server/scenarios { checkpoint, move_clock, power_loss, send_sigterm, start, write_bytes }
+import server/scenarios {
+  checkpoint, move_clock, power_loss, send_sigterm, start, wait, write_bytes,
+}
 
 with scenarios
 
@@ -18,6 +20,10 @@ fn with_server(scenario: fn()) {
 // Sends a request on the named connection, which stays open, and returns all that comes back.
 fn send(connection: Str, request: Str) -> Text {
   write_bytes(connection, "{request}\n", 10s).bytes().utf8_lossy().trim_end()
+}
+
+fn receive(connection: Str) -> Text {
+  write_bytes(connection, "", 1s).bytes().utf8_lossy().trim_end()
 }
 
 fn sign_in_staff(connection: Str) { expect send(connection, "STAFF {staff_token}") == "OK" }
@@ -287,5 +293,153 @@ test "whatever fails, a confirmed call is kept and a refused one isn't" {
     was_saved = listing == "OK 1\na 2027-10-14 all A"
     expect (was_saved and not reply.starts_with("ERR later"))
       or (listing == "OK 0" and reply != "OK")
+  })
+}
+
+// ## Subscriptions
+
+const fellowship = "PUBLISH fellowship 2027-10-14 biology Fellowship | (clinical or papers >= 3) and years since doctorate less breaks <= 7"
+const eligible = "ELIGIBLE fellowship 2027-10-14 Fellowship"
+const ask_breaks = "ASK fellowship breaks periods Which career breaks have you had, or will you have by the deadline?"
+
+fn subscribe(connection: Str, requests: [Str]) -> Text {
+  token = join(connection)
+  send_all(connection, requests)
+  expect send(connection, "SUBSCRIBE") == "OK"
+  token
+}
+
+test "a new call reaches the eligible and the uncertain, and nobody else" {
+  with_office(() => {
+    _ = subscribe("eligible", [
+      "INTERESTS art,biology",
+      "SET clinical yes",
+      "SET doctorate 2020-10-14",
+    ])
+
+    // This one is within seven years today, but won't be at the deadline.
+    _ = subscribe("uncertain", ["SET papers 3", "SET doctorate 2020-10-13"])
+    _ = subscribe("ineligible", ["SET papers 2", "SET clinical no"])
+    _ = subscribe("uninterested", ["INTERESTS art"])
+    _ = join("unsubscribed")
+
+    expect send("office", fellowship) == "OK"
+    expect receive("eligible") == eligible
+    expect receive("uncertain") == "UNCERTAIN fellowship 2027-10-14 1 Fellowship\n{ask_breaks}"
+    for connection in ["ineligible", "uninterested", "unsubscribed"] {
+      expect receive(connection) == ""
+    }
+
+    expect send("office", "WITHDRAW fellowship") == "OK"
+    for connection in ["eligible", "uncertain"] {
+      expect receive(connection) == "DROP fellowship withdrawn"
+    }
+
+    for connection in ["ineligible", "uninterested"] { expect receive(connection) == "" }
+  })
+}
+
+test "each answer narrows the questions, until there's a verdict" {
+  with_office(() => {
+    expect send("office", fellowship) == "OK"
+    _ = join("ann")
+    expect send("ann", "SUBSCRIBE") == """
+      OK
+      UNCERTAIN fellowship 2027-10-14 4 Fellowship
+      ASK fellowship clinical flag Are you a clinician?
+      ASK fellowship papers number How many papers have you published?
+      ASK fellowship doctorate date When was your doctorate awarded?
+      {ask_breaks}
+      """
+
+    expect send("ann", "SET papers 5") == """
+      OK
+      UNCERTAIN fellowship 2027-10-14 2 Fellowship
+      ASK fellowship doctorate date When was your doctorate awarded?
+      {ask_breaks}
+      """
+
+    expect send("ann", "SET post other") == "OK"
+    expect send("ann", "SET doctorate 2020-09-04")
+      == "OK\nUNCERTAIN fellowship 2027-10-14 1 Fellowship\n{ask_breaks}"
+    expect send("ann", "SET breaks 2022-03-01..2022-03-31,2022-03-20..2022-04-08")
+      == "OK\nDROP fellowship ineligible"
+    expect send("ann", "SET breaks 2022-03-01..2022-03-31,2022-03-20..2022-04-09")
+      == "OK\n{eligible}"
+    expect send("ann", "INTERESTS art") == "OK\nDROP fellowship uninterested"
+    expect send("ann", "INTERESTS all\nPING") == "OK\n{eligible}\nOK"
+  })
+}
+
+test "someone who was away gets the calls that are still open, soonest first" {
+  with_office(() => {
+    token = subscribe("before", [])
+    power_loss()
+    start([])
+    sign_in_staff("after")
+    send_all("after", [
+      "PUBLISH a 2027-05-01 all A | anyone",
+      "PUBLISH b 2027-03-02 all B | anyone",
+      "PUBLISH c 2027-03-01 all C | anyone",
+    ])
+
+    move_clock(24h)
+    expect send("ann", "LOGIN {token}\nSUBSCRIBE")
+      == "OK\nOK\nELIGIBLE b 2027-03-02 B\nELIGIBLE a 2027-05-01 A"
+  })
+}
+
+test "a subscriber may stay silent, and isn't asked about a call that has closed" {
+  with_office(() => {
+    _ = subscribe("ann", ["SET clinical yes"])
+    expect send("office", "PUBLISH a 2027-03-01 all A | clinical") == "OK"
+    expect receive("ann") == "ELIGIBLE a 2027-03-01 A"
+
+    wait(24h, jumps: 10)
+    expect last_words("office", "") == "BYE idle\n"
+    expect send("ann", "FORGET clinical") == "OK"
+  })
+}
+
+test "a subscriber hears of changes that are made on their other connections" {
+  with_office(() => {
+    expect send("office", "PUBLISH a 2027-05-01 all A | clinical") == "OK"
+    token = subscribe("desk", ["SET clinical no"])
+    send_all("laptop", ["LOGIN {token}", "SET clinical yes"])
+    expect receive("desk") == "ELIGIBLE a 2027-05-01 A"
+    expect send("laptop", "LEAVE") == "OK"
+    expect last_words("desk", "") == "BYE left\n"
+  })
+}
+
+test "a call that's published while someone subscribes, or answers, reaches them once" {
+  with_office(() => {
+    send_all("ann", ["LOGIN {join("earlier")}", "SET clinical yes"])
+    _ = subscribe("bob", ["SET clinical no"])
+    (ann, bob, _) = simulate(
+      only: [],
+      () => tasks.all(
+        () => send("ann", "SUBSCRIBE"),
+        () => send("bob", "SET clinical yes"),
+        () => send("office", "PUBLISH a 2027-05-01 all A | clinical"),
+      ),
+    )
+    expect "{ann}\n{receive("ann")}".trim_end() == "OK\nELIGIBLE a 2027-05-01 A"
+    expect "{bob}\n{receive("bob")}".trim_end() == "OK\nELIGIBLE a 2027-05-01 A"
+  })
+}
+
+test "a subscriber who stops reading holds up nobody, and misses nothing" {
+  with_server(() => {
+    for connection in ["slow", "quick"] { _ = subscribe(connection, []) }
+    title = "x".repeat(500)
+    var notices = List<Text>()
+    for i in 100..300 {
+      expect send("office", "PUBLISH c{i} 2027-05-01 all {title} | anyone") == "OK"
+      notices.push("ELIGIBLE c{i} 2027-05-01 {title}")
+      expect receive("quick") == notices[notices.size - 1]
+    }
+
+    expect receive("slow") == notices.join("\n")
   })
 }

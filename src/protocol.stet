@@ -24,7 +24,7 @@ pub type StaffCommand =
   | publish(Name, Posting)
   | withdraw(Name)
 
-pub type ResearcherRequest = show_profile | edit_profile(ProfileEdit) | leave
+pub type ResearcherRequest = show_profile | edit_profile(ProfileEdit) | subscribe | leave
 
 pub type ProfileEdit =
   | set_interests(List<Name>)
@@ -76,6 +76,7 @@ pub fn parse(bytes: [u8]) -> Request {
       name = arguments.name("a fact")
       edit_profile(if name == "breaks" { :set_breaks(none) } else { :forget_answer(name) })
     }
+    "SUBSCRIBE" => :researcher(:subscribe)
     "LEAVE" => :researcher(:leave)
     else => fail not_a_command("there's no such command")
   }

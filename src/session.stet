@@ -8,6 +8,7 @@ import server/listener
 import server/rate
 import server/rules
 import ./commands
+import ./feed { Feed }
 import ./protocol { Request, ResearcherRequest, SignIn }
 import ./rejection { Rejection }
 import ./state { database, ResearcherId }
@@ -17,7 +18,10 @@ const joins = rate.Rate { name: "joins", n: 10_000, per: 24h }
 
 type Role = guest | staff | researcher(ResearcherId)
 
-pub type Session { role: Role = :guest }
+pub type Session {
+  role: Role = :guest,
+  pub feed: Feed? = none,  // none until a researcher subscribes
+}
 
 pub fn Session.new() -> Session { Session {} }
 
@@ -53,12 +57,12 @@ pub fn Session.respond(
     }
     :researcher(own_request) => {
       :researcher(id) = @role else fail denied("only a researcher may do that")
-      respond_to_researcher(id, own_request)
+      @respond_to_researcher(id, own_request)
     }
   }
 }
 
-fn respond_to_researcher(id: ResearcherId, request: ResearcherRequest) -> Text {
+fn Session.respond_to_researcher(edit self, id: ResearcherId, request: ResearcherRequest) -> Text {
   match request {
     :show_profile => return listing(commands.describe_profile(database.state(), id))
     :edit_profile(change) => {
@@ -67,6 +71,7 @@ fn respond_to_researcher(id: ResearcherId, request: ResearcherRequest) -> Text {
         (state, _) => commands.edit_profile(edit state, id, change),
       )
     }
+    :subscribe => @feed = Feed(id)
     :leave => database.change(rules.no_caller(), (state, _) => state.remove_profile(id))
   }
 

@@ -96,6 +96,8 @@ pub fn State.add_profile(edit self, id: ResearcherId) {
 
 pub fn State.has_profile(self, id: ResearcherId) -> Bool { @profiles.has(id) }
 
+pub fn State.find_profile(self, id: ResearcherId) -> Profile? { @profiles.get(id) }
+
 pub fn State.profile(self, id: ResearcherId) -> Profile {
   @profiles.get(id) else fail rejection.wrong_token()
 }

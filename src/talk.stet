@@ -1,11 +1,16 @@
-// Handles one connection: it reads each line, and sends the reply.
+// Handles one connection: it reads each line and sends the reply, and between requests it sends a
+// subscriber's notices.
 import error
 import net
+import tasks
+import time
 import server/config
 import server/listener
+import ./feed { Feed }
 import ./protocol
 import ./rejection { Rejection }
 import ./session { Session }
+import ./state { database }
 
 const max_line_size = 8_192
 
@@ -14,13 +19,20 @@ pub const options: listener.Options = listener.Options {
   request_read_timeout: 30s,
   shutdown_timeout: 4s,
   files_per_connection: 0,
+  memory_per_connection: 512 << 10,  // A feed remembers its verdict on each open call.
 }
 
 pub fn handle_connection(edit connection: listener.Connection, staff_tokens: config.Tokens) {
   var session = Session.new()
   loop {
-    connection.mark_idle()  // A shutdown doesn't wait for a connection that is between requests.
-    line = connection.read_line(max_line_size)
+    line = if edit session.feed is some(feed) {
+      if not send_notices(edit connection, edit feed) { return connection.send("BYE left\n") }
+      read_line_or_news(edit connection, feed) else continue
+    } else {
+      connection.mark_idle()  // A shutdown doesn't wait for a connection that is between requests.
+      connection.read_line(max_line_size)
+    }
+
     if line.trim().is_empty() { continue }
 
     reply = session.respond(protocol.parse(line), connection, staff_tokens) catch e {
@@ -45,6 +57,35 @@ pub fn handle_connection(edit connection: listener.Connection, staff_tokens: con
 
     connection.send("{reply}\n")
   }
+}
+
+// Returns false if the researcher has left.
+fn send_notices(edit connection: listener.Connection, edit feed: Feed) -> Bool {
+  if not feed.is_behind(database.state()) { return true }
+
+  due = feed.begin_round(database.state(), time.date(Clock.now())) else return false
+  for name in due {
+    if feed.notice_for(name, database.state(), time.date(Clock.now())) is some(notice) {
+      connection.send(notice)
+    }
+
+    if not tasks.yield_now() { fail listener.EndReason.aborted }
+  }
+
+  true
+}
+
+// Returns none if the feed may have fallen behind before a line arrives.
+fn read_line_or_news(edit connection: listener.Connection, feed: Feed) -> List<u8>? {
+  news = database.watch(state => feed.is_behind(state)) catch e {
+    Log.line("can't watch for changes: {e}")
+    fail listener.EndReason.aborted
+  }
+
+  // A subscriber may only listen. TCP keepalive drops a dead one.
+  connection.idle_timeout = forever
+  connection.mark_idle()
+  connection.read_line_or(max_line_size, news.key, () => news.is_due())
 }
 
 pub fn send_goodbye(socket: net.Conn, reason: listener.EndReason) {
