@@ -53,8 +53,11 @@ pub fn Feed.begin_round(edit self, state: State, today: time.Date) -> List<Name>
 pub fn Feed.notice_for(edit self, name: Name, state: State, today: time.Date) -> Text? {
   earlier = @standings.swap_remove(name)
   was_offered = earlier?.verdict is some(:eligible | :uncertain(_))
-  call = state.call(name) else return if was_offered { "DROP {name} withdrawn\n" } else { none }
-  if not call.is_open(today) { return none }
+  call = state.call(name) else return drop_notice(name, "withdrawn", was_offered)
+  if not call.is_open(today) {
+    // The client knows when its call closes, but this may be another that took the name.
+    return drop_notice(name, "withdrawn", was_offered and earlier?.serial != call.serial)
+  }
 
   standing = Standing { serial: call.serial, verdict: verdict_on(call, @profile) }
   @standings[name] = standing
@@ -68,9 +71,13 @@ pub fn Feed.notice_for(edit self, name: Name, state: State, today: time.Date) ->
       for question in questions { lines.add("ASK {name} {describe(question, state)}\n") }
       lines
     }
-    some(:ineligible) => if was_offered { "DROP {name} ineligible\n" } else { none }
-    none => if was_offered { "DROP {name} uninterested\n" } else { none }
+    some(:ineligible) => drop_notice(name, "ineligible", was_offered)
+    none => drop_notice(name, "uninterested", was_offered)
   }
+}
+
+fn drop_notice(name: Name, reason: Str, was_offered: Bool) -> Text? {
+  if was_offered { "DROP {name} {reason}\n" } else { none }
 }
 
 fn verdict_on(call: Call, profile: Profile) -> Verdict? {

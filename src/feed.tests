@@ -1,0 +1,134 @@
+// Compares what a client would have on its screen with a plain model, after any run of steps.
+import ./calls { Posting }
+import ./facts { Fact }
+
+type Slot = a | b
+type Topic = all | art | law
+type Flag = x | y
+type Rule = anyone | needs_both | needs_either
+type Days = Int where 0 <= it <= 2
+
+type Step =
+  | publish(Slot, Topic, Rule, Days)
+  | withdraw(Slot)
+  | answer(Flag, Bool?)
+  | interest(Topic)
+  | next_day
+  | catch_up
+
+data ModelCall { topic: Topic, rule: Rule, deadline: time.Date }
+data Shown { deadline: time.Date, questions: List<Text> }
+
+type World {
+  state: State,
+  feed: Feed,
+  screen: Map<Text, Shown> = Map(),
+  today: time.Date = time.Date { year: 2027, month: 2, day: 27 },
+  calls: Map<Text, ModelCall> = Map(),
+  answers: Map<Text, Bool> = Map(),
+  interest: Topic = :all,
+}
+
+fn ann() -> ResearcherId { ResearcherId("ann") }
+
+fn World.new() -> World {
+  var state = State.new()
+  for topic in ["art", "law"] { state.add_topic(topic) }
+  for flag in ["x", "y"] { state.define_fact(flag, Fact { kind: :flag, question: "?" }) }
+  state.add_profile(ann())
+  World { state, feed: Feed(ann()) }
+}
+
+fn World.take_step(edit self, step: Step) {
+  match step {
+    :publish(slot, topic, rule, days) => {
+      @take_step(:withdraw(slot))
+      deadline = @today.plus_days(days) else panic("too late")
+      conditions = match rule {
+        :anyone => "anyone"
+        :needs_both => "x and y"
+        :needs_either => "x or y"
+      }
+
+      @state.publish(
+        slot.name,
+        Posting { deadline, topics: names.parse_topics(topic.name), title: "T", conditions },
+        @today,
+      )
+      @calls[slot.name] = ModelCall { topic, rule, deadline }
+    }
+    :withdraw(slot) => if @calls.swap_remove(slot.name) is not none { @state.withdraw(slot.name) }
+    :answer(flag, some(answer)) => {
+      @answers[flag.name] = answer
+      @state.profile_to_edit(ann()).answers[flag.name] = Int(answer)
+    }
+    :answer(flag, none) => {
+      _ = @answers.swap_remove(flag.name)
+      _ = @state.profile_to_edit(ann()).answers.swap_remove(flag.name)
+    }
+    :interest(topic) => {
+      @interest = topic
+      @state.profile_to_edit(ann()).interests = names.parse_topics(topic.name)
+    }
+    :next_day => @today = @today.plus_days(1) else panic("too late")
+    :catch_up => {
+      @catch_up()
+      @screen.retain((_, shown) => shown.deadline >= @today)
+      expect @screen == @expected_screen()
+    }
+  }
+}
+
+fn World.catch_up(edit self) {
+  if not @feed.is_behind(@state) { return }
+  for name in @feed.begin_round(@state, @today) else panic("Ann hasn't left") {
+    notice = @feed.notice_for(name, @state, @today) else continue
+    for line in notice.lines() {
+      match line.words().list() {
+        ["ELIGIBLE" | "UNCERTAIN", call, date, ..] => {
+          deadline = facts.parse_date(date)
+          expect deadline >= @today
+          @screen[call] = Shown { deadline, questions: [] }
+        }
+        ["ASK", call, fact, ..] => @screen[call].questions.push(fact)
+        ["DROP", call, _] => _ = @screen.swap_remove(call)
+        else => panic("that isn't a notice")
+      }
+    }
+  }
+
+  expect not @feed.is_behind(@state)
+}
+
+fn World.expected_screen(self) -> Map<Text, Shown> {
+  var screen = Map<Text, Shown>()
+  x = @answers.get("x")
+  y = @answers.get("y")
+  missing: List<Text> = ["x", "y"].filter(flag => not @answers.has(flag)).map(flag => "{flag}")
+  for name, call in @calls {
+    if call.deadline < @today { continue }
+    if call.topic != :all and @interest != :all and call.topic != @interest { continue }
+    if call.rule == :needs_both and (x == false or y == false) { continue }
+    if call.rule == :needs_either and x == false and y == false { continue }
+    is_sure = call.rule == :anyone or (call.rule == :needs_either and (x == true or y == true))
+    screen[name] = Shown { deadline: call.deadline, questions: if is_sure { [] } else { missing } }
+  }
+
+  screen
+}
+
+fn run_steps(steps: [Step]) {
+  var world = World.new()
+  for step in steps { world.take_step(step) }
+  world.take_step(:catch_up)
+}
+
+test "once it has caught up, a client shows just the open calls that are for it" (
+  steps: List<Step>,
+) {
+  run_steps(steps)
+}
+
+test "a call is dropped if it was replaced by one that closed before the feed looked" {
+  run_steps([:publish(:a, :all, :anyone, 2), :catch_up, :publish(:a, :all, :anyone, 0), :next_day])
+}
