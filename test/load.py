@@ -1,0 +1,149 @@
+#!/usr/bin/env python3
+"""Runs the built server on real sockets, at the sizes that its limits allow."""
+import datetime
+import os
+import signal
+import socket
+import subprocess
+import time
+
+PORT = int(os.environ["PORT"])
+STAFF_TOKEN = "0123456789abcdef0123456789abcdef"
+DEADLINE = datetime.date.today() + datetime.timedelta(days=90)
+MAX_OPEN_CALLS = 2000
+SUBSCRIBERS = int(os.environ.get("SUBSCRIBERS", 200))
+HARD_CALLS = int(os.environ.get("HARD_CALLS", 100))
+CHOICES = [f"choice-{i}".ljust(24, "x") for i in range(300)]
+
+
+class Client:
+    def __init__(self, sign_in):
+        self.socket = socket.create_connection(("127.0.0.1", PORT), timeout=120)
+        self.input = self.socket.makefile()
+        [reply] = self.ask(sign_in)
+        assert reply.startswith("OK"), reply
+        self.token = reply[3:]
+
+    def send(self, *requests):
+        self.socket.sendall("".join(f"{request}\n" for request in requests).encode())
+
+    def read(self, count):
+        return [self.input.readline().rstrip("\n") for _ in range(count)]
+
+    def ask(self, *requests):
+        self.send(*requests)
+        return self.read(len(requests))
+
+    def do(self, *requests):
+        replies = self.ask(*requests)
+        assert set(replies) == {"OK"}, set(replies)
+
+    def listing(self, request):
+        [reply] = self.ask(request)
+        return self.read(int(reply.removeprefix("OK ")))
+
+    def notices(self):
+        """Returns all that arrives before the reply to a PING."""
+        self.send("PING")
+        lines = []
+        while (line := self.read(1)[0]) != "OK":
+            assert line, "the connection was closed"
+            lines.append(line)
+        return lines
+
+
+def start():
+    server = subprocess.Popen(
+        [os.environ["PROGRAM"], "--listen", f"127.0.0.1:{PORT}"],
+        env={**os.environ, "STAFF_TOKENS": f"office:{STAFF_TOKEN}", "DATA": "data"},
+        stdout=subprocess.PIPE,
+    )
+    assert server.stdout.readline().startswith(b"listening on")
+    return server
+
+
+def report(what, since):
+    print(f"{what}: {time.monotonic() - since:.2f} s", flush=True)
+
+
+def fill_vocabulary(office):
+    office.do(*(f"TOPIC topic{i}" for i in range(1000)))
+    office.do("DEFINE doctorate date When?", *(f"DEFINE flag{i} flag Well?" for i in range(64)))
+    for i in range(1000 - 65):
+        office.do(f"DEFINE list{i} choice:{','.join(CHOICES)} {'?' * 500}")
+
+    refusals = office.ask("TOPIC extra", "DEFINE extra flag Well?")
+    assert all(reply.startswith("ERR full") for reply in refusals), refusals
+    assert len(office.listing("TOPICS")) == len(office.listing("FACTS")) == 1000
+
+
+def check_hardest_calls(office):
+    """Each has 64 tests and 1,024 cases, and hardly any case settles it."""
+    repeated = " or ".join(f"(flag{i} and flag{10 + i}) or (not flag{i} and flag{20 + i})" for i in range(10))
+    others = " or ".join(f"flag{30 + i}" for i in range(24))
+    office.do(*(f"PUBLISH hard{i} {DEADLINE} all Hard | {others} or {repeated}" for i in range(HARD_CALLS)))
+
+    researcher = Client("JOIN")
+    began = time.monotonic()
+    researcher.do("SUBSCRIBE")
+    office.do("PING")
+    report("a PING beside the hardest calls", began)
+    assert len(researcher.notices()) == HARD_CALLS * (1 + 54)
+    report(f"{HARD_CALLS} of the hardest calls", began)
+    researcher.do("LEAVE")
+    office.do(*(f"WITHDRAW hard{i}" for i in range(HARD_CALLS)))
+
+
+def check_largest_profile():
+    researcher = Client("JOIN")
+    breaks = ",".join(f"{year}-01-01..{year + 1}-06-30" for year in range(1920, 2020))
+    researcher.do(f"SET breaks {breaks}", f"INTERESTS {','.join(f'topic{i}' for i in range(900))}")
+    researcher.do(*(f"SET list{i} {CHOICES[-1]}" for i in range(935)))
+    assert len(researcher.listing("PROFILE")) == 937
+    return researcher
+
+
+def check_fan_out(office):
+    conditions = "(flag0 or flag1) and years since doctorate less breaks <= 7"
+    office.do(*(f"PUBLISH c{i} {DEADLINE} all Call | {conditions}" for i in range(MAX_OPEN_CALLS - 1)))
+
+    began = time.monotonic()
+    subscribers = [Client("JOIN") for _ in range(SUBSCRIBERS)]
+    for subscriber in subscribers:
+        subscriber.send("SET flag0 yes", f"SET doctorate {datetime.date.today()}", "SUBSCRIBE")
+    for subscriber in subscribers:
+        assert subscriber.read(3) == ["OK"] * 3
+        assert len(subscriber.notices()) == MAX_OPEN_CALLS - 1
+    report(f"{SUBSCRIBERS} subscribers catching up", began)
+
+    began = time.monotonic()
+    office.do(f"PUBLISH last {DEADLINE} all Last | {conditions}")
+    for subscriber in subscribers:
+        assert subscriber.read(1) == [f"ELIGIBLE last {DEADLINE} Last"]
+    report("one more call reaching them all", began)
+
+    assert office.ask(f"PUBLISH extra {DEADLINE} all Extra | anyone")[0].startswith("ERR full")
+    assert len(office.listing("CALLS")) == MAX_OPEN_CALLS
+    return subscribers
+
+
+server = start()
+try:
+    office = Client(f"STAFF {STAFF_TOKEN}")
+    fill_vocabulary(office)
+    check_hardest_calls(office)
+    largest = check_largest_profile()
+    subscribers = check_fan_out(office)
+
+    server.kill()
+    server.wait()
+    server = start()
+    researcher = Client(f"LOGIN {largest.token}")
+    researcher.do("SUBSCRIBE")
+    assert len(researcher.notices()) == MAX_OPEN_CALLS * (1 + 3)
+
+    server.send_signal(signal.SIGTERM)
+    assert researcher.read(1) == ["BYE shutdown"]
+    assert server.wait(30) == 0
+finally:
+    server.kill()
