@@ -14,3 +14,18 @@
 5. I'm never asked for a fact that I've given, or about a part of the conditions that's already settled.
 6. What the broker has confirmed survives a crash, and I get every open call that's for me, even if I was away when it was published.
 7. Only I can see or change my profile, and only staff can publish.
+
+## Other rules
+- A break includes its first and last days. The day of the doctorate itself isn't counted, and the deadline is.
+- A list of breaks is taken to be complete, and every answer is taken to be true at the deadline. Only times since a date move by themselves.
+- Counting back to a day that the month lacks stops at its last day, so seven years before 29 February 2028 is 28 February 2021.
+- A call is of interest if it shares a topic with the researcher, or if either has `all`.
+- A time `less breaks` is weighed apart from other tests on the same date, and from other such times. So if one of those tests implies another, a question may be asked that couldn't change the verdict. That never excludes anyone.
+- A call is refused if its deadline has passed, if it names an unknown topic, fact or choice, or if its tests plainly contradict each other.
+- A time is a whole number of years or months, up to 150 years, and can't be compared with `=` or `!=`. A number is from 0 to 1,000,000,000,000.
+- Topics and facts are never removed, and a fact's kind and choices never change. So give a list of choices an `other`.
+- No notice is sent when a call closes. It keeps its name, and `SHOW` finds it, until it's withdrawn.
+- Each `SUBSCRIBE` sends the open calls again, soonest deadline first. The broker doesn't record who has read what.
+- A lost token can't be recovered, and its profile stays. Staff can't see profiles or verdicts.
+- After `LEAVE`, the profile is erased from the data files within a day.
+- A connection that's silent for ten minutes is closed, unless it has subscribed. Blank lines are ignored, and a line with a control character, even a tab, closes the connection.

@@ -1,3 +1,106 @@
 # Funding call eligibility broker
 
-A TCP server that sends each funding call only to the researchers who may be eligible for it.
+A TCP server that sends each funding call only to the researchers who may be eligible for it. Staff publish calls with conditions, and researchers subscribe with their interests and as much of a profile as they like. Each call is judged true, false or unknown at its own deadline. Eligible people get the call, and uncertain ones get it with the questions that are still open.
+
+## Running it
+
+    stet build
+    STAFF_TOKENS=office:replace-with-a-random-token DATA=data tmp/main --listen 127.0.0.1:7000
+
+`STAFF_TOKENS` is a list of `name:token` with commas between them, and `DATA` is the folder that it saves to. It doesn't encrypt connections, so put a TLS tunnel in front of it before other machines use it.
+
+Connect with any line client, such as `nc 127.0.0.1 7000`. Here `>` marks what you type. First, as staff:
+
+    > STAFF replace-with-a-random-token
+    OK
+    > TOPIC biology
+    OK
+    > DEFINE doctorate date When was your doctorate awarded?
+    OK
+    > DEFINE clinical flag Are you a clinician?
+    OK
+    > DEFINE papers number How many papers have you published?
+    OK
+    > PUBLISH starter 2030-10-14 biology Starting Grant | (clinical or papers >= 3) and years since doctorate less breaks <= 7
+    OK
+
+Then, on another connection, as a researcher. Keep the token that `JOIN` gives you, for `LOGIN`.
+
+    > JOIN
+    OK 6f1c0d0e5b7a49c2a3d8e4f19b20c7d5
+    > SET papers 5
+    OK
+    > SUBSCRIBE
+    OK
+    UNCERTAIN starter 2030-10-14 2 Starting Grant
+    ASK starter doctorate date When was your doctorate awarded?
+    ASK starter breaks periods Which career breaks have you had, or will you have by the deadline?
+    > SET doctorate 2023-09-04
+    OK
+    UNCERTAIN starter 2030-10-14 1 Starting Grant
+    ASK starter breaks periods Which career breaks have you had, or will you have by the deadline?
+    > SET breaks 2025-03-01..2025-03-31,2025-03-20..2025-04-09
+    OK
+    ELIGIBLE starter 2030-10-14 Starting Grant
+
+Five papers settle the first part, so nobody asks whether they're a clinician. The two breaks cover 40 days, which is just enough.
+
+## The protocol
+A request is one line of UTF-8. A name is 1 to 40 of `a-z`, `0-9`, `-` and `_`. `TOPICS` in an argument means names with commas between them, or `all`.
+
+| Who | Request | What it does |
+|-|-|-|
+| Anyone | `PING` | Replies `OK` |
+| | `STAFF token`, `LOGIN token` | Signs in, once for each connection |
+| | `JOIN` | Creates an empty profile, signs in to it, and replies `OK token` |
+| Signed in | `TOPICS`, `FACTS`, `CALLS` | Lists the topics, the facts or the open calls |
+| | `SHOW call` | Lists one call, with its conditions |
+| Staff | `TOPIC name` | Adds a topic |
+| | `DEFINE fact kind question` | Adds a fact, or rewords its question. The kind is `flag`, `number`, `date` or `choice:a,b,c` |
+| | `PUBLISH call deadline TOPICS title \| conditions` | Publishes a call |
+| | `WITHDRAW call` | Removes it. To amend a call, withdraw it and publish it again |
+| Researcher | `INTERESTS TOPICS` | Replaces your interests, which begin as `all` |
+| | `SET fact answer` | Gives `yes` or `no`, a whole number, a choice, or a date as `YYYY-MM-DD` or `none` |
+| | `SET breaks first..last,first..last` | Gives all of your career breaks, or `none` |
+| | `FORGET fact`, `FORGET breaks` | Makes it unknown again |
+| | `PROFILE` | Lists what you've given |
+| | `SUBSCRIBE` | Sends every open call that's for you, and from then on each change |
+| | `LEAVE` | Deletes your profile |
+
+The reply is `OK`, or for a list `OK n` and n lines, or `ERR code message`. An `OK` to a write means that it's on disk. After `ERR unsure` or no reply, it may or may not be, and any other `ERR` changes nothing. src/rejection.stet explains the other codes. The server closes the connection after `ERR command`, `ERR token` and `BYE reason`.
+
+A subscriber gets these notices between replies. Each replaces what was said before about that call. Those that your own request causes come before the next reply, so a `PING` shows where they end.
+
+| Notice | Meaning |
+|-|-|
+| `ELIGIBLE call deadline title` | You meet the conditions |
+| `UNCERTAIN call deadline n title` | You might. n lines of `ASK call fact kind question` follow, which you answer with `SET` |
+| `DROP call reason` | A call that you were sent is now `withdrawn`, or you're `ineligible` or `uninterested` |
+
+## Conditions
+Write `anyone`, or join tests with `and`, `or`, `not` and parentheses. Mixing `and` with `or` takes parentheses.
+
+| Kind of fact | Tests |
+|-|-|
+| flag | `clinical`, `clinical = no` |
+| number | `papers >= 3`, and likewise `<`, `<=`, `>`, `=` and `!=` |
+| choice | `post = lecturer`, `post != student`, `post in (postdoc, lecturer)` |
+| date | `doctorate >= 2020-01-01`, `doctorate = none`, `years since birth < 40`, `months since doctorate less breaks <= 84` |
+
+Times are exact to the day, so seven years and one day fails `<= 7`. A date that's `none` or after the deadline fails every `since` test. So for "no grant in the last three years", write `not years since last_grant < 3`.
+
+## What's proved, and what's tested
+These are proved of the function that assesses a profile, for any conditions once they've been parsed:
+- Nobody is found ineligible if the facts that they haven't given could make them eligible, and nobody is found eligible if those facts could rule them out.
+- The days deducted are exactly those after the date, and up to the deadline, that fall in at least one break.
+- Each question is for a missing fact that's tested in an unsettled part of the conditions.
+- An uncertain verdict has at least one question, so a full profile gets a definite one.
+
+It's checked on every write that no fact is removed or changes its kind.
+
+The rest is only tested. That includes parsing conditions and answers, turning years into days, matching interests, sending the right notices, who may do what, and surviving crashes. So does the finer rule that a fact isn't asked for when every answer would give the same verdict, which has one exception in NOTES.md.
+
+## Limits
+A line has up to 8,192 bytes, and a title or a question 500. There can be 1,000 topics, 1,000 facts, 300 choices in a fact, 2,000 open calls, 200,000 researchers and 100 breaks in a profile. One address may join 10,000 times a day. A call's conditions can have 64 tests, nested 32 deep, and the facts that they test more than once can make 1,024 cases.
+
+On one core, with 2,000 open calls, a subscriber caught up in about 30 ms, and a new call reached 2,000 subscribers in about a second, in 750 MB. Typical conditions take microseconds to assess, and the hardest that we could write about 10 ms.
