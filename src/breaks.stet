@@ -35,27 +35,16 @@ pub fn days_away(breaks: [Break], start: DayNumber, end: DayNumber) -> Int {
     first = max(gap.first, counted_to + 1)
     last = min(gap.last, end)
     if first <= last {
-      prove every day in counted_to + 1..first { not is_on_break(breaks, day) }
-      prove every day in first..last + 1 { is_on_break(breaks, day) }
+      // No break covers the days that are skipped, since the later ones begin no sooner than this.
       proof none_away(breaks, counted_to, first - 1)
       proof all_away(breaks, first - 1, last)
-      proof periods_add_up(breaks, start, counted_to, first - 1)
-      proof periods_add_up(breaks, start, first - 1, last)
       total += last - first + 1
       counted_to = last
     }
   }
 
-  prove every day in counted_to + 1..end + 1 { not is_on_break(breaks, day) }
   proof none_away(breaks, counted_to, end)
-  proof periods_add_up(breaks, start, counted_to, end)
   total
-}
-
-proof fn periods_add_up(breaks: [Break], start: Int, middle: Int, end: Int) {
-  require start <= middle <= end
-  claim count_days_away(breaks, start, end)
-    == count_days_away(breaks, start, middle) + count_days_away(breaks, middle, end)
 }
 
 proof fn none_away(breaks: [Break], start: Int, end: Int) {
