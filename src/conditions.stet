@@ -64,6 +64,7 @@ pub fn parse(text: Str, deadline: time.Date, kind_of: Kinds) -> Criteria {
 
 // Neither `and` nor `or` binds tighter, since a wrong guess about that would exclude people unseen.
 fn Parser.group(edit self, kind_of: Kinds, depth: Int) -> Condition {
+  // allow(may-not-terminate): `term` refuses to go deeper than `max_nesting`.
   var condition = @term(kind_of, depth)
   if @eat("and") {
     condition = :both(condition, @term(kind_of, depth))

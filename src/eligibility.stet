@@ -120,6 +120,14 @@ fn Measure.bounds(self, deadline: DayNumber, profile: Profile) -> Range {
   // Once its facts are given, it has just one.
   claim if is_known(profile, self) { result.low == result.high }
 
+  // Until then it has no more than its fact allows, or a settled test could look open.
+  claim match (self, profile.answers.get(@fact())) {
+    (:answer(_, possible), none) => result == possible
+    (:days_since_less_breaks(_), some(date)) =>
+      min(deadline - date, 0) <= result.low and result.high <= deadline - date
+    else => true
+  }
+
   answer = profile.answers.get(@fact()) else return match self {
     :answer(_, possible) => possible
     :days_since_less_breaks(_) => Range {

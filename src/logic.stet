@@ -244,6 +244,9 @@ fn split(condition: Condition, bounds: [Range], cuts: [Cut]) -> Condition {
 
   claim if is_settled_or_has_test(condition) { is_settled_or_has_test(result) }
 
+  claim terminates
+  decreases cuts.size
+
   next = cuts.find_where(cut => cut.divides(bounds) and condition.mentions(cut.measure))
     else return condition
   Cut { measure, at } = cuts[next]
@@ -253,6 +256,8 @@ fn split(condition: Condition, bounds: [Range], cuts: [Cut]) -> Condition {
   var lower_bounds = copy bounds, upper_bounds = copy bounds
   lower_bounds[measure] = lower
   upper_bounds[measure] = upper
+
+  // allow(deep-input): Each level uses up a cut, and `has_few_cases` limits those in a call.
   if_lower = split(simplify(condition, lower_bounds), lower_bounds, cuts[next + 1..])
   if_upper = split(simplify(condition, upper_bounds), upper_bounds, cuts[next + 1..])
   if if_lower == if_upper { return if_lower }

@@ -1,4 +1,3 @@
-import arrays
 import random
 
 const no = Range { low: 0, high: 0 }
@@ -62,7 +61,7 @@ test "only the measures that are tested twice add cases" {
 type Small = Int where 0 <= it <= 3
 
 type Formula =
-  | one_of(Small, [Bool; 4])
+  | one_of(Small, List<Bool>)
   | negated(Formula)
   | all_of(Formula, Formula)
   | any_of(Formula, Formula)
@@ -100,7 +99,7 @@ fn random_formula(edit rng: random.Rng, depth: Int) -> Formula {
   if depth == 0 {
     measure = Small.of(rng.below(4)) else panic("it's below 4")
     passing = rng.below(16)
-    return :one_of(measure, arrays.map([1, 2, 4, 8], bit => (passing & bit) != 0))
+    return :one_of(measure, [1, 2, 4, 8].map(bit => (passing & bit) != 0))
   }
 
   left = random_formula(edit rng, depth - 1)
