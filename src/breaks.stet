@@ -47,12 +47,12 @@ pub fn days_away(breaks: [Break], start: DayNumber, end: DayNumber) -> Int {
   total
 }
 
-proof fn none_away(breaks: [Break], start: Int, end: Int) {
+pub proof fn none_away(breaks: [Break], start: Int, end: Int) {
   require every day in start + 1..end + 1 { not is_on_break(breaks, day) }
   claim count_days_away(breaks, start, end) == 0
 }
 
-proof fn all_away(breaks: [Break], start: Int, end: Int) {
+pub proof fn all_away(breaks: [Break], start: Int, end: Int) {
   require start <= end, every day in start + 1..end + 1 { is_on_break(breaks, day) }
   claim count_days_away(breaks, start, end) == end - start
 }

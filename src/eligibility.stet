@@ -1,7 +1,9 @@
 // Decides whether a researcher meets a call's conditions. There's no clock here, so the only date
 // that anyone can be judged at is the deadline.
+part proofs/eligibility
+
 import time { DayNumber }
-import ./breaks
+import ./breaks { Break }
 import ./facts
 import ./logic { Condition, Range }
 import ./names { Name }
@@ -44,9 +46,12 @@ pub spec fn true_value(measure: Measure, deadline: Int, truth: Profile) -> Int {
   answer = truth.answers.get(measure.fact()) else 0
   match measure {
     :answer(_, _) => answer
-    :days_since_less_breaks(_) =>
-      deadline - answer - breaks.count_days_away(truth.breaks else [], answer, deadline)
+    :days_since_less_breaks(_) => time_less_breaks(answer, truth.breaks else [], deadline)
   }
+}
+
+pub spec fn time_less_breaks(date: Int, taken: [Break], deadline: Int) -> Int {
+  deadline - date - breaks.count_days_away(taken, date, deadline)
 }
 
 pub spec fn true_world(criteria: Criteria, truth: Profile) -> [Int] {
@@ -67,6 +72,26 @@ pub spec fn lacks(profile: Profile, measure: Measure, question: Question) -> Boo
 
 pub spec fn is_known(profile: Profile, measure: Measure) -> Bool {
   not lacks(profile, measure, :fact(measure.fact())) and not lacks(profile, measure, :breaks)
+}
+
+// Whether there's a way to fill in the date and the breaks, where missing, that leaves `days` days.
+spec fn is_possible_time(days: Int, date: Int?, taken: List<Break>?, deadline: Int) -> Bool {
+  any true_date in facts.real_days.low..=facts.no_date {
+    any true_breaks: List<Break> {
+      (date is none or date == true_date)
+        and (taken is none or taken == true_breaks)
+        and days == time_less_breaks(true_date, true_breaks, deadline)
+    }
+  }
+}
+
+// Whether the range has every possible time, and no other. It says nothing of a date that nobody
+// could have given.
+spec fn are_possible_times(times: Range, date: Int?, taken: List<Break>?, deadline: Int) -> Bool {
+  if date is some(day) and not facts.real_days.low <= day <= facts.no_date { return true }
+  every days: Int {
+    (times.low <= days <= times.high) == is_possible_time(days, date, taken, deadline)
+  }
 }
 
 // ## Deciding
@@ -128,25 +153,43 @@ fn Measure.bounds(self, deadline: DayNumber, profile: Profile) -> Range {
     else => true
   }
 
-  answer = profile.answers.get(@fact()) else return match self {
-    :answer(_, possible) => possible
-    :days_since_less_breaks(_) => Range {
-      low: deadline - facts.no_date,
-      high: deadline - facts.real_days.low,
-    }
+  // A time less breaks has just the values that some date and breaks would give it.
+  claim if self is :days_since_less_breaks(fact) {
+    are_possible_times(result, profile.answers.get(fact), profile.breaks, deadline)
   }
 
+  answer = profile.answers.get(@fact())
   match self {
-    :answer(_, _) => exactly(answer)
-    :days_since_less_breaks(_) => {
-      elapsed = deadline - answer
-      if elapsed <= 0 { return exactly(elapsed) }
-
-      // Breaks that we haven't been told about could cover none of that time, or all of it.
-      taken = profile.breaks else return Range { low: 0, high: elapsed }
-      exactly(elapsed - breaks.days_away(taken, answer, deadline))
-    }
+    :answer(_, possible) => if answer is some(given) { exactly(given) } else { possible }
+    :days_since_less_breaks(_) => time_bounds(answer, profile.breaks, deadline)
   }
+}
+
+fn time_bounds(date: Int?, taken: List<Break>?, deadline: DayNumber) -> Range {
+  claim are_possible_times(result, date, taken, deadline)
+
+  // The time is longest if a missing date is the earliest, and there have been no untold breaks.
+  earliest = date else facts.real_days.low
+  elapsed = deadline - earliest
+  longest = if elapsed > 0 and taken is some(list) {
+    elapsed - breaks.days_away(list, earliest, deadline)
+  } else {
+    elapsed
+  }
+
+  if date is none {
+    proof times_for_any_date(taken, deadline)
+    return Range { low: deadline - facts.no_date, high: longest }
+  }
+
+  // Breaks that we haven't been told about could cover all of that time.
+  if elapsed > 0 and taken is none {
+    proof times_for_any_breaks(earliest, deadline)
+    return Range { low: 0, high: longest }
+  }
+
+  prove longest == time_less_breaks(earliest, taken else [], deadline)
+  exactly(longest)
 }
 
 fn exactly(value: Int) -> Range { Range { low: value, high: value } }

@@ -36,3 +36,15 @@ test "a doctorate counts if it's awarded by the deadline" {
   expect assess(early_career, graduate(1_001)) == :ineligible
   expect assess(early_career, graduate(facts.no_date)) == :ineligible
 }
+
+test "a date isn't asked for if the breaks leave too little time, whatever it is" {
+  experienced = Criteria {
+    ..early_career,
+    condition: :check(Test { measure: 0, accepted: [Range { low: 100, high: 1_000_000 }] }),
+  }
+
+  away_until_900 = Profile { breaks: [Break { first: facts.real_days.low, last: 900 }] }
+  away_until_901 = Profile { breaks: [Break { first: facts.real_days.low, last: 901 }] }
+  expect assess(experienced, away_until_900) == :uncertain([:fact("doctorate")])
+  expect assess(experienced, away_until_901) == :ineligible
+}
