@@ -2,6 +2,7 @@
 //
 // A *world* gives each measure a value, and in it a condition is simply true or false. What's known
 // is a list of *bounds*, with the range that each measure's value has to be in.
+part proofs/logic
 
 // Both ends are included. It's empty if `high` is below `low`.
 pub data Range { low: Int, high: Int }
@@ -48,6 +49,33 @@ pub spec fn depends_on(condition: Condition, measure: Int) -> Bool {
 
 pub spec fn is_settled_or_has_test(condition: Condition) -> Bool {
   condition is :settled(_) or any measure: Int { depends_on(condition, measure) }
+}
+
+pub spec fn is_always(condition: Condition, bounds: [Range], truth: Bool) -> Bool {
+  every world: [Int] {
+    if is_possible(world, bounds) { holds(condition, world) == truth }
+  }
+}
+
+pub spec fn are_apart(ranges: [Range]) -> Bool {
+  every range in ranges {
+    range.high < range.low
+      or every other in ranges { not other.low <= range.high + 1 <= other.high }
+  }
+}
+
+// Whether no test has ranges that touch.
+pub spec fn is_well_formed(condition: Condition) -> Bool {
+  match condition {
+    :settled(_) => true
+    :check(test) => are_apart(test.accepted)
+    :opposite(inner) => is_well_formed(inner)
+    :both(left, right) | :either(left, right) => is_well_formed(left) and is_well_formed(right)
+  }
+}
+
+pub spec fn has_values(bounds: [Range]) -> Bool {
+  every range in bounds { range.low <= range.high }
 }
 
 // A part's value in three-valued logic, where none is "unknown".
@@ -118,6 +146,17 @@ pub fn simplify(condition: Condition, bounds: [Range]) -> Condition {
 
   claim is_settled_or_has_test(result)
 
+  // It keeps only open tests, and adds none.
+  claim result is :settled(_) or has_only_open_tests(result, bounds)
+  claim if is_well_formed(condition) { is_well_formed(result) }
+  claim every measure: Int {
+    count_tests(result, measure) <= count_tests(condition, measure)
+  }
+
+  claim every cut: Cut {
+    if has_edge(result, cut) { has_edge(condition, cut) }
+  }
+
   match condition {
     :settled(_) => condition
     :check(test) => {
@@ -180,6 +219,14 @@ pub fn reduce(condition: Condition, bounds: [Range]) -> Condition {
 
   claim is_settled_or_has_test(result)
 
+  // Nothing is left open if every possible world agrees.
+  claim if is_well_formed(condition) and has_values(bounds) {
+    every truth: Bool {
+      if is_always(condition, bounds, truth) { result == :settled(truth) }
+    }
+  }
+
+  proof has_a_world(bounds)
   open = simplify(condition, bounds)
   if open is :settled(_) { return open }
   split(open, bounds, cuts_of(open, bounds))
@@ -198,24 +245,52 @@ pub fn has_few_cases(condition: Condition, bounds: [Range], limit: u32) -> Bool 
 
 // The points where a test's result changes, for each measure that has several tests, in order.
 fn cuts_of(condition: Condition, bounds: [Range]) -> List<Cut> {
+  claim has_all_cuts(result, condition, bounds)
+
   var tests = List<Test>(), cuts = List<Cut>()
   condition.list_tests(edit tests)
-  for test in tests {
-    if tests.count(other => other.measure == test.measure) == 1 { continue }
-    for range in test.accepted {
-      for at in [range.low, range.high + 1] {
-        cut = Cut { measure: test.measure, at }
-        if cut.divides(bounds) { cuts.push(cut) }
+  for done, test in tests {
+    invariant every cut: Cut {
+      if needs_cut(condition, bounds, cut)
+          and any earlier in tests[..done] { is_edge(earlier, cut) } {
+        cuts.has(cut)
       }
     }
+
+    if tests.count(other => other.measure == test.measure) == 1 { continue }
+    test.list_cuts(bounds, edit cuts)
   }
 
+  prove has_all_cuts(cuts, condition, bounds)
   cuts.sort_by(cut => (cut.measure, cut.at))
+  prove has_all_cuts(cuts, condition, bounds)
   cuts.dedup()
   cuts
 }
 
+fn Test.list_cuts(self, bounds: [Range], edit cuts: List<Cut>) {
+  claim every cut: Cut {
+    if (old cuts).has(cut) or (is_edge(self, cut) and is_inside(cut, bounds)) { cuts.has(cut) }
+  }
+
+  for done, range in @accepted {
+    invariant every cut in old cuts { cuts.has(cut) }
+    invariant every cut: Cut {
+      if is_edge(Test { ..self, accepted: @accepted[..done] }, cut) and is_inside(cut, bounds) {
+        cuts.has(cut)
+      }
+    }
+
+    below = Cut { measure: @measure, at: range.low }
+    above = Cut { measure: @measure, at: range.high + 1 }
+    if below.divides(bounds) { cuts.push(below) }
+    if above.divides(bounds) { cuts.push(above) }
+  }
+}
+
 fn Condition.list_tests(self, edit tests: List<Test>) {
+  claim tests == old tests + tests_in(self)
+
   match self {
     :settled(_) => {}
     :check(test) => tests.push(test)
@@ -244,11 +319,20 @@ fn split(condition: Condition, bounds: [Range], cuts: [Cut]) -> Condition {
 
   claim if is_settled_or_has_test(condition) { is_settled_or_has_test(result) }
 
+  claim if is_ready_to_split(condition, bounds, cuts) {
+    every truth: Bool {
+      if is_always(condition, bounds, truth) { result == :settled(truth) }
+    }
+  }
+
   claim terminates
   decreases cuts.size
 
-  next = cuts.find_where(cut => cut.divides(bounds) and condition.mentions(cut.measure))
-    else return condition
+  next = cuts.find_where(cut => cut.divides(bounds) and condition.mentions(cut.measure)) else {
+    proof can_go_either_way(condition, bounds)
+    return condition
+  }
+
   Cut { measure, at } = cuts[next]
   lower = Range { low: bounds[measure].low, high: at - 1 }
   upper = Range { low: at, high: bounds[measure].high }
