@@ -94,6 +94,16 @@ spec fn are_possible_times(times: Range, date: Int?, taken: List<Break>?, deadli
   }
 }
 
+// Whether the range has just the values that the measure could have at the deadline.
+spec fn is_exact(range: Range, measure: Measure, deadline: Int, profile: Profile) -> Bool {
+  answer = profile.answers.get(measure.fact())
+  match (measure, answer) {
+    (:answer(_, possible), none) => range == possible
+    (:answer(_, _), some(given)) => range.low == given and range.high == given
+    (:days_since_less_breaks(_), _) => are_possible_times(range, answer, profile.breaks, deadline)
+  }
+}
+
 // ## Deciding
 
 pub fn assess(criteria: Criteria, profile: Profile) -> Verdict {
@@ -135,6 +145,11 @@ pub fn bounds_for(criteria: Criteria, profile: Profile) -> List<Range> {
     if completes(truth, profile, criteria) {
       logic.is_possible(true_world(criteria, truth), result)
     }
+  }
+
+  // No measure has a value that it couldn't really have, which could make a settled test look open.
+  claim result.size == criteria.measures.size and every at, measure in criteria.measures {
+    is_exact(result[at], measure, criteria.deadline, profile)
   }
 
   criteria.measures.map(measure => measure.bounds(criteria.deadline, profile))
@@ -207,6 +222,14 @@ fn questions_about(remaining: Condition, measures: [Measure], profile: Profile) 
     }
   }
 
+  claim every at in 0..measures.size {
+    every question: Question {
+      if logic.depends_on(remaining, at) and lacks(profile, measures[at], question) {
+        result.has(question)
+      }
+    }
+  }
+
   var questions = List<Question>()
   for at, measure in measures {
     if not remaining.mentions(at) { continue }
@@ -217,4 +240,91 @@ fn questions_about(remaining: Condition, measures: [Measure], profile: Profile) 
   }
 
   questions
+}
+
+// ## Answering
+
+pub spec fn possible_answers(measure: Measure) -> Range {
+  match measure {
+    :answer(_, possible) => possible
+    :days_since_less_breaks(_) => Range { low: facts.real_days.low, high: facts.no_date }
+  }
+}
+
+// Whether `later` says all that `profile` does about the measures, and has only possible answers.
+pub spec fn adds_to(later: Profile, profile: Profile, measures: [Measure]) -> Bool {
+  (profile.breaks is none or profile.breaks == later.breaks) and every measure in measures {
+    earlier = profile.answers.get(measure.fact())
+    possible = possible_answers(measure)
+    match later.answers.get(measure.fact()) {
+      some(answer) =>
+        possible.low <= answer <= possible.high and (earlier is none or earlier == answer)
+      none => earlier is none
+    }
+  }
+}
+
+pub spec fn has_answered(profile: Profile, question: Question) -> Bool {
+  match question {
+    :fact(name) => profile.answers.has(name)
+    :breaks => profile.breaks is not none
+  }
+}
+
+// Whether each test has a measure and ranges that don't touch, and each measure has a value.
+pub spec fn is_well_formed(criteria: Criteria) -> Bool {
+  logic.is_well_formed(criteria.condition) and every measure in criteria.measures {
+    possible_answers(measure).low <= possible_answers(measure).high
+  }
+}
+
+// One round of questions is enough. Whoever answers all that they were asked gets a definite
+// verdict, whatever they answer and whatever else is still missing.
+pub proof fn answering_settles(criteria: Criteria, profile: Profile, later: Profile) {
+  require is_well_formed(criteria), adds_to(later, profile, criteria.measures)
+  claim if assess(criteria, profile) is :uncertain(questions)
+      and every question in questions { has_answered(later, question) } {
+    assess(criteria, later) is :eligible | :ineligible
+  }
+
+  if bounds_for(criteria, profile) returns wide
+      and bounds_for(criteria, later) returns narrow
+      and logic.reduce(criteria.condition, wide) returns remaining {
+    prove every at in 0..criteria.measures.size {
+      wide[at].low <= narrow[at].low <= narrow[at].high <= wide[at].high
+    } by {
+      answer_narrows(criteria.measures[at], criteria.deadline, profile, later, wide[at], narrow[at])
+    }
+
+    logic.known_measures_decide(remaining, narrow)
+    prove every world: [Int] {
+      if logic.is_possible(world, narrow) { logic.is_possible(world, wide) }
+    }
+
+    prove every truth: Bool {
+      if logic.is_always(remaining, narrow, truth) {
+        logic.is_always(criteria.condition, narrow, truth)
+      }
+    }
+
+    if assess(criteria, profile) returns :uncertain(questions)
+        and every question in questions { has_answered(later, question) } {
+      prove every at in 0..criteria.measures.size {
+        if logic.depends_on(remaining, at) { narrow[at].low == narrow[at].high }
+      } by {
+        spec measure = criteria.measures[at]
+        prove if lacks(profile, measure, :breaks) { questions.has(:breaks) }
+        prove if lacks(profile, measure, :fact(measure.fact())) {
+          questions.has(:fact(measure.fact()))
+        }
+
+        prove is_known(later, measure)
+      }
+
+      prove logic.has_values(narrow)
+      prove logic.is_always(criteria.condition, narrow, true)
+        or logic.is_always(criteria.condition, narrow, false)
+      prove if logic.reduce(criteria.condition, narrow) returns rest { rest is :settled(_) }
+    }
+  }
 }

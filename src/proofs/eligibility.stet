@@ -69,3 +69,28 @@ proof fn time_is_possible(
   require date is none or date == true_date, taken is none or taken == true_breaks
   claim is_possible_time(time_less_breaks(true_date, true_breaks, deadline), date, taken, deadline)
 }
+
+// ## Answering
+
+proof fn answer_narrows(
+  measure: Measure,
+  deadline: DayNumber,
+  profile: Profile,
+  later: Profile,
+  wide: Range,
+  narrow: Range,
+) {
+  require possible_answers(measure).low <= possible_answers(measure).high
+  require adds_to(later, profile, [measure])
+  require is_exact(wide, measure, deadline, profile), is_exact(narrow, measure, deadline, later)
+  claim wide.low <= narrow.low <= narrow.high <= wide.high
+
+  if measure is :days_since_less_breaks(fact) {
+    spec date = later.answers.get(fact)
+    time_is_possible(date else deadline, later.breaks else [], date, later.breaks, deadline)
+    prove is_possible_time(narrow.low, date, later.breaks, deadline)
+    prove is_possible_time(narrow.high, date, later.breaks, deadline)
+    prove is_possible_time(narrow.low, profile.answers.get(fact), profile.breaks, deadline)
+    prove is_possible_time(narrow.high, profile.answers.get(fact), profile.breaks, deadline)
+  }
+}

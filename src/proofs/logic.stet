@@ -204,3 +204,33 @@ proof fn has_a_world(bounds: [Range]) {
 
   if has_values(bounds) { prove is_possible(bounds.map(range => range.low), bounds) }
 }
+
+// A condition has one value in every world, once all of its measures are known.
+pub proof fn known_measures_decide(condition: Condition, bounds: [Range]) {
+  require bounds.size <= 1 << 48
+
+  spec are_known = every at in 0..bounds.size {
+    if depends_on(condition, at) { bounds[at].low == bounds[at].high }
+  }
+
+  claim if are_known {
+    is_always(condition, bounds, true) or is_always(condition, bounds, false)
+  }
+
+  if are_known {
+    spec lowest = bounds.map(range => range.low)
+    prove every world: [Int] {
+      if is_possible(world, bounds) { holds(condition, world) == holds(condition, lowest) }
+    } by {
+      other_measures_are_ignored(condition, world, lowest)
+    }
+  }
+}
+
+pub proof fn other_measures_are_ignored(condition: Condition, world: [Int], other: [Int]) {
+  require every at: Int {
+    if depends_on(condition, at) { world.get(at) == other.get(at) }
+  }
+
+  claim holds(condition, world) == holds(condition, other)
+}
