@@ -3,12 +3,13 @@
 //     post in (postdoc, lecturer) and (clinical or years since doctorate less breaks <= 7)
 import scan
 import time
-import ./eligibility { Criteria, Measure }
+import ./eligibility { Criteria }
 import ./facts { Kind }
-import ./logic { Condition, Range, Test }
+import ./logic
 import ./names { Name }
 import ./profiles { Profile }
 import ./rejection { Rejection }
+import ./requirements { Comparison, FactTest, Requirement, TimeLimit, Unit }
 
 // These keep the work of assessing one researcher small.
 const max_tests = 64
@@ -21,35 +22,12 @@ const word_bytes = ascii_set("abcdefghijklmnopqrstuvwxyzABCDEFGHIJKLMNOPQRSTUVWX
 // Looks up a fact's kind by its name.
 type Kinds = fn(Name) -> Kind fails Rejection
 
-// A symbol comes before any other that it begins with.
-table Comparison | symbol: Str {
-  at_most        | "<="
-  at_least       | ">="
-  below          | "<"
-  above          | ">"
-  equal          | "="
-  unequal        | "!="
-}
-
-type Parser {
-  input: scan.Scanner,
-  deadline: time.Date,
-  measures: List<Measure> = [],
-  tests: Int = 0,
-}
+type Parser { input: scan.Scanner, tests: Int = 0 }
 
 pub fn parse(text: Str, deadline: time.Date, kind_of: Kinds) -> Criteria {
-  var parser = Parser { input: scan.new(text), deadline }
-  condition: Condition = if parser.eat("anyone") {
-    :settled(true)
-  } else {
-    parser.group(kind_of, 0)
-  }
-
-  if parser.input.skip_to_token() is not none { fail parser.expected("'and', 'or' or the end") }
-
-  criteria = Criteria { deadline: deadline.day_number(), measures: parser.measures, condition }
-  if not logic.has_few_cases(condition, eligibility.bounds_for(criteria, Profile {}), max_cases) {
+  criteria = requirements.translate(read(text, kind_of), deadline)
+  bounds = eligibility.bounds_for(criteria, Profile {})
+  if not logic.has_few_cases(criteria.condition, bounds, max_cases) {
     fail rejection.invalid("the facts that are tested twice make over {max_cases} cases")
   }
 
@@ -60,27 +38,34 @@ pub fn parse(text: Str, deadline: time.Date, kind_of: Kinds) -> Criteria {
   criteria
 }
 
+fn read(text: Str, kind_of: Kinds) -> Requirement {
+  var parser = Parser { input: scan.new(text) }
+  requirement: Requirement = if parser.eat("anyone") { :anyone } else { parser.group(kind_of, 0) }
+  if parser.input.skip_to_token() is not none { fail parser.expected("'and', 'or' or the end") }
+  requirement
+}
+
 // ## And, or and not
 
 // Neither `and` nor `or` binds tighter, since a wrong guess about that would exclude people unseen.
-fn Parser.group(edit self, kind_of: Kinds, depth: Int) -> Condition {
+fn Parser.group(edit self, kind_of: Kinds, depth: Int) -> Requirement {
   // allow(may-not-terminate): `term` refuses to go deeper than `max_nesting`.
-  var condition = @term(kind_of, depth)
+  var joined = @term(kind_of, depth)
   if @eat("and") {
-    condition = :both(condition, @term(kind_of, depth))
-    while @eat("and") { condition = :both(condition, @term(kind_of, depth)) }
+    joined = :both(joined, @term(kind_of, depth))
+    while @eat("and") { joined = :both(joined, @term(kind_of, depth)) }
   } else {
-    while @eat("or") { condition = :either(condition, @term(kind_of, depth)) }
+    while @eat("or") { joined = :either(joined, @term(kind_of, depth)) }
   }
 
   if @eat("and") or @eat("or") {
     fail rejection.invalid("use parentheses to mix 'and' with 'or'")
   }
 
-  condition
+  joined
 }
 
-fn Parser.term(edit self, kind_of: Kinds, depth: Int) -> Condition {
+fn Parser.term(edit self, kind_of: Kinds, depth: Int) -> Requirement {
   if depth > max_nesting {
     fail rejection.invalid("conditions can nest {max_nesting} deep at most")
   }
@@ -97,8 +82,8 @@ fn Parser.term(edit self, kind_of: Kinds, depth: Int) -> Condition {
     fail rejection.invalid("there can be {max_tests} tests at most")
   }
 
-  if @eat("years") { return @time_since(kind_of, months_per_unit: 12) }
-  if @eat("months") { return @time_since(kind_of, months_per_unit: 1) }
+  if @eat("years") { return @time_since(kind_of, :years) }
+  if @eat("months") { return @time_since(kind_of, :months) }
 
   fact = facts.parse_name(@word("a fact"))
   @fact_test(fact, kind_of(fact))
@@ -106,49 +91,34 @@ fn Parser.term(edit self, kind_of: Kinds, depth: Int) -> Condition {
 
 // ## Tests
 
-fn Parser.fact_test(edit self, fact: Name, kind: Kind) -> Condition {
-  measure = Measure.answer(fact, kind.answers())
-  if kind is :choice(_) and @eat("in") { return @test(measure, @choices(kind)) }
+fn Parser.fact_test(edit self, fact: Name, kind: Kind) -> Requirement {
+  if kind is :choice(_) and @eat("in") { return :one_of(fact, kind, @choices(kind)) }
 
   comparison = @comparison() else {
     if kind is not :flag { fail @expected("a comparison") }
-    return @test(measure, [Range { low: 1, high: 1 }])
+    return :compare(FactTest { fact, kind, comparison: :equal, value: kind.parse_answer("yes") })
   }
 
   value = kind.parse_answer(@word("a value"))
-  if comparison is :equal | :unequal {
-    return @test(measure, comparison.select(value, kind.answers()))
+  is_ordered = kind is :number or (kind is :date and value != facts.no_date)
+  if not is_ordered and comparison is not (:equal | :unequal) {
+    fail rejection.invalid("only numbers and real dates can be compared with < or >")
   }
 
-  match kind {
-    :number => @test(measure, comparison.select(value, kind.answers()))
-    :date if value != facts.no_date => @test(measure, comparison.select(value, facts.real_days))
-    else => fail rejection.invalid("only numbers and real dates can be compared with < or >")
-  }
+  :compare(FactTest { fact, kind, comparison, value })
 }
 
-// Reads `(a, b, c)`, and joins neighboring choices into one range.
-fn Parser.choices(edit self, kind: Kind) -> List<Range> {
+// Reads `(a, b, c)`.
+fn Parser.choices(edit self, kind: Kind) -> List<Int> {
   @expect_symbol("(")
   var chosen: List<Int> = [kind.parse_answer(@word("a choice"))]
   while @input.eat_token(",") { chosen.push(kind.parse_answer(@word("a choice"))) }
   @expect_symbol(")")
-
-  var ranges = List<Range>()
-  for choice in chosen.sorted() {
-    if edit ranges.last() is some(last) and choice <= last.high + 1 {
-      last.high = choice
-    } else {
-      ranges.push(Range { low: choice, high: choice })
-    }
-  }
-
-  ranges
+  chosen
 }
 
-// Reads `since doctorate less breaks <= 7`. The limit becomes a number of days, by counting back
-// from the deadline on the calendar.
-fn Parser.time_since(edit self, kind_of: Kinds, months_per_unit: Int) -> Condition {
+// Reads `since doctorate less breaks <= 7`.
+fn Parser.time_since(edit self, kind_of: Kinds, unit: Unit) -> Requirement {
   @expect_word("since")
   fact = facts.parse_name(@word("a fact"))
   if kind_of(fact) is not :date { fail rejection.invalid("{fact} isn't a date") }
@@ -162,39 +132,11 @@ fn Parser.time_since(edit self, kind_of: Kinds, months_per_unit: Int) -> Conditi
   }
 
   count = Kind.number.parse_answer(@word("a whole number"))
-  months = count * months_per_unit
-  if months > max_years * 12 {
+  if count * unit.in_months > max_years * 12 {
     fail rejection.invalid("a time can be {max_years} years at most")
   }
 
-  cutoff = @deadline.plus_months(-months) else fail rejection.invalid("that's before the year 0")
-
-  // No time has passed since a date that's after the deadline, so it fails every comparison.
-  deadline = @deadline.day_number()
-  any_time = Range { low: 0, high: deadline - facts.real_days.low }
-  days = comparison.select(time.days_between(cutoff, @deadline), any_time)
-  if deducts_breaks { return @test(:days_since_less_breaks(fact), days) }
-
-  dates = days.map(range => Range { low: deadline - range.high, high: deadline - range.low })
-  @test(:answer(fact, Kind.date.answers()), dates)
-}
-
-// The values in `all` that compare with `value` in this way.
-fn Comparison.select(self, value: Int, all: Range) -> List<Range> {
-  match self {
-    :at_most => [Range { ..all, high: value }]
-    :at_least => [Range { ..all, low: value }]
-    :below => [Range { ..all, high: value - 1 }]
-    :above => [Range { ..all, low: value + 1 }]
-    :equal => [Range { low: value, high: value }]
-    :unequal => [Range { ..all, high: value - 1 }, Range { ..all, low: value + 1 }]
-  }
-}
-
-fn Parser.test(edit self, measure: Measure, take accepted: List<Range>) -> Condition {
-  @measures.push_unique(measure)
-  position = @measures.find(measure) else panic("it has just been added")
-  :check(Test { measure: position, accepted })
+  :time_since(TimeLimit { unit, fact, deducts_breaks, comparison, count })
 }
 
 // ## Words and symbols
