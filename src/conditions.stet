@@ -25,6 +25,13 @@ type Kinds = fn(Name) -> Kind fails Rejection
 type Parser { input: scan.Scanner, tests: Int = 0 }
 
 pub fn parse(text: Str, deadline: time.Date, kind_of: Kinds) -> Criteria {
+  // The criteria are the translation of what was read, at this deadline.
+  claim if succeeds {
+    result == requirements.translate(read(text, kind_of), deadline)
+  }
+
+  claim if succeeds { result.deadline == deadline.day_number() }
+
   criteria = requirements.translate(read(text, kind_of), deadline)
   bounds = eligibility.bounds_for(criteria, Profile {})
   if not logic.has_few_cases(criteria.condition, bounds, max_cases) {

@@ -273,9 +273,11 @@ pub spec fn has_answered(profile: Profile, question: Question) -> Bool {
 
 // Whether each test has a measure and ranges that don't touch, and each measure has a value.
 pub spec fn is_well_formed(criteria: Criteria) -> Bool {
-  logic.is_well_formed(criteria.condition) and every measure in criteria.measures {
-    possible_answers(measure).low <= possible_answers(measure).high
-  }
+  logic.is_well_formed(criteria.condition)
+    and logic.measures_needed(criteria.condition) <= criteria.measures.size
+    and every measure in criteria.measures {
+      possible_answers(measure).low <= possible_answers(measure).high
+    }
 }
 
 // One round of questions is enough. Whoever answers all that they were asked gets a definite

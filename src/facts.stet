@@ -59,8 +59,32 @@ pub fn Kind.describe(self) -> Text {
   }
 }
 
+// Whether this number stands for an answer that someone could give.
+pub spec fn Kind.allows(self, answer: Int) -> Bool {
+  first_day = time.epoch_day(time.Date { year: 0, month: 1, day: 1 })
+  last_day = time.epoch_day(time.Date { year: 9999, month: 12, day: 31 })
+  match self {
+    :flag => answer == 0 or answer == 1
+    :number => 0 <= answer <= 1_000_000_000_000
+    :date => first_day <= answer <= last_day or answer == no_date
+    :choice(choices) => 0 <= answer < choices.size
+  }
+}
+
+spec fn Kind.is_spelled(self, answer: Int, text: Str) -> Bool {
+  match self {
+    :flag => (answer == 0 and text == "no") or (answer == 1 and text == "yes")
+    :number => text.parse_digits(10) == answer
+    :date => (answer == no_date and text == "none")
+      or (time.parsed_date(text) is some(date) and answer == time.epoch_day(date) < no_date)
+    :choice(choices) => choices.get(answer) is some(choice) and choice == text
+  }
+}
+
 // All the answers that can be given.
 pub fn Kind.answers(self) -> Range {
+  claim every answer: Int { (result.low <= answer <= result.high) == @allows(answer) }
+
   match self {
     :flag => Range { low: 0, high: 1 }
     :number => Range { low: 0, high: max_number }
@@ -71,6 +95,12 @@ pub fn Kind.answers(self) -> Range {
 
 pub fn Kind.parse_answer(self, text: Str) -> Int {
   claim if succeeds { @answers().low <= result <= @answers().high }
+
+  // It's the answer that was written, and no answer of this kind is refused.
+  claim if succeeds { @is_spelled(result, text) }
+  claim if fails {
+    every answer: Int { not (@allows(answer) and @is_spelled(answer, text)) }
+  }
 
   match self {
     :flag => match text {

@@ -74,6 +74,16 @@ pub spec fn is_well_formed(condition: Condition) -> Bool {
   }
 }
 
+// One more than the highest measure that's tested.
+pub spec fn measures_needed(condition: Condition) -> Int {
+  match condition {
+    :settled(_) => 0
+    :check(test) => test.measure + 1
+    :opposite(inner) => measures_needed(inner)
+    :both(left, right) | :either(left, right) => max(measures_needed(left), measures_needed(right))
+  }
+}
+
 pub spec fn has_values(bounds: [Range]) -> Bool {
   every range in bounds { range.low <= range.high }
 }

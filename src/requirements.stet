@@ -1,10 +1,14 @@
 // A call's conditions in the terms that staff wrote them, and their translation into tests on
 // ranges of numbers.
+part proofs/requirements
+
 import time
+import ./breaks { Break }
 import ./eligibility { Criteria, Measure }
 import ./facts { Kind }
 import ./logic { Condition, Range, Test }
 import ./names { Name }
+import ./profiles { Profile }
 import ./rejection
 
 // A symbol comes before any other that it begins with.
@@ -45,9 +49,116 @@ pub type Requirement =
   | both(Requirement, Requirement)
   | either(Requirement, Requirement)
 
+// ## What a requirement means
+
+// Whether someone meets the requirement at the deadline, given the whole truth about them.
+pub spec fn meets(truth: Profile, requirement: Requirement, deadline: time.Date) -> Bool {
+  match requirement {
+    :anyone => true
+    :compare(test) => truth.answers.get(test.fact) is some(answer) and passes(answer, test)
+    :one_of(fact, _, choices) => truth.answers.get(fact) is some(answer) and choices.has(answer)
+    :time_since(limit) => truth.answers.get(limit.fact) is some(date)
+      and keeps_to(limit, date, truth.breaks else [], deadline)
+    :opposite(inner) => not meets(truth, inner, deadline)
+    :both(left, right) => meets(truth, left, deadline) and meets(truth, right, deadline)
+    :either(left, right) => meets(truth, left, deadline) or meets(truth, right, deadline)
+  }
+}
+
+spec fn passes(answer: Int, test: FactTest) -> Bool {
+  has_no_date = test.kind is :date and answer == facts.no_date
+  if has_no_date and test.comparison is not (:equal | :unequal) { return false }
+  compares(answer, test.comparison, test.value)
+}
+
+// The date moves forward by the days on a break. The later it then is, the less time has passed.
+spec fn keeps_to(limit: TimeLimit, date: Int, taken: [Break], deadline: time.Date) -> Bool {
+  if date == facts.no_date or date > time.epoch_day(deadline) { return false }
+  days_away = breaks.count_days_away(taken, date, time.epoch_day(deadline))
+  moved = if limit.deducts_breaks { date + days_away } else { date }
+  cutoff_of(limit, deadline) is some(cutoff)
+    and compares(time.epoch_day(cutoff), limit.comparison, moved)
+}
+
+// The deadline's day of the month, that many years or months earlier, or that month's last day.
+spec fn cutoff_of(limit: TimeLimit, deadline: time.Date) -> time.Date? {
+  months_into_year = deadline.month - 1 - limit.count
+  (year, month) = match limit.unit {
+    :years => (deadline.year - limit.count, Int(deadline.month))
+    :months => (deadline.year + months_into_year.floor_div(12), months_into_year.floor_mod(12) + 1)
+  }
+
+  if year < 0 { return none }
+  time.Date { year, month, day: min(deadline.day, time.month_length(year, month)) }
+}
+
+spec fn compares(left: Int, comparison: Comparison, right: Int) -> Bool {
+  match comparison {
+    :at_most => left <= right
+    :at_least => left >= right
+    :below => left < right
+    :above => left > right
+    :equal => left == right
+    :unequal => left != right
+  }
+}
+
+// Whether each fact in the requirement has an answer of its kind.
+pub spec fn answers_all(truth: Profile, requirement: Requirement) -> Bool {
+  match requirement {
+    :anyone => true
+    :compare(FactTest { fact, kind, .. }) | :one_of(fact, kind, _) =>
+      truth.answers.get(fact) is some(answer) and kind.allows(answer)
+    :time_since(limit) => truth.answers.get(limit.fact) is some(date) and Kind.date.allows(date)
+    :opposite(inner) => answers_all(truth, inner)
+    :both(left, right) | :either(left, right) =>
+      answers_all(truth, left) and answers_all(truth, right)
+  }
+}
+
+// Nobody is excluded if the facts that they haven't given could meet what staff asked for, and
+// nobody is called eligible if those could fail it.
+pub proof fn verdict_follows_requirement(
+  requirement: Requirement,
+  deadline: time.Date,
+  profile: Profile,
+  truth: Profile,
+) {
+  require answers_all(truth, requirement), truth.breaks is not none
+  require every fact, answer in profile.answers { truth.answers.get(fact) == answer }
+  require profile.breaks is none or profile.breaks == truth.breaks
+  claim if translate(requirement, deadline) returns criteria
+      and eligibility.assess(criteria, profile) returns verdict {
+    match verdict {
+      :ineligible => not meets(truth, requirement, deadline)
+      :eligible => meets(truth, requirement, deadline)
+      :uncertain(_) => true
+    }
+  }
+
+  if translate(requirement, deadline) returns criteria {
+    prove eligibility.completes(truth, profile, criteria)
+    prove eligibility.qualifies(truth, criteria) == meets(truth, requirement, deadline)
+  }
+}
+
 // ## Translating
 
 pub fn translate(requirement: Requirement, deadline: time.Date) -> Criteria {
+  // The criteria pass just those who meet the requirement, and allow for every answer.
+  claim if succeeds {
+    every truth: Profile {
+      if answers_all(truth, requirement) {
+        eligibility.qualifies(truth, result) == meets(truth, requirement, deadline)
+          and has_possible_answers(truth, result.measures)
+      }
+    }
+  }
+
+  claim if succeeds {
+    eligibility.is_well_formed(result) and result.deadline == deadline.day_number()
+  }
+
   var measures = List<Measure>()
   condition = to_condition(requirement, deadline, edit measures)
   Criteria { deadline: deadline.day_number(), measures, condition }
@@ -58,6 +169,28 @@ fn to_condition(
   deadline: time.Date,
   edit measures: List<Measure>,
 ) -> Condition {
+  claim (old measures).is_prefix_of(measures)
+  claim if succeeds {
+    every truth: Profile {
+      every world: [Int] {
+        if answers_all(truth, requirement) and is_true_of(world, measures, deadline, truth) {
+          logic.holds(result, world) == meets(truth, requirement, deadline)
+        }
+      }
+    }
+  }
+
+  claim every truth: Profile {
+    if answers_all(truth, requirement) and has_possible_answers(truth, old measures) {
+      has_possible_answers(truth, measures)
+    }
+  }
+
+  claim if can_be_answered(old measures) { can_be_answered(measures) }
+  claim if succeeds {
+    logic.is_well_formed(result) and logic.measures_needed(result) <= measures.size
+  }
+
   match requirement {
     :anyone => :settled(true)
     :compare(FactTest { fact, kind, comparison, value }) => {
@@ -87,6 +220,8 @@ fn add_test(
   take accepted: List<Range>,
   edit measures: List<Measure>,
 ) -> Condition {
+  require if measure is :answer(_, possible) { possible.low <= possible.high }
+
   measures.push_unique(measure)
   position = measures.find(measure) else panic("it has just been added")
   :check(Test { measure: position, accepted })
@@ -106,8 +241,19 @@ fn Comparison.select(self, value: Int, all: Range) -> List<Range> {
 
 // Joins neighboring choices into one range.
 fn runs_of(choices: [Int]) -> List<Range> {
+  claim every value: Int { choices.has(value) == is_in(value, result) }
+  claim logic.are_apart(result)
+
+  sorted = choices.sorted()
   var ranges = List<Range>()
-  for choice in choices.sorted() {
+  for done, choice in sorted {
+    invariant every value: Int { sorted[..done].has(value) == is_in(value, ranges) }
+    invariant if ranges.last() is some(last) { done > 0 and last.high == sorted[done - 1] }
+    invariant every range in ranges { range.low <= range.high }
+    invariant every j in 0..ranges.size {
+      every i in 0..j { ranges[i].high + 1 < ranges[j].low }
+    }
+
     if edit ranges.last() is some(last) and choice <= last.high + 1 {
       last.high = choice
     } else {
@@ -124,8 +270,21 @@ fn TimeLimit.measure(self) -> Measure {
 
 // The limit becomes a number of days, by counting back from the deadline on the calendar.
 fn TimeLimit.accepted(self, deadline: time.Date) -> List<Range> {
+  claim if succeeds {
+    every truth: Profile {
+      if truth.answers.get(@fact) is some(date) and Kind.date.allows(date) {
+        is_in(eligibility.true_value(@measure(), time.epoch_day(deadline), truth), result)
+          == keeps_to(self, date, truth.breaks else [], deadline)
+      }
+    }
+  }
+
+  claim if succeeds { logic.are_apart(result) }
+
   cutoff = deadline.plus_months(-@count * @unit.in_months)
     else fail rejection.invalid("that's before the year 0")
+  prove cutoff_of(self, deadline) == cutoff
+  proof time.epoch_day_is_monotonic(deadline, cutoff)
 
   // No time has passed since a date that's after the deadline, so it fails every comparison.
   last_day = deadline.day_number()
