@@ -1,3 +1,4 @@
+import random
 import ./eligibility { Question }
 
 fn test_kind(name: Name) -> Kind {
@@ -189,4 +190,130 @@ const pieces: List<Text> = [
 test "no text makes the parser panic" (picks: List<u8>, noise: Text) {
   _ = refusal(picks.map(pick => pieces[Int(pick) % pieces.size]).join(" "))
   _ = refusal(noise)
+}
+
+// ## Writing a requirement out, and reading it back
+//
+// The meaning of a Requirement is proved, so this is what ties that proof to the text.
+
+// These are spelled out here so that a slip in the parser's own table would show.
+table symbol_of(comparison: Comparison) -> Str {
+  :below    => "<"
+  :at_most  => "<="
+  :above    => ">"
+  :at_least => ">="
+  :equal    => "="
+  :unequal  => "!="
+}
+
+const orderings: List<Comparison> = [:below, :at_most, :above, :at_least]
+const posts: List<Text> = ["student", "postdoc", "lecturer", "other"]
+
+data Written { text: Text, meaning: Requirement }
+
+type Writer { rng: random.Rng }
+
+fn Writer.pick<T: Copy>(edit self, options: [T]) -> T { options[@rng.below(options.size)] }
+
+fn Writer.space(edit self) -> Text { " ".repeat(@rng.below(3)) }
+
+fn Writer.group(edit self, depth: Int) -> Written {
+  is_and = @pick([true, false])
+  var group = @term(depth)
+  for _ in 0..@rng.below(4) {
+    next = @term(depth)
+    group = if is_and {
+      Written { text: "{group.text} and {next.text}", meaning: :both(group.meaning, next.meaning) }
+    } else {
+      Written { text: "{group.text} or {next.text}", meaning: :either(group.meaning, next.meaning) }
+    }
+  }
+
+  group
+}
+
+fn Writer.term(edit self, depth: Int) -> Written {
+  match @rng.below(if depth == 0 { 5 } else { 9 }) {
+    0 => Written {
+      text: "clinical",
+      meaning: :compare(FactTest { fact: "clinical", kind: :flag, comparison: :equal, value: 1 }),
+    }
+    1 => @choices()
+    2 => @time_limit()
+    3 | 4 => @fact_test()
+    5 | 6 => {
+      inner = @term(depth - 1)
+      Written { text: "not {inner.text}", meaning: :opposite(inner.meaning) }
+    }
+    else => {
+      inner = @group(depth - 1)
+      space = @space()
+      Written { ..inner, text: "({space}{inner.text}{space})" }
+    }
+  }
+}
+
+fn Writer.fact_test(edit self) -> Written {
+  (fact, spelling, value, is_ordered) = @pick([
+    ("resident", "no", 0, false),
+    ("clinical", "yes", 1, false),
+    ("post", "lecturer", 2, false),
+    ("papers", "0", 0, true),
+    ("papers", "1000000000000", 1_000_000_000_000, true),
+    ("birth", "1969-12-31", -1, true),
+    ("doctorate", "2020-02-29", 18_321, true),
+    ("doctorate", "none", facts.no_date, false),
+  ])
+  comparison = if is_ordered { @pick(Comparison.all) } else { @pick([Comparison.equal, :unequal]) }
+  space = @space()
+  Written {
+    text: "{fact}{space}{symbol_of(comparison)}{space}{spelling}",
+    meaning: :compare(FactTest { fact, kind: test_kind(fact), comparison, value }),
+  }
+}
+
+fn Writer.choices(edit self) -> Written {
+  var chosen = List<Int>()
+  for _ in 0..=@rng.below(4) { chosen.push(@rng.below(posts.size)) }
+  space = @space()
+  Written {
+    text: "post in{space}({chosen.map(at => posts[at]).join(",{space}")})",
+    meaning: :one_of("post", test_kind("post"), chosen),
+  }
+}
+
+fn Writer.time_limit(edit self) -> Written {
+  (word, unit, max_count) = @pick([("years", Unit.years, 150), ("months", Unit.months, 1_800)])
+  fact = @pick(["doctorate", "birth"])
+  deducts_breaks = @pick([true, false])
+  comparison = @pick(orderings)
+  any_count = @rng.below(max_count)
+  count = @pick([0, any_count, max_count])
+  less = if deducts_breaks { " less breaks" } else { "" }
+  space = @space()
+  Written {
+    text: "{word} since {fact}{less}{space}{symbol_of(comparison)}{space}{count}",
+    meaning: :time_since(TimeLimit { unit, fact, deducts_breaks, comparison, count }),
+  }
+}
+
+test "conditions are read as they were meant" (seed: u64) {
+  var writer = Writer { rng: random.new(seed) }
+  for depth in 0..=2 {
+    Written { text, meaning } = writer.group(depth)
+    expect read(text, name => test_kind(name)) == meaning
+  }
+}
+
+test "a fact's name may begin with a keyword" {
+  fact = each("notable", "anyone-else", "or_not", "android", "years-abroad", "months2", "in-post")
+  test = Requirement.compare(FactTest { fact, kind: :flag, comparison: :equal, value: 1 })
+  expect read("{fact} or {fact}", _ => test_kind("flag")) == :either(test, test)
+}
+
+test "a missing date could be none, or after the deadline" {
+  expect verdict("doctorate = none", "") == "doctorate?"
+  expect verdict("doctorate <= 9999-12-31", "") == "doctorate?"
+  expect verdict("not years since doctorate {each("", "less breaks")} >= 0", "breaks=none")
+    == "doctorate?"
 }
