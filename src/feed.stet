@@ -3,7 +3,7 @@
 // Notices are worked out from the saved calls and profile, and are never queued. So none can be
 // lost in a crash or a disconnection, and a slow reader holds up nobody else.
 import time
-import ./calls { Call }
+import ./calls { Call, Posting }
 import ./eligibility { Question, Verdict }
 import ./names { Name }
 import ./profiles { Profile }
@@ -24,6 +24,35 @@ pub type Feed {
 
 pub fn Feed.new(researcher: ResearcherId) -> Feed { Feed { researcher } }
 
+// ## What a subscriber is owed
+
+spec fn is_for(call: Call, profile: Profile, today: time.Date) -> Bool {
+  topics = call.posting.topics
+  today <= call.posting.deadline
+    and (topics.size == 0
+      or profile.interests.size == 0
+      or any interest in profile.interests { topics.has(interest) })
+}
+
+// The lines that offer a call, or none if the verdict is against it.
+spec fn offer(name: Name, call: Call, verdict: Verdict, state: State) -> [u8]? {
+  Posting { deadline, title, .. } = call.posting
+  match verdict {
+    :eligible => "ELIGIBLE {name} {deadline} {title}\n".bytes
+    :uncertain(questions) => "UNCERTAIN {name} {deadline} {questions.size} {title}\n".bytes
+      + questions.flat_map(question => ask_line(name, question, state))
+    :ineligible => none
+  }
+}
+
+spec fn ask_line(call: Name, question: Question, state: State) -> [u8] {
+  :fact(name) = question else return "ASK {call} {breaks_question}\n".bytes
+  fact = state.find_fact(name) else return []
+  "ASK {call} {name} {fact.kind.describe()} {fact.question}\n".bytes
+}
+
+// ## Catching up
+
 pub fn Feed.is_behind(self, state: State) -> Bool {
   @calls_version != state.calls_version or state.find_profile(@researcher) != @profile
 }
@@ -31,13 +60,33 @@ pub fn Feed.is_behind(self, state: State) -> Bool {
 // Returns the calls that may need a notice, each of which then has to go to `notice_for`. Returns
 // none if the researcher has left.
 pub fn Feed.begin_round(edit self, state: State, today: time.Date) -> List<Name>? {
+  // The round uses the researcher's own profile, as it is now.
+  claim @researcher == old @researcher and identical(@standings, old @standings)
+  claim if state.has_profile(@researcher) {
+    result is not none and state.find_profile(@researcher) == @profile
+  }
+
+  // An open call is only skipped if that very call has been judged, and the profile is the same.
+  claim if result is some(due) {
+    every name: Name {
+      if state.call(name) is some(call) and today <= call.posting.deadline and not due.has(name) {
+        @profile == old @profile and @standings.get(name)?.serial == call.serial
+      }
+    }
+  }
+
   profile = try state.find_profile(@researcher)
   has_new_profile = profile != @profile
   @profile = profile
   @calls_version = state.calls_version
 
   var due = List<Name>(), still_open = 0
-  for (name, call) in state.open_calls(today) {
+  open = state.open_calls(today)
+  for done, (name, call) in open {
+    invariant every seen in open[..done] {
+      due.has(seen.0) or (not has_new_profile and @standings.get(seen.0)?.serial == seen.1.serial)
+    }
+
     serial = @standings.get(name)?.serial
     if serial is not none { still_open += 1 }
     if has_new_profile or serial != call.serial { due.push(name) }
@@ -51,6 +100,42 @@ pub fn Feed.begin_round(edit self, state: State, today: time.Date) -> List<Name>
 
 // Returns the lines to send about a call, or none if there's nothing new to say.
 pub fn Feed.notice_for(edit self, name: Name, state: State, today: time.Date) -> Text? {
+  // An open call of interest is offered, with all of its questions, unless the verdict is against
+  // it or the same offer already stands.
+  claim if state.call(name) is some(call) and is_for(call, @profile, today) {
+    verdict = eligibility.assess(call.criteria, @profile)
+    current = Standing { serial: call.serial, verdict }
+    @standings.get(name) == current
+      and if (old @standings).get(name) == current {
+        result is none
+      } else {
+        verdict is :ineligible
+          or (result is some(text) and offer(name, call, verdict, state) == text.bytes)
+      }
+  }
+
+  // No other call is offered, or is remembered as if it had been.
+  claim (state.call(name) is some(call)
+      and is_for(call, @profile, today)
+      and eligibility.assess(call.criteria, @profile) is not :ineligible)
+    or ((result is not some(text) or text.starts_with("DROP "))
+      and @standings.get(name)?.verdict is none | some(:ineligible))
+
+  // An offer that no longer holds is taken back, unless its call has simply closed.
+  claim if (old @standings).get(name)
+        is some(Standing { serial, verdict: some(:eligible | :uncertain(_)) })
+      and @standings.get(name)?.verdict is none | some(:ineligible) {
+    (result is some(text) and text.starts_with("DROP {name} "))
+      or (state.call(name) is some(call)
+        and call.serial == serial
+        and call.posting.deadline < today)
+  }
+
+  claim @researcher == old @researcher and identical(@profile, old @profile)
+  claim every other: Name {
+    other == name or @standings.get(other) == (old @standings).get(other)
+  }
+
   earlier = @standings.swap_remove(name)
   was_offered = earlier?.verdict is some(:eligible | :uncertain(_))
   call = state.call(name) else return drop_notice(name, "withdrawn", was_offered)
@@ -63,17 +148,27 @@ pub fn Feed.notice_for(edit self, name: Name, state: State, today: time.Date) ->
   @standings[name] = standing
   if earlier == standing { return none }
 
-  heading = "{name} {call.posting.deadline}"
   match standing.verdict {
-    some(:eligible) => "ELIGIBLE {heading} {call.posting.title}\n"
-    some(:uncertain(questions)) => {
-      var lines = "UNCERTAIN {heading} {questions.size} {call.posting.title}\n"
-      for question in questions { lines.add("ASK {name} {describe(question, state)}\n") }
-      lines
-    }
+    some(:eligible) => "ELIGIBLE {name} {call.posting.deadline} {call.posting.title}\n"
+    some(:uncertain(questions)) => uncertain_notice(name, call, questions, state)
     some(:ineligible) => drop_notice(name, "ineligible", was_offered)
     none => drop_notice(name, "uninterested", was_offered)
   }
+}
+
+fn uncertain_notice(name: Name, call: Call, questions: List<Question>, state: State) -> Text {
+  claim offer(name, call, :uncertain(questions), state) == result.bytes
+
+  var lines = "UNCERTAIN {name} {call.posting.deadline} {questions.size} {call.posting.title}\n"
+  spec heading = lines.bytes
+  for done, question in questions {
+    invariant lines.bytes
+      == heading + questions[..done].flat_map(asked => ask_line(name, asked, state))
+
+    lines.add("ASK {name} {describe(question, state)}\n")
+  }
+
+  lines
 }
 
 fn drop_notice(name: Name, reason: Str, was_offered: Bool) -> Text? {

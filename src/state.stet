@@ -19,10 +19,13 @@ pub type ResearcherId = distinct Text
 
 data Topic {}
 
-data CallIndexes { deadline: store.Index<time.Date> }
+// The key is a day number, since a proof can follow a range of Ints but not of Dates.
+data CallIndexes { deadline: store.Index<Int> }
 
 CallIndexes is store.Indexes<Name, Frozen<Call>> {
-  fn add_keys(edit self, _name: Name, call: Frozen<Call>) { @deadline.add(call.posting.deadline) }
+  fn add_keys(edit self, _name: Name, call: Frozen<Call>) {
+    @deadline.add(call.posting.deadline.day_number())
+  }
 }
 
 pub type State {
@@ -83,6 +86,8 @@ pub fn State.define_fact(edit self, name: Name, take fact: Fact) {
   @facts.put(name, fact)
 }
 
+pub spec fn State.find_fact(self, name: Name) -> Fact? { @facts.row(name) }
+
 pub fn State.fact(self, name: Name) -> Fact {
   @facts.get(name) else fail rejection.unknown("fact", name)
 }
@@ -121,7 +126,11 @@ pub fn State.publish(edit self, name: Name, take posting: Posting, today: time.D
   if posting.deadline < today { fail rejection.invalid("that deadline has passed") }
   @check_topics(posting.topics)
   criteria = conditions.parse(posting.conditions, posting.deadline, fact => @fact(fact).kind)
-  check_room(@calls.all_by(it => it.deadline).from(today).count(), max_open_calls, "open calls")
+  check_room(
+    @calls.all_by(it => it.deadline).from(today.day_number()).count(),
+    max_open_calls,
+    "open calls",
+  )
 
   @calls_version += 1
   @calls.insert(name, Frozen.of(Call { serial: @calls_version, posting, criteria }))
@@ -137,7 +146,22 @@ pub fn State.call(self, name: Name) -> Frozen<Call>? { @calls.get(name) }
 
 // The calls whose deadline is today or later, soonest first.
 pub fn State.open_calls(self, today: time.Date) -> List<(Name, Frozen<Call>)> {
-  @calls.all_by(it => it.deadline).from(today).to_list()
+  claim every name: Name {
+    if @calls.row(name) is some(call) and today <= call.posting.deadline {
+      any listed in result { listed.0 == name and identical(listed.1, call) }
+    }
+  }
+
+  open = @calls.all_by(it => it.deadline).from(today.day_number()).to_list()
+  prove every name: Name {
+    if @calls.row(name) is some(call) and today <= call.posting.deadline {
+      open.map(row => row.0).has(name)
+    }
+  } by {
+    if @calls.row(name) is some(call) { time.epoch_day_is_monotonic(call.posting.deadline, today) }
+  }
+
+  open
 }
 
 // ## Quotas

@@ -61,10 +61,22 @@ pub fn handle_connection(edit connection: listener.Connection, staff_tokens: con
 
 // Returns false if the researcher has left.
 fn send_notices(edit connection: listener.Connection, edit feed: Feed) -> Bool {
+  // Each notice is sent, since the feed now takes it as told.
+  claim after Feed.notice_for returned some(notice) {
+    listener.Connection.send(_, notice.bytes) called
+  }
+
+  // No call is left out of a round.
+  claim after Feed.begin_round returned some(due) {
+    fails or every name in due { Feed.notice_for(name: name) called }
+  }
+
   if not feed.is_behind(database.state()) { return true }
 
   due = feed.begin_round(database.state(), time.date(Clock.now())) else return false
-  for name in due {
+  for done, name in due {
+    invariant every earlier in due[..done] { Feed.notice_for(name: earlier) called }
+
     if feed.notice_for(name, database.state(), time.date(Clock.now())) is some(notice) {
       connection.send(notice)
     }
