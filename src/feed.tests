@@ -14,14 +14,16 @@ type Step =
   | answer(Flag, Bool?)
   | interest(Topic)
   | next_day
+  | send_one  // A round waits between its calls, so anything may happen there.
   | catch_up
 
 data ModelCall { topic: Topic, rule: Rule, deadline: time.Date }
-data Shown { deadline: time.Date, questions: List<Text> }
+data Shown { deadline: time.Date, announced: Int, questions: List<Text> }
 
 type World {
   state: State,
   feed: Feed,
+  round: List<Name> = [],
   screen: Map<Text, Shown> = Map(),
   today: time.Date = time.Date { year: 2027, month: 2, day: 27 },
   calls: Map<Text, ModelCall> = Map(),
@@ -71,6 +73,7 @@ fn World.take_step(edit self, step: Step) {
       @state.profile_to_edit(ann()).interests = names.parse_topics(topic.name)
     }
     :next_day => @today = @today.plus_days(1) else panic("too late")
+    :send_one => @send_one()
     :catch_up => {
       @catch_up()
       @screen.retain((_, shown) => shown.deadline >= @today)
@@ -79,25 +82,38 @@ fn World.take_step(edit self, step: Step) {
   }
 }
 
+// Finishes any round that has begun. One more is then enough.
 fn World.catch_up(edit self) {
-  if not @feed.is_behind(@state) { return }
-  for name in @feed.begin_round(@state, @today) else panic("Ann hasn't left") {
-    notice = @feed.notice_for(name, @state, @today) else continue
-    for line in notice.lines() {
-      match line.words().list() {
-        ["ELIGIBLE" | "UNCERTAIN", call, date, ..] => {
-          deadline = facts.parse_date(date)
-          expect deadline >= @today
-          @screen[call] = Shown { deadline, questions: [] }
-        }
-        ["ASK", call, fact, ..] => @screen[call].questions.push(fact)
-        ["DROP", call, _] => _ = @screen.swap_remove(call)
-        else => panic("that isn't a notice")
-      }
-    }
+  while not @round.is_empty() { @send_one() }
+  @send_one()
+  while not @round.is_empty() { @send_one() }
+  expect not @feed.is_behind(@state)
+}
+
+fn World.send_one(edit self) {
+  if @round.is_empty() and @feed.is_behind(@state) {
+    @round = @feed.begin_round(@state, @today) else panic("Ann hasn't left")
   }
 
-  expect not @feed.is_behind(@state)
+  if @round.is_empty() { return }
+  name = @round.remove(0)
+  notice = @feed.notice_for(name, @state, @today) else return
+  for line in notice.lines() {
+    match line.words().list() {
+      ["ELIGIBLE", call, date, "T"] => @show(call, date, 0)
+      ["UNCERTAIN", call, date, count, "T"] =>
+        @show(call, date, count.to_int() else panic("that isn't a count"))
+      ["ASK", call, fact, "flag", "?"] => @screen[call].questions.push(fact)
+      ["DROP", call, _] => _ = @screen.swap_remove(call)
+      else => panic("that isn't a notice")
+    }
+  }
+}
+
+fn World.show(edit self, call: Str, date: Str, announced: Int) {
+  deadline = facts.parse_date(date)
+  expect deadline >= @today
+  @screen[call] = Shown { deadline, announced, questions: [] }
 }
 
 fn World.expected_screen(self) -> Map<Text, Shown> {
@@ -111,7 +127,8 @@ fn World.expected_screen(self) -> Map<Text, Shown> {
     if call.rule == :needs_both and (x == false or y == false) { continue }
     if call.rule == :needs_either and x == false and y == false { continue }
     is_sure = call.rule == :anyone or (call.rule == :needs_either and (x == true or y == true))
-    screen[name] = Shown { deadline: call.deadline, questions: if is_sure { [] } else { missing } }
+    questions: List<Text> = if is_sure { [] } else { missing }
+    screen[name] = Shown { deadline: call.deadline, announced: questions.size, questions }
   }
 
   screen
@@ -131,4 +148,33 @@ test "once it has caught up, a client shows just the open calls that are for it"
 
 test "a call is dropped if it was replaced by one that closed before the feed looked" {
   run_steps([:publish(:a, :all, :anyone, 2), :catch_up, :publish(:a, :all, :anyone, 0), :next_day])
+}
+
+test "a client is still right after a long run" (steps: [Step; 60]) { run_steps(steps) }
+
+test "nothing that happens partway through a round is missed" {
+  changes: List<Step> = [
+    :publish(:a, :all, :needs_either, 1),
+    :publish(:b, :law, :anyone, 0),
+    :withdraw(:a),
+    :withdraw(:b),
+    :answer(:x, none),
+    :answer(:y, false),
+    :interest(:law),
+    :next_day,
+    :send_one,
+  ]
+  for first in changes {
+    for second in changes {
+      run_steps([
+        :publish(:a, :art, :needs_both, 0),
+        :publish(:b, :all, :needs_both, 1),
+        :catch_up,
+        :answer(:x, true),
+        :send_one,
+        first,
+        second,
+      ])
+    }
+  }
 }
