@@ -32,17 +32,17 @@ pub fn edit_profile(edit state: State, id: ResearcherId, change: ProfileEdit) {
   match change {
     :set_interests(topics) => {
       state.check_topics(topics)
-      state.profile_to_edit(id).interests = topics
+      state.update_profile(id, profile => profile.interests = topics)
     }
     :set_answer(name, text) => {
       answer = state.fact(name).kind.parse_answer(text)
-      state.profile_to_edit(id).answers[name] = answer
+      state.update_profile(id, profile => profile.answers[name] = answer)
     }
     :forget_answer(name) => {
       _ = state.fact(name)  // Otherwise a misspelled name would seem to have been forgotten.
-      _ = state.profile_to_edit(id).answers.swap_remove(name)
+      state.update_profile(id, profile => _ = profile.answers.swap_remove(name))
     }
-    :set_breaks(list) => state.profile_to_edit(id).breaks = list
+    :set_breaks(list) => state.update_profile(id, profile => profile.breaks = list)
   }
 }
 

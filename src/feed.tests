@@ -62,15 +62,15 @@ fn World.take_step(edit self, step: Step) {
     :withdraw(slot) => if @calls.swap_remove(slot.name) is not none { @state.withdraw(slot.name) }
     :answer(flag, some(answer)) => {
       @answers[flag.name] = answer
-      @state.profile_to_edit(ann()).answers[flag.name] = Int(answer)
+      @state.update_profile(ann(), profile => profile.answers[flag.name] = Int(answer))
     }
     :answer(flag, none) => {
       _ = @answers.swap_remove(flag.name)
-      _ = @state.profile_to_edit(ann()).answers.swap_remove(flag.name)
+      @state.update_profile(ann(), profile => _ = profile.answers.swap_remove(flag.name))
     }
     :interest(topic) => {
       @interest = topic
-      @state.profile_to_edit(ann()).interests = names.parse_topics(topic.name)
+      @state.update_profile(ann(), profile => profile.interests = names.parse_topics(topic.name))
     }
     :next_day => @today = @today.plus_days(1) else panic("too late")
     :send_one => @send_one()

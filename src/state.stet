@@ -43,15 +43,51 @@ pub fn State.new() -> State { State {} }
 pub const database = saved_state.Database<State>.new()
 
 pub State is saved_state.Stored {
-  // This runs after every change, and nothing is saved if a rule is broken.
+  // These are proved for every change that the program can make. They also run after each one, and
+  // nothing is saved if a rule is broken.
   fn rules(before: State, after: State, edit tx: saved_state.Tx) {
     // Answers are saved as numbers, so under another kind they would mean something else.
     kinds_are_fixed = after.facts.all_changes(
       before.facts,
       (_, old_fact, new_fact) => old_fact is none or old_fact?.kind == new_fact?.kind,
     )
-    tx.guard_rule("a fact is never removed, and its kind never changes", kinds_are_fixed)
+    kept_kinds =
+      tx.keeps_rule("a fact is never removed, and its kind never changes", kinds_are_fixed)
+    proved require kept_kinds
+
+    // An answer outside its kind would fail every test, and so exclude its owner.
+    answers_fit = after.profiles.all_changes(before.profiles, (_, old_profile, new_profile) => {
+      profile = new_profile else return true
+      profile.answers.all((name, answer) => {
+        (old_profile is some(earlier) and earlier.answers.get(name) == answer)
+          or after.is_answer_to(name, answer)
+      })
+    })
+
+    kept_answers = tx.keeps_rule("an answer is of its fact's kind", answers_fit)
+    proved require kept_answers
+
+    is_judged_at_deadline = after.calls.all_changes(before.calls, (_, _, new_call) => {
+      new_call is not some(call) or call.criteria.deadline == call.posting.deadline.day_number()
+    })
+
+    kept_deadlines = tx.keeps_rule("a call is judged at its own deadline", is_judged_at_deadline)
+    proved require kept_deadlines
+
+    // A feed only looks when the version moves, and only at calls whose serial is new to it.
+    feeds_will_notice = after.calls_version >= before.calls_version
+      and after.calls.all_changes(before.calls, (_, _, new_call) => {
+        serial = new_call?.serial else after.calls_version
+        before.calls_version < serial <= after.calls_version
+      })
+
+    kept_versions = tx.keeps_rule("each change to a call has a new version", feeds_will_notice)
+    proved require kept_versions
   }
+}
+
+fn State.is_answer_to(self, name: Name, answer: Int) -> Bool {
+  @facts.get(name) is some(fact) and fact.kind.answers().low <= answer <= fact.kind.answers().high
 }
 
 // ## Topics
@@ -109,9 +145,8 @@ pub fn State.profile(self, id: ResearcherId) -> Profile {
   @profiles.get(id) else fail rejection.wrong_token()
 }
 
-pub fn State.profile_to_edit(edit self, id: ResearcherId) -> edit Profile fails Rejection {
-  edit profile = @profiles.get_to_edit(id) else fail rejection.wrong_token()
-  profile
+pub fn State.update_profile(edit self, id: ResearcherId, change: fn(edit Profile)) {
+  if not @profiles.update(id, change) { fail rejection.wrong_token() }
 }
 
 pub fn State.remove_profile(edit self, id: ResearcherId) { @profiles.remove(id) }

@@ -1,9 +1,15 @@
 const today: time.Date = time.Date { year: 2027, month: 3, day: 1 }
 
-// Returns whether the rules allow this edit, to a State that has the flag "clinical".
+// Returns whether the rules allow this edit, to a State that has the flag "clinical" and the call
+// "travel".
 fn is_allowed(make_edit: fn(edit State)) -> Bool {
   var before = State.new()
   before.facts.put("clinical", Fact { kind: :flag, question: "Clinical?" })
+  before.publish(
+    "travel",
+    Posting { deadline: today, topics: [], title: "T", conditions: "anyone" },
+    today,
+  )
 
   var after = copy before, tx = saved_state.fake_tx("", Moment.epoch())
   make_edit(edit after)
@@ -23,6 +29,36 @@ test "no change can remove a fact or alter its kind" {
   }))
 
   expect not is_allowed(state => state.facts.remove("clinical"))
+}
+
+test "no change can save an answer that its fact doesn't allow" {
+  (fact, answer, is_valid) = each(
+    ("clinical", 0, true),
+    ("clinical", 1, true),
+    ("clinical", 2, false),
+    ("clinical", -1, false),
+    ("papers", 0, false),
+  )
+  var profile = Profile {}
+  profile.answers[fact] = answer
+  expect is_allowed(state => state.profiles.put(ResearcherId("ann"), profile)) == is_valid
+}
+
+// Replaces "travel" with a call that's listed for this day of the month, and judged at the first.
+fn State.amend(edit self, version: Int, serial: Int, day: Int) {
+  call = @call("travel") else panic("it's been published")
+  posting = Posting { ..call.posting, title: "Amended", deadline: today.with_day(day) }
+  @calls_version = version
+  @calls.put("travel", Frozen.of(Call { serial, posting, criteria: call.criteria }))
+}
+
+test "no change can have a call judged on another day, or hide it from the feeds" {
+  expect is_allowed(state => state.amend(version: 2, serial: 2, day: 1))
+  expect not is_allowed(state => state.amend(version: 2, serial: 2, day: 2))
+  expect not is_allowed(state => state.amend(version: 2, serial: 1, day: 1))
+  expect not is_allowed(state => state.amend(version: 1, serial: 2, day: 1))
+  expect not is_allowed(state => state.calls.remove("travel"))
+  expect not is_allowed(state => state.calls_version = 0)
 }
 
 test "a call that has closed doesn't count against the quota" {
