@@ -49,9 +49,9 @@ pub fn edit_profile(edit state: State, id: ResearcherId, change: ProfileEdit) {
 pub fn describe_profile(state: State, id: ResearcherId) -> List<Text> {
   profile = state.profile(id)
   var lines: List<Text> = ["INTERESTS {names.describe_topics(profile.interests)}"]
-  for name in profile.answers.keys().sorted() {
-    lines.push("SET {name} {state.fact(name).kind.describe_answer(profile.answers[name])}")
-  }
+  lines.append(profile.answers.keys().sorted().map(name => {
+    "SET {name} {state.fact(name).kind.describe_answer(profile.answers[name])}"
+  }))
 
   if profile.breaks is some(list) { lines.push("SET breaks {profiles.describe_breaks(list)}") }
   lines

@@ -16,7 +16,7 @@ const breaks_question =
 data Standing { serial: Int, verdict: Verdict? }
 
 pub type Feed {
-  researcher: ResearcherId,
+  pub readonly researcher: ResearcherId,
   profile: Profile = Profile {},
   calls_version: Int? = none,  // none until the first round
   standings: Map<Name, Standing> = Map(),
@@ -79,9 +79,15 @@ pub fn Feed.begin_round(edit self, state: State, today: time.Date) -> List<Name>
   has_new_profile = profile != @profile
   @profile = profile
   @calls_version = state.calls_version
+  @calls_due(state.open_calls(today), has_new_profile)
+}
+
+fn Feed.calls_due(self, open: [(Name, Frozen<Call>)], has_new_profile: Bool) -> List<Name> {
+  claim every (name, call) in open {
+    result.has(name) or (not has_new_profile and @standings.get(name)?.serial == call.serial)
+  }
 
   var due = List<Name>(), still_open = 0
-  open = state.open_calls(today)
   for done, (name, call) in open {
     invariant every seen in open[..done] {
       due.has(seen.0) or (not has_new_profile and @standings.get(seen.0)?.serial == seen.1.serial)
@@ -93,8 +99,8 @@ pub fn Feed.begin_round(edit self, state: State, today: time.Date) -> List<Name>
   }
 
   if still_open == @standings.size { return due }
-  ended =
-    @standings.keys().filter(name => not (state.call(name) is some(call) and call.is_open(today)))
+  open_names = Set.of(open.map(((name, _)) => name))
+  ended = @standings.keys().filter(name => not open_names.has(name))
   ended + due
 }
 

@@ -4,6 +4,7 @@ import server/saved_state
 import server/store
 import ./calls { Call, Posting }
 import ./conditions
+import ./eligibility { Criteria }
 import ./facts { Fact }
 import ./names { Name }
 import ./profiles { Profile }
@@ -102,8 +103,8 @@ pub fn State.topic_names(self) -> List<Name> { @topics.all().keys() }
 
 // A misspelled topic would keep a call from people without anyone noticing.
 pub fn State.check_topics(self, topics: [Name]) {
-  for topic in topics {
-    if not @topics.has(topic) { fail rejection.unknown("topic", topic) }
+  if topics.first_where(topic => not @topics.has(topic)) is some(unknown) {
+    fail rejection.unknown("topic", unknown)
   }
 }
 
@@ -124,8 +125,10 @@ pub fn State.define_fact(edit self, name: Name, take fact: Fact) {
 
 pub spec fn State.find_fact(self, name: Name) -> Fact? { @facts.row(name) }
 
-pub fn State.fact(self, name: Name) -> Fact {
-  @facts.get(name) else fail rejection.unknown("fact", name)
+pub fn State.fact(self, name: Name) -> Fact { fact_in(@facts, name) }
+
+fn fact_in(known: store.Table<Name, Fact>, name: Name) -> Fact {
+  known.get(name) else fail rejection.unknown("fact", name)
 }
 
 pub fn State.all_facts(self) -> List<(Name, Fact)> { @facts.all().to_list() }
@@ -151,6 +154,13 @@ pub fn State.update_profile(edit self, id: ResearcherId, change: fn(edit Profile
 
 pub fn State.remove_profile(edit self, id: ResearcherId) { @profiles.remove(id) }
 
+// Whether two states are the same, apart from this researcher's profile.
+pub spec fn State.differs_only_in(self, id: ResearcherId, other: State) -> Bool {
+  identical(self, State { ..other, profiles: @profiles })
+    and @profiles.size() == other.profiles.size()
+    and @profiles.differs_only_at(other.profiles, id)
+}
+
 // ## Calls
 
 pub fn State.publish(edit self, name: Name, take posting: Posting, today: time.Date) {
@@ -160,7 +170,7 @@ pub fn State.publish(edit self, name: Name, take posting: Posting, today: time.D
 
   if posting.deadline < today { fail rejection.invalid("that deadline has passed") }
   @check_topics(posting.topics)
-  criteria = conditions.parse(posting.conditions, posting.deadline, fact => @fact(fact).kind)
+  criteria = criteria_of(posting, @facts)
   check_room(
     @calls.all_by(it => it.deadline).from(today.day_number()).count(),
     max_open_calls,
@@ -169,6 +179,11 @@ pub fn State.publish(edit self, name: Name, take posting: Posting, today: time.D
 
   @calls_version += 1
   @calls.insert(name, Frozen.of(Call { serial: @calls_version, posting, criteria }))
+}
+
+// This is given only the facts, so that the proof of privacy needn't look inside the parser.
+fn criteria_of(posting: Posting, known: store.Table<Name, Fact>) -> Criteria {
+  conditions.parse(posting.conditions, posting.deadline, name => fact_in(known, name).kind)
 }
 
 pub fn State.withdraw(edit self, name: Name) {
