@@ -20,6 +20,11 @@ pub fn run_query(state: State, query: Query, today: time.Date) -> List<Text> {
 }
 
 pub fn run_staff_command(edit state: State, command: StaffCommand, today: time.Date) {
+  // Staff can't change a profile.
+  claim every id: ResearcherId {
+    identical(state.find_profile(id), (old state).find_profile(id))
+  }
+
   match command {
     :add_topic(name) => state.add_topic(name)
     :define_fact(name, fact) => state.define_fact(name, fact)
@@ -29,6 +34,9 @@ pub fn run_staff_command(edit state: State, command: StaffCommand, today: time.D
 }
 
 pub fn edit_profile(edit state: State, id: ResearcherId, change: ProfileEdit) {
+  // It changes nothing but this researcher's profile.
+  claim state.differs_only_in(id, old state)
+
   match change {
     :set_interests(topics) => {
       state.check_topics(topics)

@@ -9,9 +9,17 @@ import tasks
 import server/config
 import server/listener
 import server/saved_state
+import ./feed { Feed }
 import ./privacy
-import ./state { database }
+import ./session { Session }
+import ./state { database, State }
 import ./talk
+
+// Nothing gets round the claims of `Session.respond`, on who may do what.
+claim never uses saved_state.Database.change except [Session.respond]
+claim never uses State.profile except [Session.respond]
+claim never uses Feed.new except [Session.respond]
+claim never uses State.find_profile except [Feed.is_behind, Feed.begin_round]
 
 data Options is cli.Cli {
   listen: net.Address,  // where clients connect

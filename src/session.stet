@@ -11,7 +11,7 @@ import ./commands
 import ./feed { Feed }
 import ./protocol { Request, ResearcherRequest, SignIn }
 import ./rejection { Rejection }
-import ./state { database, ResearcherId }
+import ./state { database, ResearcherId, State }
 
 // Anyone may join, so this keeps one address from using up the room for profiles in a day.
 const joins = rate.Rate { name: "joins", n: 10_000, per: 24h }
@@ -32,6 +32,31 @@ pub fn Session.respond(
   connection: listener.Connection,
   staff_tokens: config.Tokens,
 ) -> Text {
+  // A connection gets its role once, from a staff token, its profile's token or a new profile.
+  claim @role == old @role
+    or (old @role is :guest and match (request, @role) {
+      (:sign_in(:staff(token)), :staff) => any auth_throttle.verify_token_text(
+        _, checked, _,
+      ) returned :valid(_) {
+        checked == token
+      }
+      (:sign_in(:log_in(token)), :researcher(id)) => id == ResearcherId(rules.hash_key(token))
+      (:sign_in(:join), :researcher(id)) => State.add_profile(_, id) returned _
+      else => false
+    })
+
+  // Only staff change the topics, the facts and the calls.
+  claim before State.add_topic { old @role is :staff }
+  claim before State.define_fact { old @role is :staff }
+  claim before State.publish { old @role is :staff }
+  claim before State.withdraw { old @role is :staff }
+
+  // A profile is only shown, changed, removed or followed for its owner.
+  claim before State.profile(_, id) { old @role == :researcher(id) }
+  claim before State.update_profile(_, id, _) { old @role == :researcher(id) }
+  claim before State.remove_profile(_, id) { old @role == :researcher(id) }
+  claim before Feed.new(id) { old @role == :researcher(id) }
+
   // The researcher may have left since signing in, on this connection or another.
   if @role is :researcher(id) and not database.state().has_profile(id) {
     fail rejection.wrong_token()
