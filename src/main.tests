@@ -1,7 +1,9 @@
 // These tests run the real main on a simulated network, disk and clock. Each begins on 2027-03-01.
 import tasks
+import server/rules
 import server/scenarios {
-  checkpoint, move_clock, power_loss, send_sigterm, start, wait, write_bytes,
+  checkpoint, count_files_containing, move_clock, power_loss, send_sigterm, start, wait,
+  write_bytes,
 }
 
 with scenarios
@@ -211,6 +213,29 @@ test "answers that are given at once on two connections are both kept" {
     })
 
     expect send("desk", "PROFILE") == "OK 3\nINTERESTS all\nSET clinical no\nSET papers 3"
+  })
+}
+
+test "breaks that are forgotten are unknown again, and not none" {
+  with_office(() => {
+    _ = subscribe("ann", ["SET clinical yes", "SET doctorate 2015-01-01", "SET breaks none"])
+    expect send("office", fellowship) == "OK"
+    expect send("ann", "FORGET breaks")
+      == "OK\nUNCERTAIN fellowship 2027-10-14 1 Fellowship\n{ask_breaks}"
+  })
+}
+
+test "an answer that's given while leaving doesn't bring the profile back" {
+  with_office(() => {
+    token = join("desk")
+    expect send("laptop", "LOGIN {token}") == "OK"
+    (left, answered) = simulate(only: [], () => {
+      tasks.all(() => send("desk", "LEAVE"), () => send("laptop", "SET clinical no"))
+    })
+
+    expect left == "OK"
+    expect answered == "OK" or answered == "ERR token that token isn't valid"
+    expect send("phone", "LOGIN {token}") == "ERR token that token isn't valid"
   })
 }
 
@@ -441,5 +466,159 @@ test "a subscriber who stops reading holds up nobody, and misses nothing" {
     }
 
     expect receive("slow") == notices.join("\n")
+  })
+}
+
+// ## Failures
+
+// Whether the reply to a write told the truth. After no reply, or `ERR unsure`, either is allowed.
+fn is_honest(reply: Str, was_saved: Bool) -> Bool {
+  if reply == "OK" { return was_saved }
+  if reply.starts_with("ERR") and not reply.starts_with("ERR unsure") { return not was_saved }
+  true
+}
+
+test "whatever fails, a token that's been given out works" {
+  with_server(() => {
+    reply = simulate(() => send("ann", "JOIN"))
+    if reply.strip_prefix("OK ") is some(token) { expect send("after", "LOGIN {token}") == "OK" }
+  })
+}
+
+test "whatever fails, a confirmed answer is kept and a refused one isn't" {
+  with_office(() => {
+    token = join("ann")
+    expect send("ann", "SET papers 2") == "OK"
+    reply = simulate(() => send("ann", "SET papers 3"))
+
+    profile = send("after", "LOGIN {token}\nPROFILE")
+    was_saved = profile.ends_with("3")
+    expect profile == "OK\nOK 2\nINTERESTS all\nSET papers {if was_saved { 3 } else { 2 }}"
+    expect is_honest(reply, was_saved)
+  })
+}
+
+test "whatever fails, someone who's told that they've left has left" {
+  with_server(() => {
+    token = join("ann")
+    reply = simulate(() => send("ann", "LEAVE"))
+    expect is_honest(reply, was_saved: send("after", "LOGIN {token}").starts_with("ERR token"))
+  })
+}
+
+test "whatever fails, a subscriber hears of a saved call unless cut off, and never of an unsaved one" {
+  with_server(() => {
+    token = subscribe("ann", [])
+    reply = simulate(() => send("office", "PUBLISH a 2027-10-14 all A | anyone"))
+
+    sign_in_staff("after")
+    was_saved = send("after", "CALLS") != "OK 0"
+    expect is_honest(reply, was_saved)
+
+    notice = if was_saved { "ELIGIBLE a 2027-10-14 A\n" } else { "" }
+    heard = write_bytes("ann", "", 1s)
+    if heard.bytes().contains("ELIGIBLE") or not heard.is_closed() {
+      expect heard.bytes().utf8_lossy().trim_suffix("BYE shutdown\n") == notice
+    }
+
+    expect send("again", "LOGIN {token}\nSUBSCRIBE\nPING") == "OK\nOK\n{notice}OK"
+  })
+}
+
+// ## Privacy
+//
+// privacy.stet covers the functions that make the replies. This covers what's really sent.
+
+const secret_requests: List<Text> = [
+  "SET clinical yes",
+  "SET clinical no",
+  "SET papers 7",
+  "SET post other",
+  "SET doctorate 2015-01-01",
+  "SET breaks 2016-01-01..2022-01-01",
+  "INTERESTS art",
+  "FORGET clinical",
+  "SUBSCRIBE",
+]
+
+const outsider_requests: List<Text> = [
+  "TOPICS",
+  "FACTS",
+  "CALLS",
+  "TOPIC art",
+  "DEFINE clinical flag Clinical?",
+  "DEFINE papers flag Any papers?",
+  fellowship,
+  "SHOW fellowship",
+  "PROFILE",
+  "SUBSCRIBE",
+  "SET clinical yes",
+  "SET papers 7",
+  "SET post dean",
+  "SET breaks none",
+  "FORGET papers",
+  "INTERESTS art,biology",
+  "WITHDRAW fellowship",
+]
+
+// Ann makes a request before each of the others', if she has a secret.
+fn heard_by_outsiders(picks: [(u8, u8)], has_secret: Bool) -> List<Text> {
+  var heard = List<Text>()
+  with_office(() => {
+    for name in ["ann", "bob"] { _ = join(name) }
+    for (secret, request) in picks {
+      if has_secret {
+        expect send("ann", secret_requests[Int(secret) % secret_requests.size]).contains("OK")
+      }
+
+      heard.append(ask_outsiders(outsider_requests[Int(request) % outsider_requests.size]))
+    }
+
+    for request in outsider_requests { heard.append(ask_outsiders(request)) }
+  })
+
+  heard
+}
+
+fn ask_outsiders(request: Str) -> List<Text> {
+  ["office", "bob", "guest"].map(name => send(name, request))
+}
+
+test "nothing that anyone else is sent depends on Ann's profile" (picks: [(u8, u8); 8]) {
+  expect heard_by_outsiders(picks, has_secret: true) == heard_by_outsiders(picks, has_secret: false)
+}
+
+test "neither a token nor an answer is logged, and a token isn't saved" {
+  with_office(() => {
+    since = checkpoint()
+    token = join("desk")
+    send_all("laptop", ["LOGIN {token}", "SET papers 424242"])
+    expect send("laptop", "SET post 424242").starts_with("ERR invalid")
+    for secret in [token[..], staff_token, "424242"] { expect not since.was_logged(secret) }
+    for secret in [token[..], staff_token] { expect count_files_containing(secret) == 0 }
+  })
+}
+
+test "a profile is erased from the files within a day of leaving" {
+  with_office(() => {
+    id = rules.hash_key(join("ann"))
+    send_all("ann", ["SET clinical yes", "LEAVE"])
+    expect count_files_containing(id) > 0
+
+    wait(24h)
+    expect count_files_containing(id) == 0
+  })
+}
+
+test "a token that's nearly right, or the hash that's saved, opens nothing" {
+  with_server(() => {
+    token = join("ann")
+    (command, right) = each(("STAFF", staff_token), ("LOGIN", token[..]))
+    guesses: List<Text> = [right.first_bytes(31), "{right}0", rules.hash_key(right)]
+    for guess in guesses {
+      expect last_words(guess, "{command} {guess}\n") == "ERR token that token isn't valid\n"
+    }
+
+    expect send("owner", "{command} {right}") == "OK"
   })
 }
