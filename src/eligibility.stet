@@ -292,6 +292,7 @@ pub proof fn answering_settles(criteria: Criteria, profile: Profile, later: Prof
   if bounds_for(criteria, profile) returns wide
       and bounds_for(criteria, later) returns narrow
       and logic.reduce(criteria.condition, wide) returns remaining {
+    // Answers only narrow the bounds, so what remained still means what the whole condition does.
     prove every at in 0..criteria.measures.size {
       wide[at].low <= narrow[at].low <= narrow[at].high <= wide[at].high
     } by {
@@ -323,9 +324,10 @@ pub proof fn answering_settles(criteria: Criteria, profile: Profile, later: Prof
         prove is_known(later, measure)
       }
 
-      prove logic.has_values(narrow)
+      // Every measure that remained is now known, so all worlds agree, and `reduce` sees that.
       prove logic.is_always(criteria.condition, narrow, true)
         or logic.is_always(criteria.condition, narrow, false)
+      prove logic.has_values(narrow)
       prove if logic.reduce(criteria.condition, narrow) returns rest { rest is :settled(_) }
     }
   }

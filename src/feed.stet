@@ -88,11 +88,7 @@ fn Feed.calls_due(self, open: [(Name, Frozen<Call>)], has_new_profile: Bool) -> 
   }
 
   var due = List<Name>(), still_open = 0
-  for done, (name, call) in open {
-    invariant every seen in open[..done] {
-      due.has(seen.0) or (not has_new_profile and @standings.get(seen.0)?.serial == seen.1.serial)
-    }
-
+  for (name, call) in open {
     serial = @standings.get(name)?.serial
     if serial is not none { still_open += 1 }
     if has_new_profile or serial != call.serial { due.push(name) }

@@ -271,9 +271,7 @@ fn cuts_of(condition: Condition, bounds: [Range]) -> List<Cut> {
     test.list_cuts(bounds, edit cuts)
   }
 
-  prove has_all_cuts(cuts, condition, bounds)
   cuts.sort_by(cut => (cut.measure, cut.at))
-  prove has_all_cuts(cuts, condition, bounds)
   cuts.dedup()
   cuts
 }
@@ -283,14 +281,7 @@ fn Test.list_cuts(self, bounds: [Range], edit cuts: List<Cut>) {
     if (old cuts).has(cut) or (is_edge(self, cut) and is_inside(cut, bounds)) { cuts.has(cut) }
   }
 
-  for done, range in @accepted {
-    invariant every cut in old cuts { cuts.has(cut) }
-    invariant every cut: Cut {
-      if is_edge(Test { ..self, accepted: @accepted[..done] }, cut) and is_inside(cut, bounds) {
-        cuts.has(cut)
-      }
-    }
-
+  for range in @accepted {
     below = Cut { measure: @measure, at: range.low }
     above = Cut { measure: @measure, at: range.high + 1 }
     if below.divides(bounds) { cuts.push(below) }

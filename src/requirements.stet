@@ -135,11 +135,6 @@ pub proof fn verdict_follows_requirement(
       :uncertain(_) => true
     }
   }
-
-  if translate(requirement, deadline) returns criteria {
-    prove eligibility.completes(truth, profile, criteria)
-    prove eligibility.qualifies(truth, criteria) == meets(truth, requirement, deadline)
-  }
 }
 
 // ## Translating

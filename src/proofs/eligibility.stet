@@ -53,7 +53,6 @@ proof fn times_for_any_breaks(date: Int, deadline: DayNumber) {
       spec gap = Break { first: date + days + 1, last: deadline }
       breaks.none_away([gap], date, date + days)
       breaks.all_away([gap], date + days, deadline)
-      time_is_possible(date, [gap], date, none, deadline)
     }
   }
 }
@@ -88,9 +87,5 @@ proof fn answer_narrows(
   if measure is :days_since_less_breaks(fact) {
     spec date = later.answers.get(fact)
     time_is_possible(date else deadline, later.breaks else [], date, later.breaks, deadline)
-    prove is_possible_time(narrow.low, date, later.breaks, deadline)
-    prove is_possible_time(narrow.high, date, later.breaks, deadline)
-    prove is_possible_time(narrow.low, profile.answers.get(fact), profile.breaks, deadline)
-    prove is_possible_time(narrow.high, profile.answers.get(fact), profile.breaks, deadline)
   }
 }

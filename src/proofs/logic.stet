@@ -175,7 +175,6 @@ proof fn can_be(condition: Condition, bounds: [Range], truth: Bool) {
 
   spec world = range_list(0, bounds.size).map(at => value_for(condition, at, bounds[at], truth))
   values_decide(condition, bounds, world, truth)
-  prove is_possible(world, bounds)
 }
 
 proof fn can_go_either_way(condition: Condition, bounds: [Range]) {
@@ -216,21 +215,4 @@ pub proof fn known_measures_decide(condition: Condition, bounds: [Range]) {
   claim if are_known {
     is_always(condition, bounds, true) or is_always(condition, bounds, false)
   }
-
-  if are_known {
-    spec lowest = bounds.map(range => range.low)
-    prove every world: [Int] {
-      if is_possible(world, bounds) { holds(condition, world) == holds(condition, lowest) }
-    } by {
-      other_measures_are_ignored(condition, world, lowest)
-    }
-  }
-}
-
-pub proof fn other_measures_are_ignored(condition: Condition, world: [Int], other: [Int]) {
-  require every at: Int {
-    if depends_on(condition, at) { world.get(at) == other.get(at) }
-  }
-
-  claim holds(condition, world) == holds(condition, other)
 }
