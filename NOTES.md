@@ -21,9 +21,11 @@
 - Counting back to a day that the month lacks stops at its last day, so seven years before 29 February 2028 is 28 February 2021.
 - A call is of interest if it shares a topic with the researcher, or if either has `all`.
 - A time `less breaks` is weighed apart from other tests on the same date, and from other such times. So if one of those tests implies another, a question may be asked that couldn't change the verdict. That never excludes anyone.
+- If the date and the breaks are both missing, an open test `less breaks` asks for both. That's so even for one such as `>= 0`, which no break could change.
 - A call is refused if its deadline has passed, if it names an unknown topic, fact or choice, or if its tests plainly contradict each other.
 - A time is a whole number of years or months, up to 150 years, and can't be compared with `=` or `!=`. A number is from 0 to 1,000,000,000,000.
 - Topics and facts are never removed, and a fact's kind and choices never change. So give a list of choices an `other`.
+- Rewording a question sends no notice. The new words are used in the next one.
 - No notice is sent when a call closes. It keeps its name, and `SHOW` finds it, until it's withdrawn.
 - Each `SUBSCRIBE` sends the open calls again, soonest deadline first. The broker doesn't record who has read what.
 - A lost token can't be recovered, and its profile stays. Staff can't see profiles or verdicts.

@@ -7,7 +7,7 @@ A TCP server that sends each funding call only to the researchers who may be eli
     stet build
     STAFF_TOKENS=office:replace-with-a-random-token DATA=data tmp/main --listen 127.0.0.1:7000
 
-`STAFF_TOKENS` is a list of `name:token` with commas between them, and `DATA` is the folder that it saves to. It doesn't encrypt connections, so put a TLS tunnel in front of it before other machines use it.
+`STAFF_TOKENS` is a list of `name:token` with commas between them, and `DATA` is the folder that it saves to. It doesn't encrypt connections, so put a TLS tunnel in front of it before other machines use it. Clients of a tunnel share its address, so they share one limit on joins, and wrong staff tokens from a local address aren't slowed down. Make each staff token from 16 random bytes.
 
 Connect with any line client, such as `nc 127.0.0.1 7000`. Here `>` marks what you type. First, as staff:
 
@@ -90,15 +90,45 @@ Write `anyone`, or join tests with `and`, `or`, `not` and parentheses. Mixing `a
 Times are exact to the day, so seven years and one day fails `<= 7`. A date that's `none` or after the deadline fails every `since` test. So for "no grant in the last three years", write `not years since last_grant < 3`.
 
 ## What's proved, and what's tested
-These are proved of the function that assesses a profile, for any conditions once they've been parsed:
-- Nobody is found ineligible if the facts that they haven't given could make them eligible, and nobody is found eligible if those facts could rule them out.
+The proofs cover calls that return, so they don't rule out a panic. They take Stet's store, calendar and token check on trust.
+
+### Verdicts
+These are proved for any conditions, once their text has been read into a tree (src/requirements.stet, src/eligibility.stet):
+- Nobody is found ineligible if the facts that they haven't given could meet the conditions, and nobody is found eligible if those facts could fail them. That covers each comparison, `in`, `not`, `and`, `or`, counting years and months back from the deadline, and a missing date that turns out to be `none`.
 - The days deducted are exactly those after the date, and up to the deadline, that fall in at least one break.
-- Each question is for a missing fact that's tested in an unsettled part of the conditions.
-- An uncertain verdict has at least one question, so a full profile gets a definite one.
+- A flag, number, date or choice is read as it was written, and no valid one is refused.
 
-It's checked on every write that no fact is removed or changes its kind.
+Reading the text into that tree is only tested, by writing out generated conditions and reading them back. So are reading a list of breaks, that valid conditions are accepted, and that a request saves the call or the answer that was sent.
 
-The rest is only tested. That includes parsing conditions and answers, turning years into days, matching interests, sending the right notices, who may do what, and surviving crashes. So does the finer rule that a fact isn't asked for when every answer would give the same verdict, which has one exception in NOTES.md.
+### Questions
+- Each question is for a missing fact that's tested in an unsettled part of the conditions. In judging that, a fact or a time less breaks has exactly the values that the missing answers could give it.
+- An uncertain verdict has at least one question. Answering all of its questions gives a definite verdict, whatever the answers are and whatever else is missing.
+
+The finer rule, that a fact isn't asked for when every answer would give the same verdict, is only tested. It has two exceptions in NOTES.md.
+
+### Notices
+A subscriber is brought up to date in rounds. These are proved of each round (src/feed.stet, src/talk.stet):
+- It looks at every open call, except one that it has already judged while the profile hasn't changed.
+- An open call of interest with an eligible or uncertain verdict gets its `ELIGIBLE` line, or its `UNCERTAIN` line and an `ASK` for each question, unless the same notice already stands. No other call is offered.
+- If it finds that an offer no longer holds, it gives a `DROP`, unless the call has simply closed.
+- Each notice is handed to the connection.
+
+It's only tested that a round begins whenever one is needed, and that a client is right after many rounds, with changes in the middle of them. So are the reason in a `DROP`, the order of notices, and how a fact's kind is spelled.
+
+### Privacy and access
+- What a profile holds makes no difference to anyone else's reply, refusal or notice, or to what their writes save (src/privacy.stet). The proof covers the functions that make those, and a test compares what the running server sends. Neither covers timing. Nor is it hidden that all 200,000 places are taken.
+- A connection becomes staff only by a staff token, and a researcher only by that profile's token or by creating it (src/session.stet).
+- Only staff add topics, define facts, and publish or withdraw calls. A profile is only shown, changed, removed or subscribed to for its owner.
+
+It's only tested that those who may do something succeed, that tokens stay out of the log and the files, and that a profile is erased after `LEAVE`.
+
+### Saved data
+These are proved for every change, and checked again on each write (src/state.stet):
+- No fact is removed or changes its kind, and each answer that's saved is of its fact's kind.
+- A call is judged at the deadline that it's listed with.
+- Each change to a call gets a new version, which is what subscribers watch for.
+
+Surviving crashes and disk faults is only tested, as are parsing requests and the limits below.
 
 ## Limits
 A line has up to 8,192 bytes, and a title or a question 500. There can be 1,000 topics, 1,000 facts, 300 choices in a fact, 2,000 open calls, 200,000 researchers and 100 breaks in a profile. One address may join 10,000 times a day. A call's conditions can have 64 tests, nested 32 deep, and the facts that they test more than once can make 1,024 cases.
