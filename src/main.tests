@@ -24,6 +24,11 @@ fn send(connection: Str, request: Str) -> Text {
   write_bytes(connection, "{request}\n", 10s).bytes().utf8_lossy().trim_end()
 }
 
+// Like `send`, without the goodbye that a shutdown may add.
+fn reply_to(connection: Str, request: Str) -> Text {
+  send(connection, request).trim_suffix("BYE shutdown").trim_end()
+}
+
 fn receive(connection: Str) -> Text {
   write_bytes(connection, "", 1s).bytes().utf8_lossy().trim_end()
 }
@@ -311,7 +316,7 @@ test "the most deeply nested conditions can be read back after a restart" {
 // This runs many times, with a crash, a power loss or a disk fault at each step.
 test "whatever fails, a confirmed call is kept and a refused one isn't" {
   with_server(() => {
-    reply = simulate(() => send("office", "PUBLISH a 2027-10-14 all A | anyone"))
+    reply = simulate(() => reply_to("office", "PUBLISH a 2027-10-14 all A | anyone"))
 
     sign_in_staff("after")
     listing = send("after", "CALLS")
@@ -480,7 +485,7 @@ fn is_honest(reply: Str, was_saved: Bool) -> Bool {
 
 test "whatever fails, a token that's been given out works" {
   with_server(() => {
-    reply = simulate(() => send("ann", "JOIN"))
+    reply = simulate(() => reply_to("ann", "JOIN"))
     if reply.strip_prefix("OK ") is some(token) { expect send("after", "LOGIN {token}") == "OK" }
   })
 }
@@ -489,7 +494,7 @@ test "whatever fails, a confirmed answer is kept and a refused one isn't" {
   with_office(() => {
     token = join("ann")
     expect send("ann", "SET papers 2") == "OK"
-    reply = simulate(() => send("ann", "SET papers 3"))
+    reply = simulate(() => reply_to("ann", "SET papers 3"))
 
     profile = send("after", "LOGIN {token}\nPROFILE")
     was_saved = profile.ends_with("3")
@@ -501,15 +506,20 @@ test "whatever fails, a confirmed answer is kept and a refused one isn't" {
 test "whatever fails, someone who's told that they've left has left" {
   with_server(() => {
     token = join("ann")
-    reply = simulate(() => send("ann", "LEAVE"))
+    reply = simulate(() => reply_to("ann", "LEAVE"))
     expect is_honest(reply, was_saved: send("after", "LOGIN {token}").starts_with("ERR token"))
   })
 }
 
-test "whatever fails, a subscriber hears of a saved call unless cut off, and never of an unsaved one" {
+fn publish_a() -> Text { reply_to("office", "PUBLISH a 2027-10-14 all A | anyone") }
+
+fn check_subscriber_after(publish: fn() -> Text) {
   with_server(() => {
     token = subscribe("ann", [])
-    reply = simulate(() => send("office", "PUBLISH a 2027-10-14 all A | anyone"))
+    reply = publish()
+
+    // A write that got no answer may still be on its way to a slow disk.
+    if reply.is_empty() or reply.starts_with("ERR unsure") { wait(1m) }
 
     sign_in_staff("after")
     was_saved = send("after", "CALLS") != "OK 0"
@@ -523,6 +533,19 @@ test "whatever fails, a subscriber hears of a saved call unless cut off, and nev
 
     expect send("again", "LOGIN {token}\nSUBSCRIBE\nPING") == "OK\nOK\n{notice}OK"
   })
+}
+
+test "whatever fails, a subscriber gets a call that was saved, and never one that wasn't" {
+  check_subscriber_after(() => simulate(() => publish_a()))
+}
+
+test "a call that's saved after its connection was reset still reaches a subscriber" {
+  check_subscriber_after(
+    () => simulate(
+      replay: "random_fault(step, 1), random_fault(step, 2), random_fault(step, 7), order(4078161472), dice(214234)",
+      () => publish_a(),
+    )
+  )
 }
 
 // ## Privacy
