@@ -474,6 +474,23 @@ test "a subscriber who stops reading holds up nobody, and misses nothing" {
   })
 }
 
+test "a call that's withdrawn just as someone subscribes again is still dropped" {
+  with_server(() => {
+    expect send("office", "PUBLISH a 2027-04-01 all A | anyone") == "OK"
+    for i in 0..200 {
+      expect send("office", "PUBLISH c{i} 2027-05-01 all {"x".repeat(500)} | anyone") == "OK"
+    }
+
+    // Ann stops reading, so her second request is still waiting when the call is withdrawn.
+    _ = join("ann")
+    before = write_bytes("ann", "SUBSCRIBE\nSUBSCRIBE\n", 0s).bytes().utf8_lossy()
+    expect send("office", "WITHDRAW a") == "OK"
+    heard = before + receive("ann")
+    expect heard.lines().filter(line => line.words().has("a"))
+      == ["ELIGIBLE a 2027-04-01 A", "DROP a withdrawn"]
+  })
+}
+
 // ## Failures
 
 // Whether the reply to a write told the truth. After no reply, or `ERR unsure`, either is allowed.
