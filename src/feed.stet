@@ -26,6 +26,12 @@ pub fn Feed.new(researcher: ResearcherId) -> Feed { Feed { researcher } }
 
 // ## What a subscriber is owed
 
+// The serial of the call that the client has been offered under this name, and still holds.
+pub spec fn Feed.offered(self, name: Name) -> Int? {
+  standing = try @standings.get(name)
+  if standing.verdict is some(:eligible | :uncertain(_)) { standing.serial } else { none }
+}
+
 spec fn is_for(call: Call, profile: Profile, today: time.Date) -> Bool {
   topics = call.posting.topics
   today <= call.posting.deadline

@@ -9,6 +9,7 @@ import server/rate
 import server/rules
 import ./commands
 import ./feed { Feed }
+import ./names { Name }
 import ./protocol { Request, ResearcherRequest, SignIn }
 import ./rejection { Rejection }
 import ./state { database, ResearcherId, State }
@@ -56,6 +57,11 @@ pub fn Session.respond(
   claim before State.update_profile(_, id, _) { old @role == :researcher(id) }
   claim before State.remove_profile(_, id) { old @role == :researcher(id) }
   claim before Feed.new(id) { old @role == :researcher(id) }
+
+  // No request makes the feed forget an offer, which it may yet have to take back.
+  claim if old @feed is some(earlier) {
+    @feed is some(later) and every name: Name { later.offered(name) == earlier.offered(name) }
+  }
 
   // The researcher may have left since signing in, on this connection or another.
   if @role is :researcher(id) and not database.state().has_profile(id) {
