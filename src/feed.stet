@@ -13,12 +13,12 @@ const breaks_question =
   "breaks periods Which career breaks have you had, or will you have by the deadline?"
 
 // `verdict` is none if the call is outside the researcher's interests.
-data Standing { serial: Int, verdict: Verdict? }
+data Standing { serial: Int, verdict: Verdict?, must_repeat: Bool = false }
 
 pub type Feed {
   pub readonly researcher: ResearcherId,
   profile: Profile = Profile {},
-  calls_version: Int? = none,  // none until the first round
+  calls_version: Int? = none,  // none until the first round after a SUBSCRIBE
   standings: Map<Name, Standing> = Map(),
 }
 
@@ -59,6 +59,14 @@ spec fn ask_line(call: Name, question: Question, state: State) -> [u8] {
 
 // ## Catching up
 
+// Has the next round offer every call again.
+pub fn Feed.repeat_offers(edit self) {
+  claim every name: Name { @offered(name) == (old self).offered(name) }
+
+  @calls_version = none
+  for _, edit standing in @standings { standing.must_repeat = true }
+}
+
 pub fn Feed.is_behind(self, state: State) -> Bool {
   @calls_version != state.calls_version or state.find_profile(@researcher) != @profile
 }
@@ -82,22 +90,22 @@ pub fn Feed.begin_round(edit self, state: State, today: time.Date) -> List<Name>
   }
 
   profile = try state.find_profile(@researcher)
-  has_new_profile = profile != @profile
+  are_all_due = @calls_version is none or profile != @profile
   @profile = profile
   @calls_version = state.calls_version
-  @calls_due(state.open_calls(today), has_new_profile)
+  @calls_due(state.open_calls(today), are_all_due)
 }
 
-fn Feed.calls_due(self, open: [(Name, Frozen<Call>)], has_new_profile: Bool) -> List<Name> {
+fn Feed.calls_due(self, open: [(Name, Frozen<Call>)], are_all_due: Bool) -> List<Name> {
   claim every (name, call) in open {
-    result.has(name) or (not has_new_profile and @standings.get(name)?.serial == call.serial)
+    result.has(name) or (not are_all_due and @standings.get(name)?.serial == call.serial)
   }
 
   var due = List<Name>(), still_open = 0
   for (name, call) in open {
     serial = @standings.get(name)?.serial
     if serial is not none { still_open += 1 }
-    if has_new_profile or serial != call.serial { due.push(name) }
+    if are_all_due or serial != call.serial { due.push(name) }
   }
 
   if still_open == @standings.size { return due }
@@ -131,7 +139,7 @@ pub fn Feed.notice_for(edit self, name: Name, state: State, today: time.Date) ->
 
   // An offer that no longer holds is taken back, unless its call has simply closed.
   claim if (old @standings).get(name)
-        is some(Standing { serial, verdict: some(:eligible | :uncertain(_)) })
+        is some(Standing { serial, verdict: some(:eligible | :uncertain(_)), .. })
       and @standings.get(name)?.verdict is none | some(:ineligible) {
     (result is some(text) and text.starts_with("DROP {name} "))
       or (state.call(name) is some(call)

@@ -14,6 +14,7 @@ type Step =
   | answer(Flag, Bool?)
   | interest(Topic)
   | next_day
+  | subscribe_again
   | send_one  // A round waits between its calls, so anything may happen there.
   | catch_up
 
@@ -73,6 +74,10 @@ fn World.take_step(edit self, step: Step) {
       @state.update_profile(ann(), profile => profile.interests = names.parse_topics(topic.name))
     }
     :next_day => @today = @today.plus_days(1) else panic("too late")
+    :subscribe_again => {
+      while not @round.is_empty() { @send_one() }  // A request is only read between rounds.
+      @feed.repeat_offers()
+    }
     :send_one => @send_one()
     :catch_up => {
       @catch_up()
@@ -162,6 +167,7 @@ test "nothing that happens partway through a round is missed" {
     :answer(:y, false),
     :interest(:law),
     :next_day,
+    :subscribe_again,
     :send_one,
   ]
   for first in changes {

@@ -419,6 +419,28 @@ test "someone who was away gets the calls that are still open, soonest first" {
   })
 }
 
+test "each SUBSCRIBE sends the same offers again, and no others" {
+  with_office(() => {
+    send_all("office", [
+      "PUBLISH a 2027-05-03 all A | anyone",
+      "PUBLISH b 2027-05-02 all B | papers > 0",
+      "PUBLISH c 2027-05-01 all C | clinical",
+    ])
+    _ = join("ann")
+    expect send("ann", "SET clinical no") == "OK"
+    for _ in 0..3 {
+      expect send("ann", "SUBSCRIBE") == """
+        OK
+        UNCERTAIN b 2027-05-02 1 B
+        ASK b papers number How many papers have you published?
+        ELIGIBLE a 2027-05-03 A
+        """
+    }
+
+    expect send("ann", "SET post other") == "OK"
+  })
+}
+
 test "a subscriber may stay silent, and isn't asked about a call that has closed" {
   with_office(() => {
     _ = subscribe("ann", ["SET clinical yes"])

@@ -102,7 +102,7 @@ fn Session.respond_to_researcher(edit self, id: ResearcherId, request: Researche
         (state, _) => commands.edit_profile(edit state, id, change),
       )
     }
-    :subscribe => @feed = Feed(id)
+    :subscribe => if edit @feed is some(feed) { feed.repeat_offers() } else { @feed = Feed(id) }
     :leave => database.change(rules.no_caller(), (state, _) => state.remove_profile(id))
   }
 
