@@ -89,6 +89,15 @@ pub fn Feed.begin_round(edit self, state: State, today: time.Date) -> List<Name>
     }
   }
 
+  // It includes each call that has been withdrawn or has closed since it was judged.
+  claim if result is some(due) {
+    every name: Name {
+      if @standings.has(name) and not due.has(name) {
+        state.call(name) is some(call) and today <= call.posting.deadline
+      }
+    }
+  }
+
   profile = try state.find_profile(@researcher)
   are_all_due = @calls_version is none or profile != @profile
   @profile = profile
@@ -101,17 +110,19 @@ fn Feed.calls_due(self, open: [(Name, Frozen<Call>)], are_all_due: Bool) -> List
     result.has(name) or (not are_all_due and @standings.get(name)?.serial == call.serial)
   }
 
-  var due = List<Name>(), still_open = 0
+  claim every name: Name {
+    if @standings.has(name) and not result.has(name) {
+      any listed in open { listed.0 == name }
+    }
+  }
+
+  var due = List<Name>(), unlisted = copy @standings
   for (name, call) in open {
-    serial = @standings.get(name)?.serial
-    if serial is not none { still_open += 1 }
+    serial = unlisted.swap_remove(name)?.serial
     if are_all_due or serial != call.serial { due.push(name) }
   }
 
-  if still_open == @standings.size { return due }
-  open_names = Set.of(open.map(((name, _)) => name))
-  ended = @standings.keys().filter(name => not open_names.has(name))
-  ended + due
+  unlisted.keys() + due
 }
 
 // Returns the lines to send about a call, or none if there's nothing new to say.

@@ -202,6 +202,10 @@ pub fn State.open_calls(self, today: time.Date) -> List<(Name, Frozen<Call>)> {
     }
   }
 
+  claim every (name, call) in result {
+    identical(@calls.row(name), call) and today <= call.posting.deadline
+  }
+
   open = @calls.all_by(it => it.deadline).from(today.day_number()).to_list()
   prove every name: Name {
     if @calls.row(name) is some(call) and today <= call.posting.deadline {
