@@ -8,7 +8,20 @@ import subprocess
 PORT = int(os.environ["PORT"])
 STAFF_TOKEN = "0123456789abcdef0123456789abcdef"
 DEADLINE = datetime.date.today() + datetime.timedelta(days=90)
-MAX_OPEN_CALLS = 2000
+
+# There are as many of each as the limits allow, with the longest names that fit.
+CALLS = [f"call{i:04}".ljust(40, "x") for i in range(2000)]
+FLAGS = [f"flag{i}".ljust(40, "x") for i in range(64)]
+LISTS = [f"list{i}".ljust(40, "x") for i in range(64)]
+NUMBERS = [f"number{i}".ljust(40, "x") for i in range(1000 - 128)]
+CHOICES = ["no"] + [f"choice{i}".ljust(24, "x") for i in range(299)]
+TOPICS = [f"t{i:06}" for i in range(1000)]
+
+FACTS = {
+    **dict.fromkeys(FLAGS, "flag Well?"),
+    **dict.fromkeys(LISTS, f"choice:{','.join(CHOICES)} {'?' * 500}"),
+    **dict.fromkeys(NUMBERS, "number How many?"),
+}
 
 
 class Client:
@@ -45,21 +58,55 @@ def take_every_place(sign_in):
     return clients
 
 
-def check_open_questions(office):
-    flags = [f"flag{i}" for i in range(20)]
-    calls = [f"call{i:04}" for i in range(MAX_OPEN_CALLS)]
-    office.do(*(f"DEFINE {flag} flag Well?" for flag in flags))
-    office.do(*(f"PUBLISH {call} {DEADLINE} all Call | {' or '.join(flags)}" for call in calls))
-    notices = lines(
+def publish(office, call, facts):
+    office.do(f"PUBLISH {call} {DEADLINE} all Call | {' or '.join(f'{fact} = no' for fact in facts)}")
+
+
+def offers(calls, facts):
+    return lines(
         line
         for call in calls
-        for line in [f"UNCERTAIN {call} {DEADLINE} {len(flags)} Call"]
-        + [f"ASK {call} {flag} flag Well?" for flag in flags]
+        for line in [f"UNCERTAIN {call} {DEADLINE} {len(facts)} Call"]
+        + [f"ASK {call} {fact} {FACTS[fact]}" for fact in facts]
     )
 
-    for subscriber in take_every_place("JOIN"):
+
+def join_with_largest_profile():
+    """Returns the request that signs in to it."""
+    researcher = Client("JOIN")
+    breaks = ",".join(f"{year}-01-01..{year}-06-30" for year in range(1920, 2020))
+    researcher.do(f"SET breaks {breaks}", f"INTERESTS {','.join(TOPICS)}")
+    researcher.do(*(f"SET {fact} 1" for fact in NUMBERS))
+    return researcher.greeting.replace("OK", "LOGIN")
+
+
+def expect_in_turn(clients, text):
+    """While one reads, the server is held up partway through sending to the rest."""
+    piece = 500_000
+    for start in range(0, len(text), piece):
+        for client in clients:
+            client.expect(text[start : start + piece])
+
+
+def check_feeds(office, subscribers):
+    """Every question is open on every call, and calls arrive both together and one by one."""
+    early, late, longest = CALLS[:-40], CALLS[-40:-20], CALLS[-20:]
+    for call in early:
+        publish(office, call, FLAGS)
+    for subscriber in subscribers:
         subscriber.do("SUBSCRIBE")
-        subscriber.expect(notices)
+    expect_in_turn(subscribers, offers(early, FLAGS))
+
+    for call in late:
+        publish(office, call, FLAGS)
+        expect_in_turn(subscribers, offers([call], FLAGS))
+
+    subscribers[0].do(f"SET {FLAGS[0]} yes")
+    expect_in_turn(subscribers, offers(early + late, FLAGS[1:]))
+
+    for call in longest:
+        publish(office, call, LISTS)
+    expect_in_turn(subscribers, offers(longest, LISTS))
 
 
 server = subprocess.Popen(
@@ -69,6 +116,10 @@ server = subprocess.Popen(
 )
 try:
     assert server.stdout.readline().startswith(b"listening on")
-    check_open_questions(Client(f"STAFF {STAFF_TOKEN}"))
+    office = Client(f"STAFF {STAFF_TOKEN}")
+    office.do(*(f"TOPIC {topic}" for topic in TOPICS))
+    office.do(*(f"DEFINE {name} {fact}" for name, fact in FACTS.items()))
+    subscribers = take_every_place(join_with_largest_profile())
+    check_feeds(office, subscribers)
 finally:
     server.kill()
