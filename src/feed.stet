@@ -12,24 +12,31 @@ import ./state { ResearcherId, State }
 const breaks_question =
   "breaks periods Which career breaks have you had, or will you have by the deadline?"
 
-// `verdict` is none if the call is outside the researcher's interests.
-data Standing { serial: Int, verdict: Verdict?, must_repeat: Bool = false }
+// A feed has one of these for each open call, so they share a profile, from which a verdict can be
+// worked out again, and don't each keep their questions.
+data Standing {
+  serial: Int,
+  is_offered: Bool,
+  judged_for: Frozen<Profile>?,  // none if the client has asked to hear it again
+}
 
 pub type Feed {
   pub readonly researcher: ResearcherId,
-  profile: Profile = Profile {},
+  profile: Frozen<Profile>,
   calls_version: Int? = none,  // none until the first round after a SUBSCRIBE
   standings: Map<Name, Standing> = Map(),
 }
 
-pub fn Feed.new(researcher: ResearcherId) -> Feed { Feed { researcher } }
+pub fn Feed.new(researcher: ResearcherId) -> Feed {
+  Feed { researcher, profile: Frozen.of(Profile {}) }
+}
 
 // ## What a subscriber is owed
 
 // The serial of the call that the client has been offered under this name, and still holds.
 pub spec fn Feed.offered(self, name: Name) -> Int? {
   standing = try @standings.get(name)
-  if standing.verdict is some(:eligible | :uncertain(_)) { standing.serial } else { none }
+  if standing.is_offered { standing.serial } else { none }
 }
 
 spec fn is_for(call: Call, profile: Profile, today: time.Date) -> Bool {
@@ -64,11 +71,11 @@ pub fn Feed.repeat_offers(edit self) {
   claim every name: Name { @offered(name) == (old self).offered(name) }
 
   @calls_version = none
-  for _, edit standing in @standings { standing.must_repeat = true }
+  for _, edit standing in @standings { standing.judged_for = none }
 }
 
 pub fn Feed.is_behind(self, state: State) -> Bool {
-  @calls_version != state.calls_version or state.find_profile(@researcher) != @profile
+  @calls_version != state.calls_version or state.find_profile(@researcher) != @profile.value
 }
 
 // Returns the calls that may need a notice, each of which then has to go to `notice_for`. Returns
@@ -77,7 +84,7 @@ pub fn Feed.begin_round(edit self, state: State, today: time.Date) -> List<Name>
   // The round uses the researcher's own profile, as it is now.
   claim @researcher == old @researcher and identical(@standings, old @standings)
   claim if state.has_profile(@researcher) {
-    result is not none and state.find_profile(@researcher) == @profile
+    result is not none and state.find_profile(@researcher) == @profile.value
   }
 
   // An open call is only skipped if that very call has been judged, and the profile is the same.
@@ -99,8 +106,9 @@ pub fn Feed.begin_round(edit self, state: State, today: time.Date) -> List<Name>
   }
 
   profile = try state.find_profile(@researcher)
-  are_all_due = @calls_version is none or profile != @profile
-  @profile = profile
+  has_new_profile = profile != @profile.value
+  are_all_due = has_new_profile or @calls_version is none
+  if has_new_profile { @profile = Frozen.of(profile) }
   @calls_version = state.calls_version
   @calls_due(state.open_calls(today), are_all_due)
 }
@@ -131,32 +139,34 @@ pub fn Feed.notice_for(edit self, name: Name, state: State, today: time.Date) ->
   // it or the same offer already stands.
   claim if state.call(name) is some(call) and is_for(call, @profile, today) {
     verdict = eligibility.assess(call.criteria, @profile)
-    current = Standing { serial: call.serial, verdict }
-    @standings.get(name) == current
-      and if (old @standings).get(name) == current {
-        result is none
-      } else {
-        verdict is :ineligible
-          or (result is some(text) and offer(name, call, verdict, state) == text.bytes)
-      }
+    is_offered = verdict is not :ineligible
+    @standings.get(name) == Standing { serial: call.serial, is_offered, judged_for: @profile }
+      and if (old self).offered(name) == call.serial
+          and (old @standings).get(name)?.judged_for is some(earlier)
+          and eligibility.assess(call.criteria, earlier) == verdict {
+            not is_offered or result is none
+          } else {
+            not is_offered
+              or (result is some(text) and offer(name, call, verdict, state) == text.bytes)
+          }
   }
 
   // No other call is offered, or is remembered as if it had been.
   claim (state.call(name) is some(call)
       and is_for(call, @profile, today)
       and eligibility.assess(call.criteria, @profile) is not :ineligible)
-    or ((result is not some(text) or text.starts_with("DROP "))
-      and @standings.get(name)?.verdict is none | some(:ineligible))
+    or ((result is not some(text) or text.starts_with("DROP ")) and @offered(name) is none)
 
   // An offer that no longer holds is taken back, unless its call has simply closed.
-  claim if (old @standings).get(name)
-        is some(Standing { serial, verdict: some(:eligible | :uncertain(_)), .. })
-      and @standings.get(name)?.verdict is none | some(:ineligible) {
+  claim if (old self).offered(name) is some(serial) and @offered(name) is none {
     (result is some(text) and text.starts_with("DROP {name} "))
       or (state.call(name) is some(call)
         and call.serial == serial
         and call.posting.deadline < today)
   }
+
+  // Nothing else is dropped.
+  claim if (old self).offered(name) is none and @offered(name) is none { result is none }
 
   claim @researcher == old @researcher and identical(@profile, old @profile)
   claim every other: Name {
@@ -164,23 +174,30 @@ pub fn Feed.notice_for(edit self, name: Name, state: State, today: time.Date) ->
   }
 
   earlier = @standings.swap_remove(name)
-  was_offered = earlier?.verdict is some(:eligible | :uncertain(_))
+  was_offered = earlier?.is_offered else false
   call = state.call(name) else return drop_notice(name, "withdrawn", was_offered)
   if not call.is_open(today) {
     // The client knows when its call closes, but this may be another that took the name.
     return drop_notice(name, "withdrawn", was_offered and earlier?.serial != call.serial)
   }
 
-  standing = Standing { serial: call.serial, verdict: verdict_on(call, @profile) }
-  @standings[name] = standing
-  if earlier == standing { return none }
+  verdict = verdict_on(call, @profile)
+  is_offered = verdict is some(:eligible | :uncertain(_))
+  @standings[name] = Standing { serial: call.serial, is_offered, judged_for: @profile }
+  if is_offered and earlier is some(standing) and standing.offer_on(call) == verdict { return none }
 
-  match standing.verdict {
+  match verdict {
     some(:eligible) => "ELIGIBLE {name} {call.posting.deadline} {call.posting.title}\n"
     some(:uncertain(questions)) => uncertain_notice(name, call, questions, state)
     some(:ineligible) => drop_notice(name, "ineligible", was_offered)
     none => drop_notice(name, "uninterested", was_offered)
   }
+}
+
+// The verdict that this call was last offered with, unless it has to be offered afresh.
+fn Standing.offer_on(self, call: Call) -> Verdict? {
+  if not @is_offered or @serial != call.serial { return none }
+  eligibility.assess(call.criteria, try @judged_for)
 }
 
 fn uncertain_notice(name: Name, call: Call, questions: List<Question>, state: State) -> Text {

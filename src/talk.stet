@@ -19,7 +19,8 @@ pub const options: listener.Options = listener.Options {
   request_read_timeout: 30s,
   shutdown_timeout: 4s,
   files_per_connection: 0,
-  memory_per_connection: 512 << 10,  // A feed remembers its verdict on each open call.
+  // The largest feed, which test/memory.py makes, takes 1.3 MB.
+  memory_per_connection: 1_536 << 10,
 }
 
 pub fn handle_connection(edit connection: listener.Connection, staff_tokens: config.Tokens) {

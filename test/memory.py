@@ -54,7 +54,7 @@ def take_every_place(sign_in):
     while (client := Client(sign_in)).greeting.startswith("OK"):
         clients.append(client)
     assert client.greeting == "BYE full", client.greeting
-    assert len(clients) >= 50, len(clients)
+    assert len(clients) >= 40, len(clients)
     return clients
 
 
@@ -90,7 +90,7 @@ def expect_in_turn(clients, text):
 
 def check_feeds(office, subscribers):
     """Every question is open on every call, and calls arrive both together and one by one."""
-    early, late, longest = CALLS[:-40], CALLS[-40:-20], CALLS[-20:]
+    longest, early, late = CALLS[:20], CALLS[20:-20], CALLS[-20:]
     for call in early:
         publish(office, call, FLAGS)
     for subscriber in subscribers:
@@ -101,12 +101,13 @@ def check_feeds(office, subscribers):
         publish(office, call, FLAGS)
         expect_in_turn(subscribers, offers([call], FLAGS))
 
-    subscribers[0].do(f"SET {FLAGS[0]} yes")
-    expect_in_turn(subscribers, offers(early + late, FLAGS[1:]))
-
     for call in longest:
-        publish(office, call, LISTS)
-    expect_in_turn(subscribers, offers(longest, LISTS))
+        publish(office, call, FLAGS[:1] + LISTS[1:])
+    expect_in_turn(subscribers, offers(longest, FLAGS[:1] + LISTS[1:]))
+
+    # A feed is at its largest as it begins to judge every call for a new profile.
+    subscribers[0].do(f"SET {FLAGS[0]} yes")
+    expect_in_turn(subscribers, offers(longest, LISTS[1:]) + offers(early + late, FLAGS[1:]))
 
 
 server = subprocess.Popen(
