@@ -17,9 +17,10 @@ NUMBERS = [f"number{i}".ljust(40, "x") for i in range(1000 - 128)]
 CHOICES = ["no"] + [f"choice{i}".ljust(24, "x") for i in range(299)]
 TOPICS = [f"t{i:06}" for i in range(1000)]
 
+LONGEST_FACT = f"choice:{','.join(CHOICES)} {'?' * 500}"
 FACTS = {
     **dict.fromkeys(FLAGS, "flag Well?"),
-    **dict.fromkeys(LISTS, f"choice:{','.join(CHOICES)} {'?' * 500}"),
+    **dict.fromkeys(LISTS, LONGEST_FACT),
     **dict.fromkeys(NUMBERS, "number How many?"),
 }
 
@@ -88,8 +89,12 @@ def expect_in_turn(clients, text):
             client.expect(text[start : start + piece])
 
 
-def check_feeds(office, subscribers):
+def check_feeds(office):
     """Every question is open on every call, and calls arrive both together and one by one."""
+    office.do(*(f"TOPIC {topic}" for topic in TOPICS))
+    office.do(*(f"DEFINE {name} {fact}" for name, fact in FACTS.items()))
+    subscribers = take_every_place(join_with_largest_profile())
+
     longest, early, late = CALLS[:20], CALLS[20:-20], CALLS[-20:]
     for call in early:
         publish(office, call, FLAGS)
@@ -110,17 +115,34 @@ def check_feeds(office, subscribers):
     expect_in_turn(subscribers, offers(longest, LISTS[1:]) + offers(early + late, FLAGS[1:]))
 
 
-server = subprocess.Popen(
-    [os.environ["PROGRAM"], "--listen", f"127.0.0.1:{PORT}"],
-    env={**os.environ, "STAFF_TOKENS": f"office:{STAFF_TOKEN}", "DATA": "data", "STET_MEMORY": "128M"},
-    stdout=subprocess.PIPE,
-)
-try:
-    assert server.stdout.readline().startswith(b"listening on")
-    office = Client(f"STAFF {STAFF_TOKEN}")
-    office.do(*(f"TOPIC {topic}" for topic in TOPICS))
-    office.do(*(f"DEFINE {name} {fact}" for name, fact in FACTS.items()))
-    subscribers = take_every_place(join_with_largest_profile())
-    check_feeds(office, subscribers)
-finally:
-    server.kill()
+def check_list_of_facts(office):
+    facts = [f"list{i:03} {LONGEST_FACT}" for i in range(1000)]
+    office.do(*(f"DEFINE {fact}" for fact in facts))
+
+    researchers = take_every_place("JOIN")
+    for researcher in researchers:
+        researcher.send("FACTS")
+    expect_in_turn(researchers, lines(["OK 1000"] + facts))
+
+
+def run(check):
+    server = subprocess.Popen(
+        [os.environ["PROGRAM"], "--listen", f"127.0.0.1:{PORT}"],
+        env={
+            **os.environ,
+            "STAFF_TOKENS": f"office:{STAFF_TOKEN}",
+            "DATA": check.__name__,
+            "STET_MEMORY": "128M",
+        },
+        stdout=subprocess.PIPE,
+    )
+    try:
+        assert server.stdout.readline().startswith(b"listening on")
+        check(Client(f"STAFF {STAFF_TOKEN}"))
+    finally:
+        server.kill()
+        server.wait()
+
+
+run(check_list_of_facts)
+run(check_feeds)
