@@ -115,14 +115,29 @@ def check_feeds(office):
     expect_in_turn(subscribers, offers(longest, LISTS[1:]) + offers(early + late, FLAGS[1:]))
 
 
-def check_list_of_facts(office):
+def check_lists(office):
+    """Asks for every kind of list, with as many long lines as it can have."""
+    topics = [f"topic{i:03}".ljust(40, "x") for i in range(1000)]
     facts = [f"list{i:03} {LONGEST_FACT}" for i in range(1000)]
+    calls = [f"{call} {DEADLINE} {','.join(topics[:180])} {'T' * 500}" for call in CALLS]
+    answers = [f"SET list{i:03} {CHOICES[-1]}" for i in range(1000)]
+    office.do(*(f"TOPIC {topic}" for topic in topics))
     office.do(*(f"DEFINE {fact}" for fact in facts))
+    office.do(*(f"PUBLISH {call} | anyone" for call in calls))
 
-    researchers = take_every_place("JOIN")
-    for researcher in researchers:
-        researcher.send("FACTS")
-    expect_in_turn(researchers, lines(["OK 1000"] + facts))
+    owner = Client("JOIN")
+    owner.do(*answers)
+    researchers = take_every_place(owner.greeting.replace("OK", "LOGIN"))
+    for request, rows in [
+        ("TOPICS", topics),
+        ("CALLS", calls),
+        ("FACTS", facts),
+        ("PROFILE", ["INTERESTS all"] + answers),
+        (f"SHOW {CALLS[0]}", [f"{calls[0]} | anyone"]),
+    ]:
+        for researcher in researchers:
+            researcher.send(request)
+        expect_in_turn(researchers, lines([f"OK {len(rows)}"] + rows))
 
 
 def run(check):
@@ -144,5 +159,5 @@ def run(check):
         server.wait()
 
 
-run(check_list_of_facts)
+run(check_lists)
 run(check_feeds)
