@@ -5,16 +5,17 @@ import ./names
 import ./profiles
 import ./protocol { ProfileEdit, Query, StaffCommand }
 import ./rejection
+import ./replies { Row }
 import ./state { ResearcherId, State }
 
-pub fn run_query(state: State, query: Query, today: time.Date) -> List<Text> {
+pub fn run_query(state: State, query: Query, today: time.Date) -> List<Row> {
   match query {
-    :topics => state.topic_names().map(name => "{name}")
-    :facts => state.all_facts().map(((name, fact)) => fact.describe(name))
-    :calls => state.open_calls(today).map(((name, call)) => call.posting.summary(name))
+    :topics => state.topic_names().map(name => Row.text("{name}"))
+    :facts => state.fact_names().map(name => Row.fact(name))
+    :calls => state.open_calls(today).map(((name, call)) => Row.call(name, call))
     :show_call(name) => {
       call = state.call(name) else fail rejection.unknown("call", name)
-      ["{call.posting.summary(name)} | {call.posting.conditions}"]
+      [:text("{call.posting.summary(name)} | {call.posting.conditions}")]
     }
   }
 }

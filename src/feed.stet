@@ -230,7 +230,7 @@ fn is_of_interest(topics: [Name], interests: [Name]) -> Bool {
 
 fn describe(question: Question, state: State) -> Text {
   match question {
-    :fact(name) => (state.fact(name) catch _ { panic("a fact is never removed") }).describe(name)
+    :fact(name) => state.describe_fact(name)
     :breaks => breaks_question
   }
 }

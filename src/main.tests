@@ -269,6 +269,20 @@ test "a call is listed from when it's published until it's withdrawn or its dead
   })
 }
 
+test "a long list is of the calls that were open when it was asked for" {
+  with_server(() => {
+    rows = List.filled_by(300, i => "c{100 + i} 2027-05-01 all {"x".repeat(500)}")
+    for row in rows { expect send("office", "PUBLISH {row} | anyone") == "OK" }
+
+    // Ann stops reading partway through it.
+    _ = join("ann")
+    before = write_bytes("ann", "CALLS\n", 0s).bytes().utf8_lossy()
+    wait(1s)
+    send_all("office", ["WITHDRAW c399", "PUBLISH z 2027-05-01 all Z | anyone"])
+    expect before + receive("ann") == "OK 300\n{rows.join("\n")}"
+  })
+}
+
 test "a call with a slip in it, or from a researcher, isn't published" {
   with_office(() => {
     expect send("office", "PUBLISH a 2027-02-28 all A | anyone")

@@ -12,6 +12,7 @@ import ./names { Name }
 import ./profiles { Profile }
 import ./protocol { ProfileEdit, Query, StaffCommand }
 import ./rejection { Rejection }
+import ./replies { Row }
 import ./state { ResearcherId, State }
 
 // What the owner's profile holds in the second state.
@@ -38,6 +39,12 @@ pub fn hidden_from_queries(state: State, secret: Secret, query: Query, today: ti
   other = with_secret(state, secret)
   outcome(() => commands.run_query(state, query, today))
     == outcome(() => commands.run_query(other, query, today))
+}
+
+pub fn hidden_from_rows(state: State, secret: Secret, row: Row) -> Bool fails nothing {
+  claim result
+
+  row.describe(state) == row.describe(with_secret(state, secret))
 }
 
 pub fn hidden_from_other_profiles(state: State, secret: Secret, viewer: ResearcherId) -> Bool

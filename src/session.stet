@@ -12,6 +12,7 @@ import ./feed { Feed }
 import ./names { Name }
 import ./protocol { Request, ResearcherRequest, SignIn }
 import ./rejection { Rejection }
+import ./replies { Reply, Row }
 import ./state { database, ResearcherId, State }
 
 // Anyone may join, so this keeps one address from using up the room for profiles in a day.
@@ -26,13 +27,12 @@ pub type Session {
 
 pub fn Session.new() -> Session { Session {} }
 
-// Returns the reply, without its last line ending.
 pub fn Session.respond(
   edit self,
   request: Request,
   connection: listener.Connection,
   staff_tokens: config.Tokens,
-) -> Text {
+) -> Reply {
   // A connection gets its role once, from a staff token, its profile's token or a new profile.
   claim @role == old @role
     or (old @role is :guest and match (request, @role) {
@@ -69,14 +69,14 @@ pub fn Session.respond(
   }
 
   match request {
-    :ping => "OK"
+    :ping => replies.line("OK")
     :sign_in(sign_in) => {
       if @role is not :guest { fail denied("this connection has already signed in") }
-      @sign_in(sign_in, connection, staff_tokens)
+      replies.line(@sign_in(sign_in, connection, staff_tokens))
     }
     :query(query) => {
       if @role is :guest { fail denied("sign in first") }
-      listing(commands.run_query(database.state(), query, time.date(Clock.now())))
+      replies.listing(commands.run_query(database.state(), query, time.date(Clock.now())))
     }
     :staff(command) => {
       if @role is not :staff { fail denied("only staff may do that") }
@@ -84,7 +84,7 @@ pub fn Session.respond(
         rules.no_caller(),
         (state, tx) => commands.run_staff_command(edit state, command, time.date(tx.now)),
       )
-      "OK"
+      replies.line("OK")
     }
     :researcher(own_request) => {
       :researcher(id) = @role else fail denied("only a researcher may do that")
@@ -93,9 +93,12 @@ pub fn Session.respond(
   }
 }
 
-fn Session.respond_to_researcher(edit self, id: ResearcherId, request: ResearcherRequest) -> Text {
+fn Session.respond_to_researcher(edit self, id: ResearcherId, request: ResearcherRequest) -> Reply {
   match request {
-    :show_profile => return listing(commands.describe_profile(database.state(), id))
+    :show_profile => {
+      lines = commands.describe_profile(database.state(), id)
+      return replies.listing(lines.map(line => Row.text(line)))
+    }
     :edit_profile(change) => {
       database.change(
         rules.no_caller(),
@@ -106,16 +109,10 @@ fn Session.respond_to_researcher(edit self, id: ResearcherId, request: Researche
     :leave => database.change(rules.no_caller(), (state, _) => state.remove_profile(id))
   }
 
-  "OK"
+  replies.line("OK")
 }
 
 fn denied(message: Str) -> Rejection { Rejection { code: :denied, message } }
-
-fn listing(lines: [Text]) -> Text {
-  var reply = "OK {lines.size}"
-  for line in lines { reply.add("\n{line}") }
-  reply
-}
 
 fn Session.sign_in(
   edit self,

@@ -131,7 +131,11 @@ fn fact_in(known: store.Table<Name, Fact>, name: Name) -> Fact {
   known.get(name) else fail rejection.unknown("fact", name)
 }
 
-pub fn State.all_facts(self) -> List<(Name, Fact)> { @facts.all().to_list() }
+pub fn State.fact_names(self) -> List<Name> { @facts.all().keys() }
+
+pub fn State.describe_fact(self, name: Name) -> Text {
+  (@facts.get(name) else panic("a fact is never removed")).describe(name)
+}
 
 // ## Profiles
 

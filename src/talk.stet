@@ -9,10 +9,12 @@ import server/listener
 import ./feed { Feed }
 import ./protocol
 import ./rejection { Rejection }
+import ./replies { Reply }
 import ./session { Session }
 import ./state { database }
 
 const max_line_size = 8_192
+const batch_size = 32 << 10
 
 pub const options: listener.Options = listener.Options {
   idle_timeout: 10m,
@@ -43,21 +45,35 @@ pub fn handle_connection(edit connection: listener.Connection, staff_tokens: con
 
           // The client may be speaking another protocol, or guessing tokens.
           if rejection.code is :command | :token { return connection.send("{refusal}\n") }
-          refusal
+          replies.line(refusal)
         }
         error.Error(failure) => {
           Log.line("can't save a change: {failure}")
           if failure.had_no_effect() {
-            "ERR later that couldn't be saved"
+            replies.line("ERR later that couldn't be saved")
           } else {
-            "ERR unsure that may or may not have been saved"
+            replies.line("ERR unsure that may or may not have been saved")
           }
         }
       }
     }
 
-    connection.send("{reply}\n")
+    send_reply(edit connection, reply)
   }
+}
+
+fn send_reply(edit connection: listener.Connection, reply: Reply) {
+  var batch = "{reply.heading}\n"
+  for row in reply.rows {
+    if batch.size >= batch_size {
+      connection.send(batch)
+      batch.clear()
+    }
+
+    batch.add("{row.describe(database.state())}\n")
+  }
+
+  connection.send(batch)
 }
 
 // Returns false if the researcher has left.
