@@ -4,7 +4,7 @@ import ./eligibility { Question }
 fn test_kind(name: Name) -> Kind {
   if name.starts_with("flag") { return :flag }
   match name[..] {
-    "doctorate" | "birth" => :date
+    "doctorate" | "degree" | "birth" => :date
     "clinical" | "resident" => :flag
     "papers" => :number
     "post" => Kind.parse("choice:student,postdoc,lecturer,other")
@@ -316,4 +316,26 @@ test "a missing date could be none, or after the deadline" {
   expect verdict("doctorate <= 9999-12-31", "") == "doctorate?"
   expect verdict("not years since doctorate {each("", "less breaks")} >= 0", "breaks=none")
     == "doctorate?"
+}
+
+// ## The open questions in NOTES.md
+
+test "a date after the deadline isn't none, but a test of the time since it can tell" {
+  expect verdict("doctorate = none", "doctorate=2027-10-15") == "no"
+  expect ["none", "2027-10-15", "2027-10-14"]
+      .map(date => verdict("not years since doctorate >= 0", "doctorate={date}"))
+      .join(" ")
+    == "yes yes no"
+}
+
+test "times that depend on each other are weighed apart, so a question can be needless" {
+  // The degree is four years before the doctorate, so no breaks could meet both tests.
+  both = "years since degree less breaks >= 10 and years since doctorate less breaks <= 3"
+  expect verdict(both, "degree=2010-06-01 doctorate=2014-06-01") == "breaks?"
+  expect verdict(both, "degree=2010-06-01 doctorate=2014-06-01 breaks=none") == "no"
+
+  // Without breaks, the second part can't pass unless the first does.
+  either = "years since doctorate <= 7 or (clinical and years since doctorate less breaks <= 7)"
+  expect verdict(either, "breaks=none") == "doctorate? clinical?"
+  expect verdict(either, "breaks=none doctorate=2014-06-01") == "no"
 }
