@@ -5,13 +5,14 @@ A TCP server that sends each funding call only to the researchers who may be eli
 ## Running it
 
     stet build
-    STAFF_TOKENS=office:replace-with-a-random-token DATA=data tmp/main --listen 127.0.0.1:7000
+    TOKEN=$(openssl rand -hex 16)
+    STAFF_TOKENS=office:$TOKEN DATA=data tmp/main --listen 127.0.0.1:7000
 
 `STAFF_TOKENS` is a list of `name:token` with commas between them, and `DATA` is the folder that it saves to. It doesn't encrypt connections, so put a TLS tunnel in front of it before other machines use it. Clients of a tunnel share its address, so they share one limit on joins, and wrong staff tokens from a local address aren't slowed down. Make each staff token from 16 random bytes.
 
 Connect with any line client, such as `nc 127.0.0.1 7000`. Here `>` marks what you type. First, as staff:
 
-    > STAFF replace-with-a-random-token
+    > STAFF your-token
     OK
     > TOPIC biology
     OK
@@ -89,6 +90,8 @@ Write `anyone`, or join tests with `and`, `or`, `not` and parentheses. Mixing `a
 
 Times are exact to the day, so seven years and one day fails `<= 7`. A date that's `none` or after the deadline fails every `since` test. So for "no grant in the last three years", write `not years since last_grant < 3`.
 
+`= none` and `!= none` only ask whether there's a date, even one after the deadline. For "has a doctorate by the deadline", write `years since doctorate >= 0`, and put `not` before that for "has none yet".
+
 ## What's proved, and what's tested
 The proofs cover calls that return, so they don't rule out a panic. They take Stet's store, calendar and token check on trust.
 
@@ -101,22 +104,22 @@ These are proved for any conditions, once their text has been read into a tree (
 Reading the text into that tree is only tested, by writing out generated conditions and reading them back. So are reading a list of breaks, that valid conditions are accepted, and that a request saves the call or the answer that was sent.
 
 ### Questions
-- Each question is for a missing fact that's tested in an unsettled part of the conditions. In judging that, a fact or a time less breaks has exactly the values that the missing answers could give it.
+- Each question is for a missing fact that's tested in an unsettled part of the conditions. In judging that, a fact or a time less breaks has exactly the values that the missing answers could give it, but each is taken by itself. So a part that's only settled by the link between two of them still counts as open (NOTES.md).
 - An uncertain verdict has at least one question. Answering all of its questions gives a definite verdict, whatever the answers are and whatever else is missing.
 
-The finer rule, that a fact isn't asked for when every answer would give the same verdict, is only tested. It has two exceptions in NOTES.md.
+The finer rule, that a fact isn't asked for when every answer would give the same verdict, is only tested. It doesn't hold where times are linked in that way, or for `less breaks >= 0`.
 
 ### Notices
 A subscriber is brought up to date in rounds. These are proved of each round (src/feed.stet, src/talk.stet):
-- It looks at every open call, except one that it has already judged while the profile hasn't changed.
+- It looks at every open call, except one that it has already judged while the profile hasn't changed. It also looks at each call that it has judged and that has since been withdrawn or has closed.
 - An open call of interest with an eligible or uncertain verdict gets its `ELIGIBLE` line, or its `UNCERTAIN` line and an `ASK` for each question, unless the same notice already stands. No other call is offered.
-- If it finds that an offer no longer holds, it gives a `DROP`, unless the call has simply closed.
+- If an offer no longer holds, it gives a `DROP`, unless the call has simply closed. No request makes it forget an offer, and only an offer is dropped.
 - Each notice is handed to the connection.
 
-It's only tested that a round begins whenever one is needed, and that a client is right after many rounds, with changes in the middle of them. So are the reason in a `DROP`, the order of notices, and how a fact's kind is spelled.
+It's only tested that a round begins whenever one is needed, that a second `SUBSCRIBE` repeats the offers, and that a client is right after many rounds, with changes in the middle of them. So are the reason in a `DROP`, the order of notices, and how a fact's kind is spelled.
 
 ### Privacy and access
-- What a profile holds makes no difference to anyone else's reply, refusal or notice, or to what their writes save (src/privacy.stet). The proof covers the functions that make those, and a test compares what the running server sends. Neither covers timing. Nor is it hidden that all 200,000 places are taken.
+- What a profile holds makes no difference to anyone else's reply, refusal or notice, or to what their writes save (src/privacy.stet). The proof covers the functions that make those, and a test compares what the running server sends. Neither covers timing. Nor is it hidden that all 200,000 places are taken, or that memory is full.
 - A connection becomes staff only by a staff token, and a researcher only by that profile's token or by creating it (src/session.stet).
 - Only staff add topics, define facts, and publish or withdraw calls. A profile is only shown, changed, removed or subscribed to for its owner.
 
@@ -132,5 +135,7 @@ Surviving crashes and disk faults is only tested, as are parsing requests and th
 
 ## Limits
 A line has up to 8,192 bytes, and a title or a question 500. There can be 1,000 topics, 1,000 facts, 300 choices in a fact, 2,000 open calls, 200,000 researchers and 100 breaks in a profile. One address may join 10,000 times a day. A call's conditions can have 64 tests, nested 32 deep, and the facts that they test more than once can make 1,024 cases.
+
+Connections get half of the memory limit, which is `STET_MEMORY` or else the machine's, at 1.5 MB each. That's enough for a subscriber at all of the limits above. So 2,000 connections need a limit of 6 GB, and any more get `BYE full`. The saved data should stay under a quarter of the limit.
 
 On one core, with 2,000 open calls, a subscriber caught up in about 30 ms, and a new call reached 2,000 subscribers in about a second, in 750 MB. Typical conditions take microseconds to assess, and the hardest that we could write about 10 ms.
