@@ -140,15 +140,12 @@ pub fn Feed.notice_for(edit self, name: Name, state: State, today: time.Date) ->
   claim if state.call(name) is some(call) and is_for(call, @profile, today) {
     verdict = eligibility.assess(call.criteria, @profile)
     is_offered = verdict is not :ineligible
+    already_stands = (old self).offered(name) == call.serial
+      and (old @standings).get(name)?.judged_for is some(earlier)
+      and eligibility.assess(call.criteria, earlier) == verdict
+    is_sent = result is some(text) and offer(name, call, verdict, state) == text.bytes
     @standings.get(name) == Standing { serial: call.serial, is_offered, judged_for: @profile }
-      and if (old self).offered(name) == call.serial
-          and (old @standings).get(name)?.judged_for is some(earlier)
-          and eligibility.assess(call.criteria, earlier) == verdict {
-            not is_offered or result is none
-          } else {
-            not is_offered
-              or (result is some(text) and offer(name, call, verdict, state) == text.bytes)
-          }
+      and (not is_offered or if already_stands { result is none } else { is_sent })
   }
 
   // No other call is offered, or is remembered as if it had been.
