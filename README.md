@@ -8,6 +8,8 @@ A TCP server that sends each funding call only to the researchers who may be eli
     TOKEN=$(openssl rand -hex 16)
     STAFF_TOKENS=office:$TOKEN DATA=data tmp/main --listen 127.0.0.1:7000
 
+The broker is for a trusted network. Anyone who can reach the port may join, so one client can take every connection or fill the store.
+
 `STAFF_TOKENS` is a list of `name:token` with commas between them, and `DATA` is the folder that it saves to. It doesn't encrypt connections, so put a TLS tunnel in front of it before other machines use it. Clients of a tunnel share its address, so they share one limit on joins, and wrong staff tokens from a local address aren't slowed down. Make each staff token from 16 random bytes.
 
 Connect with any line client, such as `nc 127.0.0.1 7000`. Here `>` marks what you type. First, as staff:
