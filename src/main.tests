@@ -527,6 +527,88 @@ test "a call that's withdrawn just as someone subscribes again is still dropped"
   })
 }
 
+// ## Linked times
+
+const far_apart = "years since degree less breaks >= 10 and years since doctorate less breaks <= 3"
+
+// Like with_office, with two more dates.
+fn with_dates(scenario: fn()) {
+  with_office(() => {
+    send_all("office", ["DEFINE degree date When?", "DEFINE hired date When?"])
+    scenario()
+  })
+}
+
+fn publish_call(name: Str, conditions: Str, deadline: Str = "2030-10-14") -> Text {
+  send("office", "PUBLISH {name} {deadline} all Grant | {conditions}")
+}
+
+// The notice for the call "a", when it has just this question.
+fn asks_only(question: Str) -> Text { "UNCERTAIN a 2030-10-14 1 Grant\nASK a {question}" }
+
+const for_doctorate = "doctorate date When was your doctorate awarded?"
+
+const for_breaks =
+  "breaks periods Which career breaks have you had, or will you have by the deadline?"
+
+test "breaks are only asked for if some could meet both times" {
+  with_dates(() => {
+    expect publish_call("a", far_apart) == "OK"
+    _ = subscribe("ann", ["SET degree 2015-01-01", "SET doctorate 2019-01-01"])
+    expect send("ann", "SET doctorate 2021-12-31") == "OK\n{asks_only(for_breaks)}"
+    expect send("ann", "SET doctorate 2021-12-30") == "OK\nDROP a ineligible"
+  })
+}
+
+test "a part that two times settle is settled wherever it stands" {
+  with_dates(() => {
+    _ = subscribe("ann", ["SET degree 2015-01-01", "SET doctorate 2019-01-01"])
+    expect publish_call("a", "clinical or ({far_apart})") == "OK"
+    expect receive("ann") == asks_only("clinical flag Are you a clinician?")
+    expect publish_call("b", "not ({far_apart})") == "OK"
+    expect receive("ann") == "ELIGIBLE b 2030-10-14 Grant"
+  })
+}
+
+test "two times can settle the whole without being a part by themselves" {
+  with_dates(() => {
+    _ = subscribe("ann", ["SET doctorate 2020-01-01", "SET hired 2022-01-01"])
+    times = "years since doctorate less breaks <= 2 and years since hired less breaks >= 3"
+    expect publish_call("a", "clinical and {times}") == "OK"
+    expect receive("ann") == ""
+  })
+}
+
+test "a call for returners isn't offered to someone who has had no breaks" {
+  with_dates(() => {
+    returners = "years since doctorate > 7 and years since doctorate less breaks <= 7"
+    expect publish_call("a", returners) == "OK"
+    _ = subscribe("ann", ["SET breaks none"])
+    expect send("ann", "SET breaks 2025-03-01..2025-03-01") == "OK\n{asks_only(for_doctorate)}"
+    expect send("ann", "SET doctorate 2023-10-13") == "OK\nELIGIBLE a 2030-10-14 Grant"
+    expect send("ann", "SET doctorate 2023-10-12") == "OK\nDROP a ineligible"
+  })
+}
+
+test "a call is refused if a time contradicts another test on its date" {
+  with_dates(() => {
+    for conditions in [
+      "years since doctorate <= 2 and years since doctorate less breaks > 7",
+      "doctorate = none and years since doctorate less breaks <= 7",
+    ] {
+      expect publish_call("a", conditions) == "ERR invalid nobody could meet these conditions"
+    }
+  })
+}
+
+test "a test that no break could change doesn't ask for breaks" {
+  with_dates(() => {
+    _ = subscribe("ann", [])
+    expect publish_call("a", "years since doctorate less breaks >= 0") == "OK"
+    expect receive("ann") == asks_only(for_doctorate)
+  })
+}
+
 // ## Failures
 
 // Whether the reply to a write told the truth. After no reply, or `ERR unsure`, either is allowed.
