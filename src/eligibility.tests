@@ -1,3 +1,4 @@
+import random
 import ./breaks { Break }
 import ./logic { Test }
 
@@ -47,4 +48,180 @@ test "a date isn't asked for if the breaks leave too little time, whatever it is
   away_until_901 = Profile { breaks: [Break { first: facts.real_days.low, last: 901 }] }
   expect assess(experienced, away_until_900) == :uncertain([:fact("doctorate")])
   expect assess(experienced, away_until_901) == :ineligible
+}
+
+// ## Against a model that tries every way to fill in a profile
+//
+// There are three dates and a flag. The deadline is day 4, and breaks are some of the days from 1
+// to 4, with a bit for each. Tests have their limits among those days, so no other date or break
+// could show anything new.
+
+const model_facts: List<Name> = ["a", "b", "c", "flag"]
+const last_day = 4
+
+fn is_away(days_off: Int, day: Int) -> Bool { day >= 1 and ((days_off >> (day - 1)) & 1) == 1 }
+
+fn days_worked(date: Int, days_off: Int) -> Int {
+  if date > last_day { return -1 }
+  var count = 0
+  for day in date + 1..=last_day {
+    if not is_away(days_off, day) { count += 1 }
+  }
+
+  count
+}
+
+fn is_true_of(condition: Condition, values: [Int]) -> Bool {
+  match condition {
+    :settled(truth) => truth
+    :check(test) => test.accepted.any(range => range.low <= values[test.measure] <= range.high)
+    :opposite(inner) => not is_true_of(inner, values)
+    :both(left, right) => is_true_of(left, values) and is_true_of(right, values)
+    :either(left, right) => is_true_of(left, values) or is_true_of(right, values)
+  }
+}
+
+data Unknown { question: Question, options: List<Int> }
+
+// Lists the four facts, then the breaks, and then each date's own breaks. Those are -1 if it shares
+// the others', as it does unless both it and the breaks are missing.
+fn unknowns_of(profile: Profile, days_off: Int?) -> List<Unknown> {
+  early_dates: List<Int> = if days_off is none { [] } else { [-4, -3, -2, -1] }
+  dates = early_dates + [0, 1, 2, 3, 4, 5, facts.no_date]
+  var unknowns = model_facts.map(fact => {
+    all: List<Int> = if fact == "flag" { [0, 1] } else { dates }
+    Unknown {
+      question: :fact(fact),
+      options: if profile.answers.get(fact) is some(given) { [given] } else { all },
+    }
+  })
+
+  unknowns.push(Unknown {
+    question: :breaks,
+    options: if days_off is some(given) { [given] } else { List.filled_by(16, bits => bits) },
+  })
+
+  for fact in model_facts[..3] {
+    is_apart = days_off is none and not profile.answers.has(fact)
+    unknowns.push(Unknown {
+      question: :breaks,
+      options: if is_apart { [0, 1, 3, 7, 15] } else { [-1] },
+    })
+  }
+
+  unknowns
+}
+
+fn model_verdict(criteria: Criteria, unknowns: [Unknown]) -> Verdict {
+  // A world is a number, with a digit for each unknown.
+  var strides: List<Int> = [1]
+  for at, unknown in unknowns { strides.push(strides[at] * unknown.options.size) }
+  places =
+    criteria.measures.map(measure => model_facts.find(measure.fact()) else panic("no such fact"))
+  outcomes = List.filled_by(strides[unknowns.size], world => {
+    picks = List.filled_by(unknowns.size, at => {
+      unknowns[at].options[world / strides[at] % unknowns[at].options.size]
+    })
+
+    is_true_of(criteria.condition, List.filled_by(places.size, at => {
+      if criteria.measures[at] is :answer(_, _) { return picks[places[at]] }
+      own = picks[5 + places[at]]
+      days_worked(picks[places[at]], if own < 0 { picks[4] } else { own })
+    }))
+  })
+
+  if not outcomes.has(false) { return :eligible }
+  if not outcomes.has(true) { return :ineligible }
+
+  var questions = List<Question>()
+  for at, unknown in unknowns {
+    for world, outcome in outcomes {
+      digit = world / strides[at] % unknown.options.size
+      if outcome != outcomes[world - digit * strides[at]] {
+        questions.push_unique(unknown.question)
+        break
+      }
+    }
+  }
+
+  :uncertain(questions)
+}
+
+fn pick(edit rng: random.Rng, options: [Int]) -> Int { options[rng.below(options.size)] }
+
+fn random_range(edit rng: random.Rng, measure: Measure) -> Range {
+  if measure.fact() == "flag" { return Range { low: 1, high: 1 } }
+  edges: List<Int> = if measure is :answer(_, _) {
+    [facts.real_days.low, 1, 2, 3, 4, 5, facts.no_date, facts.no_date + 1]
+  } else {
+    [0, 1, 2, 3, 4, last_day - facts.real_days.low + 1]
+  }
+
+  first = rng.below(edges.size - 1)
+  Range { low: edges[first], high: pick(edit rng, edges[first + 1..]) - 1 }
+}
+
+fn random_condition(edit rng: random.Rng, measures: [Measure], tests: Int) -> Condition {
+  if rng.below(4) == 0 {
+    return :opposite(random_condition(edit rng, measures, tests))
+  }
+
+  if tests == 1 {
+    measure = rng.below(measures.size)
+    return :check(Test { measure, accepted: [random_range(edit rng, measures[measure])] })
+  }
+
+  on_left = 1 + rng.below(tests - 1)
+  left = random_condition(edit rng, measures, on_left)
+  right = random_condition(edit rng, measures, tests - on_left)
+  if rng.below(2) == 0 { :both(left, right) } else { :either(left, right) }
+}
+
+// Six tests make 729 cases at most, so none of these has too many to publish.
+fn random_criteria(edit rng: random.Rng) -> Criteria {
+  var measures: List<Measure> = [:answer("flag", facts.Kind.flag.answers())]
+  for fact in model_facts[..3] {
+    measures.push(:answer(fact, facts.Kind.date.answers()))
+    measures.push(:days_since_less_breaks(fact))
+  }
+
+  rng.shuffle(edit measures)
+  measures.truncate(2 + rng.below(5))
+  tests = 1 + rng.below(6)
+  condition = random_condition(edit rng, measures, tests)
+  Criteria { deadline: last_day, measures, condition }
+}
+
+fn random_profile(edit rng: random.Rng, days_off: Int?) -> Profile {
+  var profile = Profile {}
+  if days_off is some(bits) {
+    profile.breaks =
+      [1, 2, 3, 4].filter(day => is_away(bits, day)).map(day => Break { first: day, last: day })
+  }
+
+  if rng.below(2) == 0 { profile.answers["flag"] = rng.below(2) }
+  for fact in model_facts[..3] {
+    // A third missing date would make a million worlds.
+    if fact == "c" or rng.below(3) > 0 {
+      profile.answers[fact] = pick(edit rng, [0, 0, 1, 1, 2, 3, 4, 5, facts.no_date])
+    }
+  }
+
+  profile
+}
+
+test "just what could change the verdict is asked for, and it's definite if nothing could" (
+  seed: u64,
+) {
+  set_time_limit(120s)
+  var rng = random.new(seed)
+  for _ in 0..20 {
+    criteria = random_criteria(edit rng)
+    days_off: Int? = if rng.below(3) == 0 { rng.below(16) } else { none }
+    profile = random_profile(edit rng, days_off)
+    match (assess(criteria, profile), model_verdict(criteria, unknowns_of(profile, days_off))) {
+      (:uncertain(asked), :uncertain(needed)) => expect Set.of(asked) == Set.of(needed)
+      (verdict, expected) => expect verdict == expected
+    }
+  }
 }
