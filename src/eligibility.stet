@@ -8,6 +8,7 @@ import ./facts
 import ./logic { Condition, Range }
 import ./names { Name }
 import ./profiles { Profile }
+import ./times
 
 // A number that conditions can test. The days since a date are negative if it's after the deadline.
 pub type Measure = answer(fact: Name, possible: Range) | days_since_less_breaks(fact: Name)
@@ -46,12 +47,8 @@ pub spec fn true_value(measure: Measure, deadline: Int, truth: Profile) -> Int {
   answer = truth.answers.get(measure.fact()) else 0
   match measure {
     :answer(_, _) => answer
-    :days_since_less_breaks(_) => time_less_breaks(answer, truth.breaks else [], deadline)
+    :days_since_less_breaks(_) => times.time_less_breaks(answer, truth.breaks else [], deadline)
   }
-}
-
-pub spec fn time_less_breaks(date: Int, taken: [Break], deadline: Int) -> Int {
-  deadline - date - breaks.count_days_away(taken, date, deadline)
 }
 
 pub spec fn true_world(criteria: Criteria, truth: Profile) -> [Int] {
@@ -74,33 +71,14 @@ pub spec fn is_known(profile: Profile, measure: Measure) -> Bool {
   not lacks(profile, measure, :fact(measure.fact())) and not lacks(profile, measure, :breaks)
 }
 
-// Whether there's a way to fill in the date and the breaks, where missing, that leaves `days` days.
-spec fn is_possible_time(days: Int, date: Int?, taken: List<Break>?, deadline: Int) -> Bool {
-  any true_date in facts.real_days.low..=facts.no_date {
-    any true_breaks: List<Break> {
-      (date is none or date == true_date)
-        and (taken is none or taken == true_breaks)
-        and days == time_less_breaks(true_date, true_breaks, deadline)
-    }
-  }
-}
-
-// Whether the range has every possible time, and no other. It says nothing of a date that nobody
-// could have given.
-spec fn are_possible_times(times: Range, date: Int?, taken: List<Break>?, deadline: Int) -> Bool {
-  if date is some(day) and not facts.real_days.low <= day <= facts.no_date { return true }
-  every days: Int {
-    (times.low <= days <= times.high) == is_possible_time(days, date, taken, deadline)
-  }
-}
-
 // Whether the range has just the values that the measure could have at the deadline.
 spec fn is_exact(range: Range, measure: Measure, deadline: Int, profile: Profile) -> Bool {
   answer = profile.answers.get(measure.fact())
   match (measure, answer) {
     (:answer(_, possible), none) => range == possible
     (:answer(_, _), some(given)) => range.low == given and range.high == given
-    (:days_since_less_breaks(_), _) => are_possible_times(range, answer, profile.breaks, deadline)
+    (:days_since_less_breaks(_), _) =>
+      times.are_possible_times(range, answer, profile.breaks, deadline)
   }
 }
 
@@ -170,44 +148,15 @@ fn Measure.bounds(self, deadline: DayNumber, profile: Profile) -> Range {
 
   // A time less breaks has just the values that some date and breaks would give it.
   claim if self is :days_since_less_breaks(fact) {
-    are_possible_times(result, profile.answers.get(fact), profile.breaks, deadline)
+    times.are_possible_times(result, profile.answers.get(fact), profile.breaks, deadline)
   }
 
   answer = profile.answers.get(@fact())
   match self {
-    :answer(_, possible) => if answer is some(given) { exactly(given) } else { possible }
-    :days_since_less_breaks(_) => time_bounds(answer, profile.breaks, deadline)
+    :answer(_, possible) => if answer is some(given) { logic.exactly(given) } else { possible }
+    :days_since_less_breaks(_) => times.time_bounds(answer, profile.breaks, deadline)
   }
 }
-
-fn time_bounds(date: Int?, taken: List<Break>?, deadline: DayNumber) -> Range {
-  claim are_possible_times(result, date, taken, deadline)
-
-  // The time is longest if a missing date is the earliest, and there have been no untold breaks.
-  earliest = date else facts.real_days.low
-  elapsed = deadline - earliest
-  longest = if elapsed > 0 and taken is some(list) {
-    elapsed - breaks.days_away(list, earliest, deadline)
-  } else {
-    elapsed
-  }
-
-  if date is none {
-    proof times_for_any_date(taken, deadline)
-    return Range { low: deadline - facts.no_date, high: longest }
-  }
-
-  // Breaks that we haven't been told about could cover all of that time.
-  if elapsed > 0 and taken is none {
-    proof times_for_any_breaks(earliest, deadline)
-    return Range { low: 0, high: longest }
-  }
-
-  prove longest == time_less_breaks(earliest, taken else [], deadline)
-  exactly(longest)
-}
-
-fn exactly(value: Int) -> Range { Range { low: value, high: value } }
 
 fn questions_about(remaining: Condition, measures: [Measure], profile: Profile) -> List<Question> {
   claim every question in result {

@@ -7,6 +7,8 @@ part proofs/logic
 // Both ends are included. It's empty if `high` is below `low`.
 pub data Range { low: Int, high: Int }
 
+pub fn exactly(value: Int) -> Range { Range { low: value, high: value } }
+
 // It passes if the measure's value is in any of the ranges, which mustn't touch each other.
 pub data Test { measure: Size, accepted: List<Range> }
 
