@@ -114,7 +114,7 @@ pub fn assess(criteria: Criteria, profile: Profile) -> Verdict {
   match remaining {
     :settled(true) => :eligible
     :settled(false) => :ineligible
-    else => :uncertain(questions_about(remaining, criteria.measures, profile))
+    else => :uncertain(questions_about(remaining, criteria, profile))
   }
 }
 
@@ -158,7 +158,8 @@ fn Measure.bounds(self, deadline: DayNumber, profile: Profile) -> Range {
   }
 }
 
-fn questions_about(remaining: Condition, measures: [Measure], profile: Profile) -> List<Question> {
+fn questions_about(remaining: Condition, criteria: Criteria, profile: Profile) -> List<Question> {
+  spec measures = criteria.measures
   claim every question in result {
     any at in 0..measures.size {
       lacks(profile, measures[at], question) and logic.depends_on(remaining, at)
@@ -179,12 +180,16 @@ fn questions_about(remaining: Condition, measures: [Measure], profile: Profile) 
     }
   }
 
+  // Breaks can't take a time below 0, so the date alone decides whether it's negative.
+  any_time = Range { low: 0, high: criteria.deadline - facts.real_days.low }
+
   var questions = List<Question>()
-  for at, measure in measures {
+  for at, measure in criteria.measures {
     if not remaining.mentions(at) { continue }
-    if not profile.answers.has(measure.fact()) { questions.push_unique(:fact(measure.fact())) }
+    is_answered = profile.answers.has(measure.fact())
+    if not is_answered { questions.push_unique(:fact(measure.fact())) }
     if measure is :days_since_less_breaks(_) and profile.breaks is none {
-      questions.push_unique(:breaks)
+      if is_answered or remaining.tells_apart(at, any_time) { questions.push_unique(:breaks) }
     }
   }
 

@@ -208,6 +208,19 @@ pub fn Condition.mentions(self, measure: Int) -> Bool {
   }
 }
 
+// Whether the measure has a test that some of these values pass, and others fail.
+pub fn Condition.tells_apart(self, measure: Int, values: Range) -> Bool {
+  match self {
+    :settled(_) => false
+    :check(test) => test.measure == measure
+      and test.accepted.any(range => range.overlaps(values))
+      and not test.accepted.any(range => range.covers(values))
+    :opposite(inner) => inner.tells_apart(measure, values)
+    :both(left, right) | :either(left, right) =>
+      left.tells_apart(measure, values) or right.tells_apart(measure, values)
+  }
+}
+
 // ## Trying each case
 //
 // `simplify` looks at one test at a time, which is exact unless a measure has several. It leaves
