@@ -3,9 +3,8 @@
 //     post in (postdoc, lecturer) and (clinical or years since doctorate less breaks <= 7)
 import scan
 import time
-import ./eligibility { Criteria }
+import ./eligibility { Criteria, max_cases }
 import ./facts { Kind }
-import ./logic
 import ./names { Name }
 import ./profiles { Profile }
 import ./rejection { Rejection }
@@ -13,7 +12,6 @@ import ./requirements { Comparison, FactTest, Requirement, TimeLimit, Unit }
 
 // These keep the work of assessing one researcher small.
 const max_tests = 64
-const max_cases = 1_024
 const max_nesting = 32
 
 const max_years = 150
@@ -33,8 +31,7 @@ pub fn parse(text: Str, deadline: time.Date, kind_of: Kinds) -> Criteria {
   claim if succeeds { result.deadline == deadline.day_number() }
 
   criteria = requirements.translate(read(text, kind_of), deadline)
-  bounds = eligibility.bounds_for(criteria, Profile {})
-  if not logic.has_few_cases(criteria.condition, bounds, max_cases) {
+  if not criteria.has_few_cases() {
     fail rejection.invalid("the facts that are tested twice make over {max_cases} cases")
   }
 

@@ -3,6 +3,7 @@ import ./eligibility { Question }
 
 fn test_kind(name: Name) -> Kind {
   if name.starts_with("flag") { return :flag }
+  if name.starts_with("date") { return :date }
   match name[..] {
     "doctorate" | "degree" | "birth" => :date
     "clinical" | "resident" => :flag
@@ -318,8 +319,6 @@ test "a missing date could be none, or after the deadline" {
     == "doctorate?"
 }
 
-// ## The open questions in NOTES.md
-
 test "a date after the deadline isn't none, but a test of the time since it can tell" {
   expect verdict("doctorate = none", "doctorate=2027-10-15") == "no"
   expect ["none", "2027-10-15", "2027-10-14"]
@@ -328,14 +327,37 @@ test "a date after the deadline isn't none, but a test of the time since it can 
     == "yes yes no"
 }
 
-test "times that depend on each other are weighed apart, so a question can be needless" {
+// ## Linked times
+
+test "times that depend on each other are weighed together" {
   // The degree is four years before the doctorate, so no breaks could meet both tests.
   both = "years since degree less breaks >= 10 and years since doctorate less breaks <= 3"
-  expect verdict(both, "degree=2010-06-01 doctorate=2014-06-01") == "breaks?"
+  expect verdict(both, "degree=2010-06-01 doctorate=2014-06-01") == "no"
   expect verdict(both, "degree=2010-06-01 doctorate=2014-06-01 breaks=none") == "no"
 
   // Without breaks, the second part can't pass unless the first does.
   either = "years since doctorate <= 7 or (clinical and years since doctorate less breaks <= 7)"
-  expect verdict(either, "breaks=none") == "doctorate? clinical?"
+  expect verdict(either, "breaks=none") == "doctorate?"
   expect verdict(either, "breaks=none doctorate=2014-06-01") == "no"
+}
+
+test "a settled part doesn't ask for breaks, though another part needs its date" {
+  settled = "(years since doctorate less breaks > 10 and years since doctorate <= 2)"
+  expect verdict("{settled} or years since doctorate > 7", "") == "doctorate?"
+}
+
+test "a time that no break could change is still weighed with the others" {
+  text = "not years since degree less breaks >= 0 and years since doctorate less breaks <= 7"
+  expect verdict(text, "doctorate=2010-01-01") == "degree? breaks?"
+  expect verdict(text, "doctorate=2025-01-01") == "degree?"
+}
+
+fn long_careers(count: Int) -> Text {
+  List.filled_by(count, i => "years since date{i} less breaks >= 5").join(" or ")
+}
+
+test "a time adds cases only if it's linked" {
+  expect refusal("({flags(10)}) and ({flags(10)}) and {long_careers(1)}") == "accepted"
+  expect refusal(long_careers(10)) == "accepted"
+  expect refusal(long_careers(11)) == "the facts that are tested twice make over 1024 cases"
 }

@@ -4,11 +4,14 @@ part proofs/eligibility
 
 import time { DayNumber }
 import ./breaks { Break }
-import ./facts
+import ./facts { Kind }
 import ./logic { Condition, Range }
 import ./names { Name }
 import ./profiles { Profile }
-import ./times
+import ./times { Link, Tie }
+
+// This keeps the work of assessing one researcher small.
+pub const max_cases = 1_024
 
 // A number that conditions can test. The days since a date are negative if it's after the deadline.
 pub type Measure = answer(fact: Name, possible: Range) | days_since_less_breaks(fact: Name)
@@ -110,7 +113,8 @@ pub fn assess(criteria: Criteria, profile: Profile) -> Verdict {
   // There's always something to ask, so whoever keeps answering gets a definite verdict.
   claim if result is :uncertain(questions) { not questions.is_empty() }
 
-  remaining = logic.reduce(criteria.condition, bounds_for(criteria, profile))
+  remaining =
+    logic.reduce(criteria.condition, bounds_for(criteria, profile), links_for(criteria, profile))
   match remaining {
     :settled(true) => :eligible
     :settled(false) => :ineligible
@@ -118,7 +122,7 @@ pub fn assess(criteria: Criteria, profile: Profile) -> Verdict {
   }
 }
 
-pub fn bounds_for(criteria: Criteria, profile: Profile) -> List<Range> {
+fn bounds_for(criteria: Criteria, profile: Profile) -> List<Range> {
   claim every truth: Profile {
     if completes(truth, profile, criteria) {
       logic.is_possible(true_world(criteria, truth), result)
@@ -155,6 +159,50 @@ fn Measure.bounds(self, deadline: DayNumber, profile: Profile) -> Range {
   match self {
     :answer(_, possible) => if answer is some(given) { logic.exactly(given) } else { possible }
     :days_since_less_breaks(_) => times.time_bounds(answer, profile.breaks, deadline)
+  }
+}
+
+// Whether `assess` tries at most `max_cases` cases for anyone. The empty profile has the widest
+// bounds, and every profile links the same measures.
+pub fn Criteria.has_few_cases(self) -> Bool {
+  nobody = Profile {}
+  logic.has_few_cases(@condition, bounds_for(self, nobody), all_links(self, nobody), max_cases)
+}
+
+// A call that was saved before links counted towards the limit may have too many cases with them.
+fn links_for(criteria: Criteria, profile: Profile) -> List<Link> {
+  links = all_links(criteria, profile)
+  if links.is_empty() or criteria.has_few_cases() { links } else { [] }
+}
+
+fn all_links(criteria: Criteria, profile: Profile) -> List<Link> {
+  var links = List<Link>()
+  for to, measure in criteria.measures {
+    :days_since_less_breaks(fact) = measure else continue
+    for from, other in criteria.measures {
+      if other.tie_to(fact, criteria.deadline, profile) is some(tie) {
+        links.push(Link { from, to, tie })
+      }
+    }
+  }
+
+  links
+}
+
+// How the measure limits the time since `fact` less breaks, or none if it doesn't for any profile.
+fn Measure.tie_to(self, fact: Name, deadline: DayNumber, profile: Profile) -> Tie? {
+  match self {
+    :answer(own, possible) if own == fact and possible == Kind.date.answers() =>
+      // A date that has been given is already in the time's bounds.
+      if profile.answers.has(fact) { :loose } else { :own_date(profile.breaks, deadline) }
+    :days_since_less_breaks(own) if own != fact => match (
+      profile.answers.get(own),
+      profile.answers.get(fact),
+    ) {
+      (some(own_date), some(date)) => :same_breaks(date - own_date)
+      else => :loose
+    }
+    else => none
   }
 }
 
@@ -245,7 +293,7 @@ pub proof fn answering_settles(criteria: Criteria, profile: Profile, later: Prof
 
   if bounds_for(criteria, profile) returns wide
       and bounds_for(criteria, later) returns narrow
-      and logic.reduce(criteria.condition, wide) returns remaining {
+      and logic.reduce(criteria.condition, wide, links_for(criteria, profile)) returns remaining {
     // Answers only narrow the bounds, so what remained still means what the whole condition does.
     prove every at in 0..criteria.measures.size {
       wide[at].low <= narrow[at].low <= narrow[at].high <= wide[at].high
@@ -282,7 +330,9 @@ pub proof fn answering_settles(criteria: Criteria, profile: Profile, later: Prof
       prove logic.is_always(criteria.condition, narrow, true)
         or logic.is_always(criteria.condition, narrow, false)
       prove logic.has_values(narrow)
-      prove if logic.reduce(criteria.condition, narrow) returns rest { rest is :settled(_) }
+      prove if logic.reduce(criteria.condition, narrow, links_for(criteria, later)) returns rest {
+        rest is :settled(_)
+      }
     }
   }
 }

@@ -50,6 +50,24 @@ test "a date isn't asked for if the breaks leave too little time, whatever it is
   expect assess(experienced, away_until_901) == :ineligible
 }
 
+test "a saved call with too many linked cases is still assessed, with each time by itself" {
+  var criteria = Criteria { deadline: 1_000, measures: [], condition: :settled(false) }
+  var profile = Profile {}
+  for pair in 0..32 {
+    tests = [2 * pair, 2 * pair + 1].map(at => {
+      criteria.measures.push(:days_since_less_breaks("date{at}"))
+      profile.answers["date{at}"] = -1_000 * at
+      Condition.check(Test { measure: at, accepted: [Range { low: 0, high: 500 * at }] })
+    })
+
+    criteria.condition = :either(criteria.condition, :both(tests[0], tests[1]))
+  }
+
+  expect not criteria.has_few_cases()
+  expect assess(criteria, profile) == :uncertain([:breaks])
+  expect assess(criteria, Profile { ..profile, breaks: [] }) == :ineligible
+}
+
 // ## Against a model that tries every way to fill in a profile
 //
 // There are three dates and a flag. The deadline is day 4, and breaks are some of the days from 1

@@ -1,8 +1,11 @@
 // Conditions on numbered measures whose values may be only partly known.
 //
 // A *world* gives each measure a value, and in it a condition is simply true or false. What's known
-// is a list of *bounds*, with the range that each measure's value has to be in.
+// is a list of *bounds*, with the range that each measure's value has to be in, and of *links*,
+// which limit the values that two measures can have together.
 part proofs/logic
+
+import ./times { Link }
 
 // Both ends are included. It's empty if `high` is below `low`.
 pub data Range { low: Int, high: Int }
@@ -225,14 +228,15 @@ pub fn Condition.tells_apart(self, measure: Int, values: Range) -> Bool {
 //
 // `simplify` looks at one test at a time, which is exact unless a measure has several. It leaves
 // `(clinical and years <= 9) or (not clinical and years <= 7)` open at 5 years, though either
-// answer passes. So `reduce` tries each stretch of such a measure's values in turn.
+// answer passes. So `reduce` tries each stretch of such a measure's values in turn. It does the
+// same for a linked measure, and leaves out the cases that a link rules out.
 
 // Divides a measure's values into those below `at`, and the rest.
 data Cut { measure: Size, at: Int }
 
 // Returns what's left to decide. It's settled if every possible world agrees, and otherwise it
 // mentions only the measures that could change the answer.
-pub fn reduce(condition: Condition, bounds: [Range]) -> Condition {
+pub fn reduce(condition: Condition, bounds: [Range], links: [Link]) -> Condition {
   claim every world: [Int] {
     if is_possible(world, bounds) { holds(result, world) == holds(condition, world) }
   }
@@ -254,13 +258,13 @@ pub fn reduce(condition: Condition, bounds: [Range]) -> Condition {
   proof has_a_world(bounds)
   open = simplify(condition, bounds)
   if open is :settled(_) { return open }
-  split(open, bounds, cuts_of(open, bounds))
+  split(open, bounds, links, cuts_of(open, bounds, links))
 }
 
 // Whether `reduce` tries at most `limit` cases, for these bounds or any narrower ones.
-pub fn has_few_cases(condition: Condition, bounds: [Range], limit: u32) -> Bool {
+pub fn has_few_cases(condition: Condition, bounds: [Range], links: [Link], limit: u32) -> Bool {
   var cases = 1
-  for cuts in cuts_of(condition, bounds).chunks_by(cut => cut.measure) {
+  for cuts in cuts_of(condition, bounds, links).chunks_by(cut => cut.measure) {
     cases *= cuts.size + 1
     if cases > limit { return false }
   }
@@ -268,8 +272,8 @@ pub fn has_few_cases(condition: Condition, bounds: [Range], limit: u32) -> Bool 
   true
 }
 
-// The points where a test's result changes, for each measure that has several tests, in order.
-fn cuts_of(condition: Condition, bounds: [Range]) -> List<Cut> {
+// The points where a test's result changes, for each measure that has several tests or a link.
+fn cuts_of(condition: Condition, bounds: [Range], links: [Link]) -> List<Cut> {
   claim has_all_cuts(result, condition, bounds)
 
   var tests = List<Test>(), cuts = List<Cut>()
@@ -282,11 +286,12 @@ fn cuts_of(condition: Condition, bounds: [Range]) -> List<Cut> {
       }
     }
 
-    if tests.count(other => other.measure == test.measure) == 1 { continue }
-    test.list_cuts(bounds, edit cuts)
+    is_repeated = tests.count(other => other.measure == test.measure) > 1
+    if is_repeated or is_linked(test.measure, links) { test.list_cuts(bounds, edit cuts) }
   }
 
-  cuts.sort_by(cut => (cut.measure, cut.at))
+  // A time comes after its date, so that it's only left open where the date can't decide.
+  cuts.sort_by(cut => (links.any(link => link.to == cut.measure), cut.measure, cut.at))
   cuts.dedup()
   cuts
 }
@@ -322,9 +327,18 @@ fn Cut.divides(self, bounds: [Range]) -> Bool {
   bounds[@measure].low < @at <= bounds[@measure].high
 }
 
+fn is_linked(measure: Size, links: [Link]) -> Bool { links.any(link => link.joins(measure)) }
+
+// Whether the links can still hold, now that this measure's bounds have narrowed.
+fn can_keep(links: [Link], measure: Size, bounds: [Range]) -> Bool {
+  links.all(link => {
+    not link.joins(measure) or link.tie.reach(bounds[link.from]).overlaps(bounds[link.to])
+  })
+}
+
 // Works out both sides of each cut. Both take the later cuts in the same order, so if they mean the
 // same they come out equal, and then the cut doesn't matter.
-fn split(condition: Condition, bounds: [Range], cuts: [Cut]) -> Condition {
+fn split(condition: Condition, bounds: [Range], links: [Link], cuts: [Cut]) -> Condition {
   claim every world: [Int] {
     if is_possible(world, bounds) { holds(result, world) == holds(condition, world) }
   }
@@ -344,7 +358,12 @@ fn split(condition: Condition, bounds: [Range], cuts: [Cut]) -> Condition {
   claim terminates
   decreases cuts.size
 
-  next = cuts.find_where(cut => cut.divides(bounds) and condition.mentions(cut.measure)) else {
+  if condition is :settled(_) { return condition }
+
+  // Linked measures can say the same in different terms, so each is cut even if it isn't mentioned.
+  next = cuts.find_where(cut => {
+    cut.divides(bounds) and (is_linked(cut.measure, links) or condition.mentions(cut.measure))
+  }) else {
     proof can_go_either_way(condition, bounds)
     return condition
   }
@@ -357,9 +376,16 @@ fn split(condition: Condition, bounds: [Range], cuts: [Cut]) -> Condition {
   lower_bounds[measure] = lower
   upper_bounds[measure] = upper
 
-  // allow(deep-input): Each level uses up a cut, and `has_few_cases` limits those in a call.
-  if_lower = split(simplify(condition, lower_bounds), lower_bounds, cuts[next + 1..])
-  if_upper = split(simplify(condition, upper_bounds), upper_bounds, cuts[next + 1..])
+  later_cuts = cuts[next + 1..]
+  if not can_keep(links, measure, lower_bounds) {
+    // allow(deep-input): Each level uses up a cut, and `has_few_cases` limits those in a call.
+    return split(simplify(condition, upper_bounds), upper_bounds, links, later_cuts)
+  }
+
+  if_lower = split(simplify(condition, lower_bounds), lower_bounds, links, later_cuts)
+  if not can_keep(links, measure, upper_bounds) { return if_lower }
+
+  if_upper = split(simplify(condition, upper_bounds), upper_bounds, links, later_cuts)
   if if_lower == if_upper { return if_lower }
 
   is_lower = Condition.check(Test { measure, accepted: [lower] })

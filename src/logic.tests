@@ -39,19 +39,19 @@ test "a value that's only partly known can settle a test" {
 test "a measure that's tested twice isn't open if its value can't matter" {
   condition =
     Condition.either(:both(flag(0), within(1, 0, 9)), :both(:opposite(flag(0)), within(1, 0, 7)))
-  expect reduce(condition, [unknown, Range { low: 5, high: 5 }]) == :settled(true)
-  expect reduce(condition, [unknown, Range { low: 10, high: 20 }]) == :settled(false)
+  expect reduce(condition, [unknown, Range { low: 5, high: 5 }], []) == :settled(true)
+  expect reduce(condition, [unknown, Range { low: 10, high: 20 }], []) == :settled(false)
 
-  undecided = reduce(condition, [unknown, Range { low: 8, high: 9 }])
+  undecided = reduce(condition, [unknown, Range { low: 8, high: 9 }], [])
   expect undecided.mentions(0) and not undecided.mentions(1)
 }
 
 test "only the measures that are tested twice add cases" {
   bounds = [unknown, Range { low: 0, high: 20 }]
-  expect has_few_cases(:both(flag(0), within(1, 2, 7)), bounds, 1)
+  expect has_few_cases(:both(flag(0), within(1, 2, 7)), bounds, [], 1)
 
   twice = Condition.both(:either(flag(0), within(1, 2, 7)), :either(flag(0), within(1, 0, 9)))
-  expect has_few_cases(twice, bounds, 2 * 4) and not has_few_cases(twice, bounds, 2 * 4 - 1)
+  expect has_few_cases(twice, bounds, [], 2 * 4) and not has_few_cases(twice, bounds, [], 2 * 4 - 1)
 }
 
 // ## Against a model that tries every world
@@ -115,7 +115,7 @@ fn check_every_world(formula: Formula, bounds: [Range]) {
     [0, 1, 2, 3].all(at => bounds[at].low <= value_in(world, at) <= bounds[at].high)
   })
 
-  left = reduce(formula.condition(), bounds)
+  left = reduce(formula.condition(), bounds, [])
   expect (left == :settled(true)) == worlds.all(world => formula.is_true_in(world))
   expect (left == :settled(false)) == worlds.all(world => not formula.is_true_in(world))
   for measure in 0..4 {

@@ -61,3 +61,31 @@ pub fn time_bounds(date: Int?, taken: List<Break>?, deadline: DayNumber) -> Rang
   prove longest == time_less_breaks(earliest, taken else [], deadline)
   logic.exactly(longest)
 }
+
+// ## Links
+
+// Two measures, by position, that rest on the same answer. `to` is a time less breaks.
+pub data Link { from: Size, to: Size, tie: Tie }
+
+pub type Tie =
+  | own_date(taken: List<Break>?, deadline: DayNumber)  // `from` is the date that `to` counts from.
+  | same_breaks(days_later: Int)  // `from` is a time too, and `to` counts from this much later.
+  | loose  // There's nothing to weigh for this profile.
+
+pub fn Link.joins(self, measure: Size) -> Bool { @from == measure or @to == measure }
+
+// The values that a link's `to` could have, if its `from` is in this range.
+pub fn Tie.reach(self, from: Range) -> Range {
+  match self {
+    :own_date(taken, deadline) => Range {
+      low: time_bounds(from.high, taken, deadline).low,
+      high: time_bounds(from.low, taken, deadline).high,
+    }
+    // The times differ by those days between their dates that aren't on a break.
+    :same_breaks(days_later) => Range {
+      low: from.low - max(days_later, 0),
+      high: from.high - min(days_later, 0),
+    }
+    :loose => Range { low: Int.min_value(), high: Int.max_value() }
+  }
+}
