@@ -233,7 +233,7 @@ test "just what could change the verdict is asked for, and it's definite if noth
 ) {
   set_time_limit(120s)
   var rng = random.new(seed)
-  for _ in 0..20 {
+  for _ in 0..500 {
     criteria = random_criteria(edit rng)
     days_off: Int? = if rng.below(3) == 0 { rng.below(16) } else { none }
     profile = random_profile(edit rng, days_off)
