@@ -176,10 +176,34 @@ fn links_for(criteria: Criteria, profile: Profile) -> List<Link> {
 }
 
 fn all_links(criteria: Criteria, profile: Profile) -> List<Link> {
+  // No link rules out what could be true.
+  claim every truth: Profile {
+    if completes(truth, profile, criteria) {
+      times.keeps_links(true_world(criteria, truth), result)
+    }
+  } by {
+    truth_keeps_links(criteria, profile, truth, result)
+  }
+
+  claim are_links_of(result, criteria, profile)
+
   var links = List<Link>()
   for to, measure in criteria.measures {
+    invariant every link in links { is_link(link, criteria, profile) }
+    invariant every link: Link {
+      if is_link(link, criteria, profile) and link.to < to { links.has(link) }
+    }
+
     :days_since_less_breaks(fact) = measure else continue
     for from, other in criteria.measures {
+      invariant every link in links { is_link(link, criteria, profile) }
+      invariant every link: Link {
+        if is_link(link, criteria, profile)
+            and (link.to < to or (link.to == to and link.from < from)) {
+          links.has(link)
+        }
+      }
+
       if other.tie_to(fact, criteria.deadline, profile) is some(tie) {
         links.push(Link { from, to, tie })
       }
@@ -195,12 +219,10 @@ fn Measure.tie_to(self, fact: Name, deadline: DayNumber, profile: Profile) -> Ti
     :answer(own, possible) if own == fact and possible == Kind.date.answers() =>
       // A date that has been given is already in the time's bounds.
       if profile.answers.has(fact) { :loose } else { :own_date(profile.breaks, deadline) }
-    :days_since_less_breaks(own) if own != fact => match (
-      profile.answers.get(own),
-      profile.answers.get(fact),
-    ) {
-      (some(own_date), some(date)) => :same_breaks(date - own_date)
-      else => :loose
+    :days_since_less_breaks(own) if own != fact => {
+      own_date = profile.answers.get(own) else return :loose
+      date = profile.answers.get(fact) else return :loose
+      :same_breaks(date - own_date)
     }
     else => none
   }
@@ -224,12 +246,15 @@ fn questions_about(remaining: Condition, criteria: Criteria, profile: Profile) -
     every question: Question {
       if logic.depends_on(remaining, at) and lacks(profile, measures[at], question) {
         result.has(question)
+          or (question is :breaks
+            and lacks(profile, measures[at], :fact(measures[at].fact()))
+            and logic.treats_alike(remaining, at, times.any_time(criteria.deadline)))
       }
     }
   }
 
   // Breaks can't take a time below 0, so the date alone decides whether it's negative.
-  any_time = Range { low: 0, high: criteria.deadline - facts.real_days.low }
+  any_time = times.any_time(criteria.deadline)
 
   var questions = List<Question>()
   for at, measure in criteria.measures {
@@ -273,13 +298,21 @@ pub spec fn has_answered(profile: Profile, question: Question) -> Bool {
   }
 }
 
-// Whether each test has a measure and ranges that don't touch, and each measure has a value.
+// Whether each test has a measure and ranges that don't touch, and each measure has a value and is
+// listed once.
 pub spec fn is_well_formed(criteria: Criteria) -> Bool {
   logic.is_well_formed(criteria.condition)
     and logic.measures_needed(criteria.condition) <= criteria.measures.size
+    and are_distinct(criteria.measures)
     and every measure in criteria.measures {
       possible_answers(measure).low <= possible_answers(measure).high
     }
+}
+
+pub spec fn are_distinct(measures: [Measure]) -> Bool {
+  every j in 0..measures.size {
+    every i in 0..j { measures[i] != measures[j] }
+  }
 }
 
 // One round of questions is enough. Whoever answers all that they were asked gets a definite
@@ -293,46 +326,61 @@ pub proof fn answering_settles(criteria: Criteria, profile: Profile, later: Prof
 
   if bounds_for(criteria, profile) returns wide
       and bounds_for(criteria, later) returns narrow
-      and logic.reduce(criteria.condition, wide, links_for(criteria, profile)) returns remaining {
-    // Answers only narrow the bounds, so what remained still means what the whole condition does.
+      and links_for(criteria, profile) returns links
+      and links_for(criteria, later) returns later_links
+      and logic.reduce(criteria.condition, wide, links) returns remaining
+      and assess(criteria, profile) returns :uncertain(questions)
+      and every question in questions { has_answered(later, question) } {
+    // Answers only rule worlds out, so what remained still means what the whole condition does.
     prove every at in 0..criteria.measures.size {
       wide[at].low <= narrow[at].low <= narrow[at].high <= wide[at].high
     } by {
       answer_narrows(criteria.measures[at], criteria.deadline, profile, later, wide[at], narrow[at])
     }
 
-    logic.known_measures_decide(remaining, narrow)
+    prove logic.has_values(narrow)
+    if all_links(criteria, profile) returns all and all_links(criteria, later) returns later_all {
+      answers_tighten_links(criteria, profile, later, narrow, all, later_all)
+      links_are_complete(criteria, later, later_all)
+      links_can_hold(criteria, later, narrow, later_all)
+    }
+
+    prove logic.are_consistent(narrow, later_links)
     prove every world: [Int] {
-      if logic.is_possible(world, narrow) { logic.is_possible(world, wide) }
+      if logic.is_possible(world, narrow) and times.keeps_links(world, later_links) {
+        logic.is_possible(world, wide) and times.keeps_links(world, links)
+      }
     }
 
     prove every truth: Bool {
-      if logic.is_always(remaining, narrow, truth) {
-        logic.is_always(criteria.condition, narrow, truth)
+      if logic.is_always(remaining, narrow, [], truth) {
+        logic.is_always(criteria.condition, narrow, later_links, truth)
       }
     }
 
-    if assess(criteria, profile) returns :uncertain(questions)
-        and every question in questions { has_answered(later, question) } {
-      prove every at in 0..criteria.measures.size {
-        if logic.depends_on(remaining, at) { narrow[at].low == narrow[at].high }
-      } by {
-        spec measure = criteria.measures[at]
-        prove if lacks(profile, measure, :breaks) { questions.has(:breaks) }
-        prove if lacks(profile, measure, :fact(measure.fact())) {
-          questions.has(:fact(measure.fact()))
-        }
-
-        prove is_known(later, measure)
+    spec any_time = times.any_time(criteria.deadline)
+    prove every at in 0..criteria.measures.size {
+      if logic.depends_on(remaining, at) and narrow[at].low != narrow[at].high {
+        any_time.low <= narrow[at].low
+          and narrow[at].high <= any_time.high
+          and logic.treats_alike(remaining, at, any_time)
+      }
+    } by {
+      spec measure = criteria.measures[at]
+      prove if lacks(profile, measure, :fact(measure.fact())) {
+        questions.has(:fact(measure.fact()))
       }
 
-      // Every measure that remained is now known, so all worlds agree, and `reduce` sees that.
-      prove logic.is_always(criteria.condition, narrow, true)
-        or logic.is_always(criteria.condition, narrow, false)
-      prove logic.has_values(narrow)
-      prove if logic.reduce(criteria.condition, narrow, links_for(criteria, later)) returns rest {
-        rest is :settled(_)
-      }
+      prove not is_known(later, measure)
+      prove lacks(profile, measure, :breaks) and not questions.has(:breaks)
+    }
+
+    // Nothing that remained can go either way now, so all worlds agree, and `reduce` sees that.
+    logic.known_measures_decide(remaining, narrow, any_time)
+    prove logic.is_always(criteria.condition, narrow, later_links, true)
+      or logic.is_always(criteria.condition, narrow, later_links, false)
+    prove if logic.reduce(criteria.condition, narrow, later_links) returns rest {
+      rest is :settled(_)
     }
   }
 }

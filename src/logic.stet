@@ -5,7 +5,7 @@
 // which limit the values that two measures can have together.
 part proofs/logic
 
-import ./times { Link }
+import ./times { keeps_links, Link }
 
 // Both ends are included. It's empty if `high` is below `low`.
 pub data Range { low: Int, high: Int }
@@ -27,14 +27,15 @@ pub type Condition =
 pub spec fn holds(condition: Condition, world: [Int]) -> Bool {
   match condition {
     :settled(truth) => truth
-    :check(test) => {
-      world.get(test.measure) is some(value)
-        and any range in test.accepted { range.low <= value <= range.high }
-    }
+    :check(test) => world.get(test.measure) is some(value) and passes(value, test)
     :opposite(inner) => not holds(inner, world)
     :both(left, right) => holds(left, world) and holds(right, world)
     :either(left, right) => holds(left, world) or holds(right, world)
   }
+}
+
+spec fn passes(value: Int, test: Test) -> Bool {
+  any range in test.accepted { range.low <= value <= range.high }
 }
 
 pub spec fn is_possible(world: [Int], bounds: [Range]) -> Bool {
@@ -52,13 +53,26 @@ pub spec fn depends_on(condition: Condition, measure: Int) -> Bool {
   }
 }
 
+// Whether each test of the measure has one result for all of these values.
+pub spec fn treats_alike(condition: Condition, measure: Int, values: Range) -> Bool {
+  match condition {
+    :settled(_) => true
+    :check(test) => test.measure != measure
+      or (every value in values.low..=values.high { passes(value, test) })
+      or (every value in values.low..=values.high { not passes(value, test) })
+    :opposite(inner) => treats_alike(inner, measure, values)
+    :both(left, right) | :either(left, right) =>
+      treats_alike(left, measure, values) and treats_alike(right, measure, values)
+  }
+}
+
 pub spec fn is_settled_or_has_test(condition: Condition) -> Bool {
   condition is :settled(_) or any measure: Int { depends_on(condition, measure) }
 }
 
-pub spec fn is_always(condition: Condition, bounds: [Range], truth: Bool) -> Bool {
+pub spec fn is_always(condition: Condition, bounds: [Range], links: [Link], truth: Bool) -> Bool {
   every world: [Int] {
-    if is_possible(world, bounds) { holds(condition, world) == truth }
+    if is_possible(world, bounds) and keeps_links(world, links) { holds(condition, world) == truth }
   }
 }
 
@@ -91,6 +105,13 @@ pub spec fn measures_needed(condition: Condition) -> Int {
 
 pub spec fn has_values(bounds: [Range]) -> Bool {
   every range in bounds { range.low <= range.high }
+}
+
+// Whether each measure has a value, each link can hold, and no link has been left out.
+pub spec fn are_consistent(bounds: [Range], links: [Link]) -> Bool {
+  has_values(bounds)
+    and times.are_complete(links)
+    and every link in links { times.can_hold(link, bounds) }
 }
 
 // A part's value in three-valued logic, where none is "unknown".
@@ -198,7 +219,7 @@ pub fn simplify(condition: Condition, bounds: [Range]) -> Condition {
 
 fn Range.covers(self, other: Range) -> Bool { @low <= other.low and other.high <= @high }
 
-fn Range.overlaps(self, other: Range) -> Bool { max(@low, other.low) <= min(@high, other.high) }
+pub fn Range.overlaps(self, other: Range) -> Bool { max(@low, other.low) <= min(@high, other.high) }
 
 pub fn Condition.mentions(self, measure: Int) -> Bool {
   claim result == depends_on(self, measure)
@@ -213,6 +234,8 @@ pub fn Condition.mentions(self, measure: Int) -> Bool {
 
 // Whether the measure has a test that some of these values pass, and others fail.
 pub fn Condition.tells_apart(self, measure: Int, values: Range) -> Bool {
+  claim if not result { treats_alike(self, measure, values) }
+
   match self {
     :settled(_) => false
     :check(test) => test.measure == measure
@@ -238,7 +261,9 @@ data Cut { measure: Size, at: Int }
 // mentions only the measures that could change the answer.
 pub fn reduce(condition: Condition, bounds: [Range], links: [Link]) -> Condition {
   claim every world: [Int] {
-    if is_possible(world, bounds) { holds(result, world) == holds(condition, world) }
+    if is_possible(world, bounds) and keeps_links(world, links) {
+      holds(result, world) == holds(condition, world)
+    }
   }
 
   claim if truth_of(condition, bounds) is some(truth) { result == :settled(truth) }
@@ -249,13 +274,13 @@ pub fn reduce(condition: Condition, bounds: [Range], links: [Link]) -> Condition
   claim is_settled_or_has_test(result)
 
   // Nothing is left open if every possible world agrees.
-  claim if is_well_formed(condition) and has_values(bounds) {
+  claim if is_well_formed(condition) and are_consistent(bounds, links) {
     every truth: Bool {
-      if is_always(condition, bounds, truth) { result == :settled(truth) }
+      if is_always(condition, bounds, links, truth) { result == :settled(truth) }
     }
   }
 
-  proof has_a_world(bounds)
+  proof has_a_world(bounds, links)
   open = simplify(condition, bounds)
   if open is :settled(_) { return open }
   split(open, bounds, links, cuts_of(open, bounds, links))
@@ -274,17 +299,20 @@ pub fn has_few_cases(condition: Condition, bounds: [Range], links: [Link], limit
 
 // The points where a test's result changes, for each measure that has several tests or a link.
 fn cuts_of(condition: Condition, bounds: [Range], links: [Link]) -> List<Cut> {
-  claim has_all_cuts(result, condition, bounds)
+  claim has_all_cuts(result, condition, bounds, links)
+  claim every cut in result { depends_on(condition, cut.measure) }
 
   var tests = List<Test>(), cuts = List<Cut>()
   condition.list_tests(edit tests)
   for done, test in tests {
     invariant every cut: Cut {
-      if needs_cut(condition, bounds, cut)
+      if needs_cut(condition, bounds, links, cut)
           and any earlier in tests[..done] { is_edge(earlier, cut) } {
         cuts.has(cut)
       }
     }
+
+    invariant every cut in cuts { depends_on(condition, cut.measure) }
 
     is_repeated = tests.count(other => other.measure == test.measure) > 1
     if is_repeated or is_linked(test.measure, links) { test.list_cuts(bounds, edit cuts) }
@@ -300,6 +328,8 @@ fn Test.list_cuts(self, bounds: [Range], edit cuts: List<Cut>) {
   claim every cut: Cut {
     if (old cuts).has(cut) or (is_edge(self, cut) and is_inside(cut, bounds)) { cuts.has(cut) }
   }
+
+  claim every cut in cuts { (old cuts).has(cut) or cut.measure == @measure }
 
   for range in @accepted {
     below = Cut { measure: @measure, at: range.low }
@@ -331,40 +361,45 @@ fn is_linked(measure: Size, links: [Link]) -> Bool { links.any(link => link.join
 
 // Whether the links can still hold, now that this measure's bounds have narrowed.
 fn can_keep(links: [Link], measure: Size, bounds: [Range]) -> Bool {
-  links.all(link => {
-    not link.joins(measure) or link.tie.reach(bounds[link.from]).overlaps(bounds[link.to])
-  })
+  claim if has_values(bounds) { result == can_hold_at(measure, bounds, links) }
+
+  links.all(link => not link.joins(measure) or link.fits(bounds))
 }
 
 // Works out both sides of each cut. Both take the later cuts in the same order, so if they mean the
 // same they come out equal, and then the cut doesn't matter.
 fn split(condition: Condition, bounds: [Range], links: [Link], cuts: [Cut]) -> Condition {
   claim every world: [Int] {
-    if is_possible(world, bounds) { holds(result, world) == holds(condition, world) }
+    if is_possible(world, bounds) and keeps_links(world, links) {
+      holds(result, world) == holds(condition, world)
+    }
   }
 
   claim every measure: Int {
-    if depends_on(result, measure) { depends_on(condition, measure) }
+    if depends_on(result, measure) {
+      depends_on(condition, measure) or any cut in cuts { cut.measure == measure }
+    }
   }
 
   claim if is_settled_or_has_test(condition) { is_settled_or_has_test(result) }
 
-  claim if is_ready_to_split(condition, bounds, cuts) {
+  claim if is_ready_to_split(condition, bounds, links, cuts) {
     every truth: Bool {
-      if is_always(condition, bounds, truth) { result == :settled(truth) }
+      if is_always(condition, bounds, links, truth) { result == :settled(truth) }
     }
   }
 
   claim terminates
   decreases cuts.size
 
+  proof has_a_world(bounds, links)
   if condition is :settled(_) { return condition }
 
   // Linked measures can say the same in different terms, so each is cut even if it isn't mentioned.
   next = cuts.find_where(cut => {
     cut.divides(bounds) and (is_linked(cut.measure, links) or condition.mentions(cut.measure))
   }) else {
-    proof can_go_either_way(condition, bounds)
+    proof can_go_either_way(condition, bounds, links)
     return condition
   }
 
@@ -376,6 +411,7 @@ fn split(condition: Condition, bounds: [Range], links: [Link], cuts: [Cut]) -> C
   lower_bounds[measure] = lower
   upper_bounds[measure] = upper
 
+  proof sides_keep_links(bounds, links, cuts[next], lower_bounds, upper_bounds)
   later_cuts = cuts[next + 1..]
   if not can_keep(links, measure, lower_bounds) {
     // allow(deep-input): Each level uses up a cut, and `has_few_cases` limits those in a call.

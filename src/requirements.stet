@@ -10,6 +10,7 @@ import ./logic { Condition, Range, Test }
 import ./names { Name }
 import ./profiles { Profile }
 import ./rejection
+import ./times
 
 // A symbol comes before any other that it begins with.
 pub table Comparison | symbol: Str {
@@ -182,6 +183,7 @@ fn to_condition(
   }
 
   claim if can_be_answered(old measures) { can_be_answered(measures) }
+  claim if eligibility.are_distinct(old measures) { eligibility.are_distinct(measures) }
   claim if succeeds {
     logic.is_well_formed(result) and logic.measures_needed(result) <= measures.size
   }
@@ -283,8 +285,7 @@ fn TimeLimit.accepted(self, deadline: time.Date) -> List<Range> {
 
   // No time has passed since a date that's after the deadline, so it fails every comparison.
   last_day = deadline.day_number()
-  any_time = Range { low: 0, high: last_day - facts.real_days.low }
-  days = @comparison.select(time.days_between(cutoff, deadline), any_time)
+  days = @comparison.select(time.days_between(cutoff, deadline), times.any_time(last_day))
   if @deducts_breaks { return days }
 
   days.map(range => Range { low: last_day - range.high, high: last_day - range.low })

@@ -1,8 +1,8 @@
 // Why `reduce` settles all that can be settled.
 //
 // An open test has an edge inside its measure's bounds. So when `split` has no cut left, no measure
-// has two tests. Each test can then be passed or failed without regard to the others, and so the
-// whole condition can be made true or false.
+// has two tests, and no linked measure has any. Each test can then be passed or failed without
+// regard to the others, and so the whole condition can be made true or false.
 part of logic
 
 spec fn tests_in(condition: Condition) -> [Test] {
@@ -10,6 +10,7 @@ spec fn tests_in(condition: Condition) -> [Test] {
     result.count(test => test.measure == measure) == count_tests(condition, measure)
   }
 
+  claim every test in result { depends_on(condition, test.measure) }
   claim every cut: Cut {
     if has_edge(condition, cut) {
       any test in result { is_edge(test, cut) }
@@ -54,13 +55,15 @@ spec fn is_inside(cut: Cut, bounds: [Range]) -> Bool {
   bounds.get(cut.measure) is some(known) and known.low < cut.at <= known.high
 }
 
-spec fn needs_cut(condition: Condition, bounds: [Range], cut: Cut) -> Bool {
-  count_tests(condition, cut.measure) > 1 and has_edge(condition, cut) and is_inside(cut, bounds)
+spec fn needs_cut(condition: Condition, bounds: [Range], links: [Link], cut: Cut) -> Bool {
+  (count_tests(condition, cut.measure) > 1 or any link in links { link.joins(cut.measure) })
+    and has_edge(condition, cut)
+    and is_inside(cut, bounds)
 }
 
-spec fn has_all_cuts(cuts: [Cut], condition: Condition, bounds: [Range]) -> Bool {
+spec fn has_all_cuts(cuts: [Cut], condition: Condition, bounds: [Range], links: [Link]) -> Bool {
   every cut: Cut {
-    if needs_cut(condition, bounds, cut) { cuts.has(cut) }
+    if needs_cut(condition, bounds, links, cut) { cuts.has(cut) }
   }
 }
 
@@ -74,11 +77,16 @@ spec fn has_only_open_tests(condition: Condition, bounds: [Range]) -> Bool {
   }
 }
 
-spec fn is_ready_to_split(condition: Condition, bounds: [Range], cuts: [Cut]) -> Bool {
+spec fn is_ready_to_split(
+  condition: Condition,
+  bounds: [Range],
+  links: [Link],
+  cuts: [Cut],
+) -> Bool {
   is_well_formed(condition)
-    and has_values(bounds)
+    and are_consistent(bounds, links)
     and (condition is :settled(_) or has_only_open_tests(condition, bounds))
-    and has_all_cuts(cuts, condition, bounds)
+    and has_all_cuts(cuts, condition, bounds, links)
 }
 
 // A value in `known` for which an open test has this result.
@@ -163,56 +171,119 @@ proof fn open_test_has_edge(condition: Condition, bounds: [Range], measure: Int)
   }
 }
 
-proof fn can_be(condition: Condition, bounds: [Range], truth: Bool) {
-  require is_well_formed(condition), has_values(bounds), has_only_open_tests(condition, bounds)
-  require bounds.size <= 1 << 48
-  require has_all_cuts([], condition, bounds)
-  claim not is_always(condition, bounds, not truth)
+// `start` gives a value to each measure that the condition doesn't test.
+proof fn can_be(condition: Condition, bounds: [Range], links: [Link], start: [Int], truth: Bool) {
+  require is_well_formed(condition), has_only_open_tests(condition, bounds)
+  require bounds.size <= 1 << 48, is_possible(start, bounds), keeps_links(start, links)
+  require has_all_cuts([], condition, bounds, links)
+  claim not is_always(condition, bounds, links, not truth)
 
-  prove every measure: Int { count_tests(condition, measure) <= 1 } by {
-    if depends_on(condition, measure) { open_test_has_edge(condition, bounds, measure) }
+  prove every measure: Int {
+    if depends_on(condition, measure) {
+      count_tests(condition, measure) == 1
+        and every link in links { link.from != measure and link.to != measure }
+    }
+  } by {
+    open_test_has_edge(condition, bounds, measure)
   }
 
-  spec world = range_list(0, bounds.size).map(at => value_for(condition, at, bounds[at], truth))
+  spec world = range_list(0, bounds.size).map(at => {
+    if depends_on(condition, at) { value_for(condition, at, bounds[at], truth) } else { start[at] }
+  })
+
   values_decide(condition, bounds, world, truth)
+  prove is_possible(world, bounds) and keeps_links(world, links)
 }
 
-proof fn can_go_either_way(condition: Condition, bounds: [Range]) {
-  require bounds.size <= 1 << 48
-  claim if is_ready_to_split(condition, bounds, []) {
-    every truth: Bool {
-      if is_always(condition, bounds, truth) { condition == :settled(truth) }
-    }
+proof fn can_go_either_way(condition: Condition, bounds: [Range], links: [Link]) {
+  require bounds.size <= 1 << 48, condition is not :settled(_)
+  claim if is_ready_to_split(condition, bounds, links, []) {
+    every truth: Bool { not is_always(condition, bounds, links, truth) }
   }
 
-  if is_ready_to_split(condition, bounds, []) {
-    if condition is :settled(_) {
-      has_a_world(bounds)
+  if is_ready_to_split(condition, bounds, links, []) {
+    has_a_world(bounds, links)
+    prove every start: [Int] {
+      if is_possible(start, bounds) and keeps_links(start, links) {
+        not is_always(condition, bounds, links, true)
+          and not is_always(condition, bounds, links, false)
+      }
+    } by {
+      can_be(condition, bounds, links, start, true)
+      can_be(condition, bounds, links, start, false)
+    }
+  }
+}
+
+proof fn has_a_world(bounds: [Range], links: [Link]) {
+  require bounds.size <= 1 << 48
+  claim if are_consistent(bounds, links) {
+    any world: [Int] { is_possible(world, bounds) and keeps_links(world, links) }
+  }
+
+  if are_consistent(bounds, links) { times.hold_together(links, bounds) }
+}
+
+spec fn can_hold_at(measure: Size, bounds: [Range], links: [Link]) -> Bool {
+  every link in links { not link.joins(measure) or times.can_hold(link, bounds) }
+}
+
+// Whether `side` is `bounds`, with the measure limited to these values.
+spec fn is_side(side: [Range], bounds: [Range], measure: Int, low: Int, high: Int) -> Bool {
+  side.size == bounds.size and every at in 0..bounds.size {
+    if at == measure {
+      side[at].low == low and side[at].high == high
     } else {
-      can_be(condition, bounds, true)
-      can_be(condition, bounds, false)
+      side[at] == bounds[at]
     }
   }
 }
 
-proof fn has_a_world(bounds: [Range]) {
-  require bounds.size <= 1 << 48
-  claim if has_values(bounds) {
-    any world: [Int] { is_possible(world, bounds) }
+// A side of a cut is only left out if it has no world, and then the other side has one.
+proof fn sides_keep_links(
+  bounds: [Range],
+  links: [Link],
+  cut: Cut,
+  lower: [Range],
+  upper: [Range],
+) {
+  require bounds.size <= 1 << 48, is_inside(cut, bounds)
+  require is_side(lower, bounds, cut.measure, bounds[cut.measure].low, cut.at - 1)
+  require is_side(upper, bounds, cut.measure, cut.at, bounds[cut.measure].high)
+  claim every world: [Int] {
+    if is_possible(world, bounds) and keeps_links(world, links) {
+      side = if world[cut.measure] < cut.at { lower } else { upper }
+      has_values(lower)
+        and has_values(upper)
+        and is_possible(world, side)
+        and can_hold_at(cut.measure, side, links)
+    }
   }
 
-  if has_values(bounds) { prove is_possible(bounds.map(range => range.low), bounds) }
+  claim if are_consistent(bounds, links) {
+    (can_hold_at(cut.measure, lower, links) or can_hold_at(cut.measure, upper, links))
+      and has_values(lower)
+      and has_values(upper)
+      and are_consistent(lower, links) == can_hold_at(cut.measure, lower, links)
+      and are_consistent(upper, links) == can_hold_at(cut.measure, upper, links)
+  }
+
+  has_a_world(bounds, links)
 }
 
-// A condition has one value in every world, once all of its measures are known.
-pub proof fn known_measures_decide(condition: Condition, bounds: [Range]) {
+// A condition has one value in every world, once it can't tell any measure's values apart.
+pub proof fn known_measures_decide(condition: Condition, bounds: [Range], alike: Range) {
   require bounds.size <= 1 << 48
 
   spec are_known = every at in 0..bounds.size {
-    if depends_on(condition, at) { bounds[at].low == bounds[at].high }
+    if depends_on(condition, at) and bounds[at].low != bounds[at].high {
+      alike.low <= bounds[at].low
+        and bounds[at].high <= alike.high
+        and treats_alike(condition, at, alike)
+    }
   }
 
   claim if are_known {
-    is_always(condition, bounds, true) or is_always(condition, bounds, false)
+    is_always(condition, bounds, [], true) or is_always(condition, bounds, [], false)
   }
 }
