@@ -18,7 +18,7 @@ Connect with any line client, such as `nc 127.0.0.1 7000`. Here `>` marks what y
     OK
     > TOPIC biology
     OK
-    > DEFINE doctorate date When was your doctorate awarded?
+    > DEFINE doctorate event When was your doctorate awarded, or when do you expect it?
     OK
     > DEFINE clinical flag Are you a clinician?
     OK
@@ -36,7 +36,7 @@ Then, on another connection, as a researcher. Keep the token that `JOIN` gives y
     > SUBSCRIBE
     OK
     UNCERTAIN starter 2030-10-14 2 Starting Grant
-    ASK starter doctorate date When was your doctorate awarded?
+    ASK starter doctorate event When was your doctorate awarded, or when do you expect it?
     ASK starter breaks periods Which career breaks have you had, or will you have by the deadline?
     > SET doctorate 2023-09-04
     OK
@@ -59,11 +59,11 @@ A request is one line of UTF-8. A name is 1 to 40 of `a-z`, `0-9`, `-` and `_`. 
 | Signed in | `TOPICS`, `FACTS`, `CALLS` | Lists the topics, the facts or the open calls |
 | | `SHOW call` | Lists one call, with its conditions |
 | Staff | `TOPIC name` | Adds a topic |
-| | `DEFINE fact kind question` | Adds a fact, or rewords its question. The kind is `flag`, `number`, `date` or `choice:a,b,c` |
+| | `DEFINE fact kind question` | Adds a fact, or rewords its question. The kind is `flag`, `number`, `date`, `event` or `choice:a,b,c` |
 | | `PUBLISH call deadline TOPICS title \| conditions` | Publishes a call |
 | | `WITHDRAW call` | Removes it. To amend a call, withdraw it and publish it again |
 | Researcher | `INTERESTS TOPICS` | Replaces your interests, which begin as `all` |
-| | `SET fact answer` | Gives `yes` or `no`, a whole number, a choice, or a date as `YYYY-MM-DD` or `none` |
+| | `SET fact answer` | Gives `yes` or `no`, a whole number, a choice, or a date or an event as `YYYY-MM-DD` or `none` |
 | | `SET breaks first..last,first..last` | Gives all of your career breaks, or `none` |
 | | `FORGET fact`, `FORGET breaks` | Makes it unknown again |
 | | `PROFILE` | Lists what you've given |
@@ -88,20 +88,20 @@ Write `anyone`, or join tests with `and`, `or`, `not` and parentheses. Mixing `a
 | flag | `clinical`, `clinical = no` |
 | number | `papers >= 3`, and likewise `<`, `<=`, `>`, `=` and `!=` |
 | choice | `post = lecturer`, `post != student`, `post in (postdoc, lecturer)` |
-| date | `doctorate >= 2020-01-01`, `doctorate = none`, `years since birth < 40`, `months since doctorate less breaks <= 84` |
+| date, event | `doctorate >= 2020-01-01`, `doctorate = none`, `years since birth < 40`, `months since doctorate less breaks <= 84` |
 
 Times are exact to the day, so seven years and one day fails `<= 7`. A date that's `none` or after the deadline fails every `since` test. So for "no grant in the last three years", write `not years since last_grant < 3`.
 
-`= none` and `!= none` only ask whether there's a date, even one after the deadline. For "has a doctorate by the deadline", write `years since doctorate >= 0`, and put `not` before that for "has none yet".
+Choose `event` for something that has to have happened, such as a doctorate. One that's after a call's deadline counts as `none` in every test of that call, and one on the deadline has happened. Choose `date` where a day in the future matters, such as a contract's end. That's compared as it's given, and is `!= none` even after the deadline. A fact never changes its kind, so to replace a date with an event, define it under a new name.
 
 ## What's proved, and what's tested
 The proofs cover calls that return, so they don't rule out a panic. They take Stet's store, calendar and token check on trust.
 
 ### Verdicts
 These are proved for any conditions, once their text has been read into a tree (src/requirements.stet, src/eligibility.stet):
-- Nobody is found ineligible if the facts that they haven't given could meet the conditions, and nobody is found eligible if those facts could fail them. That covers each comparison, `in`, `not`, `and`, `or`, counting years and months back from the deadline, and a missing date that turns out to be `none`.
+- Nobody is found ineligible if the facts that they haven't given could meet the conditions, and nobody is found eligible if those facts could fail them. That covers each comparison, `in`, `not`, `and`, `or`, counting years and months back from the deadline, an event after the deadline, and a missing date that turns out to be `none`.
 - The days deducted are exactly those after the date, and up to the deadline, that fall in at least one break.
-- A flag, number, date or choice is read as it was written, and no valid one is refused.
+- A flag, number, date, event or choice is read as it was written, and no valid one is refused.
 
 Reading the text into that tree is only tested, by writing out generated conditions and reading them back. So are reading a list of breaks, that valid conditions are accepted, and that a request saves the call or the answer that was sent.
 

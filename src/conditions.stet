@@ -104,7 +104,7 @@ fn Parser.fact_test(edit self, fact: Name, kind: Kind) -> Requirement {
   }
 
   value = kind.parse_answer(@word("a value"))
-  is_ordered = kind is :number or (kind is :date and value != facts.no_date)
+  is_ordered = kind is :number or (kind.is_date() and value != facts.no_date)
   if not is_ordered and comparison is not (:equal | :unequal) {
     fail rejection.invalid("only numbers and real dates can be compared with < or >")
   }
@@ -125,7 +125,7 @@ fn Parser.choices(edit self, kind: Kind) -> List<Int> {
 fn Parser.time_since(edit self, kind_of: Kinds, unit: Unit) -> Requirement {
   @expect_word("since")
   fact = facts.parse_name(@word("a fact"))
-  if kind_of(fact) is not :date { fail rejection.invalid("{fact} isn't a date") }
+  if not kind_of(fact).is_date() { fail rejection.invalid("{fact} isn't a date") }
   deducts_breaks = @eat("less")
   if deducts_breaks { @expect_word("breaks") }
 

@@ -6,6 +6,7 @@ fn test_kind(name: Name) -> Kind {
   if name.starts_with("date") { return :date }
   match name[..] {
     "doctorate" | "degree" | "birth" => :date
+    "viva" => :event
     "clinical" | "resident" => :flag
     "papers" => :number
     "post" => Kind.parse("choice:student,postdoc,lecturer,other")
@@ -141,7 +142,7 @@ test "a slip in the conditions is refused" {
   expect refusal("(clinical") == "expected ')' at the end"
   expect refusal("papers") == "expected a comparison at the end"
   expect refusal("post = dean") == "expected one of student,postdoc,lecturer,other"
-  expect refusal(each("post < other", "doctorate < none"))
+  expect refusal(each("post < other", "doctorate < none", "viva >= none"))
     == "only numbers and real dates can be compared with < or >"
   expect refusal("years since papers < 2") == "papers isn't a date"
   expect refusal("years since birth = 2") == "compare a time with <, <=, > or >="
@@ -264,6 +265,9 @@ fn Writer.fact_test(edit self) -> Written {
     ("birth", "1969-12-31", -1, true),
     ("doctorate", "2020-02-29", 18_321, true),
     ("doctorate", "none", facts.no_date, false),
+    ("viva", "2020-02-29", 18_321, true),
+    ("viva", "2027-10-15", 21_106, true),
+    ("viva", "none", facts.no_date, false),
   ])
   comparison = if is_ordered { @pick(Comparison.all) } else { @pick([Comparison.equal, :unequal]) }
   space = @space()
@@ -285,7 +289,7 @@ fn Writer.choices(edit self) -> Written {
 
 fn Writer.time_limit(edit self) -> Written {
   (word, unit, max_count) = @pick([("years", Unit.years, 150), ("months", Unit.months, 1_800)])
-  fact = @pick(["doctorate", "birth"])
+  fact = @pick(["doctorate", "birth", "viva"])
   deducts_breaks = @pick([true, false])
   comparison = @pick(orderings)
   any_count = @rng.below(max_count)
@@ -360,4 +364,41 @@ test "a time adds cases only if it's linked" {
   expect refusal("({flags(10)}) and ({flags(10)}) and {long_careers(1)}") == "accepted"
   expect refusal(long_careers(10)) == "accepted"
   expect refusal(long_careers(11)) == "the facts that are tested twice make over 1024 cases"
+}
+
+// ## Events
+
+test "an event on the deadline has happened, and one after it hasn't" {
+  (text, expected) = each(
+    ("viva = none", "no yes yes"),
+    ("viva != none", "yes no no"),
+    ("viva = 2027-10-14", "yes no no"),
+    ("viva != 2027-10-14", "no yes yes"),
+    ("viva != 2027-10-15", "yes yes yes"),
+    ("viva <= 2030-01-01", "yes no no"),
+    ("viva > 2020-01-01", "yes no no"),
+    ("years since viva less breaks <= 7", "yes no no"),
+  )
+  expect ["2027-10-14", "2027-10-15", "none"].map(day => verdict(text, "viva={day}")).join(" ")
+    == expected
+}
+
+test "an event isn't asked for if only a day after the deadline could matter" {
+  expect verdict("clinical or viva = 2027-10-15", "") == "clinical?"
+  expect verdict("viva = none or years since viva less breaks >= 0", "") == "yes"
+  expect verdict("doctorate = none or years since doctorate less breaks >= 0", "") == "doctorate?"
+  expect verdict("viva = none", "viva=9999-12-31", "9999-12-31") == "no"
+}
+
+test "an event after the deadline gives the same verdict and questions as none" (seed: u64) {
+  var writer = Writer { rng: random.new(seed) }
+  for _ in 0..10 {
+    text = writer.group(1).text
+    if refusal(text) != "accepted" { continue }
+
+    taken = writer.pick(["", "breaks=none", "breaks=2021-01-01..2029-01-01"])
+    other = writer.pick(["", "doctorate=2015-01-01", "doctorate=2020-02-29 birth=1990-01-01"])
+    day = writer.pick(["2027-10-15", "2027-10-16", "9999-12-31"])
+    expect verdict(text, "viva={day} {taken} {other}") == verdict(text, "viva=none {taken} {other}")
+  }
 }

@@ -21,7 +21,10 @@ const reserved_words: List<Text> = [
   "and", "anyone", "breaks", "in", "less", "months", "not", "or", "since", "years",
 ]
 
-pub type Kind = flag | number | date | choice(List<Name>)
+// An event is a date that counts as `none` for any call whose deadline is before it.
+pub type Kind = flag | number | date | choice(List<Name>) | event
+
+pub fn Kind.is_date(self) -> Bool { self is :date | :event }
 
 pub data Fact { kind: Kind, question: Text }
 
@@ -32,12 +35,13 @@ pub fn parse_name(text: Str) -> Name {
   names.parse(text)
 }
 
-// Reads `flag`, `number`, `date` or `choice:a,b,c`.
+// Reads `flag`, `number`, `date`, `event` or `choice:a,b,c`.
 pub fn Kind.parse(text: Str) -> Kind {
   match text.cut(':') {
     ("flag", none) => :flag
     ("number", none) => :number
     ("date", none) => :date
+    ("event", none) => :event
     ("choice", some(list)) => {
       choices = names.parse_list(list)
       if not 2 <= choices.size <= max_choices {
@@ -46,7 +50,7 @@ pub fn Kind.parse(text: Str) -> Kind {
 
       :choice(choices)
     }
-    else => fail rejection.invalid("a fact's kind is flag, number, date or choice:a,b,c")
+    else => fail rejection.invalid("a fact's kind is flag, number, date, event or choice:a,b,c")
   }
 }
 
@@ -55,6 +59,7 @@ pub fn Kind.describe(self) -> Text {
     :flag => "flag"
     :number => "number"
     :date => "date"
+    :event => "event"
     :choice(choices) => "choice:{names.join(choices)}"
   }
 }
@@ -66,7 +71,7 @@ pub spec fn Kind.allows(self, answer: Int) -> Bool {
   match self {
     :flag => answer == 0 or answer == 1
     :number => 0 <= answer <= 1_000_000_000_000
-    :date => first_day <= answer <= last_day or answer == no_date
+    :date | :event => first_day <= answer <= last_day or answer == no_date
     :choice(choices) => 0 <= answer < choices.size
   }
 }
@@ -75,7 +80,7 @@ spec fn Kind.is_spelled(self, answer: Int, text: Str) -> Bool {
   match self {
     :flag => (answer == 0 and text == "no") or (answer == 1 and text == "yes")
     :number => text.parse_digits(10) == answer
-    :date => (answer == no_date and text == "none")
+    :date | :event => (answer == no_date and text == "none")
       or (time.parsed_date(text) is some(date) and answer == time.epoch_day(date) < no_date)
     :choice(choices) => choices.get(answer) is some(choice) and choice == text
   }
@@ -88,7 +93,7 @@ pub fn Kind.answers(self) -> Range {
   match self {
     :flag => Range { low: 0, high: 1 }
     :number => Range { low: 0, high: max_number }
-    :date => Range { low: real_days.low, high: no_date }
+    :date | :event => Range { low: real_days.low, high: no_date }
     :choice(choices) => Range { low: 0, high: choices.size - 1 }
   }
 }
@@ -112,7 +117,7 @@ pub fn Kind.parse_answer(self, text: Str) -> Int {
       if text.parse_digits(10) is some(number) and number <= max_number { return Int(number) }
       fail rejection.invalid("expected a whole number from 0 to {max_number}")
     }
-    :date => if text == "none" { no_date } else { parse_date(text).day_number() }
+    :date | :event => if text == "none" { no_date } else { parse_date(text).day_number() }
     :choice(choices) => choices.find_where(choice => choice == text)
       else fail rejection.invalid("expected one of {names.join(choices)}")
   }
@@ -122,7 +127,7 @@ pub fn Kind.describe_answer(self, answer: Int) -> Text {
   match self {
     :flag => if answer == 1 { "yes" } else { "no" }
     :number => "{answer}"
-    :date => if answer == no_date { "none" } else { "{time.Date.from_day_number(answer)}" }
+    :date | :event => if answer == no_date { "none" } else { "{time.Date.from_day_number(answer)}" }
     :choice(choices) => choices[answer]
   }
 }

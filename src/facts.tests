@@ -10,6 +10,8 @@ test "an answer reads back as it was written" {
     ("date", "2024-02-29"),
     ("date", "9999-12-31"),
     ("date", "none"),
+    ("event", "9999-12-31"),
+    ("event", "none"),
     ("choice:postdoc,lecturer", "lecturer"),
   )
   kind = Kind.parse(kind_text)
@@ -26,6 +28,7 @@ test "an answer of the wrong kind is refused, so a slip can't exclude anyone" {
     ("number", "99999999999999999999999"),
     ("date", "2023-02-29"),
     ("date", "2023"),
+    ("event", "soon"),
     ("choice:postdoc,lecturer", "post-doc"),
   )
   expect Kind.parse(kind).parse_answer(answer) fails Rejection { code: :invalid, .. }

@@ -609,6 +609,53 @@ test "a test that no break could change doesn't ask for breaks" {
   })
 }
 
+// ## Events
+
+test "an event is a kind of its own, which a fact can't change to or from" {
+  with_server(() => {
+    send_all("office", ["DEFINE viva event When is it?", "DEFINE hired date When?"])
+    expect send("office", "DEFINE viva date When?") == "ERR exists viva is already an event"
+    expect send("office", "DEFINE hired event When?") == "ERR exists hired is already a date"
+    expect send("office", "FACTS") == "OK 2\nhired date When?\nviva event When is it?"
+
+    _ = subscribe("ann", [])
+    expect publish_call("a", "viva >= 2030-10-15")
+      == "ERR invalid nobody could meet these conditions"
+    expect publish_call("a", "viva >= 2030-10-14") == "OK"
+    expect receive("ann") == asks_only("viva event When is it?")
+  })
+}
+
+test "an event counts as none for just those calls that close before it" {
+  with_server(() => {
+    expect send("office", "DEFINE viva event When?") == "OK"
+    token = subscribe("ann", ["SET viva 2030-10-15"])
+    expect publish_call("a", "viva = none") == "OK"
+    expect publish_call("b", "viva != none") == "OK"
+    expect publish_call("c", "viva >= 2020-01-01") == "OK"
+    expect publish_call("d", "viva != none", deadline: "2030-10-15") == "OK"
+    offers = "ELIGIBLE a 2030-10-14 Grant\nELIGIBLE d 2030-10-15 Grant"
+    expect receive("ann") == offers
+
+    power_loss()
+    start([])
+    expect send("later", "LOGIN {token}\nSUBSCRIBE") == "OK\nOK\n{offers}"
+    expect send("later", "PROFILE") == "OK 2\nINTERESTS all\nSET viva 2030-10-15"
+    expect send("later", "SET viva 2030-10-14")
+      == "OK\nDROP a ineligible\nELIGIBLE b 2030-10-14 Grant\nELIGIBLE c 2030-10-14 Grant"
+  })
+}
+
+test "a plain date after the deadline is still a date" {
+  with_office(() => {
+    _ = subscribe("ann", ["SET doctorate 2030-10-15"])
+    expect publish_call("a", "doctorate != none") == "OK"
+    expect publish_call("b", "doctorate >= 2030-10-15") == "OK"
+    expect publish_call("c", "doctorate = none") == "OK"
+    expect receive("ann") == "ELIGIBLE a 2030-10-14 Grant\nELIGIBLE b 2030-10-14 Grant"
+  })
+}
+
 // ## Failures
 
 // Whether the reply to a write told the truth. After no reply, or `ERR unsure`, either is allowed.

@@ -29,7 +29,7 @@ pub table Unit | in_months: Int {
 
 // Such as `papers >= 3`. The date `none` can only be compared with `=` or `!=`.
 pub data FactTest { fact: Name, kind: Kind, comparison: Comparison, value: Int }
-  where kind is not :date or value < facts.no_date or comparison is :equal | :unequal
+  where not kind.is_date() or value < facts.no_date or comparison is :equal | :unequal
 
 // Such as `years since doctorate less breaks <= 7`.
 pub data TimeLimit {
@@ -56,7 +56,8 @@ pub type Requirement =
 pub spec fn meets(truth: Profile, requirement: Requirement, deadline: time.Date) -> Bool {
   match requirement {
     :anyone => true
-    :compare(test) => truth.answers.get(test.fact) is some(answer) and passes(answer, test)
+    :compare(test) =>
+      truth.answers.get(test.fact) is some(answer) and passes(answer, test, deadline)
     :one_of(fact, _, choices) => truth.answers.get(fact) is some(answer) and choices.has(answer)
     :time_since(limit) => truth.answers.get(limit.fact) is some(date)
       and keeps_to(limit, date, truth.breaks else [], deadline)
@@ -66,10 +67,12 @@ pub spec fn meets(truth: Profile, requirement: Requirement, deadline: time.Date)
   }
 }
 
-spec fn passes(answer: Int, test: FactTest) -> Bool {
-  has_no_date = test.kind is :date and answer == facts.no_date
+spec fn passes(answer: Int, test: FactTest, deadline: time.Date) -> Bool {
+  is_yet_to_happen = test.kind is :event and answer > time.epoch_day(deadline)
+  counted = if is_yet_to_happen { facts.no_date } else { answer }
+  has_no_date = test.kind is :date | :event and counted == facts.no_date
   if has_no_date and test.comparison is not (:equal | :unequal) { return false }
-  compares(answer, test.comparison, test.value)
+  compares(counted, test.comparison, test.value)
 }
 
 // The date moves forward by the days on a break. The later it then is, the less time has passed.
@@ -190,13 +193,8 @@ fn to_condition(
 
   match requirement {
     :anyone => :settled(true)
-    :compare(FactTest { fact, kind, comparison, value }) => {
-      // `none` is neither before nor after a date.
-      is_real_date = kind is :date and comparison is not (:equal | :unequal)
-      accepted =
-        comparison.select(value, if is_real_date { facts.real_days } else { kind.answers() })
-      add_test(:answer(fact, kind.answers()), accepted, edit measures)
-    }
+    :compare(test) =>
+      add_test(:answer(test.fact, test.kind.answers()), test.accepted(deadline), edit measures)
     :one_of(fact, kind, choices) =>
       add_test(:answer(fact, kind.answers()), runs_of(choices), edit measures)
     :time_since(limit) => add_test(limit.measure(), limit.accepted(deadline), edit measures)
@@ -222,6 +220,28 @@ fn add_test(
   measures.push_unique(measure)
   position = measures.find(measure) else panic("it has just been added")
   :check(Test { measure: position, accepted })
+}
+
+fn FactTest.accepted(self, deadline: time.Date) -> List<Range> {
+  claim every answer: Int {
+    if @kind.allows(answer) { is_in(answer, result) == passes(answer, self, deadline) }
+  }
+
+  claim logic.are_apart(result)
+
+  if not @kind.is_date() { return @comparison.select(@value, @kind.answers()) }
+
+  // Every answer after these days counts as `none`, which is neither before nor after a date.
+  last_day = if @kind is :event { deadline.day_number() } else { facts.real_days.high }
+  days = Range { ..facts.real_days, high: last_day }
+  match @comparison {
+    :equal if @value == facts.no_date => [Range { low: last_day + 1, high: facts.no_date }]
+    :unequal if @value == facts.no_date => [days]
+    :unequal if @value > last_day => [@kind.answers()]
+    :unequal => @comparison.select(@value, @kind.answers())
+    else => @comparison.select(@value, days)
+      .map(range => Range { ..range, high: min(range.high, last_day) })
+  }
 }
 
 // The values in `all` that compare with `value` in this way.

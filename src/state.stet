@@ -114,7 +114,11 @@ pub fn State.check_topics(self, topics: [Name]) {
 pub fn State.define_fact(edit self, name: Name, take fact: Fact) {
   if @facts.get(name) is some(earlier) {
     if earlier.kind != fact.kind {
-      fail Rejection { code: :exists, message: "{name} is already a {earlier.kind.describe()}" }
+      article = if earlier.kind is :event { "an" } else { "a" }
+      fail Rejection {
+        code: :exists,
+        message: "{name} is already {article} {earlier.kind.describe()}",
+      }
     }
   } else {
     check_room(@facts.size(), max_facts, "facts")
