@@ -14,6 +14,7 @@ MAX_OPEN_CALLS = 2000
 SUBSCRIBERS = int(os.environ.get("SUBSCRIBERS", 200))
 HARD_CALLS = int(os.environ.get("HARD_CALLS", 100))
 CHOICES = [f"choice-{i}".ljust(24, "x") for i in range(300)]
+BREAKS = ",".join(f"{year}-01-01..{year + 1}-06-30" for year in range(1920, 2020))
 
 
 class Client:
@@ -68,7 +69,8 @@ def report(what, since):
 
 def fill_vocabulary(office):
     office.do(*(f"TOPIC topic{i}" for i in range(1000)))
-    office.do("DEFINE doctorate date When?", *(f"DEFINE flag{i} flag Well?" for i in range(64)))
+    office.do("DEFINE doctorate date When?", *(f"DEFINE flag{i} flag Well?" for i in range(54)))
+    office.do(*(f"DEFINE event{i} event When?" for i in range(10)))
     for i in range(1000 - 65):
         office.do(f"DEFINE list{i} choice:{','.join(CHOICES)} {'?' * 500}")
 
@@ -77,27 +79,35 @@ def fill_vocabulary(office):
     assert len(office.listing("TOPICS")) == len(office.listing("FACTS")) == 1000
 
 
-def check_hardest_calls(office):
-    """Each has 64 tests and 1,024 cases, and hardly any case settles it."""
-    repeated = " or ".join(f"(flag{i} and flag{10 + i}) or (not flag{i} and flag{20 + i})" for i in range(10))
+def check_hardest_calls(office, what, tests, questions, answers=()):
+    """Each has 64 tests and 1,024 cases, from ten that are repeated, and hardly any case settles it."""
+    repeated = " or ".join(f"({test} and flag{10 + i}) or (not {test} and flag{20 + i})" for i, test in enumerate(tests))
     others = " or ".join(f"flag{30 + i}" for i in range(24))
     office.do(*(f"PUBLISH hard{i} {DEADLINE} all Hard | {others} or {repeated}" for i in range(HARD_CALLS)))
 
     researcher = Client("JOIN")
     began = time.monotonic()
-    researcher.do("SUBSCRIBE")
+    researcher.do(*answers, "SUBSCRIBE")
     office.do("PING")
-    report("a PING beside the hardest calls", began)
-    assert len(researcher.notices()) == HARD_CALLS * (1 + 54)
-    report(f"{HARD_CALLS} of the hardest calls", began)
+    report(f"a PING beside the hardest calls on {what}", began)
+    assert len(researcher.notices()) == HARD_CALLS * (1 + questions)
+    report(f"{HARD_CALLS} of the hardest calls on {what}", began)
     researcher.do("LEAVE")
     office.do(*(f"WITHDRAW hard{i}" for i in range(HARD_CALLS)))
 
 
+def check_hardest_links(office):
+    times = [f"years since event{i} less breaks >= {50 - 4 * i}" for i in range(10)]
+    dates = [f"SET event{i} {1900 + 10 * i}-01-01" for i in range(10)]
+    check_hardest_calls(office, "times that share breaks", times, 45, dates)
+
+    pairs = times[:5] + [f"event{i} < 1800-01-01" for i in range(5)]
+    check_hardest_calls(office, "times and their dates", pairs, 49, [f"SET breaks {BREAKS}"])
+
+
 def check_largest_profile():
     researcher = Client("JOIN")
-    breaks = ",".join(f"{year}-01-01..{year + 1}-06-30" for year in range(1920, 2020))
-    researcher.do(f"SET breaks {breaks}", f"INTERESTS {','.join(f'topic{i}' for i in range(900))}")
+    researcher.do(f"SET breaks {BREAKS}", f"INTERESTS {','.join(f'topic{i}' for i in range(900))}")
     researcher.do(*(f"SET list{i} {CHOICES[-1]}" for i in range(935)))
     assert len(researcher.listing("PROFILE")) == 937
     return researcher
@@ -131,7 +141,8 @@ server = start()
 try:
     office = Client(f"STAFF {STAFF_TOKEN}")
     fill_vocabulary(office)
-    check_hardest_calls(office)
+    check_hardest_calls(office, "flags", [f"flag{i}" for i in range(10)], 54)
+    check_hardest_links(office)
     largest = check_largest_profile()
     subscribers = check_fan_out(office)
 
