@@ -22,7 +22,7 @@ None.
 - A list of breaks is taken to be complete, and every answer is taken to be true at the deadline. Only times since a date move by themselves.
 - Counting back to a day that the month lacks stops at its last day, so seven years before 29 February 2028 is 28 February 2021.
 - A call is of interest if it shares a topic with the researcher, or if either has `all`.
-- If the date and the breaks are both missing, an open test `less breaks` asks for both. One that no break could change, such as `>= 0`, asks for the date alone.
+- If the date and the breaks are both missing, an open test `less breaks` asks for both at once, so long as breaks could change the verdict for some date. One that no break could change, such as `>= 0`, asks for the date alone.
 - A call is refused if its deadline has passed, if it names an unknown topic, fact or choice, or if nobody could meet it, within the same limits as rule 5.
 - A time is a whole number of years or months, up to 150 years, and can't be compared with `=` or `!=`. A number is from 0 to 1,000,000,000,000.
 - Topics and facts are never removed, and a fact's kind and choices never change. So give a list of choices an `other`.

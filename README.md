@@ -92,6 +92,8 @@ Write `anyone`, or join tests with `and`, `or`, `not` and parentheses. Mixing `a
 
 Times are exact to the day, so seven years and one day fails `<= 7`. A date that's `none` or after the deadline fails every `since` test. So for "no grant in the last three years", write `not years since last_grant < 3`.
 
+A time less breaks is *linked* to every other test on its date, and to the other times that share the breaks. Linked tests are weighed together. So `years since doctorate > 7 and years since doctorate less breaks <= 7` isn't offered to someone who has said `breaks none`, and `PUBLISH` refuses a call that nobody could meet. There are two limits on that, under Limits.
+
 Choose `event` for something that has to have happened, such as a doctorate. One that's after a call's deadline counts as `none` in every test of that call, and one on the deadline has happened. Choose `date` where a day in the future matters, such as a contract's end. That's compared as it's given, and is `!= none` even after the deadline. A fact never changes its kind, so to replace a date with an event, define it under a new name.
 
 ## What's proved, and what's tested
@@ -106,10 +108,10 @@ These are proved for any conditions, once their text has been read into a tree (
 Reading the text into that tree is only tested, by writing out generated conditions and reading them back. So are reading a list of breaks, that valid conditions are accepted, and that a request saves the call or the answer that was sent.
 
 ### Questions
-- Each question is for a missing fact that's tested in an unsettled part of the conditions. In judging that, a fact or a time less breaks has exactly the values that the missing answers could give it, but each is taken by itself. So a part that's only settled by the link between two of them still counts as open (NOTES.md).
+- Each question is for a missing fact that's tested in a part of the conditions that's still open when each test is taken by itself. In judging that, a fact or a time less breaks has exactly the values that the missing answers could give it.
 - An uncertain verdict has at least one question. Answering all of its questions gives a definite verdict, whatever the answers are and whatever else is missing.
 
-The finer rule, that a fact isn't asked for when every answer would give the same verdict, is only tested. It doesn't hold where times are linked in that way, or for `less breaks >= 0`.
+The finer rule, that nothing is asked for unless its answer could change the verdict, is only tested, against a model that tries every date and every break over a few days. That's what spares a question about a part that's only settled by several tests together, or by linked times. It's also only tested that an event after the deadline gives the same questions as `none`.
 
 ### Notices
 A subscriber is brought up to date in rounds. These are proved of each round (src/feed.stet, src/talk.stet):
@@ -137,6 +139,10 @@ Surviving crashes and disk faults is only tested, as are parsing requests and th
 
 ## Limits
 A line has up to 8,192 bytes, and a title or a question 500. There can be 1,000 topics, 1,000 facts, 300 choices in a fact, 2,000 open calls, 200,000 researchers and 100 breaks in a profile. One address may join 10,000 times a day. A call's conditions can have 64 tests, nested 32 deep, and the facts that they test more than once can make 1,024 cases.
+
+Linked times have two limits. Either can leave a needless question, but neither excludes or admits anyone:
+- While both the breaks and a date are missing, that date's times aren't weighed against another date's times. That also goes for `PUBLISH`, which knows neither.
+- Linked tests count towards the 1,024 cases, as tests of one fact do. A call that was saved before they counted, and is now over the limit, stays open, but its links aren't weighed.
 
 Connections get half of the memory limit, which is `STET_MEMORY` or else the machine's, at 1.5 MB each. That's enough for a subscriber at all of the limits above. So 2,000 connections need a limit of 6 GB, and any more get `BYE full`. The saved data should stay under a quarter of the limit.
 
