@@ -189,14 +189,8 @@ fn all_links(criteria: Criteria, profile: Profile) -> List<Link> {
 
   var links = List<Link>()
   for to, measure in criteria.measures {
-    invariant every link in links { is_link(link, criteria, profile) }
-    invariant every link: Link {
-      if is_link(link, criteria, profile) and link.to < to { links.has(link) }
-    }
-
     :days_since_less_breaks(fact) = measure else continue
     for from, other in criteria.measures {
-      invariant every link in links { is_link(link, criteria, profile) }
       invariant every link: Link {
         if is_link(link, criteria, profile)
             and (link.to < to or (link.to == to and link.from < from)) {
@@ -338,18 +332,10 @@ pub proof fn answering_settles(criteria: Criteria, profile: Profile, later: Prof
       answer_narrows(criteria.measures[at], criteria.deadline, profile, later, wide[at], narrow[at])
     }
 
-    prove logic.has_values(narrow)
     if all_links(criteria, profile) returns all and all_links(criteria, later) returns later_all {
       answers_tighten_links(criteria, profile, later, narrow, all, later_all)
       links_are_complete(criteria, later, later_all)
       links_can_hold(criteria, later, narrow, later_all)
-    }
-
-    prove logic.are_consistent(narrow, later_links)
-    prove every world: [Int] {
-      if logic.is_possible(world, narrow) and times.keeps_links(world, later_links) {
-        logic.is_possible(world, wide) and times.keeps_links(world, links)
-      }
     }
 
     prove every truth: Bool {
@@ -377,8 +363,6 @@ pub proof fn answering_settles(criteria: Criteria, profile: Profile, later: Prof
 
     // Nothing that remained can go either way now, so all worlds agree, and `reduce` sees that.
     logic.known_measures_decide(remaining, narrow, any_time)
-    prove logic.is_always(criteria.condition, narrow, later_links, true)
-      or logic.is_always(criteria.condition, narrow, later_links, false)
     prove if logic.reduce(criteria.condition, narrow, later_links) returns rest {
       rest is :settled(_)
     }

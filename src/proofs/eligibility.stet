@@ -34,13 +34,6 @@ proof fn truth_keeps_links(criteria: Criteria, profile: Profile, truth: Profile,
   require completes(truth, profile, criteria)
   require every link in links { is_link(link, criteria, profile) }
   claim times.keeps_links(true_world(criteria, truth), links)
-
-  prove every link in links {
-    link.tie.allows(
-      true_value(criteria.measures[link.from], criteria.deadline, truth),
-      true_value(criteria.measures[link.to], criteria.deadline, truth),
-    )
-  }
 }
 
 proof fn links_are_complete(criteria: Criteria, profile: Profile, links: [Link]) {
@@ -48,7 +41,6 @@ proof fn links_are_complete(criteria: Criteria, profile: Profile, links: [Link])
   require adds_to(profile, profile, criteria.measures)
   claim times.are_complete(links)
 
-  prove every link in links { is_link(link, criteria, profile) }
   prove every link in links {
     if link.tie is :same_breaks(days) { times.has_gap(links, link.to, link.from, -days) }
   } by {
@@ -84,11 +76,9 @@ proof fn links_can_hold(criteria: Criteria, profile: Profile, bounds: [Range], l
     spec second = profile.answers.get(criteria.measures[link.to].fact())
     spec to = times.time_less_breaks(second else deadline, taken, deadline)
     times.time_is_possible(second else deadline, taken, second, profile.breaks, deadline)
-    if link.tie is :loose and criteria.measures[link.from] is :answer(_, _) {
-      times.holds_at(link, bounds, bounds[link.from].low, to)
-    } else if link.tie is :own_date(_, _) {
+    if link.tie is :own_date(_, _) {
       times.holds_at(link, bounds, deadline, to)
-    } else {
+    } else if criteria.measures[link.from] is :days_since_less_breaks(_) {
       times.time_is_possible(first else deadline, taken, first, profile.breaks, deadline)
       times.holds_at(link, bounds, times.time_less_breaks(first else deadline, taken, deadline), to)
     }
@@ -131,12 +121,9 @@ proof fn answers_tighten_links(
       times.keeps_links(world, links)
     }
   } by {
-    prove every link in links { is_link(link, criteria, profile) }
     prove every link in links { link.tie.allows(world[link.from], world[link.to]) } by {
-      if link.tie is :same_breaks(_) { prove later_links.has(link) }
       if link.tie is :own_date(_, deadline) {
         if later.answers.get(criteria.measures[link.to].fact()) is some(date) {
-          prove world[link.from] == date
           prove times.is_possible_time(world[link.to], date, later.breaks, deadline)
         } else {
           prove later_links.has(Link { ..link, tie: :own_date(later.breaks, deadline) })

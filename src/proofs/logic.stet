@@ -192,7 +192,6 @@ proof fn can_be(condition: Condition, bounds: [Range], links: [Link], start: [In
   })
 
   values_decide(condition, bounds, world, truth)
-  prove is_possible(world, bounds) and keeps_links(world, links)
 }
 
 proof fn can_go_either_way(condition: Condition, bounds: [Range], links: [Link]) {
