@@ -111,7 +111,7 @@ Reading the text into that tree is only tested, by writing out generated conditi
 - Each question is for a missing fact that's tested in a part of the conditions that's still open when each test is taken by itself. In judging that, a fact or a time less breaks has exactly the values that the missing answers could give it.
 - An uncertain verdict has at least one question. Answering all of its questions gives a definite verdict, whatever the answers are and whatever else is missing.
 
-The finer rule, that nothing is asked for unless its answer could change the verdict, is only tested, against a model that tries every date and every break over a few days. That's what spares a question about a part that's only settled by several tests together, or by linked times. It's also only tested that an event after the deadline gives the same questions as `none`.
+The finer rule, that nothing is asked for unless its answer could change the verdict, is only tested, against a model that tries every date and every break over a few days. That's what spares a question about a part that's only settled by several tests together, or by linked times, within the limits below. It's also only tested that an event after the deadline gives the same questions as `none`.
 
 ### Notices
 A subscriber is brought up to date in rounds. These are proved of each round (src/feed.stet, src/talk.stet):
