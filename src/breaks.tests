@@ -29,3 +29,29 @@ test "only the days after the start, and up to the end, are deducted" {
   expect away([between("0000-01-01", "9999-12-31")]) == 8 * 365 + 2
   expect days_away([between("0000-01-01", "9999-12-31")], day("2028-01-01"), day("2027-01-01")) == 0
 }
+
+test "a day is worth the largest share that covers it" {
+  half = Break { ..between("2021-01-01", "2021-01-10"), share: 50 }
+  less = Break { ..between("2021-01-06", "2021-01-15"), share: 30 }
+  tally = Tally([less, between("2021-01-10", "2021-01-11"), half], day("2027-06-30"))
+  expect tally.after(day("2019-06-30")) == 9 * 50 + 2 * 100 + 4 * 30
+  expect tally.after(day("2021-01-10")) == 100 + 4 * 30
+}
+
+type Day = Int where 0 <= it <= 20
+
+test "a tally agrees with adding up one day at a time" (
+  periods: List<(Day, Day, Share)>,
+  end: Day,
+) {
+  breaks = periods.map(((a, b, share)) => Break { first: min(a, b), last: max(a, b), share })
+  tally = Tally(breaks, end)
+  expect tally.after(end + 1) == 0
+
+  var total = 0
+  for start in reverse -2..end + 1 {
+    expect tally.after(start) == total
+    shares = breaks.filter(gap => gap.first <= start <= gap.last).map(gap => Int(gap.share))
+    total += (shares.max() else 0)
+  }
+}
