@@ -6,11 +6,18 @@ import ./facts
 
 pub const full_time = 100
 
+pub type BreakKind = parental | caring | illness | service | training | other
+
 // The percentage of working time that's spent away.
 pub type Share = Int where 1 <= it <= full_time
 
 // Both days are part of the break.
-pub data Break { first: DayNumber, last: DayNumber, share: Share = full_time } where first <= last
+pub data Break {
+  first: DayNumber,
+  last: DayNumber,
+  kind: BreakKind? = none,  // none if they haven't said
+  share: Share = full_time,
+} where first <= last
 
 pub spec fn is_on_break(breaks: [Break], day: Int) -> Bool {
   any gap in breaks { gap.first <= day <= gap.last }
