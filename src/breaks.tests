@@ -5,7 +5,11 @@ fn day(text: Str) -> DayNumber {
 fn between(first: Str, last: Str) -> Break { Break { first: day(first), last: day(last) } }
 
 // The days away between a doctorate on 2019-06-30 and a deadline on 2027-06-30.
-fn away(breaks: [Break]) -> Int { days_away(breaks, day("2019-06-30"), day("2027-06-30")) }
+fn away(breaks: [Break]) -> Int {
+  hundredths = Tally(breaks, day("2027-06-30")).after(day("2019-06-30"))
+  expect hundredths % 100 == 0
+  hundredths / 100
+}
 
 test "a break includes its first day, its last day and any leap day" {
   expect away([]) == 0
@@ -27,7 +31,8 @@ test "only the days after the start, and up to the end, are deducted" {
   expect away([between("2018-01-01", "2019-06-30"), between("2027-07-01", "2028-01-01")]) == 0
   expect away([between("2018-01-01", "2019-07-01"), between("2027-06-30", "2028-01-01")]) == 2
   expect away([between("0000-01-01", "9999-12-31")]) == 8 * 365 + 2
-  expect days_away([between("0000-01-01", "9999-12-31")], day("2028-01-01"), day("2027-01-01")) == 0
+  expect Tally([between("0000-01-01", "9999-12-31")], day("2027-01-01")).after(day("2028-01-01"))
+    == 0
 }
 
 test "a day is worth the largest share that covers it" {

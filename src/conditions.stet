@@ -3,6 +3,7 @@
 //     post in (postdoc, lecturer) and (clinical or years since doctorate less breaks <= 7)
 import scan
 import time
+import ./deductions { Rule }
 import ./eligibility { Criteria, max_cases }
 import ./facts { Kind }
 import ./names { Name }
@@ -25,12 +26,12 @@ type Parser { input: scan.Scanner, tests: Int = 0 }
 pub fn parse(text: Str, deadline: time.Date, kind_of: Kinds) -> Criteria {
   // The criteria are the translation of what was read, at this deadline.
   claim if succeeds {
-    result == requirements.translate(read(text, kind_of), deadline)
+    result == requirements.translate(read(text, kind_of), Rule {}, deadline)
   }
 
   claim if succeeds { result.deadline == deadline.day_number() }
 
-  criteria = requirements.translate(read(text, kind_of), deadline)
+  criteria = requirements.translate(read(text, kind_of), Rule {}, deadline)
   if not criteria.has_few_cases() {
     fail rejection.invalid("the facts that are tested twice make over {max_cases} cases")
   }

@@ -38,7 +38,11 @@ fn verdict(text: Str, answers: Str, deadline: Str = "2027-10-14") -> Text {
 }
 
 fn question_name(question: Question) -> Text {
-  if question is :fact(name) { "{name}?" } else { "breaks?" }
+  match question {
+    :fact(name) => "{name}?"
+    :breaks => "breaks?"
+    :kinds_of_breaks => "kinds?"
+  }
 }
 
 fn refusal(text: Str) -> Text {

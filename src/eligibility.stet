@@ -4,6 +4,7 @@ part proofs/eligibility
 
 import time { DayNumber }
 import ./breaks { Break }
+import ./deductions { Deduction, Rule }
 import ./facts { Kind }
 import ./logic { Condition, Range }
 import ./names { Name }
@@ -17,10 +18,18 @@ pub const max_cases = 1_024
 pub type Measure = answer(fact: Name, possible: Range) | days_since_less_breaks(fact: Name)
 
 // The condition's tests refer to the measures by position.
-pub data Criteria { deadline: DayNumber, measures: List<Measure>, condition: Condition }
+pub data Criteria {
+  deadline: DayNumber,
+  measures: List<Measure>,
+  condition: Condition,
+  rule: Rule = Rule {},
+}
 
-pub type Question = fact(Name) | breaks
+pub type Question = fact(Name) | breaks | kinds_of_breaks
 pub type Verdict = eligible | ineligible | uncertain(List<Question>)
+
+// All that a call makes use of in a profile.
+data Known { answers: read Map<Name, Int>, deduction: Deduction }
 
 pub fn Measure.fact(self) -> Name {
   match self {
@@ -32,30 +41,31 @@ pub fn Measure.fact(self) -> Name {
 
 // Whether `truth` could be the whole truth about someone who has only told us `profile`.
 pub spec fn completes(truth: Profile, profile: Profile, criteria: Criteria) -> Bool {
-  truth.breaks is not none
-    and (profile.breaks is none or profile.breaks == truth.breaks)
-    and every measure in criteria.measures { is_answered_in(truth, profile, measure) }
+  truth.breaks is some(taken)
+    and deductions.could_be(taken, profile.breaks)
+    and every measure in criteria.measures { is_answered_in(truth, profile.answers, measure) }
 }
 
-pub spec fn is_answered_in(truth: Profile, profile: Profile, measure: Measure) -> Bool {
+pub spec fn is_answered_in(truth: Profile, answers: Map<Name, Int>, measure: Measure) -> Bool {
   answer = truth.answers.get(measure.fact()) else return false
-  if profile.answers.get(measure.fact()) is some(given) { return answer == given }
+  if answers.get(measure.fact()) is some(given) { return answer == given }
   match measure {
     :answer(_, possible) => possible.low <= answer <= possible.high
     :days_since_less_breaks(_) => facts.real_days.low <= answer <= facts.no_date
   }
 }
 
-pub spec fn true_value(measure: Measure, deadline: Int, truth: Profile) -> Int {
+pub spec fn true_value(measure: Measure, rule: Rule, deadline: Int, truth: Profile) -> Int {
   answer = truth.answers.get(measure.fact()) else 0
   match measure {
     :answer(_, _) => answer
-    :days_since_less_breaks(_) => times.time_less_breaks(answer, truth.breaks else [], deadline)
+    :days_since_less_breaks(_) =>
+      deadline - answer - deductions.days_deducted(rule, truth.breaks else [], answer, deadline)
   }
 }
 
 pub spec fn true_world(criteria: Criteria, truth: Profile) -> [Int] {
-  criteria.measures.map(measure => true_value(measure, criteria.deadline, truth))
+  criteria.measures.map(measure => true_value(measure, criteria.rule, criteria.deadline, truth))
 }
 
 pub spec fn qualifies(truth: Profile, criteria: Criteria) -> Bool {
@@ -67,21 +77,35 @@ pub spec fn lacks(profile: Profile, measure: Measure, question: Question) -> Boo
   match question {
     :fact(name) => name == measure.fact() and not profile.answers.has(name)
     :breaks => measure is :days_since_less_breaks(_) and profile.breaks is none
+    :kinds_of_breaks => measure is :days_since_less_breaks(_)
+      and profile.breaks is some(taken)
+      and not deductions.have_kinds(taken)
   }
 }
 
-pub spec fn is_known(profile: Profile, measure: Measure) -> Bool {
-  not lacks(profile, measure, :fact(measure.fact())) and not lacks(profile, measure, :breaks)
+// Whether the measure's value could depend on the answer to this question.
+spec fn awaits(known: Known, measure: Measure, question: Question) -> Bool {
+  has_doubt = measure is :days_since_less_breaks(_) and deductions.has_doubt(known.deduction)
+  match question {
+    :fact(name) => name == measure.fact() and not known.answers.has(name)
+    :breaks => has_doubt and not known.deduction.has_list
+    :kinds_of_breaks => has_doubt and known.deduction.has_list
+  }
+}
+
+spec fn is_known(known: Known, measure: Measure) -> Bool {
+  not awaits(known, measure, :fact(measure.fact()))
+    and not awaits(known, measure, :breaks)
+    and not awaits(known, measure, :kinds_of_breaks)
 }
 
 // Whether the range has just the values that the measure could have at the deadline.
-spec fn is_exact(range: Range, measure: Measure, deadline: Int, profile: Profile) -> Bool {
-  answer = profile.answers.get(measure.fact())
+spec fn is_exact(range: Range, measure: Measure, known: Known) -> Bool {
+  answer = known.answers.get(measure.fact())
   match (measure, answer) {
     (:answer(_, possible), none) => range == possible
     (:answer(_, _), some(given)) => range.low == given and range.high == given
-    (:days_since_less_breaks(_), _) =>
-      times.are_possible_times(range, answer, profile.breaks, deadline)
+    (:days_since_less_breaks(_), _) => times.are_possible_times(range, answer, known.deduction)
   }
 }
 
@@ -105,7 +129,11 @@ pub fn assess(criteria: Criteria, profile: Profile) -> Verdict {
     every question in questions {
       any at in 0..criteria.measures.size {
         lacks(profile, criteria.measures[at], question)
-          and logic.is_open(criteria.condition, bounds_for(criteria, profile), at)
+          and logic.is_open(
+            criteria.condition,
+            bounds_for(criteria, known_from(criteria, profile)),
+            at,
+          )
       }
     }
   }
@@ -113,37 +141,66 @@ pub fn assess(criteria: Criteria, profile: Profile) -> Verdict {
   // There's always something to ask, so whoever keeps answering gets a definite verdict.
   claim if result is :uncertain(questions) { not questions.is_empty() }
 
+  // The reason for a break is no business of a call that deducts every kind.
+  claim if result is :uncertain(questions) and criteria.rule.deducts_every_kind() {
+    not questions.has(:kinds_of_breaks)
+  }
+
+  judge(criteria, known_from(criteria, profile))
+}
+
+fn known_from(criteria: Criteria, profile: Profile) -> Known {
+  claim every truth: Profile {
+    if completes(truth, profile, criteria) { agrees_with(truth, result, criteria) }
+  }
+
+  // Adding up the breaks takes longer than the rest of a simple call.
+  deduction = if criteria.tests_breaks() {
+    criteria.rule.apply(profile.breaks, criteria.deadline)
+  } else {
+    criteria.rule.apply(none, criteria.deadline)
+  }
+
+  Known { answers: profile.answers, deduction }
+}
+
+pub fn Criteria.tests_breaks(self) -> Bool {
+  @measures.any(measure => measure is :days_since_less_breaks(_))
+}
+
+fn judge(criteria: Criteria, known: Known) -> Verdict {
   remaining =
-    logic.reduce(criteria.condition, bounds_for(criteria, profile), links_for(criteria, profile))
+    logic.reduce(criteria.condition, bounds_for(criteria, known), links_for(criteria, known))
   match remaining {
     :settled(true) => :eligible
     :settled(false) => :ineligible
-    else => :uncertain(questions_about(remaining, criteria, profile))
+    else => :uncertain(questions_about(remaining, criteria, known))
   }
 }
 
-fn bounds_for(criteria: Criteria, profile: Profile) -> List<Range> {
+fn bounds_for(criteria: Criteria, known: Known) -> List<Range> {
   claim every truth: Profile {
-    if completes(truth, profile, criteria) {
+    if agrees_with(truth, known, criteria) {
       logic.is_possible(true_world(criteria, truth), result)
     }
   }
 
   // No measure has a value that it couldn't really have, which could make a settled test look open.
-  claim result.size == criteria.measures.size and every at, measure in criteria.measures {
-    is_exact(result[at], measure, criteria.deadline, profile)
-  }
+  claim result.size == criteria.measures.size
+    and every at, measure in criteria.measures { is_exact(result[at], measure, known) }
 
-  criteria.measures.map(measure => measure.bounds(criteria.deadline, profile))
+  criteria.measures.map(measure => measure.bounds(known))
 }
 
 // The values that the measure could have at the deadline.
-fn Measure.bounds(self, deadline: DayNumber, profile: Profile) -> Range {
+fn Measure.bounds(self, known: Known) -> Range {
+  spec deadline = known.deduction.deadline
+
   // Once its facts are given, it has just one.
-  claim if is_known(profile, self) { result.low == result.high }
+  claim if is_known(known, self) { result.low == result.high }
 
   // Until then it has no more than its fact allows, or a settled test could look open.
-  claim match (self, profile.answers.get(@fact())) {
+  claim match (self, known.answers.get(@fact())) {
     (:answer(_, possible), none) => result == possible
     (:days_since_less_breaks(_), some(date)) =>
       min(deadline - date, 0) <= result.low and result.high <= deadline - date
@@ -152,55 +209,54 @@ fn Measure.bounds(self, deadline: DayNumber, profile: Profile) -> Range {
 
   // A time less breaks has just the values that some date and breaks would give it.
   claim if self is :days_since_less_breaks(fact) {
-    times.are_possible_times(result, profile.answers.get(fact), profile.breaks, deadline)
+    times.are_possible_times(result, known.answers.get(fact), known.deduction)
   }
 
-  answer = profile.answers.get(@fact())
+  answer = known.answers.get(@fact())
   match self {
     :answer(_, possible) => if answer is some(given) { logic.exactly(given) } else { possible }
-    :days_since_less_breaks(_) => times.time_bounds(answer, profile.breaks, deadline)
+    :days_since_less_breaks(_) => times.time_bounds(answer, known.deduction)
   }
 }
 
 // Whether `assess` tries at most `max_cases` cases for anyone. The empty profile has the widest
 // bounds, and every profile links the same measures.
 pub fn Criteria.has_few_cases(self) -> Bool {
-  nobody = Profile {}
+  empty = Profile {}
+  nobody = known_from(self, empty)
   logic.has_few_cases(@condition, bounds_for(self, nobody), all_links(self, nobody), max_cases)
 }
 
 // A call that was saved before links counted towards the limit may have too many cases with them.
-fn links_for(criteria: Criteria, profile: Profile) -> List<Link> {
-  links = all_links(criteria, profile)
+fn links_for(criteria: Criteria, known: Known) -> List<Link> {
+  links = all_links(criteria, known)
   if links.is_empty() or criteria.has_few_cases() { links } else { [] }
 }
 
-fn all_links(criteria: Criteria, profile: Profile) -> List<Link> {
+fn all_links(criteria: Criteria, known: Known) -> List<Link> {
   // No link rules out what could be true.
   claim every truth: Profile {
-    if completes(truth, profile, criteria) {
+    if agrees_with(truth, known, criteria) {
       times.keeps_links(true_world(criteria, truth), result)
     }
   } by {
-    truth_keeps_links(criteria, profile, truth, result)
+    truth_keeps_links(criteria, known, truth, result)
   }
 
-  claim are_links_of(result, criteria, profile)
+  claim are_links_of(result, criteria, known)
 
   var links = List<Link>()
   for to, measure in criteria.measures {
     :days_since_less_breaks(fact) = measure else continue
     for from, other in criteria.measures {
       invariant every link: Link {
-        if is_link(link, criteria, profile)
+        if is_link(link, criteria, known)
             and (link.to < to or (link.to == to and link.from < from)) {
           links.has(link)
         }
       }
 
-      if other.tie_to(fact, criteria.deadline, profile) is some(tie) {
-        links.push(Link { from, to, tie })
-      }
+      if other.tie_to(fact, known) is some(tie) { links.push(Link { from, to, tie }) }
     }
   }
 
@@ -208,40 +264,40 @@ fn all_links(criteria: Criteria, profile: Profile) -> List<Link> {
 }
 
 // How the measure limits the time since `fact` less breaks, or none if it doesn't for any profile.
-fn Measure.tie_to(self, fact: Name, deadline: DayNumber, profile: Profile) -> Tie? {
+fn Measure.tie_to(self, fact: Name, known: Known) -> Tie? {
   match self {
     :answer(own, possible) if own == fact and possible == Kind.date.answers() =>
       // A date that has been given is already in the time's bounds.
-      if profile.answers.has(fact) { :loose } else { :own_date(profile.breaks, deadline) }
+      if known.answers.has(fact) { :loose } else { :own_date(Frozen.of(known.deduction)) }
     :days_since_less_breaks(own) if own != fact => {
-      own_date = profile.answers.get(own) else return :loose
-      date = profile.answers.get(fact) else return :loose
+      own_date = known.answers.get(own) else return :loose
+      date = known.answers.get(fact) else return :loose
       :same_breaks(date - own_date)
     }
     else => none
   }
 }
 
-fn questions_about(remaining: Condition, criteria: Criteria, profile: Profile) -> List<Question> {
+fn questions_about(remaining: Condition, criteria: Criteria, known: Known) -> List<Question> {
   spec measures = criteria.measures
   claim every question in result {
     any at in 0..measures.size {
-      lacks(profile, measures[at], question) and logic.depends_on(remaining, at)
+      awaits(known, measures[at], question) and logic.depends_on(remaining, at)
     }
   }
 
   claim every at in 0..measures.size {
-    if logic.depends_on(remaining, at) and not is_known(profile, measures[at]) {
+    if logic.depends_on(remaining, at) and not is_known(known, measures[at]) {
       not result.is_empty()
     }
   }
 
   claim every at in 0..measures.size {
     every question: Question {
-      if logic.depends_on(remaining, at) and lacks(profile, measures[at], question) {
+      if logic.depends_on(remaining, at) and awaits(known, measures[at], question) {
         result.has(question)
-          or (question is :breaks
-            and lacks(profile, measures[at], :fact(measures[at].fact()))
+          or (question is :breaks | :kinds_of_breaks
+            and awaits(known, measures[at], :fact(measures[at].fact()))
             and logic.treats_alike(remaining, at, times.any_time(criteria.deadline)))
       }
     }
@@ -249,14 +305,15 @@ fn questions_about(remaining: Condition, criteria: Criteria, profile: Profile) -
 
   // Breaks can't take a time below 0, so the date alone decides whether it's negative.
   any_time = times.any_time(criteria.deadline)
+  on_breaks: Question = if known.deduction.has_list { :kinds_of_breaks } else { :breaks }
 
   var questions = List<Question>()
   for at, measure in criteria.measures {
     if not remaining.mentions(at) { continue }
-    is_answered = profile.answers.has(measure.fact())
+    is_answered = known.answers.has(measure.fact())
     if not is_answered { questions.push_unique(:fact(measure.fact())) }
-    if measure is :days_since_less_breaks(_) and profile.breaks is none {
-      if is_answered or remaining.tells_apart(at, any_time) { questions.push_unique(:breaks) }
+    if measure is :days_since_less_breaks(_) and known.deduction.is_in_doubt() {
+      if is_answered or remaining.tells_apart(at, any_time) { questions.push_unique(on_breaks) }
     }
   }
 
@@ -274,10 +331,16 @@ pub spec fn possible_answers(measure: Measure) -> Range {
 
 // Whether `later` says all that `profile` does about the measures, and has only possible answers.
 pub spec fn adds_to(later: Profile, profile: Profile, measures: [Measure]) -> Bool {
-  (profile.breaks is none or profile.breaks == later.breaks) and every measure in measures {
-    earlier = profile.answers.get(measure.fact())
+  adds_answers(later.answers, profile.answers, measures)
+    and (profile.breaks is none
+      or (later.breaks is some(taken) and deductions.fills_in(taken, profile.breaks)))
+}
+
+spec fn adds_answers(later: Map<Name, Int>, answers: Map<Name, Int>, measures: [Measure]) -> Bool {
+  every measure in measures {
+    earlier = answers.get(measure.fact())
     possible = possible_answers(measure)
-    match later.answers.get(measure.fact()) {
+    match later.get(measure.fact()) {
       some(answer) =>
         possible.low <= answer <= possible.high and (earlier is none or earlier == answer)
       none => earlier is none
@@ -285,10 +348,11 @@ pub spec fn adds_to(later: Profile, profile: Profile, measures: [Measure]) -> Bo
   }
 }
 
-pub spec fn has_answered(profile: Profile, question: Question) -> Bool {
+pub spec fn has_answered(profile: Profile, question: Question, rule: Rule) -> Bool {
   match question {
     :fact(name) => profile.answers.has(name)
-    :breaks => profile.breaks is not none
+    :breaks | :kinds_of_breaks =>
+      profile.breaks is some(taken) and (deductions.have_kinds(taken) or rule.deducts_every_kind())
   }
 }
 
@@ -314,57 +378,18 @@ pub spec fn are_distinct(measures: [Measure]) -> Bool {
 pub proof fn answering_settles(criteria: Criteria, profile: Profile, later: Profile) {
   require is_well_formed(criteria), adds_to(later, profile, criteria.measures)
   claim if assess(criteria, profile) is :uncertain(questions)
-      and every question in questions { has_answered(later, question) } {
+      and every question in questions { has_answered(later, question, criteria.rule) } {
     assess(criteria, later) is :eligible | :ineligible
   }
 
-  if bounds_for(criteria, profile) returns wide
-      and bounds_for(criteria, later) returns narrow
-      and links_for(criteria, profile) returns links
-      and links_for(criteria, later) returns later_links
-      and logic.reduce(criteria.condition, wide, links) returns remaining
-      and assess(criteria, profile) returns :uncertain(questions)
-      and every question in questions { has_answered(later, question) } {
-    // Answers only rule worlds out, so what remained still means what the whole condition does.
-    prove every at in 0..criteria.measures.size {
-      wide[at].low <= narrow[at].low <= narrow[at].high <= wide[at].high
-    } by {
-      answer_narrows(criteria.measures[at], criteria.deadline, profile, later, wide[at], narrow[at])
+  if known_from(criteria, profile) returns known and known_from(criteria, later) returns more {
+    spec (given, filled) = if criteria.tests_breaks() {
+      (profile.breaks, later.breaks)
+    } else {
+      (none, none)
     }
 
-    if all_links(criteria, profile) returns all and all_links(criteria, later) returns later_all {
-      answers_tighten_links(criteria, profile, later, narrow, all, later_all)
-      links_are_complete(criteria, later, later_all)
-      links_can_hold(criteria, later, narrow, later_all)
-    }
-
-    prove every truth: Bool {
-      if logic.is_always(remaining, narrow, [], truth) {
-        logic.is_always(criteria.condition, narrow, later_links, truth)
-      }
-    }
-
-    spec any_time = times.any_time(criteria.deadline)
-    prove every at in 0..criteria.measures.size {
-      if logic.depends_on(remaining, at) and narrow[at].low != narrow[at].high {
-        any_time.low <= narrow[at].low
-          and narrow[at].high <= any_time.high
-          and logic.treats_alike(remaining, at, any_time)
-      }
-    } by {
-      spec measure = criteria.measures[at]
-      prove if lacks(profile, measure, :fact(measure.fact())) {
-        questions.has(:fact(measure.fact()))
-      }
-
-      prove not is_known(later, measure)
-      prove lacks(profile, measure, :breaks) and not questions.has(:breaks)
-    }
-
-    // Nothing that remained can go either way now, so all worlds agree, and `reduce` sees that.
-    logic.known_measures_decide(remaining, narrow, any_time)
-    prove if logic.reduce(criteria.condition, narrow, later_links) returns rest {
-      rest is :settled(_)
-    }
+    deductions.filling_in_narrows(criteria.rule, given, filled, known.deduction, more.deduction)
+    knowing_settles(criteria, known, more)
   }
 }

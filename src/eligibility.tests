@@ -32,6 +32,38 @@ test "overlapping breaks extend the limit by the days that they cover" {
   expect assess(early_career, graduate(879, taken)) == :ineligible
 }
 
+test "a cap settles a time that no breaks within it could save" {
+  capped = Criteria { ..early_career, rule: Rule { cap: 30 } }
+  expect assess(capped, graduate(870)) == :uncertain([:breaks])
+  expect assess(capped, graduate(869)) == :ineligible
+}
+
+test "kinds are only asked for if they could change the answer" {
+  parental = Criteria { ..early_career, rule: Rule { kinds: [:parental] } }
+  leave = Break { first: 950, last: 969 }
+  expect assess(parental, graduate(900, [leave])) == :eligible
+  expect assess(parental, graduate(each(899, 880), [leave])) == :uncertain([:kinds_of_breaks])
+  expect assess(parental, graduate(879, [leave])) == :ineligible
+  expect assess(parental, graduate(880, [Break { ..leave, kind: :parental }])) == :eligible
+  expect assess(parental, graduate(899, [Break { ..leave, kind: :other }])) == :ineligible
+}
+
+test "kinds are asked for with a missing date, unless no day's worth depends on them" {
+  parental = Criteria { ..early_career, rule: Rule { kinds: [:parental] } }
+  leave = Break { first: 950, last: 969 }
+  expect assess(parental, Profile { breaks: [leave] })
+    == :uncertain([:fact("doctorate"), :kinds_of_breaks])
+
+  harmless: List<List<Break>> = [
+    [Break { ..leave, share: 99 }],
+    [Break { first: 1_001, last: 1_100 }],
+    [leave, Break { ..leave, kind: :parental }],
+  ]
+  for taken in harmless {
+    expect assess(parental, Profile { breaks: taken }) == :uncertain([:fact("doctorate")])
+  }
+}
+
 test "a doctorate counts if it's awarded by the deadline" {
   expect assess(early_career, graduate(1_000)) == :eligible
   expect assess(early_career, graduate(1_001)) == :ineligible

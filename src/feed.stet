@@ -4,6 +4,7 @@
 // lost in a crash or a disconnection, and a slow reader holds up nobody else.
 import time
 import ./calls { Call, Posting }
+import ./deductions
 import ./eligibility { Question, Verdict }
 import ./names { Name }
 import ./profiles { Profile }
@@ -11,6 +12,10 @@ import ./state { ResearcherId, State }
 
 const breaks_question =
   "breaks periods Which career breaks have you had, or will you have by the deadline?"
+
+const part_time_note = "Include part-time work."
+
+const kinds_question = "breaks kinds:parental,caring,illness,service,training,other What kind was each of your career breaks?"
 
 // A feed has one of these for each open call, so they share a profile, from which a verdict can be
 // worked out again, and don't each keep their questions.
@@ -53,15 +58,21 @@ spec fn offer(name: Name, call: Call, verdict: Verdict, state: State) -> [u8]? {
   match verdict {
     :eligible => "ELIGIBLE {name} {deadline} {title}\n".bytes
     :uncertain(questions) => "UNCERTAIN {name} {deadline} {questions.size} {title}\n".bytes
-      + questions.flat_map(question => ask_line(name, question, state))
+      + questions.flat_map(question => ask_line(name, question, call.criteria.rule, state))
     :ineligible => none
   }
 }
 
-spec fn ask_line(call: Name, question: Question, state: State) -> [u8] {
-  :fact(name) = question else return "ASK {call} {breaks_question}\n".bytes
-  fact = state.find_fact(name) else return []
-  "ASK {call} {name} {fact.kind.describe()} {fact.question}\n".bytes
+spec fn ask_line(call: Name, question: Question, rule: deductions.Rule, state: State) -> [u8] {
+  match question {
+    :fact(name) => {
+      fact = state.find_fact(name) else return []
+      "ASK {call} {name} {fact.kind.describe()} {fact.question}\n".bytes
+    }
+    :breaks if rule.is_pro_rata => "ASK {call} {breaks_question} {part_time_note}\n".bytes
+    :breaks => "ASK {call} {breaks_question}\n".bytes
+    :kinds_of_breaks => "ASK {call} {kinds_question}\n".bytes
+  }
 }
 
 // ## Catching up
@@ -202,11 +213,12 @@ fn uncertain_notice(name: Name, call: Call, questions: List<Question>, state: St
 
   var lines = "UNCERTAIN {name} {call.posting.deadline} {questions.size} {call.posting.title}\n"
   spec heading = lines.bytes
+  rule = call.criteria.rule
   for done, question in questions {
     invariant lines.bytes
-      == heading + questions[..done].flat_map(asked => ask_line(name, asked, state))
+      == heading + questions[..done].flat_map(asked => ask_line(name, asked, rule, state))
 
-    lines.add("ASK {name} {describe(question, state)}\n")
+    lines.add("ASK {name} {describe(question, rule, state)}\n")
   }
 
   lines
@@ -225,9 +237,11 @@ fn is_of_interest(topics: [Name], interests: [Name]) -> Bool {
   topics.is_empty() or interests.is_empty() or topics.any(topic => interests.has(topic))
 }
 
-fn describe(question: Question, state: State) -> Text {
+fn describe(question: Question, rule: deductions.Rule, state: State) -> Text {
   match question {
     :fact(name) => state.describe_fact(name)
+    :breaks if rule.is_pro_rata => "{breaks_question} {part_time_note}"
     :breaks => breaks_question
+    :kinds_of_breaks => kinds_question
   }
 }

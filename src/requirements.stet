@@ -4,6 +4,7 @@ part proofs/requirements
 
 import time
 import ./breaks { Break }
+import ./deductions { Rule }
 import ./eligibility { Criteria, Measure }
 import ./facts { Kind }
 import ./logic { Condition, Range, Test }
@@ -53,17 +54,23 @@ pub type Requirement =
 // ## What a requirement means
 
 // Whether someone meets the requirement at the deadline, given the whole truth about them.
-pub spec fn meets(truth: Profile, requirement: Requirement, deadline: time.Date) -> Bool {
+pub spec fn meets(
+  truth: Profile,
+  requirement: Requirement,
+  rule: Rule,
+  deadline: time.Date,
+) -> Bool {
   match requirement {
     :anyone => true
     :compare(test) =>
       truth.answers.get(test.fact) is some(answer) and passes(answer, test, deadline)
     :one_of(fact, _, choices) => truth.answers.get(fact) is some(answer) and choices.has(answer)
     :time_since(limit) => truth.answers.get(limit.fact) is some(date)
-      and keeps_to(limit, date, truth.breaks else [], deadline)
-    :opposite(inner) => not meets(truth, inner, deadline)
-    :both(left, right) => meets(truth, left, deadline) and meets(truth, right, deadline)
-    :either(left, right) => meets(truth, left, deadline) or meets(truth, right, deadline)
+      and keeps_to(limit, date, truth.breaks else [], rule, deadline)
+    :opposite(inner) => not meets(truth, inner, rule, deadline)
+    :both(left, right) => meets(truth, left, rule, deadline) and meets(truth, right, rule, deadline)
+    :either(left, right) =>
+      meets(truth, left, rule, deadline) or meets(truth, right, rule, deadline)
   }
 }
 
@@ -75,10 +82,16 @@ spec fn passes(answer: Int, test: FactTest, deadline: time.Date) -> Bool {
   compares(counted, test.comparison, test.value)
 }
 
-// The date moves forward by the days on a break. The later it then is, the less time has passed.
-spec fn keeps_to(limit: TimeLimit, date: Int, taken: [Break], deadline: time.Date) -> Bool {
+// The date moves forward by the days deducted. The later it then is, the less time has passed.
+spec fn keeps_to(
+  limit: TimeLimit,
+  date: Int,
+  taken: [Break],
+  rule: Rule,
+  deadline: time.Date,
+) -> Bool {
   if date == facts.no_date or date > time.epoch_day(deadline) { return false }
-  days_away = breaks.count_days_away(taken, date, time.epoch_day(deadline))
+  days_away = deductions.days_deducted(rule, taken, date, time.epoch_day(deadline))
   moved = if limit.deducts_breaks { date + days_away } else { date }
   cutoff_of(limit, deadline) is some(cutoff)
     and compares(time.epoch_day(cutoff), limit.comparison, moved)
@@ -124,18 +137,19 @@ pub spec fn answers_all(truth: Profile, requirement: Requirement) -> Bool {
 // nobody is called eligible if those could fail it.
 pub proof fn verdict_follows_requirement(
   requirement: Requirement,
+  rule: Rule,
   deadline: time.Date,
   profile: Profile,
   truth: Profile,
 ) {
-  require answers_all(truth, requirement), truth.breaks is not none
+  require answers_all(truth, requirement)
   require every fact, answer in profile.answers { truth.answers.get(fact) == answer }
-  require profile.breaks is none or profile.breaks == truth.breaks
-  claim if translate(requirement, deadline) returns criteria
+  require truth.breaks is some(taken) and deductions.could_be(taken, profile.breaks)
+  claim if translate(requirement, rule, deadline) returns criteria
       and eligibility.assess(criteria, profile) returns verdict {
     match verdict {
-      :ineligible => not meets(truth, requirement, deadline)
-      :eligible => meets(truth, requirement, deadline)
+      :ineligible => not meets(truth, requirement, rule, deadline)
+      :eligible => meets(truth, requirement, rule, deadline)
       :uncertain(_) => true
     }
   }
@@ -143,24 +157,26 @@ pub proof fn verdict_follows_requirement(
 
 // ## Translating
 
-pub fn translate(requirement: Requirement, deadline: time.Date) -> Criteria {
+pub fn translate(requirement: Requirement, rule: Rule, deadline: time.Date) -> Criteria {
   // The criteria pass just those who meet the requirement, and allow for every answer.
   claim if succeeds {
     every truth: Profile {
       if answers_all(truth, requirement) {
-        eligibility.qualifies(truth, result) == meets(truth, requirement, deadline)
+        eligibility.qualifies(truth, result) == meets(truth, requirement, rule, deadline)
           and has_possible_answers(truth, result.measures)
       }
     }
   }
 
   claim if succeeds {
-    eligibility.is_well_formed(result) and result.deadline == deadline.day_number()
+    eligibility.is_well_formed(result)
+      and result.deadline == deadline.day_number()
+      and result.rule == rule
   }
 
   var measures = List<Measure>()
   condition = to_condition(requirement, deadline, edit measures)
-  Criteria { deadline: deadline.day_number(), measures, condition }
+  Criteria { deadline: deadline.day_number(), measures, condition, rule }
 }
 
 fn to_condition(
@@ -171,9 +187,12 @@ fn to_condition(
   claim (old measures).is_prefix_of(measures)
   claim if succeeds {
     every truth: Profile {
-      every world: [Int] {
-        if answers_all(truth, requirement) and is_true_of(world, measures, deadline, truth) {
-          logic.holds(result, world) == meets(truth, requirement, deadline)
+      every rule: Rule {
+        every world: [Int] {
+          if answers_all(truth, requirement)
+              and is_true_of(world, measures, rule, deadline, truth) {
+            logic.holds(result, world) == meets(truth, requirement, rule, deadline)
+          }
         }
       }
     }
@@ -289,9 +308,11 @@ fn TimeLimit.measure(self) -> Measure {
 fn TimeLimit.accepted(self, deadline: time.Date) -> List<Range> {
   claim if succeeds {
     every truth: Profile {
-      if truth.answers.get(@fact) is some(date) and Kind.date.allows(date) {
-        is_in(eligibility.true_value(@measure(), time.epoch_day(deadline), truth), result)
-          == keeps_to(self, date, truth.breaks else [], deadline)
+      every rule: Rule {
+        if truth.answers.get(@fact) is some(date) and Kind.date.allows(date) {
+          is_in(eligibility.true_value(@measure(), rule, time.epoch_day(deadline), truth), result)
+            == keeps_to(self, date, truth.breaks else [], rule, deadline)
+        }
       }
     }
   }

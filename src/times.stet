@@ -2,36 +2,33 @@
 part proofs/times
 
 import time { DayNumber }
-import ./breaks { Break }
+import ./deductions { Deduction }
 import ./facts
 import ./logic { Range }
 
-pub spec fn time_less_breaks(date: Int, taken: [Break], deadline: Int) -> Int {
-  deadline - date - breaks.count_days_away(taken, date, deadline)
+pub spec fn least_time(date: Int, deduction: Deduction) -> Int {
+  deduction.deadline - date - deductions.most_days(deduction, date)
+}
+
+pub spec fn most_time(date: Int, deduction: Deduction) -> Int {
+  deduction.deadline - date - deductions.least_days(deduction, date)
 }
 
 // Whether there's a way to fill in the date and the breaks, where missing, that leaves `days` days.
-pub spec fn is_possible_time(days: Int, date: Int?, taken: List<Break>?, deadline: Int) -> Bool {
+// `Rule.apply` claims that the breaks could give each time from the least to the most.
+pub spec fn is_possible_time(days: Int, date: Int?, deduction: Deduction) -> Bool {
   any true_date in facts.real_days.low..=facts.no_date {
-    any true_breaks: List<Break> {
-      (date is none or date == true_date)
-        and (taken is none or taken == true_breaks)
-        and days == time_less_breaks(true_date, true_breaks, deadline)
-    }
+    (date is none or date == true_date)
+      and least_time(true_date, deduction) <= days <= most_time(true_date, deduction)
   }
 }
 
 // Whether the range has every possible time, and no other. It says nothing of a date that nobody
 // could have given.
-pub spec fn are_possible_times(
-  times: Range,
-  date: Int?,
-  taken: List<Break>?,
-  deadline: Int,
-) -> Bool {
+pub spec fn are_possible_times(times: Range, date: Int?, deduction: Deduction) -> Bool {
   if date is some(day) and not facts.real_days.low <= day <= facts.no_date { return true }
   every days: Int {
-    (times.low <= days <= times.high) == is_possible_time(days, date, taken, deadline)
+    (times.low <= days <= times.high) == is_possible_time(days, date, deduction)
   }
 }
 
@@ -40,35 +37,23 @@ pub fn any_time(deadline: DayNumber) -> Range {
   Range { low: 0, high: deadline - facts.real_days.low }
 }
 
-pub fn time_bounds(date: Int?, taken: List<Break>?, deadline: DayNumber) -> Range {
-  claim are_possible_times(result, date, taken, deadline)
+pub fn time_bounds(date: Int?, deduction: Deduction) -> Range {
+  claim are_possible_times(result, date, deduction)
   claim if date is some(day) {
-    result.low == least_time(day, taken, deadline)
-      and result.high == most_time(day, taken, deadline)
+    result.low == least_time(day, deduction) and result.high == most_time(day, deduction)
   }
 
-  // The time is longest if a missing date is the earliest, and there have been no untold breaks.
-  earliest = date else facts.real_days.low
-  elapsed = deadline - earliest
-  longest = if elapsed > 0 and taken is some(list) {
-    elapsed - breaks.days_away(list, earliest, deadline)
-  } else {
-    elapsed
-  }
+  any_date = Range { low: facts.real_days.low, high: facts.no_date }
+  proof times_for_any_date(deduction)
+  times_since(if date is some(day) { logic.exactly(day) } else { any_date }, deduction)
+}
 
-  if date is none {
-    proof times_for_any_date(taken, deadline)
-    return Range { low: deadline - facts.no_date, high: longest }
+// The time is shortest for the latest date, with the most days deducted.
+fn times_since(dates: Range, deduction: Deduction) -> Range {
+  Range {
+    low: deduction.deadline - dates.high - deduction.most(dates.high),
+    high: deduction.deadline - dates.low - deduction.least(dates.low),
   }
-
-  // Breaks that we haven't been told about could cover all of that time.
-  if elapsed > 0 and taken is none {
-    proof times_for_any_breaks(earliest, deadline)
-    return Range { low: 0, high: longest }
-  }
-
-  prove longest == time_less_breaks(earliest, taken else [], deadline)
-  logic.exactly(longest)
 }
 
 // ## Links
@@ -77,15 +62,14 @@ pub fn time_bounds(date: Int?, taken: List<Break>?, deadline: DayNumber) -> Rang
 pub data Link { from: Size, to: Size, tie: Tie }
 
 pub type Tie =
-  | own_date(taken: List<Break>?, deadline: DayNumber)  // `from` is the date that `to` counts from.
+  | own_date(Frozen<Deduction>)   // `from` is the date that `to` counts from.
   | same_breaks(days_later: Int)  // `from` is a time too, and `to` counts from this much later.
-  | loose  // There's nothing to weigh for this profile.
+  | loose                         // There's nothing to weigh for this profile.
 
 // Whether a link's two measures can have these values together.
 pub spec fn Tie.allows(self, from: Int, to: Int) -> Bool {
   match self {
-    :own_date(some(taken), deadline) => to == time_less_breaks(from, taken, deadline)
-    :own_date(none, deadline) => min(deadline - from, 0) <= to <= deadline - from
+    :own_date(deduction) => least_time(from, deduction) <= to <= most_time(from, deduction)
     :same_breaks(days_later) => min(days_later, 0) <= from - to <= max(days_later, 0)
     :loose => true
   }
@@ -112,7 +96,7 @@ pub spec fn can_hold(link: Link, bounds: [Range]) -> Bool {
 pub spec fn are_complete(links: [Link]) -> Bool {
   every link in links {
     match link.tie {
-      :own_date(_, _) => link.from != link.to and every other in links {
+      :own_date(_) => link.from != link.to and every other in links {
         other.tie is :loose or other == link or not (other.joins(link.from) or other.joins(link.to))
       }
       :same_breaks(days) => has_gap(links, link.to, link.from, -days) and every next in links {
@@ -151,11 +135,8 @@ fn Tie.reach(self, from: Range) -> Range {
 
   proof reaches_all_between(self, from)
   match self {
-    :own_date(taken, deadline) => Range {
-      low: time_bounds(from.high, taken, deadline).low,
-      high: time_bounds(from.low, taken, deadline).high,
-    }
-    // The times differ by those days between their dates that aren't on a break.
+    :own_date(deduction) => times_since(from, deduction)
+    // The times differ by those days between their dates that aren't deducted.
     :same_breaks(days_later) => Range {
       low: from.low - max(days_later, 0),
       high: from.high - min(days_later, 0),

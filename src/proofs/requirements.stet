@@ -19,8 +19,14 @@ spec fn can_be_answered(measures: [Measure]) -> Bool {
 }
 
 // Whether the world begins with these measures' true values.
-spec fn is_true_of(world: [Int], measures: [Measure], deadline: time.Date, truth: Profile) -> Bool {
+spec fn is_true_of(
+  world: [Int],
+  measures: [Measure],
+  rule: Rule,
+  deadline: time.Date,
+  truth: Profile,
+) -> Bool {
   measures.size <= world.size and every at in 0..measures.size {
-    world[at] == eligibility.true_value(measures[at], time.epoch_day(deadline), truth)
+    world[at] == eligibility.true_value(measures[at], rule, time.epoch_day(deadline), truth)
   }
 }

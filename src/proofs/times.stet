@@ -2,84 +2,59 @@ part of times
 
 // ## The values that a time less breaks can have
 
-proof fn later_date_leaves_less_time(early: Int, late: Int, taken: [Break], deadline: Int) {
-  about time_less_breaks(early, taken, deadline), time_less_breaks(late, taken, deadline)
+proof fn later_date_leaves_less_time(early: Int, late: Int, deduction: Deduction) {
+  about least_time(early, deduction), least_time(late, deduction)
 
   require early <= late
 
-  claim 0
-    <= time_less_breaks(early, taken, deadline) - time_less_breaks(late, taken, deadline)
-    <= late - early
+  claim 0 <= least_time(early, deduction) - least_time(late, deduction) <= late - early
+
+  deductions.later_date_has_lower_bounds(deduction, early, late)
 }
 
-// The first date from `from` to `last` that leaves at most `days` days. Each day takes one off the
-// time at most, so none is skipped.
-spec fn date_leaving(days: Int, from: Int, last: Int, taken: [Break], deadline: DayNumber) -> Int {
-  claim if from <= last
-      and time_less_breaks(last, taken, deadline)
-        <= days
-        <= time_less_breaks(from, taken, deadline) {
-    from <= result <= last and time_less_breaks(result, taken, deadline) == days
+proof fn later_date_allows_less_time(early: Int, late: Int, deduction: Deduction) {
+  about most_time(early, deduction), most_time(late, deduction)
+
+  require early <= late
+
+  claim most_time(late, deduction) <= most_time(early, deduction)
+
+  deductions.later_date_has_lower_bounds(deduction, early, late)
+}
+
+// The first date from `from` to `last` that could leave at most `days` days. Each day takes one off
+// the time at most, so none is skipped.
+spec fn date_leaving(days: Int, from: Int, last: Int, deduction: Deduction) -> Int {
+  claim if from <= last and least_time(last, deduction) <= days <= most_time(from, deduction) {
+    from <= result <= last and least_time(result, deduction) <= days <= most_time(result, deduction)
   }
 
   decreases last - from
 
-  if from >= last or time_less_breaks(from, taken, deadline) <= days { return from }
-  date_leaving(days, from + 1, last, taken, deadline)
+  if from >= last or least_time(from, deduction) <= days { return from }
+  date_leaving(days, from + 1, last, deduction)
 }
 
-proof fn times_for_any_date(taken: List<Break>?, deadline: DayNumber) {
-  spec longest = time_less_breaks(facts.real_days.low, taken else [], deadline)
+proof fn times_for_any_date(deduction: Deduction) {
+  spec shortest = least_time(facts.no_date, deduction)
+  spec longest = most_time(facts.real_days.low, deduction)
   claim every days: Int {
-    (deadline - facts.no_date <= days <= longest) == is_possible_time(days, none, taken, deadline)
+    (shortest <= days <= longest) == is_possible_time(days, none, deduction)
   }
 
-  prove every days in deadline - facts.no_date..=longest {
-    is_possible_time(days, none, taken, deadline)
-  } by {
-    spec date = date_leaving(days, facts.real_days.low, facts.no_date, taken else [], deadline)
-    time_is_possible(date, taken else [], none, taken, deadline)
+  prove every days in shortest..=longest { is_possible_time(days, none, deduction) } by {
+    spec date = date_leaving(days, facts.real_days.low, facts.no_date, deduction)
+    time_is_possible(days, date, none, deduction)
   }
 }
 
-proof fn times_for_any_breaks(date: Int, deadline: DayNumber) {
-  claim if facts.real_days.low <= date < deadline {
-    every days: Int {
-      (0 <= days <= deadline - date) == is_possible_time(days, date, none, deadline)
-    }
-  }
-
-  if facts.real_days.low <= date < deadline {
-    time_is_possible(date, [], date, none, deadline)
-    prove every days in 0..deadline - date { is_possible_time(days, date, none, deadline) } by {
-      spec gap = Break { first: date + days + 1, last: deadline }
-      breaks.none_away([gap], date, date + days)
-      breaks.all_away([gap], date + days, deadline)
-    }
-  }
-}
-
-pub proof fn time_is_possible(
-  true_date: Int,
-  true_breaks: List<Break>,
-  date: Int?,
-  taken: List<Break>?,
-  deadline: Int,
-) {
-  require facts.real_days.low <= true_date <= facts.no_date
-  require date is none or date == true_date, taken is none or taken == true_breaks
-  claim is_possible_time(time_less_breaks(true_date, true_breaks, deadline), date, taken, deadline)
+pub proof fn time_is_possible(days: Int, true_date: Int, date: Int?, deduction: Deduction) {
+  require facts.real_days.low <= true_date <= facts.no_date, date is none or date == true_date
+  require least_time(true_date, deduction) <= days <= most_time(true_date, deduction)
+  claim is_possible_time(days, date, deduction)
 }
 
 // ## The values that a link allows
-
-spec fn least_time(date: Int, taken: List<Break>?, deadline: Int) -> Int {
-  if taken is some(list) { time_less_breaks(date, list, deadline) } else { min(deadline - date, 0) }
-}
-
-spec fn most_time(date: Int, taken: List<Break>?, deadline: Int) -> Int {
-  if taken is some(list) { time_less_breaks(date, list, deadline) } else { deadline - date }
-}
 
 spec fn is_reached(to: Int, tie: Tie, from: Range) -> Bool {
   any value in from.low..=from.high { tie.allows(value, to) }
@@ -92,8 +67,7 @@ spec fn source_of(tie: Tie, from: Range, to: Int) -> Int {
   }
 
   match tie {
-    :own_date(some(taken), deadline) => date_leaving(to, from.low, from.high, taken, deadline)
-    :own_date(none, deadline) => min(deadline - to, from.high)
+    :own_date(deduction) => date_leaving(to, from.low, from.high, deduction)
     :same_breaks(days_later) => max(to + min(days_later, 0), from.low)
     :loose => from.low
   }
@@ -101,8 +75,7 @@ spec fn source_of(tie: Tie, from: Range, to: Int) -> Int {
 
 spec fn is_between_ends(tie: Tie, from: Range, to: Int) -> Bool {
   match tie {
-    :own_date(taken, deadline) =>
-      least_time(from.high, taken, deadline) <= to <= most_time(from.low, taken, deadline)
+    :own_date(deduction) => least_time(from.high, deduction) <= to <= most_time(from.low, deduction)
     :same_breaks(days) => from.low - max(days, 0) <= to <= from.high - min(days, 0)
     :loose => true
   }
@@ -187,9 +160,8 @@ spec fn first_reached(tie: Tie, from: Range, first: Int, last: Int) -> Int {
 }
 
 spec fn linked_value(links: [Link], bounds: [Range], at: Int) -> Int {
-  own = links.first_where(
-    link => link.tie is :own_date(_, _) and (link.from == at or link.to == at)
-  ) else return least_value(links, bounds, at)
+  own = links.first_where(link => link.tie is :own_date(_) and (link.from == at or link.to == at))
+    else return least_value(links, bounds, at)
   if own.from == at { allowed_pair(own, bounds).0 } else { allowed_pair(own, bounds).1 }
 }
 
@@ -220,7 +192,7 @@ pub proof fn hold_together(links: [Link], bounds: [Range]) {
       prove linked_value(links, bounds, link.to) == least_value(links, bounds, link.to)
     }
 
-    if link.tie is :own_date(_, _) {
+    if link.tie is :own_date(_) {
       prove linked_value(links, bounds, link.from) == allowed_pair(link, bounds).0
       prove linked_value(links, bounds, link.to) == allowed_pair(link, bounds).1
     }
