@@ -1,9 +1,12 @@
 // Reads the conditions that staff write, such as
 //
 //     post in (postdoc, lecturer) and (clinical or years since doctorate less breaks <= 7)
+//
+// They may end with a rule on breaks, such as `; deduct parental,illness pro rata up to 730 days`.
 import scan
 import time
-import ./deductions { Rule }
+import ./breaks { BreakKind }
+import ./deductions { Cap, max_cap, Rule }
 import ./eligibility { Criteria, max_cases }
 import ./facts { Kind }
 import ./names { Name }
@@ -21,17 +24,25 @@ const word_bytes = ascii_set("abcdefghijklmnopqrstuvwxyzABCDEFGHIJKLMNOPQRSTUVWX
 // Looks up a fact's kind by its name.
 type Kinds = fn(Name) -> Kind fails Rejection
 
+data Reading { requirement: Requirement, rule: Rule? }
+
 type Parser { input: scan.Scanner, tests: Int = 0 }
 
 pub fn parse(text: Str, deadline: time.Date, kind_of: Kinds) -> Criteria {
   // The criteria are the translation of what was read, at this deadline.
   claim if succeeds {
-    result == requirements.translate(read(text, kind_of), Rule {}, deadline)
+    reading = read(text, kind_of)
+    result == requirements.translate(reading.requirement, reading.rule else Rule {}, deadline)
   }
 
   claim if succeeds { result.deadline == deadline.day_number() }
 
-  criteria = requirements.translate(read(text, kind_of), Rule {}, deadline)
+  Reading { requirement, rule } = read(text, kind_of)
+  criteria = requirements.translate(requirement, rule else Rule {}, deadline)
+  if rule is not none and not criteria.tests_breaks() {
+    fail rejection.invalid("a rule on breaks needs a test with 'less breaks'")
+  }
+
   if not criteria.has_few_cases() {
     fail rejection.invalid("the facts that are tested twice make over {max_cases} cases")
   }
@@ -43,11 +54,15 @@ pub fn parse(text: Str, deadline: time.Date, kind_of: Kinds) -> Criteria {
   criteria
 }
 
-fn read(text: Str, kind_of: Kinds) -> Requirement {
+fn read(text: Str, kind_of: Kinds) -> Reading {
   var parser = Parser { input: scan.new(text) }
   requirement: Requirement = if parser.eat("anyone") { :anyone } else { parser.group(kind_of, 0) }
-  if parser.input.skip_to_token() is not none { fail parser.expected("'and', 'or' or the end") }
-  requirement
+  rule: Rule? = if parser.input.eat_token(";") { parser.rule() } else { none }
+  if parser.input.skip_to_token() is not none {
+    fail parser.expected(if rule is none { "'and', 'or' or the end" } else { "the rule's end" })
+  }
+
+  Reading { requirement, rule }
 }
 
 // ## And, or and not
@@ -142,6 +157,36 @@ fn Parser.time_since(edit self, kind_of: Kinds, unit: Unit) -> Requirement {
   }
 
   :time_since(TimeLimit { unit, fact, deducts_breaks, comparison, count })
+}
+
+// ## The rule on breaks
+
+// Reads `deduct KINDS [pro rata] [up to N days]`.
+fn Parser.rule(edit self) -> Rule {
+  @expect_word("deduct")
+  kinds: List<BreakKind> = if @eat("all") { BreakKind.all } else { @break_kinds() }
+  is_pro_rata = @eat("pro")
+  if is_pro_rata { @expect_word("rata") }
+  Rule { kinds, is_pro_rata, cap: @cap() }
+}
+
+fn Parser.break_kinds(edit self) -> List<BreakKind> {
+  var kinds = List<BreakKind>()
+  loop {
+    kind = profiles.parse_kind(@word("a kind of break"))
+    if kinds.has(kind) { fail rejection.invalid("'{kind.name}' is listed twice") }
+    kinds.push(kind)
+    if not @input.eat_token(",") { return kinds }
+  }
+}
+
+fn Parser.cap(edit self) -> Cap? {
+  if not @eat("up") { return none }
+  @expect_word("to")
+  count = @word("a number of days").parse_digits(10)
+  @expect_word("days")
+  if count is some(days) and 1 <= days <= max_cap { return Int(days) }
+  fail rejection.invalid("a cap is from 1 to {max_cap} days")
 }
 
 // ## Words and symbols

@@ -178,6 +178,11 @@ const pieces: List<Text> = [
   "in",
   "years since doctorate",
   "less breaks",
+  "; deduct",
+  "all",
+  "pro rata",
+  "up to",
+  "days",
   "clinical",
   "papers",
   "post",
@@ -196,6 +201,7 @@ const pieces: List<Text> = [
 test "no text makes the parser panic" (picks: List<u8>, noise: Text) {
   _ = refusal(picks.map(pick => pieces[Int(pick) % pieces.size]).join(" "))
   _ = refusal(noise)
+  _ = refusal("{seven}; deduct {noise}")
 }
 
 // ## Writing a requirement out, and reading it back
@@ -310,14 +316,14 @@ test "conditions are read as they were meant" (seed: u64) {
   var writer = Writer { rng: random.new(seed) }
   for depth in 0..=2 {
     Written { text, meaning } = writer.group(depth)
-    expect read(text, name => test_kind(name)) == meaning
+    expect read(text, name => test_kind(name)) == Reading { requirement: meaning, rule: none }
   }
 }
 
 test "a fact's name may begin with a keyword" {
   fact = each("notable", "anyone-else", "or_not", "android", "years-abroad", "months2", "in-post")
   test = Requirement.compare(FactTest { fact, kind: :flag, comparison: :equal, value: 1 })
-  expect read("{fact} or {fact}", _ => test_kind("flag")) == :either(test, test)
+  expect read("{fact} or {fact}", _ => test_kind("flag")).requirement == :either(test, test)
 }
 
 test "a missing date could be none, or after the deadline" {
@@ -405,4 +411,54 @@ test "an event after the deadline gives the same verdict and questions as none" 
     day = writer.pick(["2027-10-15", "2027-10-16", "9999-12-31"])
     expect verdict(text, "viva={day} {taken} {other}") == verdict(text, "viva=none {taken} {other}")
   }
+}
+
+// ## Rules on breaks
+
+const seven = "years since doctorate less breaks <= 7"
+
+fn rule_of(ending: Str) -> Rule { criteria_for("{seven}{ending}").rule }
+
+test "a rule is read as it was written, and no rule deducts all" {
+  expect rule_of("") == rule_of("; deduct all")
+  expect rule_of("") == rule_of("; deduct parental,caring,illness,service,training,other")
+  expect rule_of(" ;deduct other , caring") == Rule { kinds: [:other, :caring] }
+  expect rule_of("; deduct all pro rata") == Rule { is_pro_rata: true }
+  expect rule_of("; deduct all up to 1 days") == Rule { cap: 1 }
+  expect rule_of("; deduct service pro rata up to 50000 days")
+    == Rule { kinds: [:service], is_pro_rata: true, cap: 50_000 }
+}
+
+test "a slip in a rule is refused" {
+  (ending, message) = each(
+    ("", "expected 'deduct' at the end"),
+    ("deduct", "expected a kind of break at the end"),
+    ("deduct caring,", "expected a kind of break at the end"),
+    ("deduct caring,caring", "'caring' is listed twice"),
+    (
+      "deduct caring,all",
+      "a break's kind is one of parental,caring,illness,service,training,other",
+    ),
+    ("deduct all,caring", "expected the rule's end at ',caring'"),
+    ("deduct all pro", "expected 'rata' at the end"),
+    ("deduct all up to 5", "expected 'days' at the end"),
+    ("deduct all up to -5 days", "a cap is from 1 to 50000 days"),
+    ("deduct all up to 50001 days", "a cap is from 1 to 50000 days"),
+    ("deduct all up to 5 days pro rata", "expected the rule's end at 'pro rata'"),
+    ("deduct all; deduct all", "expected the rule's end at '; deduct all'"),
+  )
+  expect refusal("{seven}; {ending}") == message
+}
+
+test "a rule's words are still free to be facts' names" {
+  fact = each("deduct", "all", "pro", "rata", "up", "to", "days", "kinds", "parental", "other")
+  text = "years since {fact} less breaks <= 7 or {fact} = none; deduct all pro rata up to 9 days"
+  criteria = parse(text, facts.parse_date("2027-10-14"), _ => test_kind("date"))
+  expect eligibility.assess(criteria, Profile {}) == :uncertain([:fact(fact), :breaks])
+}
+
+test "a cap settles a part even while its date is missing" {
+  returners = "clinical or (years since doctorate > 9 and {seven}); deduct all up to"
+  expect verdict("{returners} 731 days", "") == "clinical?"
+  expect verdict("{returners} 732 days", "") == "clinical? doctorate? breaks?"
 }
