@@ -2,6 +2,7 @@
 import time
 import ./eligibility { Criteria }
 import ./names { Name }
+import ./profiles { Profile }
 
 // A call as staff wrote it.
 pub data Posting { deadline: time.Date, topics: List<Name>, title: Text, conditions: Text }
@@ -13,4 +14,14 @@ pub fn Call.is_open(self, today: time.Date) -> Bool { today <= @posting.deadline
 
 pub fn Posting.summary(self, name: Str) -> Text {
   "{name} {@deadline} {names.describe_topics(@topics)} {@title}"
+}
+
+// The fewest and the most days that the call could deduct from each of its times less breaks.
+pub fn Call.describe_deducted(self, profile: Profile) -> List<Text> {
+  deduction = @criteria.rule.apply(profile.breaks, @criteria.deadline)
+  times = @criteria.measures.filter(measure => measure is :days_since_less_breaks(_))
+  times.map(measure => measure.fact()).sorted().map(fact => {
+    date = profile.answers.get(fact) else return "{fact} unknown"
+    "{fact} {deduction.least(date)} {deduction.most(date)}"
+  })
 }

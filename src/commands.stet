@@ -1,7 +1,7 @@
 // What each request reads or changes. A change edits a draft of the State, which is discarded if
 // the request is refused.
 import time
-import ./names
+import ./names { Name }
 import ./profiles
 import ./protocol { ProfileEdit, Query, StaffCommand }
 import ./rejection
@@ -64,4 +64,9 @@ pub fn describe_profile(state: State, id: ResearcherId) -> List<Text> {
 
   if profile.breaks is some(list) { lines.push("SET breaks {profiles.describe_breaks(list)}") }
   lines
+}
+
+pub fn describe_deducted(state: State, id: ResearcherId, name: Name) -> List<Text> {
+  call = state.call(name) else fail rejection.unknown("call", name)
+  call.describe_deducted(state.profile(id))
 }

@@ -187,7 +187,7 @@ test "a profile is its owner's alone, and a researcher isn't staff" {
     expect send("ann", "SET clinical yes") == "OK"
     expect send("bob", "PROFILE") == "OK 1\nINTERESTS all"
     for connection in ["office", "guest"] {
-      for request in ["PROFILE", "SET clinical no", "LEAVE"] {
+      for request in ["PROFILE", "DEDUCTED a", "SET clinical no", "LEAVE"] {
         expect send(connection, request) == "ERR denied only a researcher may do that"
       }
     }
@@ -656,6 +656,40 @@ test "a plain date after the deadline is still a date" {
   })
 }
 
+// ## Each funder's own rule
+
+const seven = "years since doctorate less breaks <= 7"
+
+// Runs with "ann" subscribed, and gives the scenario her token. She needs 40 days to meet `seven`.
+fn with_applicant(scenario: fn(Text)) {
+  with_server(() => {
+    send_all("office", [
+      "DEFINE doctorate event When?",
+      "DEFINE hired date When?",
+      "DEFINE clinical flag Well?",
+    ])
+    scenario(subscribe("ann", ["SET doctorate 2023-09-04"]))
+  })
+}
+
+test "the sum is shown for any call that can be, and only to a researcher" {
+  with_applicant(_ => {
+    send_all("office", ["TOPIC art", "TOPIC law"])
+    send_all("ann", ["INTERESTS art", "SET breaks 2027-02-20..2027-04-01"])
+    conditions =
+      "months since hired less breaks > 1 and {seven} and years since hired less breaks < 9"
+    expect send("office", "PUBLISH a 2027-03-01 law A | {conditions}") == "OK"
+    expect send("office", "DEDUCTED a") == "ERR denied only a researcher may do that"
+
+    move_clock(24h)
+    expect send("ann", "CALLS") == "OK 0"
+    for (hired, days) in [("none", 0), ("2027-03-02", 0), ("2027-03-01", 0), ("2027-02-28", 1)] {
+      expect send("ann", "SET hired {hired}\nDEDUCTED a")
+        == "OK\nOK 2\ndoctorate 10 10\nhired {days} {days}"
+    }
+  })
+}
+
 // ## Failures
 
 // Whether the reply to a write told the truth. After no reply, or `ERR unsure`, either is allowed.
@@ -741,6 +775,7 @@ const secret_requests: List<Text> = [
   "SET post other",
   "SET doctorate 2015-01-01",
   "SET breaks 2016-01-01..2022-01-01",
+  "SET breaks 2016-01-01..2022-01-01:illness:50%",
   "INTERESTS art",
   "FORGET clinical",
   "SUBSCRIBE",
@@ -755,6 +790,8 @@ const outsider_requests: List<Text> = [
   "DEFINE papers flag Any papers?",
   fellowship,
   "SHOW fellowship",
+  "SET doctorate 2014-01-01",
+  "DEDUCTED fellowship",
   "PROFILE",
   "SUBSCRIBE",
   "SET clinical yes",

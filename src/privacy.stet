@@ -58,6 +58,20 @@ pub fn hidden_from_other_profiles(state: State, secret: Secret, viewer: Research
       == outcome(() => commands.describe_profile(other, viewer))
 }
 
+pub fn hidden_from_deductions(
+  state: State,
+  secret: Secret,
+  viewer: ResearcherId,
+  call: Name,
+) -> Bool fails nothing {
+  claim result
+
+  if viewer == secret.owner { return true }
+  other = with_secret(state, secret)
+  outcome(() => commands.describe_deducted(state, viewer, call))
+    == outcome(() => commands.describe_deducted(other, viewer, call))
+}
+
 pub fn hidden_from_rounds(
   state: State,
   secret: Secret,

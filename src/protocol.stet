@@ -24,7 +24,12 @@ pub type StaffCommand =
   | publish(Name, Posting)
   | withdraw(Name)
 
-pub type ResearcherRequest = show_profile | edit_profile(ProfileEdit) | subscribe | leave
+pub type ResearcherRequest =
+  | show_profile
+  | show_deducted(Name)
+  | edit_profile(ProfileEdit)
+  | subscribe
+  | leave
 
 pub type ProfileEdit =
   | set_interests(List<Name>)
@@ -62,6 +67,7 @@ pub fn parse(bytes: [u8]) -> Request {
     }
     "WITHDRAW" => :staff(:withdraw(arguments.name("a call")))
     "PROFILE" => :researcher(:show_profile)
+    "DEDUCTED" => :researcher(:show_deducted(arguments.name("a call")))
     "INTERESTS" => edit_profile(:set_interests(names.parse_topics(arguments.word("topics"))))
     "SET" => {
       name = arguments.name("a fact")

@@ -52,7 +52,7 @@ pub fn Session.respond(
   claim before State.publish { old @role is :staff }
   claim before State.withdraw { old @role is :staff }
 
-  // A profile is only shown, changed, removed or followed for its owner.
+  // A profile is only shown, added up, changed, removed or followed for its owner.
   claim before State.profile(_, id) { old @role == :researcher(id) }
   claim before State.update_profile(_, id, _) { old @role == :researcher(id) }
   claim before State.remove_profile(_, id) { old @role == :researcher(id) }
@@ -97,6 +97,10 @@ fn Session.respond_to_researcher(edit self, id: ResearcherId, request: Researche
   match request {
     :show_profile => {
       lines = commands.describe_profile(database.state(), id)
+      return replies.listing(lines.map(line => Row.text(line)))
+    }
+    :show_deducted(call) => {
+      lines = commands.describe_deducted(database.state(), id, call)
       return replies.listing(lines.map(line => Row.text(line)))
     }
     :edit_profile(change) => {
