@@ -690,6 +690,149 @@ test "the sum is shown for any call that can be, and only to a researcher" {
   })
 }
 
+const for_kinds = "breaks kinds:parental,caring,illness,service,training,other What kind was each of your career breaks?"
+const offers_a = "ELIGIBLE a 2030-10-14 Grant"
+
+// Publishes a call, and returns what Ann hears of it.
+fn notice_of(name: Str, conditions: Str) -> Text {
+  expect publish_call(name, conditions) == "OK"
+  receive("ann")
+}
+
+// The fewest and the most days, for a call whose only time is since the doctorate.
+fn deducted(call: Str, connection: Str = "ann") -> Text? {
+  reply = send(connection, "DEDUCTED {call}")
+  reply.strip_prefix("OK 1\ndoctorate ")
+}
+
+test "a call deducts only the kinds that it names" {
+  with_applicant(_ => {
+    taken = "SET breaks 2025-03-01..2025-03-31:parental,2025-03-20..2025-04-09"
+    expect send("ann", "{taken}:other") == "OK"
+    expect notice_of("b", seven) == "ELIGIBLE b 2030-10-14 Grant"
+    expect deducted("b") == "40 40"
+    expect notice_of("a", "{seven}; deduct parental,illness") == ""
+    expect deducted("a") == "31 31"
+    expect send("ann", "{taken}:illness") == "OK\n{offers_a}"
+    expect deducted("a") == "40 40"
+    expect send("ann", "SHOW a")
+      == "OK 1\na 2030-10-14 all Grant | {seven}; deduct parental,illness"
+  })
+}
+
+test "a missing kind is asked for just while it could change the verdict" {
+  with_applicant(_ => {
+    expect notice_of("a", "{seven}; deduct parental,illness") == asks_only(for_breaks)
+    expect send("ann", "SET breaks 2025-03-01..2025-03-31:parental,2025-03-20..2025-04-09")
+      == "OK\n{asks_only(for_kinds)}"
+    expect deducted("a") == "31 40"
+    expect send("ann", "SET doctorate 2023-09-13") == "OK\n{offers_a}"
+    expect send("ann", "SET doctorate 2023-09-03") == "OK\nDROP a ineligible"
+  })
+}
+
+test "part-time work counts for a pro rata call, rounded up, and for no other" {
+  with_applicant(_ => {
+    expect notice_of("a", "{seven}; deduct all pro rata")
+      == asks_only("{for_breaks} Include part-time work.")
+    expect send("ann", "SET breaks 2025-01-01..2025-04-08:40%") == "OK\n{offers_a}"
+    expect notice_of("b", seven) == ""
+    expect deducted("a") == "40 40" and deducted("b") == "0 0"
+    expect send("ann", "SET breaks 2025-01-01..2025-04-07:40%") == "OK\nDROP a ineligible"
+    expect deducted("a") == "39 39" and deducted("b") == "0 0"
+  })
+}
+
+test "overlapping shares are added up by each call's rule, and survive a power failure" {
+  with_applicant(token => {
+    taken = "SET breaks 2025-01-01..2025-01-10:caring:50%,2025-01-06..2025-01-15:illness:30%,2025-01-10..2025-01-11:parental"
+    expect send("ann", "{taken}:100%") == "OK"
+    calls = [
+      ("a", "all pro rata", "8 8"),
+      ("b", "parental,illness pro rata", "5 5"),
+      ("c", "all", "2 2"),
+      ("d", "all pro rata up to 6 days", "6 6"),
+    ]
+    for (name, rule, days) in calls {
+      expect notice_of(name, "{seven}; deduct {rule}") == ""
+      expect deducted(name) == days
+    }
+
+    power_loss()
+    start([])
+    expect send("later", "LOGIN {token}") == "OK"
+    for (name, _, days) in calls { expect deducted(name, "later") == days }
+    expect send("later", "PROFILE") == "OK 3\nINTERESTS all\nSET doctorate 2023-09-04\n{taken}"
+  })
+}
+
+test "nobody is asked for breaks if none within the cap could matter" {
+  with_applicant(_ => {
+    expect send("ann", "SET doctorate 2021-10-14") == "OK"
+    capped = "{seven}; deduct all up to 730 days"
+    expect notice_of("a", capped) == asks_only(for_breaks)
+    expect deducted("a") == "0 730"
+    expect notice_of("b", capped.replace("<=", ">=")) == "ELIGIBLE b 2030-10-14 Grant"
+    expect send("ann", "SET doctorate 2021-10-13") == "OK\nDROP a ineligible"
+  })
+}
+
+test "a break with no kind could turn out to be several" {
+  with_applicant(_ => {
+    send_all("ann", ["SET doctorate 2022-10-14", "SET breaks 2024-01-01..2026-12-31"])
+    window = "years since doctorate less breaks >= 6 and {seven}"
+    expect notice_of("a", "clinical or ({window}); deduct parental")
+      == "UNCERTAIN a 2030-10-14 2 Grant\nASK a clinical flag Well?\nASK a {for_kinds}"
+    expect send("ann", "SET breaks 2024-01-01..2024-12-31:parental,2025-01-01..2026-12-31:other")
+      == "OK\n{offers_a}"
+    expect send("ann", "SET breaks 2024-01-01..2024-01-31")
+      == "OK\n{asks_only("clinical flag Well?")}"
+  })
+}
+
+test "breaks with no kinds aren't asked about if the cap rules the call out" {
+  with_applicant(_ => {
+    expect send("ann", "SET breaks 2025-03-01..2025-03-31,2025-03-20..2025-04-09") == "OK"
+    both = "years since hired less breaks <= 6 and {seven}"
+    expect notice_of("b", "{both}; deduct parental up to 35 days") == ""
+    expect send("ann", "DEDUCTED b") == "OK 2\ndoctorate 0 35\nhired unknown"
+    expect send("ann", "SET hired 2025-03-10\nDEDUCTED b") == "OK\nOK 2\ndoctorate 0 35\nhired 0 30"
+    expect notice_of("a", seven) == offers_a
+
+    _ = notice_of("c", "clinical")
+    expect send("ann", "DEDUCTED c") == "OK 0"
+    expect send("ann", "DEDUCTED d") == "ERR unknown there's no call named 'd'"
+  })
+}
+
+test "a malformed break or rule is refused, and changes nothing" {
+  with_applicant(_ => {
+    taken = "SET breaks 2025-03-01..2025-03-31"
+    expect send("ann", taken) == "OK"
+    for ending in [":holiday", ":0%", ":101%", ":50%:caring"] {
+      expect send("ann", "{taken}{ending}").starts_with("ERR invalid a break's ")
+    }
+
+    for (conditions, message) in [
+      ("clinical; deduct all", "a rule on breaks needs a test with 'less breaks'"),
+      (
+        "SEVEN; deduct holiday",
+        "a break's kind is one of parental,caring,illness,service,training,other",
+      ),
+      ("SEVEN; deduct all up to 0 days", "a cap is from 1 to 50000 days"),
+      (
+        "years since doctorate > 10 and SEVEN; deduct all up to 730 days",
+        "nobody could meet these conditions",
+      ),
+    ] {
+      expect publish_call("a", conditions.replace("SEVEN", seven)) == "ERR invalid {message}"
+    }
+
+    expect send("ann", "CALLS\nPROFILE")
+      == "OK 0\nOK 3\nINTERESTS all\nSET doctorate 2023-09-04\n{taken}"
+  })
+}
+
 // ## Failures
 
 // Whether the reply to a write told the truth. After no reply, or `ERR unsure`, either is allowed.
