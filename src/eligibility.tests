@@ -1,5 +1,5 @@
 import random
-import ./breaks { Break }
+import ./breaks { Break, BreakKind }
 import ./logic { Test }
 
 // At most 100 days since the doctorate on day 1,000, not counting breaks.
@@ -102,23 +102,33 @@ test "a saved call with too many linked cases is still assessed, with each time 
 
 // ## Against a model that tries every way to fill in a profile
 //
-// There are three dates and a flag. The deadline is day 4, and breaks are some of the days from 1
-// to 4, with a bit for each. Tests have their limits among those days, so no other date or break
-// could show anything new.
+// There are three dates and a flag. The deadline is day 4, and breaks are on the days from 1 to 4.
+// What's missing of them has a bit for each day, which is set if it was parental leave. Tests have
+// their limits among those days, so no other date or break could show anything new.
 
 const model_facts: List<Name> = ["a", "b", "c", "flag"]
 const last_day = 4
 
 fn is_away(days_off: Int, day: Int) -> Bool { day >= 1 and ((days_off >> (day - 1)) & 1) == 1 }
 
-fn days_worked(date: Int, days_off: Int) -> Int {
-  if date > last_day { return -1 }
-  var count = 0
-  for day in date + 1..=last_day {
-    if not is_away(days_off, day) { count += 1 }
+fn worth_of(day: Int, rule: Rule, given: List<Break>?, days_off: Int) -> Int {
+  is_parental = is_away(days_off, day)
+  taken = given else return if is_parental { 100 } else { 0 }
+  true_kind: BreakKind = if is_parental { :parental } else { :other }
+  var worth = 0
+  for gap in taken {
+    counts = rule.kinds.has(gap.kind else true_kind) and (gap.share == 100 or rule.is_pro_rata)
+    if counts and gap.first <= day <= gap.last { worth = max(worth, gap.share) }
   }
 
-  count
+  worth
+}
+
+fn days_worked(date: Int, rule: Rule, given: List<Break>?, days_off: Int) -> Int {
+  if date > last_day { return -1 }
+  var hundredths = 0
+  for day in max(date, 0) + 1..=last_day { hundredths += worth_of(day, rule, given, days_off) }
+  last_day - date - min((hundredths + 99) / 100, rule.cap else last_day)
 }
 
 fn is_true_of(condition: Condition, values: [Int]) -> Bool {
@@ -133,10 +143,18 @@ fn is_true_of(condition: Condition, values: [Int]) -> Bool {
 
 data Unknown { question: Question, options: List<Int> }
 
+fn lacks_kinds(profile: Profile, rule: Rule) -> Bool {
+  not rule.kinds.has(:other)
+    and profile.breaks is some(taken)
+    and taken.any(gap => gap.kind is none)
+}
+
 // Lists the four facts, then the breaks, and then each date's own breaks. Those are -1 if it shares
-// the others', as it does unless both it and the breaks are missing.
-fn unknowns_of(profile: Profile, days_off: Int?) -> List<Unknown> {
-  early_dates: List<Int> = if days_off is none { [] } else { [-4, -3, -2, -1] }
+// the others', as it does unless both it and the breaks are missing, or it's in `apart`.
+fn unknowns_of(profile: Profile, rule: Rule, apart: [Name] = []) -> List<Unknown> {
+  on_breaks: Question = if profile.breaks is none { :breaks } else { :kinds_of_breaks }
+  is_shared = profile.breaks is none or (lacks_kinds(profile, rule) and apart.is_empty())
+  early_dates: List<Int> = if profile.breaks is none { [] } else { [-4, -3, -2, -1] }
   dates = early_dates + [0, 1, 2, 3, 4, 5, facts.no_date]
   var unknowns = model_facts.map(fact => {
     all: List<Int> = if fact == "flag" { [0, 1] } else { dates }
@@ -147,14 +165,14 @@ fn unknowns_of(profile: Profile, days_off: Int?) -> List<Unknown> {
   })
 
   unknowns.push(Unknown {
-    question: :breaks,
-    options: if days_off is some(given) { [given] } else { List.filled_by(16, bits => bits) },
+    question: on_breaks,
+    options: if is_shared { List.filled_by(16, bits => bits) } else { [0] },
   })
 
   for fact in model_facts[..3] {
-    is_apart = days_off is none and not profile.answers.has(fact)
+    is_apart = apart.has(fact) or (profile.breaks is none and not profile.answers.has(fact))
     unknowns.push(Unknown {
-      question: :breaks,
+      question: on_breaks,
       options: if is_apart { [0, 1, 3, 7, 15] } else { [-1] },
     })
   }
@@ -162,7 +180,7 @@ fn unknowns_of(profile: Profile, days_off: Int?) -> List<Unknown> {
   unknowns
 }
 
-fn model_verdict(criteria: Criteria, unknowns: [Unknown]) -> Verdict {
+fn model_verdict(criteria: Criteria, given: List<Break>?, unknowns: [Unknown]) -> Verdict {
   // A world is a number, with a digit for each unknown.
   var strides: List<Int> = [1]
   for at, unknown in unknowns { strides.push(strides[at] * unknown.options.size) }
@@ -176,7 +194,7 @@ fn model_verdict(criteria: Criteria, unknowns: [Unknown]) -> Verdict {
     is_true_of(criteria.condition, List.filled_by(places.size, at => {
       if criteria.measures[at] is :answer(_, _) { return picks[places[at]] }
       own = picks[5 + places[at]]
-      days_worked(picks[places[at]], if own < 0 { picks[4] } else { own })
+      days_worked(picks[places[at]], criteria.rule, given, if own < 0 { picks[4] } else { own })
     }))
   })
 
@@ -260,6 +278,14 @@ fn random_profile(edit rng: random.Rng, days_off: Int?) -> Profile {
   profile
 }
 
+fn check_against_model(criteria: Criteria, profile: Profile) {
+  model = model_verdict(criteria, profile.breaks, unknowns_of(profile, criteria.rule))
+  match (assess(criteria, profile), model) {
+    (:uncertain(asked), :uncertain(needed)) => expect Set.of(asked) == Set.of(needed)
+    (verdict, expected) => expect verdict == expected
+  }
+}
+
 test "just what could change the verdict is asked for, and it's definite if nothing could" (
   seed: u64,
 ) {
@@ -268,10 +294,77 @@ test "just what could change the verdict is asked for, and it's definite if noth
   for _ in 0..500 {
     criteria = random_criteria(edit rng)
     days_off: Int? = if rng.below(3) == 0 { rng.below(16) } else { none }
-    profile = random_profile(edit rng, days_off)
-    match (assess(criteria, profile), model_verdict(criteria, unknowns_of(profile, days_off))) {
-      (:uncertain(asked), :uncertain(needed)) => expect Set.of(asked) == Set.of(needed)
-      (verdict, expected) => expect verdict == expected
+    check_against_model(criteria, random_profile(edit rng, days_off))
+  }
+}
+
+// Every rule deducts parental leave.
+fn random_rule(edit rng: random.Rng) -> Rule {
+  var rule = Rule { is_pro_rata: rng.below(2) == 0 }
+  if rng.below(4) > 0 { rule.kinds = [:parental, :illness] }
+  if rng.below(2) == 0 { rule.cap = 1 + rng.below(3) }
+  rule
+}
+
+fn random_break(edit rng: random.Rng, kinds: [BreakKind?]) -> Break {
+  first = 1 + rng.below(last_day)
+  last = first + rng.below(last_day)
+  kind = kinds[rng.below(kinds.size)]
+  Break { first, last, kind, share: pick(edit rng, [30, 50, 70, 100, 100, 100]) }
+}
+
+// Returns a call with a rule, and someone whose breaks, if they've given any, have these kinds.
+fn random_case(edit rng: random.Rng, kinds: [BreakKind?]) -> (Criteria, Profile) {
+  var criteria = random_criteria(edit rng), profile = random_profile(edit rng, none)
+  criteria.rule = random_rule(edit rng)
+  count = rng.below(4)
+  if count > 0 {
+    profile.breaks = List.filled_by(count, _ => random_break(edit rng, kinds))
+  }
+
+  (criteria, profile)
+}
+
+test "under any rule, just what could change the verdict is asked for" (seed: u64) {
+  set_time_limit(120s)
+  var rng = random.new(seed)
+  for _ in 0..500 {
+    (criteria, profile) = random_case(edit rng, [:parental, :illness, :other, none, none])
+    if lacks_kinds(profile, criteria.rule) {
+      check_within_limits(criteria, profile)
+    } else {
+      check_against_model(criteria, profile)
     }
+  }
+}
+
+fn questions_in(verdict: Verdict) -> Set<Question> {
+  if verdict is :uncertain(questions) { Set.of(questions) } else { Set() }
+}
+
+// While a kind is missing, all that matters is asked for, and no more than the two limits allow.
+fn check_within_limits(criteria: Criteria, profile: Profile) {
+  verdict = assess(criteria, profile)
+  exact = model_verdict(criteria, profile.breaks, unknowns_of(profile, criteria.rule))
+  expect verdict is :uncertain(_) or verdict == exact
+  expect questions_in(verdict).has_all(questions_in(exact))
+
+  dates = model_facts.filter(fact => criteria.measures.has(:days_since_less_breaks(fact)))
+  unknowns = unknowns_of(profile, criteria.rule, apart: dates)
+  var allowed = questions_in(model_verdict(criteria, profile.breaks, unknowns))
+  if dates.any(date => allowed.has(:fact(date))) { allowed.add(:kinds_of_breaks) }
+  expect allowed.has_all(questions_in(verdict))
+}
+
+test "a break of a kind that isn't deducted changes neither a verdict nor its questions" (
+  seed: u64,
+) {
+  var rng = random.new(seed)
+  for _ in 0..500 {
+    (criteria, profile) = random_case(edit rng, [:parental, :other, none])
+    if criteria.rule.kinds.has(:other) { continue }
+
+    without = profile.breaks.map(taken => taken.filter(gap => gap.kind is not some(:other)))
+    expect assess(criteria, profile) == assess(criteria, Profile { ..profile, breaks: without })
   }
 }
