@@ -197,7 +197,9 @@ fn Measure.bounds(self, known: Known) -> Range {
   spec deadline = known.deduction.deadline
 
   // Once its facts are given, it has just one.
-  claim if is_known(known, self) { result.low == result.high }
+  claim if is_known(known, self) { result.low == result.high } by {
+    deductions.no_doubt_leaves_one_number(known.deduction, known.answers.get(@fact()) else 0)
+  }
 
   // Until then it has no more than its fact allows, or a settled test could look open.
   claim match (self, known.answers.get(@fact())) {

@@ -125,12 +125,12 @@ proof fn answer_narrows(measure: Measure, known: Known, later: Known, wide: Rang
 
   if measure is :days_since_less_breaks(fact) {
     spec date = later.answers.get(fact)
-    times.time_is_possible(
-      times.least_time(date else 0, later.deduction),
-      date else 0,
-      date,
-      later.deduction,
-    )
+    spec day = date else 0
+    times.time_is_possible(times.least_time(day, later.deduction), day, date, later.deduction)
+    prove every days in narrow.low..=narrow.high { wide.low <= days <= wide.high } by {
+      prove times.is_possible_time(days, date, later.deduction)
+      prove times.is_possible_time(days, known.answers.get(fact), known.deduction)
+    }
   }
 }
 
