@@ -1,5 +1,6 @@
 // A funding call.
 import time
+import ./deductions
 import ./eligibility { Criteria }
 import ./names { Name }
 import ./profiles { Profile }
@@ -24,4 +25,29 @@ pub fn Call.describe_deducted(self, profile: Profile) -> List<Text> {
     date = profile.answers.get(fact) else return "{fact} unknown"
     "{fact} {deduction.least(date)} {deduction.most(date)}"
   })
+}
+
+// Breaks of kinds that a call doesn't deduct change neither its verdict, its questions nor its
+// sums.
+pub proof fn other_kinds_change_nothing(call: Call, profile: Profile, other: Profile) {
+  spec rule = call.criteria.rule
+
+  require identical(profile.answers, other.answers)
+  require profile.breaks is some(first)
+    and other.breaks is some(second)
+    and deductions.without_other_kinds(first, rule) == deductions.without_other_kinds(second, rule)
+
+  claim if eligibility.assess(call.criteria, profile) returns verdict
+      and eligibility.assess(call.criteria, other) returns other_verdict {
+    verdict == other_verdict
+  }
+
+  claim call.describe_deducted(profile) == call.describe_deducted(other)
+
+  deductions.other_kinds_are_left_out(
+    rule,
+    profile.breaks else [],
+    other.breaks else [],
+    call.criteria.deadline,
+  )
 }

@@ -43,6 +43,11 @@ pub spec fn Rule.deducts_every_kind(self) -> Bool {
   every kind: BreakKind { @kinds.has(kind) }
 }
 
+// The breaks, less those of the kinds that the rule doesn't name.
+pub spec fn without_other_kinds(taken: [Break], rule: Rule) -> [Break] {
+  taken.filter(gap => gap.kind is not some(kind) or rule.kinds.has(kind))
+}
+
 // ## What's missing
 
 pub spec fn have_kinds(taken: [Break]) -> Bool {
@@ -123,6 +128,12 @@ pub fn Rule.apply(self, given: List<Break>?, deadline: DayNumber) -> Deduction {
     }
   } by {
     all_between_are_possible(result, self, given, date, days)
+  }
+
+  // Not even the most is more than the time that has passed, or than the cap.
+  claim every date: Int {
+    most_days(result, date) <= max(deadline - date, 0)
+      and (@cap is not some(cap) or most_days(result, date) <= cap)
   }
 
   // A missing kind leaves no doubt if every kind is deducted.

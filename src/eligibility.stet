@@ -154,6 +154,11 @@ fn known_from(criteria: Criteria, profile: Profile) -> Known {
     if completes(truth, profile, criteria) { agrees_with(truth, result, criteria) }
   }
 
+  // It allows for no number of days that couldn't really be deducted.
+  claim if criteria.tests_breaks() {
+    identical(result.deduction, criteria.rule.apply(profile.breaks, criteria.deadline))
+  }
+
   // Adding up the breaks takes longer than the rest of a simple call.
   deduction = if criteria.tests_breaks() {
     criteria.rule.apply(profile.breaks, criteria.deadline)

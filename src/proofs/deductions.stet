@@ -40,6 +40,24 @@ proof fn sums_are_in_order(fewer: [Break], more: [Break], start: Int, end: Int) 
   claim sum_shares(fewer, start, end) <= sum_shares(more, start, end)
 }
 
+pub proof fn other_kinds_are_left_out(
+  rule: Rule,
+  first: List<Break>,
+  second: List<Break>,
+  deadline: DayNumber,
+) {
+  require without_other_kinds(first, rule) == without_other_kinds(second, rule)
+  claim identical(rule.apply(first, deadline), rule.apply(second, deadline))
+
+  other_kinds_never_count(rule, first)
+  other_kinds_never_count(rule, second)
+}
+
+proof fn other_kinds_never_count(rule: Rule, taken: [Break]) {
+  claim taken.filter(gap => rule.may_count(gap))
+    == without_other_kinds(taken, rule).filter(gap => rule.may_count(gap))
+}
+
 // ## A later date has fewer days deducted, by one a day at most
 
 proof fn later_start_counts_less(taken: [Break], early: Int, late: Int, end: Int) {
