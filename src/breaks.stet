@@ -68,6 +68,7 @@ pub fn Tally.new(take breaks: List<Break>, end: DayNumber) -> Tally {
 
   sorted = breaks.sorted_by(gap => gap.first)
   var stretches = List<Stretch>(), counted_to = facts.real_days.low - 1, ended = 0
+  stretches.reserve(sorted.size)
   prove every start: Int { sum_shares(breaks, start, counted_to) == 0 } by {
     sum_of_equal_days(breaks, start, counted_to, 0)
   }
@@ -90,7 +91,7 @@ pub fn Tally.new(take breaks: List<Break>, end: DayNumber) -> Tally {
     }
 
     proof one_more_stretch(breaks, stretches, stretch)
-    stretches.push(stretch)
+    if stretch.share > 0 { stretches.push(stretch) }
     counted_to = stretch.last
   }
 

@@ -100,8 +100,8 @@ const all_time: Break = Break { first: facts.real_days.low, last: facts.real_day
 pub type Deduction {
   pub readonly deadline: DayNumber,
   pub readonly has_list: Bool,  // false if they haven't given their breaks
-  surely: Tally,                // the breaks that count, whatever is missing
-  possibly: Tally,              // those, and all that might
+  surely: Frozen<Tally>,        // the breaks that count, whatever is missing
+  possibly: Frozen<Tally>,      // those, and all that might
   cap: Cap?,
 }
   claim @surely.end == @deadline and @possibly.end == @deadline
@@ -143,22 +143,23 @@ pub fn Rule.apply(self, given: List<Break>?, deadline: DayNumber) -> Deduction {
 
   claim is_made_from(result, self, given) and result.deadline == deadline
 
-  var surely = List<Break>(), possibly = List<Break>()
-  if given is some(list) {
-    possibly = list.filter(gap => @may_count(gap))
-    surely = possibly.filter(gap => @is_sure_of(gap))
+  // Breaks that we haven't been told about could cover all of the time, or none of it.
+  counted: List<Break> = if given is some(list) {
+    list.filter(gap => @may_count(gap))
   } else {
-    // Breaks that we haven't been told about could cover all of the time.
-    possibly.push(all_time)
+    [all_time]
   }
 
-  Deduction {
-    deadline,
-    has_list: given is not none,
-    surely: Tally(surely, deadline),
-    possibly: Tally(possibly, deadline),
-    cap: @cap,
+  possibly = Frozen.of(Tally(counted, deadline))
+  surely = if given is none {
+    Frozen.of(Tally([], deadline))
+  } else if possibly.breaks.all(gap => @is_sure_of(gap)) {
+    possibly
+  } else {
+    Frozen.of(Tally(possibly.breaks.filter(gap => @is_sure_of(gap)), deadline))
   }
+
+  Deduction { deadline, has_list: given is not none, surely, possibly, cap: @cap }
 }
 
 fn Rule.may_count(self, gap: Break) -> Bool {

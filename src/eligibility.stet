@@ -275,7 +275,7 @@ fn Measure.tie_to(self, fact: Name, known: Known) -> Tie? {
   match self {
     :answer(own, possible) if own == fact and possible == Kind.date.answers() =>
       // A date that has been given is already in the time's bounds.
-      if known.answers.has(fact) { :loose } else { :own_date(Frozen.of(known.deduction)) }
+      if known.answers.has(fact) { :loose } else { :own_date(known.deduction) }
     :days_since_less_breaks(own) if own != fact => {
       own_date = known.answers.get(own) else return :loose
       date = known.answers.get(fact) else return :loose

@@ -62,7 +62,7 @@ fn times_since(dates: Range, deduction: Deduction) -> Range {
 pub data Link { from: Size, to: Size, tie: Tie }
 
 pub type Tie =
-  | own_date(Frozen<Deduction>)   // `from` is the date that `to` counts from.
+  | own_date(Deduction)           // `from` is the date that `to` counts from.
   | same_breaks(days_later: Int)  // `from` is a time too, and `to` counts from this much later.
   | loose                         // There's nothing to weigh for this profile.
 

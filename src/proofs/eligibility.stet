@@ -22,7 +22,7 @@ spec fn is_link(link: Link, criteria: Criteria, known: Known) -> Bool {
   date = known.answers.get(fact)
   from_date = known.answers.get(from.fact())
   match link.tie {
-    :own_date(deduction) => is_date and date is none and deduction.value == known.deduction
+    :own_date(deduction) => is_date and date is none and deduction == known.deduction
     :same_breaks(days) =>
       is_other_time and from_date is some(first) and date is some(second) and days == second - first
     :loose =>
@@ -154,7 +154,7 @@ proof fn answers_tighten_links(
         if later.answers.get(criteria.measures[link.to].fact()) is some(date) {
           prove times.is_possible_time(world[link.to], date, later.deduction)
         } else {
-          prove later_links.has(Link { ..link, tie: :own_date(Frozen.of(later.deduction)) })
+          prove later_links.has(Link { ..link, tie: :own_date(later.deduction) })
         }
       }
     }
