@@ -16,6 +16,9 @@ HARD_CALLS = int(os.environ.get("HARD_CALLS", 100))
 CHOICES = [f"choice-{i}".ljust(24, "x") for i in range(300)]
 BREAKS = ",".join(f"{year}-01-01..{year + 1}-06-30" for year in range(1920, 2020))
 
+# Each is inside the last, with a larger share, and every other one has no kind.
+NESTED_BREAKS = ",".join(f"{1820 + i}-01-01..{2020 - i}-06-30{':parental' * (1 - i % 2)}:{i + 1}%" for i in range(100))
+
 
 class Client:
     def __init__(self, sign_in):
@@ -79,11 +82,11 @@ def fill_vocabulary(office):
     assert len(office.listing("TOPICS")) == len(office.listing("FACTS")) == 1000
 
 
-def check_hardest_calls(office, what, tests, questions, answers=()):
+def check_hardest_calls(office, what, tests, questions, answers=(), rule=""):
     """Each has 64 tests and 1,024 cases, from ten that are repeated, and hardly any case settles it."""
     repeated = " or ".join(f"({test} and flag{10 + i}) or (not {test} and flag{20 + i})" for i, test in enumerate(tests))
     others = " or ".join(f"flag{30 + i}" for i in range(24))
-    office.do(*(f"PUBLISH hard{i} {DEADLINE} all Hard | {others} or {repeated}" for i in range(HARD_CALLS)))
+    office.do(*(f"PUBLISH hard{i} {DEADLINE} all Hard | {others} or {repeated}{rule}" for i in range(HARD_CALLS)))
 
     researcher = Client("JOIN")
     began = time.monotonic()
@@ -92,6 +95,7 @@ def check_hardest_calls(office, what, tests, questions, answers=()):
     report(f"a PING beside the hardest calls on {what}", began)
     assert len(researcher.notices()) == HARD_CALLS * (1 + questions)
     report(f"{HARD_CALLS} of the hardest calls on {what}", began)
+    assert len(researcher.listing("DEDUCTED hard0")) == sum("less breaks" in test for test in tests)
     researcher.do("LEAVE")
     office.do(*(f"WITHDRAW hard{i}" for i in range(HARD_CALLS)))
 
@@ -103,6 +107,9 @@ def check_hardest_links(office):
 
     pairs = times[:5] + [f"event{i} < 1800-01-01" for i in range(5)]
     check_hardest_calls(office, "times and their dates", pairs, 49, [f"SET breaks {BREAKS}"])
+
+    rule = "; deduct parental pro rata up to 50000 days"
+    check_hardest_calls(office, "times with missing kinds", pairs, 50, [f"SET breaks {NESTED_BREAKS}"], rule)
 
 
 def check_largest_profile():
