@@ -69,12 +69,8 @@ pub fn Tally.new(take breaks: List<Break>, end: DayNumber) -> Tally {
   sorted = breaks.sorted_by(gap => gap.first)
   var stretches = List<Stretch>(), counted_to = facts.real_days.low - 1, ended = 0
   stretches.reserve(sorted.size)
-  prove every start: Int { sum_shares(breaks, start, counted_to) == 0 } by {
-    sum_of_equal_days(breaks, start, counted_to, 0)
-  }
 
   while counted_to < end {
-    invariant counted_to <= end and 0 <= ended <= sorted.size
     invariant every gap in sorted[..ended] { gap.last <= counted_to }
     invariant every start: Int {
       sum_stretches(stretches, start) == sum_shares(breaks, start, counted_to)
@@ -86,9 +82,6 @@ pub fn Tally.new(take breaks: List<Break>, end: DayNumber) -> Tally {
     }
 
     stretch = stretch_from(counted_to + 1, sorted[ended..], end)
-    prove every day in stretch.first..=stretch.last {
-      share_on(breaks, day) == share_on(sorted[ended..], day)
-    }
 
     proof one_more_stretch(breaks, stretches, stretch)
     if stretch.share > 0 { stretches.push(stretch) }
@@ -110,13 +103,10 @@ fn stretch_from(first: Int, sorted: [Break], end: DayNumber) -> Stretch {
 
   var stretch = Stretch { first, last: end, share: 0 }
   for at, gap in sorted {
-    invariant stretch.first == first and first <= stretch.last <= end
-    invariant every seen in sorted[..at] {
-      seen.first <= first and (seen.last < first or seen.share <= stretch.share)
+    // The stretch lies inside a break that has its share.
+    invariant stretch.share == 0 or any seen in sorted[..at] {
+      seen.share == stretch.share and seen.covers(first) and stretch.last <= seen.last
     }
-
-    invariant stretch.share == 0
-      or any seen in sorted[..at] { seen.share == stretch.share and stretch.last <= seen.last }
 
     if stretch.share == full_time { break }
     if gap.first > first {

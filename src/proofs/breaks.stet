@@ -15,7 +15,7 @@ pub proof fn sum_in_two(breaks: [Break], start: Int, middle: Int, end: Int) {
     == sum_shares(breaks, start, middle) + sum_shares(breaks, middle, end)
 }
 
-pub proof fn sum_of_equal_days(breaks: [Break], start: Int, end: Int, share: Int) {
+proof fn sum_of_equal_days(breaks: [Break], start: Int, end: Int, share: Int) {
   require every day in start + 1..=end { share_on(breaks, day) == share }
   claim sum_shares(breaks, start, end) == share * max(end - start, 0)
 

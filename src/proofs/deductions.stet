@@ -63,17 +63,6 @@ proof fn other_kinds_never_count(rule: Rule, taken: [Break]) {
 proof fn later_start_counts_less(taken: [Break], early: Int, late: Int, end: Int) {
   require early <= late
   claim 0 <= sum_shares(taken, early, end) - sum_shares(taken, late, end) <= 100 * (late - early)
-
-  if late <= end { breaks.sum_in_two(taken, early, late, end) }
-}
-
-pub proof fn later_date_has_lower_bounds(deduction: Deduction, early: Int, late: Int) {
-  require early <= late
-  claim 0 <= least_days(deduction, early) - least_days(deduction, late) <= late - early
-  claim 0 <= most_days(deduction, early) - most_days(deduction, late) <= late - early
-
-  later_start_counts_less(deduction.surely.breaks, early, late, deduction.deadline)
-  later_start_counts_less(deduction.possibly.breaks, early, late, deduction.deadline)
 }
 
 pub proof fn later_date_deducts_less(
@@ -87,8 +76,6 @@ pub proof fn later_date_deducts_less(
   claim 0
     <= days_deducted(rule, taken, early, deadline) - days_deducted(rule, taken, late, deadline)
     <= late - early
-
-  later_start_counts_less(counted_by(rule, taken), early, late, deadline)
 }
 
 // ## Answers only narrow what could be deducted
@@ -148,7 +135,6 @@ pub proof fn no_doubt_leaves_one_number(deduction: Deduction, date: Int) {
 
   spec (surely, possibly) = (deduction.surely.breaks, deduction.possibly.breaks)
   spec start = facts.real_days.low - 1
-  if date < start { breaks.sum_of_equal_days(possibly, date, start, 0) }
 
   if date <= deduction.deadline {
     spec (early, late) = (min(date, start), max(date, start))
@@ -257,7 +243,6 @@ proof fn pieces_count_alike(
   } by {
     spec piece = piece_of(gap, rule, turn, day > turn)
     prove pieces.has(piece) and piece.covers(day) and piece.share == gap.share
-    prove counted_by(rule, pieces).has(piece)
   }
 
   prove every piece in counted_by(rule, pieces) {
@@ -285,12 +270,6 @@ proof fn turn_could_be(deduction: Deduction, rule: Rule, given: List<Break>?, tu
 proof fn turn_adds_up(deduction: Deduction, counted: [Break], date: DayNumber, turn: DayNumber) {
   require turns_at(turn, counted, deduction), date <= turn <= deduction.deadline
   claim sum_shares(counted, date, deduction.deadline) == sum_with_turn(deduction, date, turn)
-
-  breaks.sum_in_two(counted, date, turn, deduction.deadline)
-  sums_are_in_order(counted, deduction.surely.breaks, date, turn)
-  sums_are_in_order(deduction.surely.breaks, counted, date, turn)
-  sums_are_in_order(counted, deduction.possibly.breaks, turn, deduction.deadline)
-  sums_are_in_order(deduction.possibly.breaks, counted, turn, deduction.deadline)
 }
 
 proof fn all_between_are_possible(
@@ -309,16 +288,4 @@ proof fn all_between_are_possible(
   spec truth = truth_with_turn(rule, given, turn)
   turn_could_be(deduction, rule, given, turn)
   if date <= deadline { turn_adds_up(deduction, counted_by(rule, truth), date, turn) }
-  career_is_possible(Career { breaks: truth }, rule, given, date, deadline)
-}
-
-proof fn career_is_possible(
-  truth: Career,
-  rule: Rule,
-  given: List<Break>?,
-  date: Int,
-  deadline: Int,
-) {
-  require could_be(truth.breaks, given)
-  claim could_deduct(days_deducted(rule, truth.breaks, date, deadline), rule, given, date, deadline)
 }

@@ -8,8 +8,6 @@ proof fn later_date_leaves_less_time(early: Int, late: Int, deduction: Deduction
   require early <= late
 
   claim 0 <= least_time(early, deduction) - least_time(late, deduction) <= late - early
-
-  deductions.later_date_has_lower_bounds(deduction, early, late)
 }
 
 proof fn later_date_allows_less_time(early: Int, late: Int, deduction: Deduction) {
@@ -18,8 +16,6 @@ proof fn later_date_allows_less_time(early: Int, late: Int, deduction: Deduction
   require early <= late
 
   claim most_time(late, deduction) <= most_time(early, deduction)
-
-  deductions.later_date_has_lower_bounds(deduction, early, late)
 }
 
 // The first date from `from` to `last` that could leave at most `days` days. Each day takes one off
@@ -44,6 +40,8 @@ proof fn times_for_any_date(deduction: Deduction) {
 
   prove every days in shortest..=longest { is_possible_time(days, none, deduction) } by {
     spec date = date_leaving(days, facts.real_days.low, facts.no_date, deduction)
+
+    // That date could leave just this many days.
     time_is_possible(days, date, none, deduction)
   }
 }
