@@ -27,8 +27,7 @@ pub fn Call.describe_deducted(self, profile: Profile) -> List<Text> {
   })
 }
 
-// Breaks of kinds that a call doesn't deduct change neither its verdict, its questions nor its
-// sums.
+// Breaks of kinds that a call doesn't deduct can't change its verdict, its questions or its sums.
 pub proof fn other_kinds_change_nothing(call: Call, profile: Profile, other: Profile) {
   spec rule = call.criteria.rule
 

@@ -107,6 +107,26 @@ pub type Deduction {
   claim @surely.end == @deadline and @possibly.end == @deadline
   claim is_within(@surely.breaks, @possibly.breaks)
 
+pub spec fn least_days(deduction: Deduction, date: Int) -> Int {
+  claim 0 <= result <= max(deduction.deadline - date, 0)
+
+  whole_days(sum_shares(deduction.surely.breaks, date, deduction.deadline), deduction.cap)
+}
+
+pub spec fn most_days(deduction: Deduction, date: Int) -> Int {
+  claim least_days(deduction, date) <= result <= max(deduction.deadline - date, 0) by {
+    sums_are_in_order(deduction.surely.breaks, deduction.possibly.breaks, date, deduction.deadline)
+  }
+
+  whole_days(sum_shares(deduction.possibly.breaks, date, deduction.deadline), deduction.cap)
+}
+
+pub spec fn has_doubt(deduction: Deduction) -> Bool {
+  start = facts.real_days.low - 1
+  sum_shares(deduction.surely.breaks, start, deduction.deadline)
+    != sum_shares(deduction.possibly.breaks, start, deduction.deadline)
+}
+
 pub fn Rule.apply(self, given: List<Break>?, deadline: DayNumber) -> Deduction {
   // What's really deducted is from the least to the most, whatever is missing.
   claim every truth: [Break] {
