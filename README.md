@@ -64,9 +64,10 @@ A request is one line of UTF-8. A name is 1 to 40 of `a-z`, `0-9`, `-` and `_`. 
 | | `WITHDRAW call` | Removes it. To amend a call, withdraw it and publish it again |
 | Researcher | `INTERESTS TOPICS` | Replaces your interests, which begin as `all` |
 | | `SET fact answer` | Gives `yes` or `no`, a whole number, a choice, or a date or an event as `YYYY-MM-DD` or `none` |
-| | `SET breaks first..last,first..last` | Gives all of your career breaks, or `none` |
+| | `SET breaks break,break` | Gives all of your career breaks, each as `first..last[:kind][:N%]`, or `none` |
 | | `FORGET fact`, `FORGET breaks` | Makes it unknown again |
 | | `PROFILE` | Lists what you've given |
+| | `DEDUCTED call` | Lists the days that a call could deduct for your breaks |
 | | `SUBSCRIBE` | Sends every open call that's for you, and from then on each change |
 | | `LEAVE` | Deletes your profile |
 
@@ -92,26 +93,51 @@ Write `anyone`, or join tests with `and`, `or`, `not` and parentheses. Mixing `a
 
 Times are exact to the day, so seven years and one day fails `<= 7`. A date that's `none` or after the deadline fails every `since` test. So for "no grant in the last three years", write `not years since last_grant < 3`.
 
-A time less breaks is *linked* to every other test on its date, and to the other times that share the breaks. Linked tests are weighed together. So `years since doctorate > 7 and years since doctorate less breaks <= 7` isn't offered to someone who has said `breaks none`, and `PUBLISH` refuses a call that nobody could meet. There are two limits on that, under Limits.
+A time less breaks is *linked* to every other test on its date, and to the other times that share the breaks. Linked tests are weighed together. So `years since doctorate > 7 and years since doctorate less breaks <= 7` isn't offered to someone who has said `breaks none`, and `PUBLISH` refuses a call that nobody could meet. There are limits on that, under Limits.
 
 Choose `event` for something that has to have happened, such as a doctorate. One that's after a call's deadline counts as `none` in every test of that call, and one on the deadline has happened. Choose `date` where a day in the future matters, such as a contract's end. That's compared as it's given, and is `!= none` even after the deadline. A fact never changes its kind, so to replace a date with an event, define it under a new name.
+
+## Career breaks
+A break's kind is `parental`, `caring`, `illness`, `service`, `training` or `other`. `N%` is the share of working time spent away, from 1 to 100, as in `2025-01-01..2025-06-30:caring:40%`. It's 100 if it's left out, and below that the break is part-time.
+
+A call's conditions may end with its funder's rule, which governs all of their `less breaks` tests:
+
+    years since doctorate less breaks <= 7; deduct parental,illness pro rata up to 730 days
+
+The rule is `; deduct KINDS [pro rata] [up to N days]`. KINDS is `all`, or kinds with commas between them, and N is from 1 to 50,000. A call with no rule means `; deduct all`, and one with no `less breaks` test can't have a rule.
+- A break counts only if its kind is named. A part-time one also needs `pro rata`.
+- Each day after the test's date, up to the deadline, is worth the largest share among the counted breaks that cover it.
+- Those are added up, rounded up once to whole days, and then capped. The date moves forward by that many days.
+
+A break with no kind is a missing fact, and each of its days may be of any kind. If that could change the verdict, the notice has this question, which is answered with `SET breaks`:
+
+    ASK call breaks kinds:parental,caring,illness,service,training,other What kind was each of your career breaks?
+
+A call that deducts every kind never asks it. Someone who has given no list is only asked for their breaks, and a `pro rata` call adds `Include part-time work.` Nobody is asked about a part that no breaks within the cap could change, apart from the cases under Limits.
+
+`DEDUCTED call` has a line `fact least most` for each fact that the call tests `less breaks`, in order of name. Those are the fewest and the most days that it could deduct, given your profile. A missing date gives `fact unknown`, and one that's `none` or after the deadline gives `fact 0 0`. It works on any call that `SHOW` finds.
+
+Data from before breaks had kinds still opens, and gives the same notices. Going back to a build from before then takes a backup.
 
 ## What's proved, and what's tested
 The proofs cover calls that return, so they don't rule out a panic. They take Stet's store, calendar and token check on trust.
 
 ### Verdicts
-These are proved for any conditions, once their text has been read into a tree (src/requirements.stet, src/eligibility.stet):
-- Nobody is found ineligible if the facts that they haven't given could meet the conditions, and nobody is found eligible if those facts could fail them. That covers each comparison, `in`, `not`, `and`, `or`, counting years and months back from the deadline, an event after the deadline, and a missing date that turns out to be `none`.
-- The days deducted are exactly those after the date, and up to the deadline, that fall in at least one break.
+These are proved for any conditions and any rule on breaks, once their text has been read into a tree (src/requirements.stet, src/eligibility.stet, src/deductions.stet, src/calls.stet):
+- Nobody is found ineligible if the facts that they haven't given could meet the conditions, and nobody is found eligible if those facts could fail them. That covers each comparison, `in`, `not`, `and`, `or`, counting years and months back from the deadline, an event after the deadline, a missing date that turns out to be `none`, and a break with no kind that turns out to be several.
+- The days deducted are exactly those that the rule gives, as under Career breaks. No day is deducted more than once, and never more days than the cap.
+- While the breaks or their kinds are missing, each number from the least to the most could really be deducted, and no other.
+- Adding or removing breaks of kinds that a call doesn't deduct, in a list that has been given, changes neither its verdict, its questions nor its lines of `DEDUCTED`.
 - A flag, number, date, event or choice is read as it was written, and no valid one is refused.
 
-Reading the text into that tree is only tested, by writing out generated conditions and reading them back. So are reading a list of breaks, that valid conditions are accepted, and that a request saves the call or the answer that was sent.
+Reading the text into that tree is only tested, by writing out generated conditions and reading them back. So are reading a rule or a list of breaks, that `DEDUCTED` puts the right facts and numbers in its lines, that valid conditions are accepted, and that a request saves the call or the answer that was sent.
 
 ### Questions
 - Each question is for a missing fact that's tested in a part of the conditions that's still open when each test is taken by itself. In judging that, a fact or a time less breaks has exactly the values that the missing answers could give it.
-- An uncertain verdict has at least one question. Answering all of its questions gives a definite verdict, whatever the answers are and whatever else is missing.
+- An uncertain verdict has at least one question. Answering all of its questions gives a definite verdict, whatever the answers are and whatever else is missing, so long as the breaks in them have kinds, and any that were given keep their days, shares and kinds.
+- A call that deducts every kind never asks for kinds, and doesn't need them for a definite verdict.
 
-The finer rule, that nothing is asked for unless its answer could change the verdict, is only tested, against a model that tries every date and every break over a few days. That's what spares a question about a part that's only settled by several tests together, or by linked times, within the limits below. It's also only tested that an event after the deadline gives the same questions as `none`.
+The finer rule, that nothing is asked for unless its answer could change the verdict, is only tested, against a model that tries every date, every break and both outcomes of each missing kind over a few days. That's what spares a question about a part that's only settled by several tests together, or by linked times, within the limits below. It's also only tested that an event after the deadline gives the same questions as `none`.
 
 ### Notices
 A subscriber is brought up to date in rounds. These are proved of each round (src/feed.stet, src/talk.stet):
@@ -125,7 +151,7 @@ It's only tested that a round begins whenever one is needed, that a second `SUBS
 ### Privacy and access
 - What a profile holds makes no difference to anyone else's reply, refusal or notice, or to what their writes save (src/privacy.stet). The proof covers the functions that make those, and a test compares what the running server sends. Neither covers timing. Nor is it hidden that all 200,000 places are taken, or that memory is full.
 - A connection becomes staff only by a staff token, and a researcher only by that profile's token or by creating it (src/session.stet).
-- Only staff add topics, define facts, and publish or withdraw calls. A profile is only shown, changed, removed or subscribed to for its owner.
+- Only staff add topics, define facts, and publish or withdraw calls. A profile is only shown, added up, changed, removed or subscribed to for its owner.
 
 It's only tested that those who may do something succeed, that tokens stay out of the log and the files, and that a profile is erased after `LEAVE`.
 
@@ -135,7 +161,7 @@ These are proved for every change, and checked again on each write (src/state.st
 - A call is judged at the deadline that it's listed with.
 - Each change to a call gets a new version, which is what subscribers watch for.
 
-Surviving crashes and disk faults is only tested, as are parsing requests and the limits below.
+Surviving crashes and disk faults is only tested, as are parsing requests and the limits below. That an earlier build's data gives the same notices was only tried by hand.
 
 ## Limits
 A line has up to 8,192 bytes, and a title or a question 500. There can be 1,000 topics, 1,000 facts, 300 choices in a fact, 2,000 open calls, 200,000 researchers and 100 breaks in a profile. One address may join 10,000 times a day. A call's conditions can have 64 tests, nested 32 deep, and the facts that they test more than once can make 1,024 cases.
@@ -143,6 +169,10 @@ A line has up to 8,192 bytes, and a title or a question 500. There can be 1,000 
 Linked times have two limits. Either can leave a needless question, but neither excludes or admits anyone:
 - While both the breaks and a date are missing, that date's times aren't weighed against another date's times. That also goes for `PUBLISH`, which knows neither.
 - Linked tests count towards the 1,024 cases, as tests of one fact do. A call that was saved before they counted, and is now over the limit, stays open, but its links aren't weighed.
+
+There are two more while a break's kind is missing, unless the call deducts every kind. These too can only leave a needless question:
+- Times on different dates aren't fully weighed against each other, since a day with no kind may be taken to count for one and not for the other.
+- If an open test's date is missing too, the kinds may be asked for with it, even if no date would make them matter. They aren't if no day's worth depends on them.
 
 Connections get half of the memory limit, which is `STET_MEMORY` or else the machine's, at 1.5 MB each. That's enough for a subscriber at all of the limits above. So 2,000 connections need a limit of 6 GB, and any more get `BYE full`. The saved data should stay under a quarter of the limit.
 
