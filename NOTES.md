@@ -1,19 +1,22 @@
 # Notes
 
 ## Open questions about the spec
-None.
+- Should someone keep a call if only its old deadline suited them? The ticket on `EXTEND` says that each holder gets their notice again, but rule 4 judges them at the new deadline, when they may be over a time limit. For now rule 4 wins, and they get `DROP call ineligible`. A funder that keeps its first date for eligibility would need a second date on the call.
+- Should `EXTEND` be refused if nobody could meet the conditions at the new date, or if they'd then make over 1,024 cases? The ticket doesn't say. For now it's `ERR invalid`, as from `PUBLISH`. The first would drop everyone and couldn't be undone, and the second could stall the broker.
 
 ## Rules that must always hold
 1. I'm never left out of a call because of a fact that I haven't given, and a break's kind is such a fact.
 2. If I'm told that I'm eligible, no answer or kind of break that I've yet to give could change that.
 3. No day of my career breaks is deducted more than once, however many breaks cover it, and a call never deducts more days than its cap.
-4. I'm judged as of the call's deadline, and not as of the day that it's sent.
+4. I'm judged as of the call's deadline, and not as of the day that it's sent. After an extension, that's the new deadline.
 5. I'm never asked for a fact that I've given, or about a part of the conditions that's already settled, within the limits that README.md gives for linked times and missing kinds. A part is settled when all possible answers to the missing facts, taken together, give it the same value under the call's rule.
 6. What the broker has confirmed survives a crash, and I get every open call that's for me, even if I was away when it was published.
 7. Only I can see or change my profile, and only staff can publish.
 8. An event that's after a call's deadline gives me the same notice for that call as `none` would.
 9. A break of a kind that a call doesn't deduct makes no difference to anything that I'm told about that call.
 10. I'm never asked for the kinds of my breaks by a call that deducts every kind.
+11. Only staff can extend a call, and its deadline never moves earlier.
+12. An extension changes no other call, and nothing that `SHOW` gives for this one but the date.
 
 ## Other rules
 - Anyone who can reach the port may join. Only its secret token opens a profile, and staff can't remove one.
@@ -32,6 +35,8 @@ None.
 - Topics and facts are never removed, and a fact's kind and choices never change. So give a list of choices an `other`.
 - Rewording a question sends no notice. The new words are used in the next one.
 - No notice is sent when a call closes. It keeps its name, and `SHOW` finds it, until it's withdrawn.
+- An offer lapses after the deadline in its notice. If the call is then open again but no longer for that subscriber, they get no `DROP`.
+- A subscriber that's behind hears only of a call's latest deadline, and nothing if that has passed too.
 - Each `SUBSCRIBE` sends the open calls again, soonest deadline first, and still drops any offer on that connection that no longer holds. The broker doesn't record who has read what.
 - A subscriber that's behind gets the rest of the notices for its earlier profile before those for a change, or before `BYE left`.
 - A `JOIN` that can't be saved still counts towards its address's limit. A restart clears that count.
