@@ -11,7 +11,18 @@ pub data Posting { deadline: time.Date, topics: List<Name>, title: Text, conditi
 // `serial` tells a call from an earlier one with the same name, which was withdrawn.
 pub data Call { serial: Int, posting: Posting, criteria: Criteria }
 
+// A call with one of the deadlines that it has had. Nothing else in its posting ever changes.
+pub data Edition { serial: Int, deadline: time.Date }
+
+pub fn Call.edition(self) -> Edition { Edition { serial: @serial, deadline: @posting.deadline } }
+
 pub fn Call.is_open(self, today: time.Date) -> Bool { today <= @posting.deadline }
+
+pub fn Call.is_extension_of(self, earlier: Call) -> Bool {
+  @serial == earlier.serial
+    and @posting.deadline > earlier.posting.deadline
+    and @posting == Posting { ..earlier.posting, deadline: @posting.deadline }
+}
 
 pub fn Posting.summary(self, name: Str) -> Text {
   "{name} {@deadline} {names.describe_topics(@topics)} {@title}"

@@ -3,7 +3,7 @@
 // Notices are worked out from the saved calls and profile, and are never queued. So none can be
 // lost in a crash or a disconnection, and a slow reader holds up nobody else.
 import time
-import ./calls { Call, Posting }
+import ./calls { Call, Edition, Posting }
 import ./deductions
 import ./eligibility { Question, Verdict }
 import ./names { Name }
@@ -20,7 +20,7 @@ const kinds_question = "breaks kinds:parental,caring,illness,service,training,ot
 // A feed has one of these for each open call, so they share a profile, from which a verdict can be
 // worked out again, and don't each keep their questions.
 data Standing {
-  serial: Int,
+  edition: Edition,
   is_offered: Bool,
   judged_for: Frozen<Profile>?,  // none if the client has asked to hear it again
 }
@@ -38,10 +38,10 @@ pub fn Feed.new(researcher: ResearcherId) -> Feed {
 
 // ## What a subscriber is owed
 
-// The serial of the call that the client has been offered under this name, and still holds.
-pub spec fn Feed.offered(self, name: Name) -> Int? {
+// The edition of the call that the client has been offered under this name, and still holds.
+pub spec fn Feed.offered(self, name: Name) -> Edition? {
   standing = try @standings.get(name)
-  if standing.is_offered { standing.serial } else { none }
+  if standing.is_offered { standing.edition } else { none }
 }
 
 spec fn is_for(call: Call, profile: Profile, today: time.Date) -> Bool {
@@ -102,7 +102,7 @@ pub fn Feed.begin_round(edit self, state: State, today: time.Date) -> List<Name>
   claim if result is some(due) {
     every name: Name {
       if state.call(name) is some(call) and today <= call.posting.deadline and not due.has(name) {
-        @profile == old @profile and @standings.get(name)?.serial == call.serial
+        @profile == old @profile and @standings.get(name)?.edition == call.edition()
       }
     }
   }
@@ -126,7 +126,7 @@ pub fn Feed.begin_round(edit self, state: State, today: time.Date) -> List<Name>
 
 fn Feed.calls_due(self, open: [(Name, Frozen<Call>)], are_all_due: Bool) -> List<Name> {
   claim every (name, call) in open {
-    result.has(name) or (not are_all_due and @standings.get(name)?.serial == call.serial)
+    result.has(name) or (not are_all_due and @standings.get(name)?.edition == call.edition())
   }
 
   claim every name: Name {
@@ -137,8 +137,8 @@ fn Feed.calls_due(self, open: [(Name, Frozen<Call>)], are_all_due: Bool) -> List
 
   var due = List<Name>(), unlisted = copy @standings
   for (name, call) in open {
-    serial = unlisted.swap_remove(name)?.serial
-    if are_all_due or serial != call.serial { due.push(name) }
+    judged = unlisted.swap_remove(name)?.edition
+    if are_all_due or judged != call.edition() { due.push(name) }
   }
 
   unlisted.keys() + due
@@ -151,11 +151,11 @@ pub fn Feed.notice_for(edit self, name: Name, state: State, today: time.Date) ->
   claim if state.call(name) is some(call) and is_for(call, @profile, today) {
     verdict = eligibility.assess(call.criteria, @profile)
     is_offered = verdict is not :ineligible
-    already_stands = (old self).offered(name) == call.serial
+    already_stands = (old self).offered(name) == call.edition()
       and (old @standings).get(name)?.judged_for is some(earlier)
       and eligibility.assess(call.criteria, earlier) == verdict
     is_sent = result is some(text) and offer(name, call, verdict, state) == text.bytes
-    @standings.get(name) == Standing { serial: call.serial, is_offered, judged_for: @profile }
+    @standings.get(name) == Standing { edition: call.edition(), is_offered, judged_for: @profile }
       and (not is_offered or if already_stands { result is none } else { is_sent })
   }
 
@@ -166,10 +166,10 @@ pub fn Feed.notice_for(edit self, name: Name, state: State, today: time.Date) ->
     or ((result is not some(text) or text.starts_with("DROP ")) and @offered(name) is none)
 
   // An offer that no longer holds is taken back, unless its call has simply closed.
-  claim if (old self).offered(name) is some(serial) and @offered(name) is none {
+  claim if (old self).offered(name) is some(held) and @offered(name) is none {
     (result is some(text) and text.starts_with("DROP {name} "))
       or (state.call(name) is some(call)
-        and call.serial == serial
+        and call.serial == held.serial
         and call.posting.deadline < today)
   }
 
@@ -186,12 +186,12 @@ pub fn Feed.notice_for(edit self, name: Name, state: State, today: time.Date) ->
   call = state.call(name) else return drop_notice(name, "withdrawn", was_offered)
   if not call.is_open(today) {
     // The client knows when its call closes, but this may be another that took the name.
-    return drop_notice(name, "withdrawn", was_offered and earlier?.serial != call.serial)
+    return drop_notice(name, "withdrawn", was_offered and earlier?.edition.serial != call.serial)
   }
 
   verdict = verdict_on(call, @profile)
   is_offered = verdict is some(:eligible | :uncertain(_))
-  @standings[name] = Standing { serial: call.serial, is_offered, judged_for: @profile }
+  @standings[name] = Standing { edition: call.edition(), is_offered, judged_for: @profile }
   if is_offered and earlier is some(standing) and standing.offer_on(call) == verdict { return none }
 
   match verdict {
@@ -204,7 +204,7 @@ pub fn Feed.notice_for(edit self, name: Name, state: State, today: time.Date) ->
 
 // The verdict that this call was last offered with, unless it has to be offered afresh.
 fn Standing.offer_on(self, call: Call) -> Verdict? {
-  if not @is_offered or @serial != call.serial { return none }
+  if not @is_offered or @edition != call.edition() { return none }
   eligibility.assess(call.criteria, try @judged_for)
 }
 

@@ -10,6 +10,7 @@ type Days = Int where 0 <= it <= 2
 
 type Step =
   | publish(Slot, Topic, Rule, Days)
+  | extend(Slot, Days)
   | withdraw(Slot)
   | answer(Flag, Bool?)
   | interest(Topic)
@@ -28,6 +29,7 @@ type World {
   screen: Map<Text, Shown> = Map(),
   today: time.Date = time.Date { year: 2027, month: 2, day: 27 },
   calls: Map<Text, ModelCall> = Map(),
+  withdrawn: Set<Text> = Set(),  // since each was last shown
   answers: Map<Text, Bool> = Map(),
   interest: Topic = :all,
 }
@@ -60,7 +62,19 @@ fn World.take_step(edit self, step: Step) {
       )
       @calls[slot.name] = ModelCall { topic, rule, deadline }
     }
-    :withdraw(slot) => if @calls.swap_remove(slot.name) is not none { @state.withdraw(slot.name) }
+    :extend(slot, days) => {
+      deadline = @today.plus_days(days) else panic("too late")
+      if edit @calls.get(slot.name) is some(call) and call.deadline <= deadline {
+        call.deadline = deadline
+        @state.extend(slot.name, deadline, @today)
+      } else {
+        expect @state.extend(slot.name, deadline, @today) fails _
+      }
+    }
+    :withdraw(slot) => if @calls.swap_remove(slot.name) is not none {
+      @state.withdraw(slot.name)
+      @withdrawn.add(slot.name)
+    }
     :answer(flag, some(answer)) => {
       @answers[flag.name] = answer
       @state.update_profile(ann(), profile => profile.answers[flag.name] = Int(answer))
@@ -109,7 +123,10 @@ fn World.send_one(edit self) {
       ["UNCERTAIN", call, date, count, "T"] =>
         @show(call, date, count.to_int() else panic("that isn't a count"))
       ["ASK", call, fact, "flag", "?"] => @screen[call].questions.push(fact)
-      ["DROP", call, _] => _ = @screen.swap_remove(call)
+      ["DROP", call, reason] => {
+        expect reason != "withdrawn" or @withdrawn.has(call)
+        _ = @screen.swap_remove(call)
+      }
       else => panic("that isn't a notice")
     }
   }
@@ -118,6 +135,7 @@ fn World.send_one(edit self) {
 fn World.show(edit self, call: Str, date: Str, announced: Int) {
   deadline = facts.parse_date(date)
   expect deadline >= @today
+  _ = @withdrawn.swap_remove(call)
   @screen[call] = Shown { deadline, announced, questions: [] }
 }
 
@@ -155,12 +173,18 @@ test "a call is dropped if it was replaced by one that closed before the feed lo
   run_steps([:publish(:a, :all, :anyone, 2), :catch_up, :publish(:a, :all, :anyone, 0), :next_day])
 }
 
+test "a call isn't said to be withdrawn if it was extended, and closed before the feed looked" {
+  run_steps([:publish(:a, :all, :anyone, 0), :catch_up, :extend(:a, 1), :next_day, :next_day])
+}
+
 test "a client is still right after a long run" (steps: [Step; 60]) { run_steps(steps) }
 
 test "nothing that happens partway through a round is missed" {
   changes: List<Step> = [
     :publish(:a, :all, :needs_either, 1),
     :publish(:b, :law, :anyone, 0),
+    :extend(:a, 1),
+    :extend(:b, 2),
     :withdraw(:a),
     :withdraw(:b),
     :answer(:x, none),

@@ -34,7 +34,7 @@ pub type State {
   facts: store.Table<Name, Fact> = store.Table(),
   profiles: store.Table<ResearcherId, Profile> = store.Table(),
   calls: store.Table<Name, Frozen<Call>, store.InMemory, CallIndexes> = store.Table(),
-  pub readonly calls_version: Int = 0,  // It goes up whenever a call is published or withdrawn.
+  pub readonly calls_version: Int = 0,  // It goes up with each change to a call.
 }
 
 pub State is store.Tables
@@ -75,9 +75,14 @@ pub State is saved_state.Stored {
     kept_deadlines = tx.keeps_rule("a call is judged at its own deadline", is_judged_at_deadline)
     proved require kept_deadlines
 
-    // A feed only looks when the version moves, and only at calls whose serial is new to it.
+    // A feed only looks when the version moves, and only at calls whose edition is new to it. So a
+    // call can only keep its serial if it's extended.
     feeds_will_notice = after.calls_version >= before.calls_version
-      and after.calls.all_changes(before.calls, (_, _, new_call) => {
+      and after.calls.all_changes(before.calls, (_, old_call, new_call) => {
+        if old_call is some(earlier) and new_call is some(call) and call.is_extension_of(earlier) {
+          return before.calls_version < after.calls_version
+        }
+
         serial = new_call?.serial else after.calls_version
         before.calls_version < serial <= after.calls_version
       })
@@ -179,14 +184,25 @@ pub fn State.publish(edit self, name: Name, take posting: Posting, today: time.D
   if posting.deadline < today { fail rejection.invalid("that deadline has passed") }
   @check_topics(posting.topics)
   criteria = criteria_of(posting, @facts)
-  check_room(
-    @calls.all_by(it => it.deadline).from(today.day_number()).count(),
-    max_open_calls,
-    "open calls",
-  )
+  @check_room_for_call(today)
 
   @calls_version += 1
   @calls.insert(name, Frozen.of(Call { serial: @calls_version, posting, criteria }))
+}
+
+pub fn State.extend(edit self, name: Name, deadline: time.Date, today: time.Date) {
+  call = @calls.get(name) else fail rejection.unknown("call", name)
+  if deadline == call.posting.deadline { return }
+  if deadline < call.posting.deadline { fail rejection.invalid("a deadline can't move earlier") }
+  if deadline < today { fail rejection.invalid("that deadline has passed") }
+
+  // Times and events were translated for the old deadline, so the conditions are read again.
+  posting = Posting { ..call.posting, deadline }
+  criteria = criteria_of(posting, @facts)
+  if not call.is_open(today) { @check_room_for_call(today) }
+
+  @calls_version += 1
+  @calls.put(name, Frozen.of(Call { serial: call.serial, posting, criteria }))
 }
 
 // This is given only the facts, so that the proof of privacy needn't look inside the parser.
@@ -227,6 +243,11 @@ pub fn State.open_calls(self, today: time.Date) -> List<(Name, Frozen<Call>)> {
 }
 
 // ## Quotas
+
+fn State.check_room_for_call(self, today: time.Date) {
+  open = @calls.all_by(it => it.deadline).from(today.day_number()).count()
+  check_room(open, max_open_calls, "open calls")
+}
 
 fn check_room(count: Int, limit: Int, things: Str) {
   if count >= limit {

@@ -61,6 +61,39 @@ test "no change can have a call judged on another day, or hide it from the feeds
   expect not is_allowed(state => state.calls_version = 0)
 }
 
+// Gives "travel" this title and moves its deadline, under the same serial.
+fn State.move_deadline(edit self, version: Int, days: Int, title: Str = "T") {
+  call = @call("travel") else panic("it's been published")
+  posting = Posting { ..call.posting, title, deadline: today.plus_days(days) else panic("too far") }
+  criteria = Criteria { ..call.criteria, deadline: posting.deadline.day_number() }
+  @calls_version = version
+  @calls.put("travel", Frozen.of(Call { serial: call.serial, posting, criteria }))
+}
+
+test "a call that keeps its serial can only get a later deadline, in a new version" {
+  expect is_allowed(state => state.move_deadline(version: 2, days: 1))
+  expect not is_allowed(state => state.move_deadline(version: 1, days: 1))
+  expect not is_allowed(state => state.move_deadline(version: 2, days: -1))
+  expect not is_allowed(state => state.move_deadline(version: 2, days: 1, title: "Amended"))
+}
+
+test "an extended call is judged as one that was published with its new deadline" (days: u16) {
+  var state = State.new()
+  state.define_fact("viva", Fact { kind: :event, question: "When?" })
+  text = each(
+    "viva = none",
+    "months since viva > 18",
+    "years since viva less breaks <= 7; deduct parental pro rata up to 30 days",
+  )
+  posting = Posting { deadline: today, topics: [], title: "T", conditions: text }
+  deadline = today.plus_days(days) else panic("too far")
+  state.publish("fresh", Posting { ..posting, deadline }, today)
+  state.publish("extended", posting, today)
+  state.extend("extended", deadline, today)
+  expect state.call("extended")?.posting == state.call("fresh")?.posting
+  expect state.call("extended")?.criteria == state.call("fresh")?.criteria
+}
+
 test "a call that has closed doesn't count against the quota" {
   var state = State.new()
   posting = Posting { deadline: today, topics: [], title: "T", conditions: "anyone" }
