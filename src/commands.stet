@@ -30,6 +30,7 @@ pub fn run_staff_command(edit state: State, command: StaffCommand, today: time.D
     :add_topic(name) => state.add_topic(name)
     :define_fact(name, fact) => state.define_fact(name, fact)
     :publish(name, posting) => state.publish(name, posting, today)
+    :extend(name, deadline) => state.extend(name, deadline, today)
     :withdraw(name) => state.withdraw(name)
   }
 }

@@ -2,7 +2,7 @@
 import tasks
 import server/rules
 import server/scenarios {
-  checkpoint, count_files_containing, move_clock, power_loss, send_sigterm, start, wait,
+  checkpoint, count_files_containing, kill, move_clock, power_loss, send_sigterm, start, wait,
   write_bytes,
 }
 
@@ -833,6 +833,155 @@ test "a malformed break or rule is refused, and changes nothing" {
   })
 }
 
+// ## Extensions
+
+const starter = "biology Starting Grant | clinical and {seven}; deduct parental"
+const offers_travel = "ELIGIBLE travel 2030-10-20 Travel Fund"
+const offers_extended_starter = "ELIGIBLE starter 2030-11-01 Starting Grant"
+
+// Runs on 2030-10-01, with "ann" holding two calls, and gives the scenario her token.
+fn with_two_calls(scenario: fn(Text)) {
+  with_server(() => {
+    move_clock(24h * 1_310)
+    send_all("office", [
+      "TOPIC biology",
+      "TOPIC physics",
+      "DEFINE doctorate event When?",
+      "DEFINE clinical flag Well?",
+      "PUBLISH starter 2030-10-14 {starter}",
+      "PUBLISH travel 2030-10-20 all Travel Fund | anyone",
+    ])
+    token = join("ann")
+    send_all("ann", ["SET clinical yes", "SET doctorate 2026-01-15"])
+    expect send("ann", "SUBSCRIBE")
+      == "OK\nELIGIBLE starter 2030-10-14 Starting Grant\n{offers_travel}"
+    scenario(token)
+  })
+}
+
+// Like `subscribe`, for when there may already be calls to hear of.
+fn catch_up(connection: Str, requests: [Str]) {
+  _ = join(connection)
+  send_all(connection, requests)
+  expect send(connection, "SUBSCRIBE").starts_with("OK")
+}
+
+test "an extension reaches those who hold the call, once, and nobody else" {
+  with_two_calls(_ => {
+    catch_up("uncertain", ["SET doctorate 2026-01-15"])
+    catch_up("ineligible", ["SET clinical no"])
+    catch_up("uninterested", ["INTERESTS physics"])
+
+    expect send("office", "EXTEND starter 2030-11-01") == "OK"
+    expect receive("ann") == offers_extended_starter
+    expect receive("uncertain")
+      == "UNCERTAIN starter 2030-11-01 1 Starting Grant\nASK starter clinical flag Well?"
+    for connection in ["ann", "uncertain", "ineligible", "uninterested"] {
+      expect send(connection, "PING") == "OK"
+    }
+  })
+}
+
+test "an extension changes just the date, and the call's place in the list" {
+  with_two_calls(_ => {
+    expect send("office", "EXTEND starter 2030-11-01") == "OK"
+    expect send("office", "SHOW starter") == "OK 1\nstarter 2030-11-01 {starter}"
+    expect send("office", "CALLS")
+      == "OK 2\ntravel 2030-10-20 all Travel Fund\nstarter 2030-11-01 biology Starting Grant"
+  })
+}
+
+test "an extension that's repeated or refused changes nothing, and sends nothing" {
+  with_two_calls(_ => {
+    expect send("office", "EXTEND starter 2030-11-01") == "OK"
+    expect receive("ann") == offers_extended_starter
+    listing = send("office", "CALLS")
+
+    for (request, reply) in [
+      ("EXTEND starter 2030-11-01", "OK"),
+      ("EXTEND starter 2030-10-31", "ERR invalid a deadline can't move earlier"),
+      ("EXTEND starter 2030-11-31", "ERR invalid expected a real date, as YYYY-MM-DD"),
+      ("EXTEND starter", "ERR invalid expected a deadline"),
+      ("EXTEND starter 2030-12-01 physics", "ERR invalid there are too many arguments"),
+      ("EXTEND nothing 2030-12-01", "ERR unknown there's no call named 'nothing'"),
+    ] {
+      expect send("office", request) == reply
+    }
+
+    for connection in ["ann", "guest"] {
+      expect send(connection, "EXTEND starter 2030-12-01") == "ERR denied only staff may do that"
+    }
+
+    expect send("ann", "CALLS") == listing
+  })
+}
+
+test "an extension survives a crash" {
+  with_two_calls(token => {
+    expect send("office", "EXTEND starter 2030-11-01") == "OK"
+    kill()
+    start([])
+    expect send("later", "LOGIN {token}\nSUBSCRIBE")
+      == "OK\nOK\n{offers_travel}\n{offers_extended_starter}"
+  })
+}
+
+test "a closed call stays closed unless its new deadline is today or later" {
+  with_two_calls(_ => {
+    expect send("office", "EXTEND starter 2030-11-01") == "OK"
+    expect receive("ann") == offers_extended_starter
+
+    move_clock(24h * 21)
+    expect send("office", "EXTEND travel 2030-10-20") == "OK"
+    expect send("office", "EXTEND travel 2030-10-21") == "ERR invalid that deadline has passed"
+    expect send("ann", "CALLS") == "OK 1\nstarter 2030-11-01 biology Starting Grant"
+
+    expect send("office", "EXTEND travel 2030-10-22") == "OK"
+    expect receive("ann") == "ELIGIBLE travel 2030-10-22 Travel Fund"
+  })
+}
+
+test "a closed call needs room to open again, and an open one needs none" {
+  set_time_limit(120s)
+  with_two_calls(_ => {
+    expect send("office", "EXTEND starter 2030-11-01") == "OK"
+    expect receive("ann") == offers_extended_starter
+
+    move_clock(24h * 21)
+    for i in 0..1_999 {
+      expect publish_call("c{i}", "not clinical", "2030-12-31") == "OK"
+    }
+
+    expect send("office", "EXTEND travel 2030-10-20") == "OK"
+    expect send("office", "EXTEND travel 2030-10-22")
+      == "ERR full there are already 2000 open calls"
+    expect send("office", "EXTEND starter 2030-11-15") == "OK"
+    expect receive("ann") == "ELIGIBLE starter 2030-11-15 Starting Grant"
+
+    send_all("office", ["WITHDRAW c0", "EXTEND travel 2030-10-22"])
+    expect receive("ann") == "ELIGIBLE travel 2030-10-22 Travel Fund"
+    expect send("office", "EXTEND c0 2031-01-01") == "ERR unknown there's no call named 'c0'"
+  })
+}
+
+test "times, events and breaks are all counted to the new deadline" {
+  with_two_calls(_ => {
+    senior = ["SET clinical yes", "SET doctorate 2023-10-31"]
+    catch_up("too late", senior + ["SET breaks none"])
+    catch_up("in doubt", senior)
+    catch_up("on leave", senior + ["SET breaks 2030-11-01..2030-12-31:parental"])
+    catch_up("graduate", ["SET clinical yes", "SET doctorate 2030-11-01"])
+
+    expect send("office", "EXTEND starter 2030-11-01") == "OK"
+    expect receive("too late") == "DROP starter ineligible"
+    expect receive("in doubt")
+      == "UNCERTAIN starter 2030-11-01 1 Starting Grant\nASK starter {for_breaks}"
+    expect receive("on leave") == offers_extended_starter
+    expect deducted("starter", "on leave") == "1 1"
+    expect receive("graduate") == offers_extended_starter
+  })
+}
+
 // ## Failures
 
 // Whether the reply to a write told the truth. After no reply, or `ERR unsure`, either is allowed.
@@ -932,6 +1081,7 @@ const outsider_requests: List<Text> = [
   "DEFINE clinical flag Clinical?",
   "DEFINE papers flag Any papers?",
   fellowship,
+  "EXTEND fellowship 2027-11-01",
   "SHOW fellowship",
   "SET doctorate 2014-01-01",
   "DEDUCTED fellowship",

@@ -1,4 +1,5 @@
 // Parses a line into a request. Requests are grouped by who may make them.
+import time
 import ./breaks { Break }
 import ./calls { Posting }
 import ./facts { Fact, Kind }
@@ -22,6 +23,7 @@ pub type StaffCommand =
   | add_topic(Name)
   | define_fact(Name, Fact)
   | publish(Name, Posting)
+  | extend(Name, deadline: time.Date)
   | withdraw(Name)
 
 pub type ResearcherRequest =
@@ -64,6 +66,10 @@ pub fn parse(bytes: [u8]) -> Request {
     "PUBLISH" => {
       name = arguments.name("a call's name")
       :staff(:publish(name, parse_posting(edit arguments)))
+    }
+    "EXTEND" => {
+      name = arguments.name("a call")
+      :staff(:extend(name, facts.parse_date(arguments.word("a deadline"))))
     }
     "WITHDRAW" => :staff(:withdraw(arguments.name("a call")))
     "PROFILE" => :researcher(:show_profile)

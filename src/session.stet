@@ -50,6 +50,7 @@ pub fn Session.respond(
   claim before State.add_topic { old @role is :staff }
   claim before State.define_fact { old @role is :staff }
   claim before State.publish { old @role is :staff }
+  claim before State.extend { old @role is :staff }
   claim before State.withdraw { old @role is :staff }
 
   // A profile is only shown, added up, changed, removed or followed for its owner.
