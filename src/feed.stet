@@ -165,12 +165,13 @@ pub fn Feed.notice_for(edit self, name: Name, state: State, today: time.Date) ->
       and eligibility.assess(call.criteria, @profile) is not :ineligible)
     or ((result is not some(text) or text.starts_with("DROP ")) and @offered(name) is none)
 
-  // An offer that no longer holds is taken back, unless its call has simply closed.
+  // An offer that no longer holds is taken back, unless its call has simply closed. That call may
+  // have been extended since.
   claim if (old self).offered(name) is some(held) and @offered(name) is none {
     (result is some(text) and text.starts_with("DROP {name} "))
       or (state.call(name) is some(call)
         and call.serial == held.serial
-        and call.posting.deadline < today)
+        and (call.posting.deadline < today or held.deadline < today))
   }
 
   // Nothing else is dropped.
@@ -194,11 +195,15 @@ pub fn Feed.notice_for(edit self, name: Name, state: State, today: time.Date) ->
   @standings[name] = Standing { edition: call.edition(), is_offered, judged_for: @profile }
   if is_offered and earlier is some(standing) and standing.offer_on(call) == verdict { return none }
 
+  // An offer that ran out before its call opened again needn't be taken back.
+  has_lapsed =
+    earlier?.edition is some(held) and held.serial == call.serial and held.deadline < today
+  is_held = was_offered and not has_lapsed
   match verdict {
     some(:eligible) => "ELIGIBLE {name} {call.posting.deadline} {call.posting.title}\n"
     some(:uncertain(questions)) => uncertain_notice(name, call, questions, state)
-    some(:ineligible) => drop_notice(name, "ineligible", was_offered)
-    none => drop_notice(name, "uninterested", was_offered)
+    some(:ineligible) => drop_notice(name, "ineligible", is_held)
+    none => drop_notice(name, "uninterested", is_held)
   }
 }
 

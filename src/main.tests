@@ -982,6 +982,17 @@ test "times, events and breaks are all counted to the new deadline" {
   })
 }
 
+test "a call that opens again isn't dropped for someone whose offer had lapsed" {
+  with_two_calls(_ => {
+    catch_up("bob", ["SET clinical yes", "SET doctorate 2023-10-31", "SET breaks none"])
+    (days, notice) = each((13, "DROP starter ineligible"), (14, ""))
+    move_clock(24h * days)
+    expect send("office", "EXTEND starter 2030-11-01") == "OK"
+    expect receive("ann") == offers_extended_starter
+    expect receive("bob") == notice
+  })
+}
+
 // ## Failures
 
 // Whether the reply to a write told the truth. After no reply, or `ERR unsure`, either is allowed.
