@@ -28,7 +28,12 @@ data Reading { requirement: Requirement, rule: Rule? }
 
 type Parser { input: scan.Scanner, tests: Int = 0 }
 
-pub fn parse(text: Str, deadline: time.Date, kind_of: Kinds) -> Criteria {
+pub fn parse(
+  text: Str,
+  deadline: time.Date,
+  kind_of: Kinds,
+  counts_links: Bool = true,
+) -> Criteria {
   // The criteria are the translation of what was read, at this deadline.
   claim if succeeds {
     reading = read(text, kind_of)
@@ -43,7 +48,7 @@ pub fn parse(text: Str, deadline: time.Date, kind_of: Kinds) -> Criteria {
     fail rejection.invalid("a rule on breaks needs a test with 'less breaks'")
   }
 
-  if not criteria.has_few_cases() {
+  if not criteria.has_few_cases(counts_links) {
     fail rejection.invalid("the facts that are tested twice make over {max_cases} cases")
   }
 

@@ -228,10 +228,11 @@ fn Measure.bounds(self, known: Known) -> Range {
 
 // Whether `assess` tries at most `max_cases` cases for anyone. The empty profile has the widest
 // bounds, and every profile links the same measures.
-pub fn Criteria.has_few_cases(self) -> Bool {
+pub fn Criteria.has_few_cases(self, counts_links: Bool = true) -> Bool {
   empty = Profile {}
   nobody = known_from(self, empty)
-  logic.has_few_cases(@condition, bounds_for(self, nobody), all_links(self, nobody), max_cases)
+  links: List<Link> = if counts_links { all_links(self, nobody) } else { [] }
+  logic.has_few_cases(@condition, bounds_for(self, nobody), links, max_cases)
 }
 
 // A call that was saved before links counted towards the limit may have too many cases with them.

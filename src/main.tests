@@ -993,6 +993,14 @@ test "a call that opens again isn't dropped for someone whose offer had lapsed" 
   })
 }
 
+test "a call isn't extended to a day when nobody could meet it" {
+  with_two_calls(_ => {
+    expect publish_call("a", "doctorate <= 2023-10-31 and years since doctorate <= 7") == "OK"
+    expect send("office", "EXTEND a 2030-11-01") == "ERR invalid nobody could meet these conditions"
+    expect send("office", "EXTEND a 2030-10-31") == "OK"
+  })
+}
+
 // ## Failures
 
 // Whether the reply to a write told the truth. After no reply, or `ERR unsure`, either is allowed.

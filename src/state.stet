@@ -196,9 +196,10 @@ pub fn State.extend(edit self, name: Name, deadline: time.Date, today: time.Date
   if deadline < call.posting.deadline { fail rejection.invalid("a deadline can't move earlier") }
   if deadline < today { fail rejection.invalid("that deadline has passed") }
 
-  // Times and events were translated for the old deadline, so the conditions are read again.
+  // Times and events were translated for the old deadline, so the conditions are read again. A
+  // call that was saved before links counted towards the limit on cases keeps its exemption.
   posting = Posting { ..call.posting, deadline }
-  criteria = criteria_of(posting, @facts)
+  criteria = criteria_of(posting, @facts, counts_links: call.criteria.has_few_cases())
   if not call.is_open(today) { @check_room_for_call(today) }
 
   @calls_version += 1
@@ -206,8 +207,17 @@ pub fn State.extend(edit self, name: Name, deadline: time.Date, today: time.Date
 }
 
 // This is given only the facts, so that the proof of privacy needn't look inside the parser.
-fn criteria_of(posting: Posting, known: store.Table<Name, Fact>) -> Criteria {
-  conditions.parse(posting.conditions, posting.deadline, name => fact_in(known, name).kind)
+fn criteria_of(
+  posting: Posting,
+  known: store.Table<Name, Fact>,
+  counts_links: Bool = true,
+) -> Criteria {
+  conditions.parse(
+    posting.conditions,
+    posting.deadline,
+    name => fact_in(known, name).kind,
+    counts_links,
+  )
 }
 
 pub fn State.withdraw(edit self, name: Name) {

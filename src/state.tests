@@ -104,3 +104,38 @@ test "a call that has closed doesn't count against the quota" {
   state.publish("extra", Posting { ..posting, deadline: tomorrow }, tomorrow)
   expect state.open_calls(tomorrow).size == 1
 }
+
+// Has the call "a", as it could be saved before links counted towards the limit on cases. It makes
+// this test of each of 11 events.
+fn state_with_eleven(test_of: fn(Str) -> Text) -> State {
+  var state = State.new()
+  events = List.filled_by(11, i => names.parse("event{i}"))
+  for event in events {
+    state.define_fact(event, Fact { kind: :event, question: "When?" })
+  }
+
+  text = events.map(event => test_of(event)).join(" or ")
+  posting = Posting { deadline: today, topics: [], title: "T", conditions: text }
+  criteria = criteria_of(posting, state.facts, counts_links: false)
+  state.calls.put("a", Frozen.of(Call { serial: 0, posting, criteria }))
+  state
+}
+
+test "an old call whose links make too many cases can still be extended" {
+  var state = state_with_eleven(event => "years since {event} less breaks >= 5")
+  expect state.call("a") is some(call) and not call.criteria.has_few_cases()
+  state.extend("a", today.with_day(2), today)
+  expect state.call("a")?.posting.deadline == today.with_day(2)
+}
+
+test "no extension can take a call over the limit on cases, even an old one" {
+  // Everyone passes `!=` a day after the deadline, so it makes no cases until that's reached.
+  link = each("", " and years since EVENT less breaks >= 5")
+  part = "(EVENT != 2027-03-03 and EVENT != 2027-03-04{link})"
+  var state = state_with_eleven(event => part.replace("EVENT", event))
+  state.extend("a", today.with_day(2), today)
+  expect state.extend("a", today.with_day(3), today) fails Rejection {
+    message: "the facts that are tested twice make over 1024 cases",
+    ..,
+  }
+}
