@@ -2,8 +2,8 @@
 import tasks
 import server/rules
 import server/scenarios {
-  checkpoint, count_files_containing, kill, move_clock, power_loss, send_sigterm, start, wait,
-  write_bytes,
+  checkpoint, count_files_containing, kill, move_clock, power_loss, send_sigterm, set_disk_fault,
+  start, wait, write_bytes,
 }
 
 with scenarios
@@ -1001,6 +1001,44 @@ test "a call isn't extended to a day when nobody could meet it" {
   })
 }
 
+test "when two staff extend a call at once, the later deadline stands" {
+  with_two_calls(_ => {
+    sign_in_staff("annex")
+    (sooner, later) = simulate(
+      only: [],
+      () => tasks.all(
+        () => send("office", "EXTEND starter 2030-10-31"),
+        () => send("annex", "EXTEND starter 2030-11-01"),
+      ),
+    )
+
+    expect later == "OK"
+    expect sooner == "OK" or sooner == "ERR invalid a deadline can't move earlier"
+    expect send("office", "SHOW starter") == "OK 1\nstarter 2030-11-01 {starter}"
+
+    first_notice = if sooner == "OK" { "ELIGIBLE starter 2030-10-31 Starting Grant\n" } else { "" }
+    expect receive("ann").trim_prefix(first_notice) == offers_extended_starter
+  })
+}
+
+test "an extension doesn't bring back a call that's withdrawn at the same time" {
+  with_two_calls(_ => {
+    sign_in_staff("annex")
+    (extended, withdrawn) = simulate(
+      only: [],
+      () => tasks.all(
+        () => send("office", "EXTEND starter 2030-11-01"),
+        () => send("annex", "WITHDRAW starter"),
+      ),
+    )
+
+    unknown = "ERR unknown there's no call named 'starter'"
+    expect withdrawn == "OK" and (extended == "OK" or extended == unknown)
+    expect send("office", "SHOW starter") == unknown
+    expect receive("ann").trim_prefix("{offers_extended_starter}\n") == "DROP starter withdrawn"
+  })
+}
+
 // ## Failures
 
 // Whether the reply to a write told the truth. After no reply, or `ERR unsure`, either is allowed.
@@ -1073,6 +1111,44 @@ test "a call that's saved after its connection was reset still reaches a subscri
       () => publish_a(),
     )
   )
+}
+
+test "whatever fails, a confirmed extension is kept, and it's safe to ask again" {
+  with_server(() => {
+    expect publish_a() == "OK"
+    reply = simulate(() => reply_to("office", "EXTEND a 2027-11-01"))
+
+    // A write that got no answer may still be on its way to a slow disk.
+    if reply.is_empty() or reply.starts_with("ERR unsure") { wait(1m) }
+
+    sign_in_staff("after")
+    extended = "OK 1\na 2027-11-01 all A"
+    listing = send("after", "CALLS")
+    expect listing == extended or listing == "OK 1\na 2027-10-14 all A"
+    expect is_honest(reply, was_saved: listing == extended)
+
+    expect send("after", "EXTEND a 2027-11-01") == "OK"
+    power_loss()
+    start([])
+    sign_in_staff("last")
+    expect send("last", "CALLS") == extended
+  })
+}
+
+test "a repeated extension isn't confirmed until the first is on disk" {
+  with_server(() => {
+    expect publish_a() == "OK"
+    sign_in_staff("annex")
+    set_disk_fault(:slow(2s))
+    _ = write_bytes("office", "EXTEND a 2027-11-01\n", 100ms)
+    expect send("annex", "EXTEND a 2027-11-01") == "OK"
+
+    power_loss()
+    set_disk_fault(:ok)
+    start([])
+    sign_in_staff("after")
+    expect send("after", "CALLS") == "OK 1\na 2027-11-01 all A"
+  })
 }
 
 // ## Privacy
