@@ -174,6 +174,11 @@ pub fn Feed.notice_for(edit self, name: Name, state: State, today: time.Date) ->
         and (call.posting.deadline < today or held.deadline < today))
   }
 
+  // Nobody is told that their call was withdrawn while it's still there, whatever its deadline.
+  claim if state.call(name) is some(call) and (old self).offered(name)?.serial == call.serial {
+    result != "DROP {name} withdrawn\n"
+  }
+
   // Nothing else is dropped.
   claim if (old self).offered(name) is none and @offered(name) is none { result is none }
 

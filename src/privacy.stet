@@ -111,7 +111,8 @@ pub fn hidden_from_staff(
 ) -> ProofOnly<Bool> fails nothing {
   claim result
 
-  if command is :publish(_, _) { return proof_only(true) }  // The next function covers this.
+  // The next two functions cover these.
+  if command is :publish(_, _) | :extend(_, _) { return proof_only(true) }
   writes_alike(state, secret, draft => commands.run_staff_command(edit draft, command, today))
 }
 
@@ -125,6 +126,19 @@ pub fn hidden_from_publishing(
   claim result
 
   command = StaffCommand.publish(name, posting)
+  writes_alike(state, secret, draft => commands.run_staff_command(edit draft, command, today))
+}
+
+pub fn hidden_from_extending(
+  state: State,
+  secret: Secret,
+  name: Name,
+  deadline: time.Date,
+  today: time.Date,
+) -> ProofOnly<Bool> fails nothing {
+  claim result
+
+  command = StaffCommand.extend(name, deadline)
   writes_alike(state, secret, draft => commands.run_staff_command(edit draft, command, today))
 }
 

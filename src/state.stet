@@ -191,6 +191,31 @@ pub fn State.publish(edit self, name: Name, take posting: Posting, today: time.D
 }
 
 pub fn State.extend(edit self, name: Name, deadline: time.Date, today: time.Date) {
+  // Only the date changes in what staff wrote, and it never moves earlier.
+  claim if succeeds {
+    (old @calls).row(name) is some(earlier)
+      and @calls.row(name) is some(later)
+      and later.serial == earlier.serial
+      and later.posting == Posting { ..earlier.posting, deadline }
+      and earlier.posting.deadline <= deadline
+  }
+
+  claim every other: Name {
+    other == name or identical(@calls.row(other), (old @calls).row(other))
+  }
+
+  // A refusal or a repeat changes nothing. Otherwise the call is open, and has the criteria that
+  // its conditions give at the new deadline.
+  claim if fails or (old @calls).row(name)?.posting.deadline == deadline {
+    identical(self, old self)
+  } else {
+    today <= deadline
+      and @calls.row(name) is some(later)
+      and (if criteria_of(later.posting, @facts, counts_links: false) returns fresh {
+        later.criteria == fresh
+      })
+  }
+
   call = @calls.get(name) else fail rejection.unknown("call", name)
   if deadline == call.posting.deadline { return }
   if deadline < call.posting.deadline { fail rejection.invalid("a deadline can't move earlier") }
