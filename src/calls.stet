@@ -11,10 +11,11 @@ pub data Posting { deadline: time.Date, topics: List<Name>, title: Text, conditi
 // `serial` tells a call from an earlier one with the same name, which was withdrawn.
 pub data Call { serial: Int, posting: Posting, criteria: Criteria }
 
-// A call with one of the deadlines that it has had. Nothing else in its posting ever changes.
-pub data Edition { serial: Int, deadline: time.Date }
+// A call with one of the deadlines that it has had. Nothing else in its posting ever changes. Each
+// feed keeps one for every open call, and a day number is smaller than a Date.
+pub data Edition { serial: Int, deadline: time.DayNumber }
 
-pub fn Call.edition(self) -> Edition { Edition { serial: @serial, deadline: @posting.deadline } }
+pub fn Call.edition(self) -> Edition { Edition { serial: @serial, deadline: @criteria.deadline } }
 
 pub fn Call.is_open(self, today: time.Date) -> Bool { today <= @posting.deadline }
 

@@ -171,7 +171,7 @@ pub fn Feed.notice_for(edit self, name: Name, state: State, today: time.Date) ->
     (result is some(text) and text.starts_with("DROP {name} "))
       or (state.call(name) is some(call)
         and call.serial == held.serial
-        and (call.posting.deadline < today or held.deadline < today))
+        and (call.posting.deadline < today or held.deadline < today.day_number()))
   }
 
   // Nobody is told that their call was withdrawn while it's still there, whatever its deadline.
@@ -201,8 +201,9 @@ pub fn Feed.notice_for(edit self, name: Name, state: State, today: time.Date) ->
   if is_offered and earlier is some(standing) and standing.offer_on(call) == verdict { return none }
 
   // An offer that ran out before its call opened again needn't be taken back.
-  has_lapsed =
-    earlier?.edition is some(held) and held.serial == call.serial and held.deadline < today
+  has_lapsed = earlier?.edition is some(held)
+    and held.serial == call.serial
+    and held.deadline < today.day_number()
   is_held = was_offered and not has_lapsed
   match verdict {
     some(:eligible) => "ELIGIBLE {name} {call.posting.deadline} {call.posting.title}\n"
