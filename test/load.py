@@ -10,6 +10,7 @@ import time
 PORT = int(os.environ["PORT"])
 STAFF_TOKEN = "0123456789abcdef0123456789abcdef"
 DEADLINE = datetime.date.today() + datetime.timedelta(days=90)
+EXTENDED = DEADLINE + datetime.timedelta(days=30)
 MAX_OPEN_CALLS = 2000
 SUBSCRIBERS = int(os.environ.get("SUBSCRIBERS", 200))
 HARD_CALLS = int(os.environ.get("HARD_CALLS", 100))
@@ -96,6 +97,11 @@ def check_hardest_calls(office, what, tests, questions, answers=(), rule=""):
     assert len(researcher.notices()) == HARD_CALLS * (1 + questions)
     report(f"{HARD_CALLS} of the hardest calls on {what}", began)
     assert len(researcher.listing("DEDUCTED hard0")) == sum("less breaks" in test for test in tests)
+
+    began = time.monotonic()
+    office.do(f"EXTEND hard0 {EXTENDED}")
+    report(f"extending one of the hardest calls on {what}", began)
+    assert researcher.read(1 + questions)[0] == f"UNCERTAIN hard0 {EXTENDED} {questions} Hard"
     researcher.do("LEAVE")
     office.do(*(f"WITHDRAW hard{i}" for i in range(HARD_CALLS)))
 
@@ -138,6 +144,13 @@ def check_fan_out(office):
     for subscriber in subscribers:
         assert subscriber.read(1) == [f"ELIGIBLE last {DEADLINE} Last"]
     report("one more call reaching them all", began)
+
+    began = time.monotonic()
+    office.do(f"EXTEND c0 {EXTENDED}")
+    for subscriber in subscribers:
+        assert subscriber.read(1) == [f"ELIGIBLE c0 {EXTENDED} Call"]
+    report("an extension reaching them all", began)
+    assert not any(subscriber.notices() for subscriber in subscribers)
 
     assert office.ask(f"PUBLISH extra {DEADLINE} all Extra | anyone")[0].startswith("ERR full")
     assert len(office.listing("CALLS")) == MAX_OPEN_CALLS
