@@ -61,7 +61,8 @@ A request is one line of UTF-8. A name is 1 to 40 of `a-z`, `0-9`, `-` and `_`. 
 | Staff | `TOPIC name` | Adds a topic |
 | | `DEFINE fact kind question` | Adds a fact, or rewords its question. The kind is `flag`, `number`, `date`, `event` or `choice:a,b,c` |
 | | `PUBLISH call deadline TOPICS title \| conditions` | Publishes a call |
-| | `WITHDRAW call` | Removes it. To amend a call, withdraw it and publish it again |
+| | `EXTEND call deadline` | Gives it a later deadline |
+| | `WITHDRAW call` | Removes it. To amend anything else, withdraw it and publish it again |
 | Researcher | `INTERESTS TOPICS` | Replaces your interests, which begin as `all` |
 | | `SET fact answer` | Gives `yes` or `no`, a whole number, a choice, or a date or an event as `YYYY-MM-DD` or `none` |
 | | `SET breaks break,break` | Gives all of your career breaks, each as `first..last[:kind][:N%]`, or `none` |
@@ -80,6 +81,13 @@ A subscriber gets these notices between replies. Each replaces what was said bef
 | `ELIGIBLE call deadline title` | You meet the conditions |
 | `UNCERTAIN call deadline n title` | You might. n lines of `ASK call fact kind question` follow, which you answer with `SET` |
 | `DROP call reason` | A call that you were sent is now `withdrawn`, or you're `ineligible` or `uninterested` |
+
+## Extending a deadline
+`EXTEND` changes only a call's date. Everyone is then judged at the new deadline, and each subscriber whom the call is for gets its notice once, with the new date. Nobody is told that it was withdrawn. But **an extension can change who is eligible**: someone who passes seven years in the added weeks gets `DROP call ineligible`, and someone whose doctorate falls in them may get the call for the first time.
+
+- The deadline that the call already has is `OK`, and changes and sends nothing. So it's safe to repeat the request after `ERR unsure`.
+- Any other date is `ERR invalid` if it's earlier or has passed. So is one at which nobody could meet the conditions, or they'd make too many cases (see Limits).
+- A closed call can be extended too, which opens it again. That's `ERR full` if 2,000 are open.
 
 ## Conditions
 Write `anyone`, or join tests with `and`, `or`, `not` and parentheses. Mixing `and` with `or` takes parentheses.
@@ -141,17 +149,17 @@ The finer rule, that nothing is asked for unless its answer could change the ver
 
 ### Notices
 A subscriber is brought up to date in rounds. These are proved of each round (src/feed.stet, src/talk.stet):
-- It looks at every open call, except one that it has already judged while the profile hasn't changed. It also looks at each call that it has judged and that has since been withdrawn or has closed.
+- It looks at every open call, except one that it has already judged at the same deadline, while the profile hasn't changed. It also looks at each call that it has judged and that has since been withdrawn or has closed.
 - An open call of interest with an eligible or uncertain verdict gets its `ELIGIBLE` line, or its `UNCERTAIN` line and an `ASK` for each question, unless the same notice already stands. No other call is offered.
-- If an offer no longer holds, it gives a `DROP`, unless the call has simply closed. No request makes it forget an offer, and only an offer is dropped.
+- If an offer no longer holds, it gives a `DROP`, unless the call has simply closed, or the deadline that was offered has passed. No request makes it forget an offer, and only an offer is dropped. A call that has only been extended is never said to be withdrawn.
 - Each notice is handed to the connection.
 
-It's only tested that a round begins whenever one is needed, that a second `SUBSCRIBE` repeats the offers, and that a client is right after many rounds, with changes in the middle of them. So are the reason in a `DROP`, the order of notices, and how a fact's kind is spelled.
+It's only tested that a round begins whenever one is needed, that a second `SUBSCRIBE` repeats the offers, and that a client is right after many rounds, with changes in the middle of them. So are the reason in any other `DROP`, the order of notices, and how a fact's kind is spelled.
 
 ### Privacy and access
 - What a profile holds makes no difference to anyone else's reply, refusal or notice, or to what their writes save (src/privacy.stet). The proof covers the functions that make those, and a test compares what the running server sends. Neither covers timing. Nor is it hidden that all 200,000 places are taken, or that memory is full.
 - A connection becomes staff only by a staff token, and a researcher only by that profile's token or by creating it (src/session.stet).
-- Only staff add topics, define facts, and publish or withdraw calls. A profile is only shown, added up, changed, removed or subscribed to for its owner.
+- Only staff add topics, define facts, and publish, extend or withdraw calls. A profile is only shown, added up, changed, removed or subscribed to for its owner.
 
 It's only tested that those who may do something succeed, that tokens stay out of the log and the files, and that a profile is erased after `LEAVE`.
 
@@ -161,6 +169,8 @@ These are proved for every change, and checked again on each write (src/state.st
 - A call is judged at the deadline that it's listed with.
 - Each change to a call gets a new version, which is what subscribers watch for.
 
+An extension is proved never to move a deadline earlier, and to change no other call, nor this one's topics, title or written conditions. Those conditions are read again for the new deadline. A refusal, or a repeat of the same date, changes nothing. It's only tested that a valid extension is accepted, and which error the others get.
+
 Surviving crashes and disk faults is only tested, as are parsing requests and the limits below. That an earlier build's data gives the same notices was only tried by hand.
 
 ## Limits
@@ -168,7 +178,7 @@ A line has up to 8,192 bytes, and a title or a question 500. There can be 1,000 
 
 Linked times have two limits. Either can leave a needless question, but neither excludes or admits anyone:
 - While both the breaks and a date are missing, that date's times aren't weighed against another date's times. That also goes for `PUBLISH`, which knows neither.
-- Linked tests count towards the 1,024 cases, as tests of one fact do. A call that was saved before they counted, and is now over the limit, stays open, but its links aren't weighed.
+- Linked tests count towards the 1,024 cases, as tests of one fact do. A call that was saved before they counted, and is now over the limit, stays open and can be extended, but its links aren't weighed.
 
 There are two more while a break's kind is missing, unless the call deducts every kind. These too can only leave a needless question:
 - Times on different dates aren't fully weighed against each other, since a day with no kind may be taken to count for one and not for the other.
