@@ -131,30 +131,33 @@ Data from before breaks had kinds still opens, and gives the same notices. Going
 The proofs cover calls that return, so they don't rule out a panic. They take Stet's store, calendar and token check on trust.
 
 ### Verdicts
-These are proved for any conditions and any rule on breaks, once their text has been read into a tree (src/requirements.stet, src/eligibility.stet, src/deductions.stet, src/calls.stet):
+These are proved for any conditions and any rule on breaks, once their text has been read (src/requirements.stet, src/eligibility.stet, src/deductions.stet, src/calls.stet):
 - Nobody is found ineligible if the facts that they haven't given could meet the conditions, and nobody is found eligible if those facts could fail them. That covers each comparison, `in`, `not`, `and`, `or`, counting years and months back from the deadline, an event after the deadline, a missing date that turns out to be `none`, and a break with no kind that turns out to be several.
 - The days deducted are exactly those that the rule gives, as under Career breaks. No day is deducted more than once, and never more days than the cap.
-- While the breaks or their kinds are missing, each number from the least to the most could really be deducted, and no other.
+- While the breaks or their kinds are missing, the broker allows for every number of days that could really be deducted, and no other.
 - Adding or removing breaks of kinds that a call doesn't deduct, in a list that has been given, changes neither its verdict, its questions nor its lines of `DEDUCTED`.
 - A flag, number, date, event or choice is read as it was written, and no valid one is refused.
 
-Reading the text into that tree is only tested, by writing out generated conditions and reading them back. So are reading a rule or a list of breaks, that `DEDUCTED` puts the right facts and numbers in its lines, that valid conditions are accepted, and that a request saves the call or the answer that was sent.
+Reading the text is only tested: where a title ends, and what the conditions, a rule or a list of breaks say. It's also only tested that valid conditions are accepted, that a request saves the call, the new deadline or the answer that was sent, and that `DEDUCTED` puts the right facts and numbers in its lines.
 
 ### Questions
-- Each question is for a missing fact that's tested in a part of the conditions that's still open when each test is taken by itself. In judging that, a fact or a time less breaks has exactly the values that the missing answers could give it.
-- An uncertain verdict has at least one question. Answering all of its questions gives a definite verdict, whatever the answers are and whatever else is missing, so long as the breaks in them have kinds, and any that were given keep their days, shares and kinds.
+- Nobody is asked for a fact that they've given, or about a part of the conditions that's settled when each test is taken by itself. A test is settled if no missing answer could change its result.
+- An uncertain verdict has at least one question, and answering them all gives a definite verdict, whatever else is missing. For that, an answer about breaks has to give each one's kind, and earlier answers have to stand.
 - A call that deducts every kind never asks for kinds, and doesn't need them for a definite verdict.
 
 The finer rule, that nothing is asked for unless its answer could change the verdict, is only tested, against a model that tries every date, every break and both outcomes of each missing kind over a few days. That's what spares a question about a part that's only settled by several tests together, or by linked times, within the limits below. It's also only tested that an event after the deadline gives the same questions as `none`.
 
 ### Notices
 A subscriber is brought up to date in rounds. These are proved of each round (src/feed.stet, src/talk.stet):
-- It looks at every open call, except one that it has already judged at the same deadline, while the profile hasn't changed. It also looks at each call that it has judged and that has since been withdrawn or has closed.
+- It looks at every open call, unless it has already judged that call for the same profile. It also looks at each call that it has judged and that has since been withdrawn or has closed.
 - An open call of interest with an eligible or uncertain verdict gets its `ELIGIBLE` line, or its `UNCERTAIN` line and an `ASK` for each question, unless the same notice already stands. No other call is offered.
-- If an offer no longer holds, it gives a `DROP`, unless the call has simply closed, or the deadline that was offered has passed. No request makes it forget an offer, and only an offer is dropped. A call that has only been extended is never said to be withdrawn.
+- An offer that was sent on this connection gets a `DROP` if it no longer holds, unless the call has simply closed, or the deadline that was offered has passed. Nothing else does, so there's no `DROP` for an offer from an earlier connection. No request makes the connection forget an offer.
+- A call that has only been extended is never said to be withdrawn.
 - Each notice is handed to the connection.
 
-It's only tested that a round begins whenever one is needed, that a second `SUBSCRIBE` repeats the offers, and that a client is right after many rounds, with changes in the middle of them. So are the reason in any other `DROP`, the order of notices, and how a fact's kind is spelled.
+These proofs take it on trust that the broker notes correctly which call and which deadline it has judged (`Call.edition`). So it's only tested that subscribers hear of an extension, or of a new call under an old name, and that the broker doesn't skip a `DROP` by mistaking the deadline that it offered.
+
+It's also only tested that a round begins whenever one is needed and uses today's date, that a second `SUBSCRIBE` repeats the offers, and that a client is right after many rounds, with changes in the middle of them. So are the reason in any other `DROP`, the order of notices, and how a fact's kind is spelled.
 
 ### Privacy and access
 - What a profile holds makes no difference to anyone else's reply, refusal or notice, or to what their writes save (src/privacy.stet). The proof covers the functions that make those, and a test compares what the running server sends. Neither covers timing. Nor is it hidden that all 200,000 places are taken, or that memory is full.
