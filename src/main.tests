@@ -59,6 +59,19 @@ fn with_office(scenario: fn()) {
   })
 }
 
+// Like with_server, on 2030-10-01 and with some facts.
+fn in_october(scenario: fn()) {
+  with_server(() => {
+    move_clock(24h * 1_310)
+    send_all("office", [
+      "DEFINE doctorate event When?",
+      "DEFINE clinical flag Well?",
+      "DEFINE papers number How many?",
+    ])
+    scenario()
+  })
+}
+
 // Returns what the server says before it closes the connection, or none if it stays open.
 fn last_words(connection: Str, bytes: [u8]) -> Text? {
   reply = write_bytes(connection, bytes, 10s)
@@ -299,6 +312,28 @@ test "a call with a slip in it, or from a researcher, isn't published" {
     expect send("ann", "PUBLISH a 2027-10-14 all A | anyone") == "ERR denied only staff may do that"
     expect send("ann", "WITHDRAW a") == "ERR denied only staff may do that"
     expect send("ann", "CALLS") == "OK 0"
+  })
+}
+
+test "a call with a second bar is refused, though a question may hold one" {
+  in_october(() => {
+    _ = subscribe("ann", ["SET clinical yes", "SET papers 0"])
+    for ending in [
+      "Starting Grant | clinical || papers >= 3",
+      "Starting Grant | clinical | papers >= 3",
+      "Starting Grant || clinical",
+      "Health|Round 2 | anyone",
+    ] {
+      expect send("office", "PUBLISH grant 2030-10-14 all {ending}")
+        == "ERR invalid expected only one '|': a title can't hold one, and conditions use 'or'"
+    }
+
+    expect send("ann", "CALLS") == "OK 0"
+    send_all("office", ["PUBLISH grant 2030-10-14 all Starting Grant | clinical or papers >= 3"])
+    expect receive("ann") == "ELIGIBLE grant 2030-10-14 Starting Grant"
+
+    expect send("office", "DEFINE papers number Articles | books || both?") == "OK"
+    expect send("ann", "FACTS").ends_with("\npapers number Articles | books || both?")
   })
 }
 
@@ -841,13 +876,10 @@ const offers_extended_starter = "ELIGIBLE starter 2030-11-01 Starting Grant"
 
 // Runs on 2030-10-01, with "ann" holding two calls, and gives the scenario her token.
 fn with_two_calls(scenario: fn(Text)) {
-  with_server(() => {
-    move_clock(24h * 1_310)
+  in_october(() => {
     send_all("office", [
       "TOPIC biology",
       "TOPIC physics",
-      "DEFINE doctorate event When?",
-      "DEFINE clinical flag Well?",
       "PUBLISH starter 2030-10-14 {starter}",
       "PUBLISH travel 2030-10-20 all Travel Fund | anyone",
     ])
