@@ -98,6 +98,9 @@ pub fn parse(bytes: [u8]) -> Request {
 }
 
 fn parse_posting(edit arguments: Arguments) -> Posting {
+  // Conditions follow a bar, so a title that held one could have swallowed some of them.
+  claim if succeeds { not result.title.has('|') }
+
   deadline = facts.parse_date(arguments.word("a deadline"))
   topics = names.parse_topics(arguments.word("topics"))
   rest = arguments.all()
