@@ -60,7 +60,7 @@ A request is one line of UTF-8. A name is 1 to 40 of `a-z`, `0-9`, `-` and `_`. 
 | | `SHOW call` | Lists one call, with its conditions |
 | Staff | `TOPIC name` | Adds a topic |
 | | `DEFINE fact kind question` | Adds a fact, or rewords its question. The kind is `flag`, `number`, `date`, `event` or `choice:a,b,c` |
-| | `PUBLISH call deadline TOPICS title \| conditions` | Publishes a call |
+| | `PUBLISH call deadline TOPICS title \| conditions` | Publishes a call. A second `\|` is refused, so a title can't hold one, and conditions use `or` |
 | | `EXTEND call deadline` | Gives it a later deadline |
 | | `WITHDRAW call` | Removes it. To amend anything else, withdraw it and publish it again |
 | Researcher | `INTERESTS TOPICS` | Replaces your interests, which begin as `all` |
@@ -138,7 +138,7 @@ These are proved for any conditions and any rule on breaks, once their text has 
 - Adding or removing breaks of kinds that a call doesn't deduct, in a list that has been given, changes neither its verdict, its questions nor its lines of `DEDUCTED`.
 - A flag, number, date, event or choice is read as it was written, and no valid one is refused.
 
-Reading the text is only tested: where a title ends, and what the conditions, a rule or a list of breaks say. It's also only tested that valid conditions are accepted, that a request saves the call, the new deadline or the answer that was sent, and that `DEDUCTED` puts the right facts and numbers in its lines.
+A new call's title is proved to hold no `|`. Otherwise, reading the text is only tested: that a second `|` is refused, and what the conditions, a rule or a list of breaks say. It's also only tested that valid conditions are accepted, that a request saves the call, the new deadline or the answer that was sent, and that `DEDUCTED` puts the right facts and numbers in its lines.
 
 ### Questions
 - Nobody is asked for a fact that they've given, or about a part of the conditions that's settled when each test is taken by itself. A test is settled if no missing answer could change its result.

@@ -262,17 +262,17 @@ test "an answer that's given while leaving doesn't bring the profile back" {
 test "a call is listed from when it's published until it's withdrawn or its deadline is over" {
   with_office(() => {
     send_all("office", [
-      "PUBLISH fellowship 2027-10-14 art,biology Fellowship | 5 years | years since doctorate <= 7",
+      "PUBLISH fellowship 2027-10-14 art,biology Fellowship, 5 years | years since doctorate <= 7",
       "PUBLISH travel 2027-03-01 all Travel grant | anyone",
     ])
     expect send("office", "SHOW fellowship")
-      == "OK 1\nfellowship 2027-10-14 art,biology Fellowship | 5 years | years since doctorate <= 7"
+      == "OK 1\nfellowship 2027-10-14 art,biology Fellowship, 5 years | years since doctorate <= 7"
 
     move_clock(14h + 50m)
     expect send("office", "CALLS") == """
       OK 2
       travel 2027-03-01 all Travel grant
-      fellowship 2027-10-14 art,biology Fellowship | 5 years
+      fellowship 2027-10-14 art,biology Fellowship, 5 years
       """
 
     move_clock(10m)

@@ -64,6 +64,12 @@ pub fn parse(bytes: [u8]) -> Request {
     "CALLS" => :query(:calls)
     "SHOW" => :query(:show_call(arguments.name("a call")))
     "PUBLISH" => {
+      if arguments.rest.count("|") > 1 {
+        fail rejection.invalid(
+          "expected only one '|': a title can't hold one, and conditions use 'or'"
+        )
+      }
+
       name = arguments.name("a call's name")
       :staff(:publish(name, parse_posting(edit arguments)))
     }
@@ -105,7 +111,7 @@ fn parse_posting(edit arguments: Arguments) -> Posting {
   topics = names.parse_topics(arguments.word("topics"))
   rest = arguments.all()
   (title, some(conditions)) =
-    rest.cut_last('|') else fail rejection.invalid("expected a title, '|' and the conditions")
+    rest.cut('|') else fail rejection.invalid("expected a title, '|' and the conditions")
   Posting {
     deadline,
     topics,
