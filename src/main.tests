@@ -778,6 +778,27 @@ test "part-time work counts for a pro rata call, rounded up, and for no other" {
   })
 }
 
+test "calls ask for breaks in the same words, and one answer serves them all" {
+  in_october(() => {
+    expect publish_call("starter", seven) == "OK"
+    expect publish_call("flex", "{seven}; deduct all pro rata") == "OK"
+    _ = join("ann")
+    expect send("ann", "SET doctorate 2023-09-04") == "OK"
+
+    question = "breaks periods Which career breaks have you had, or do you expect? Include part-time work, with the share of time away."
+    expect send("ann", "SUBSCRIBE") == """
+      OK
+      UNCERTAIN flex 2030-10-14 1 Grant
+      ASK flex {question}
+      UNCERTAIN starter 2030-10-14 1 Grant
+      ASK starter {question}
+      """
+    expect send("ann", "SET breaks 2025-01-01..2025-12-31:caring:40%")
+      == "OK\nELIGIBLE flex 2030-10-14 Grant\nDROP starter ineligible"
+    expect deducted("flex") == "146 146"
+  })
+}
+
 test "overlapping shares are added up by each call's rule, and survive a power failure" {
   with_applicant(token => {
     taken = "SET breaks 2025-01-01..2025-01-10:caring:50%,2025-01-06..2025-01-15:illness:30%,2025-01-10..2025-01-11:parental"
