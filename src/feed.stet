@@ -58,18 +58,18 @@ spec fn offer(name: Name, call: Call, verdict: Verdict, state: State) -> [u8]? {
   match verdict {
     :eligible => "ELIGIBLE {name} {deadline} {title}\n".bytes
     :uncertain(questions) => "UNCERTAIN {name} {deadline} {questions.size} {title}\n".bytes
-      + questions.flat_map(question => ask_line(name, question, call.criteria.rule, state))
+      + questions.flat_map(question => ask_line(name, question, state))
     :ineligible => none
   }
 }
 
-spec fn ask_line(call: Name, question: Question, rule: deductions.Rule, state: State) -> [u8] {
+// One answer serves every call, so a question's words can't depend on the call that asks it.
+spec fn ask_line(call: Name, question: Question, state: State) -> [u8] {
   match question {
     :fact(name) => {
       fact = state.find_fact(name) else return []
       "ASK {call} {name} {fact.kind.describe()} {fact.question}\n".bytes
     }
-    :breaks if rule.is_pro_rata => "ASK {call} {breaks_question} {part_time_note}\n".bytes
     :breaks => "ASK {call} {breaks_question}\n".bytes
     :kinds_of_breaks => "ASK {call} {kinds_question}\n".bytes
   }
@@ -227,7 +227,7 @@ fn uncertain_notice(name: Name, call: Call, questions: List<Question>, state: St
   rule = call.criteria.rule
   for done, question in questions {
     invariant lines.bytes
-      == heading + questions[..done].flat_map(asked => ask_line(name, asked, rule, state))
+      == heading + questions[..done].flat_map(asked => ask_line(name, asked, state))
 
     lines.add("ASK {name} {describe(question, rule, state)}\n")
   }
