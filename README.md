@@ -37,11 +37,11 @@ Then, on another connection, as a researcher. Keep the token that `JOIN` gives y
     OK
     UNCERTAIN starter 2030-10-14 2 Starting Grant
     ASK starter doctorate event When was your doctorate awarded, or when do you expect it?
-    ASK starter breaks periods Which career breaks have you had, or will you have by the deadline?
+    ASK starter breaks periods Which career breaks have you had, or do you expect? Include part-time work, with the share of time away.
     > SET doctorate 2023-09-04
     OK
     UNCERTAIN starter 2030-10-14 1 Starting Grant
-    ASK starter breaks periods Which career breaks have you had, or will you have by the deadline?
+    ASK starter breaks periods Which career breaks have you had, or do you expect? Include part-time work, with the share of time away.
     > SET breaks 2025-03-01..2025-03-31,2025-03-20..2025-04-09
     OK
     ELIGIBLE starter 2030-10-14 Starting Grant
@@ -108,6 +108,8 @@ Choose `event` for something that has to have happened, such as a doctorate. One
 ## Career breaks
 A break's kind is `parental`, `caring`, `illness`, `service`, `training` or `other`. `N%` is the share of working time spent away, from 1 to 100, as in `2025-01-01..2025-06-30:caring:40%`. It's 100 if it's left out, and below that the break is part-time.
 
+**Researchers should keep their list of breaks up to date,** with part-time work and any leave that they expect. One list serves every call, so every call asks for it in the same words. Once given, even as `none`, it counts as complete, and a break that's left out can lose you a call without your being asked.
+
 A call's conditions may end with its funder's rule, which governs all of their `less breaks` tests:
 
     years since doctorate less breaks <= 7; deduct parental,illness pro rata up to 730 days
@@ -121,7 +123,7 @@ A break with no kind is a missing fact, and each of its days may be of any kind.
 
     ASK call breaks kinds:parental,caring,illness,service,training,other What kind was each of your career breaks?
 
-A call that deducts every kind never asks it. Someone who has given no list is only asked for their breaks, and a `pro rata` call adds `Include part-time work.` Nobody is asked about a part that no breaks within the cap could change, apart from the cases under Limits.
+A call that deducts every kind never asks it. Someone who has given no list is only asked for their breaks. Nobody is asked about a part that no breaks within the cap could change, apart from the cases under Limits.
 
 `DEDUCTED call` has a line `fact least most` for each fact that the call tests `less breaks`, in order of name. Those are the fewest and the most days that it could deduct, given your profile. A missing date gives `fact unknown`, and one that's `none` or after the deadline gives `fact 0 0`. It works on any call that `SHOW` finds.
 
@@ -144,6 +146,7 @@ A new call's title is proved to hold no `|`. Otherwise, reading the text is only
 - Nobody is asked for a fact that they've given, or about a part of the conditions that's settled when each test is taken by itself. A test is settled if no missing answer could change its result.
 - An uncertain verdict has at least one question, and answering them all gives a definite verdict, whatever else is missing. For that, an answer about breaks has to give each one's kind, and earlier answers have to stand.
 - A call that deducts every kind never asks for kinds, and doesn't need them for a definite verdict.
+- A question's words don't depend on the call that asks it.
 
 The finer rule, that nothing is asked for unless its answer could change the verdict, is only tested, against a model that tries every date, every break and both outcomes of each missing kind over a few days. That's what spares a question about a part that's only settled by several tests together, or by linked times, within the limits below. It's also only tested that an event after the deadline gives the same questions as `none`.
 

@@ -4,16 +4,13 @@
 // lost in a crash or a disconnection, and a slow reader holds up nobody else.
 import time
 import ./calls { Call, Edition, Posting }
-import ./deductions
 import ./eligibility { Question, Verdict }
 import ./names { Name }
 import ./profiles { Profile }
 import ./state { ResearcherId, State }
 
-const breaks_question =
-  "breaks periods Which career breaks have you had, or will you have by the deadline?"
-
-const part_time_note = "Include part-time work."
+// The answer is taken as complete, so this asks for all that any rule or deadline could need.
+const breaks_question = "breaks periods Which career breaks have you had, or do you expect? Include part-time work, with the share of time away."
 
 const kinds_question = "breaks kinds:parental,caring,illness,service,training,other What kind was each of your career breaks?"
 
@@ -224,12 +221,11 @@ fn uncertain_notice(name: Name, call: Call, questions: List<Question>, state: St
 
   var lines = "UNCERTAIN {name} {call.posting.deadline} {questions.size} {call.posting.title}\n"
   spec heading = lines.bytes
-  rule = call.criteria.rule
   for done, question in questions {
     invariant lines.bytes
       == heading + questions[..done].flat_map(asked => ask_line(name, asked, state))
 
-    lines.add("ASK {name} {describe(question, rule, state)}\n")
+    lines.add("ASK {name} {describe(question, state)}\n")
   }
 
   lines
@@ -248,10 +244,9 @@ fn is_of_interest(topics: [Name], interests: [Name]) -> Bool {
   topics.is_empty() or interests.is_empty() or topics.any(topic => interests.has(topic))
 }
 
-fn describe(question: Question, rule: deductions.Rule, state: State) -> Text {
+fn describe(question: Question, state: State) -> Text {
   match question {
     :fact(name) => state.describe_fact(name)
-    :breaks if rule.is_pro_rata => "{breaks_question} {part_time_note}"
     :breaks => breaks_question
     :kinds_of_breaks => kinds_question
   }

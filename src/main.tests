@@ -379,7 +379,7 @@ test "whatever fails, a confirmed call is kept and a refused one isn't" {
 
 const fellowship = "PUBLISH fellowship 2027-10-14 biology Fellowship | (clinical or papers >= 3) and years since doctorate less breaks <= 7"
 const eligible = "ELIGIBLE fellowship 2027-10-14 Fellowship"
-const ask_breaks = "ASK fellowship breaks periods Which career breaks have you had, or will you have by the deadline?"
+const ask_breaks = "ASK fellowship breaks periods Which career breaks have you had, or do you expect? Include part-time work, with the share of time away."
 
 fn subscribe(connection: Str, requests: [Str]) -> Text {
   token = join(connection)
@@ -583,8 +583,7 @@ fn asks_only(question: Str) -> Text { "UNCERTAIN a 2030-10-14 1 Grant\nASK a {qu
 
 const for_doctorate = "doctorate date When was your doctorate awarded?"
 
-const for_breaks =
-  "breaks periods Which career breaks have you had, or will you have by the deadline?"
+const for_breaks = "breaks periods Which career breaks have you had, or do you expect? Include part-time work, with the share of time away."
 
 test "breaks are only asked for if some could meet both times" {
   with_dates(() => {
@@ -768,8 +767,7 @@ test "a missing kind is asked for just while it could change the verdict" {
 
 test "part-time work counts for a pro rata call, rounded up, and for no other" {
   with_applicant(_ => {
-    expect notice_of("a", "{seven}; deduct all pro rata")
-      == asks_only("{for_breaks} Include part-time work.")
+    expect notice_of("a", "{seven}; deduct all pro rata") == asks_only(for_breaks)
     expect send("ann", "SET breaks 2025-01-01..2025-04-08:40%") == "OK\n{offers_a}"
     expect notice_of("b", seven) == ""
     expect deducted("a") == "40 40" and deducted("b") == "0 0"
