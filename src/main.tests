@@ -1090,6 +1090,47 @@ test "an extension doesn't bring back a call that's withdrawn at the same time" 
   })
 }
 
+// ## Lapsed offers
+
+// Runs from 09:00 on 2030-10-01, with "ann" and "bob" each holding "travel".
+fn with_travel(scenario: fn()) {
+  in_october(() => {
+    _ = subscribe("ann", ["SET papers 5"])
+    _ = subscribe("bob", [])
+    expect send("office", "PUBLISH travel 2030-10-20 all Travel Fund | anyone") == "OK"
+    for name in ["ann", "bob"] { expect receive(name) == offers_travel }
+    scenario()
+  })
+}
+
+test "an offer that has lapsed isn't dropped when staff reuse its name" {
+  withdraw = "WITHDRAW travel"
+  publish = "PUBLISH travel 2031-01-20 all Travel Fund | papers >= 3"
+  with_travel(() => {
+    move_clock(24h * 21)
+    if each(true, false) { expect send("bob", "SET papers 1") == "OK" }
+    if each(true, false) {
+      expect send("office", withdraw) == "OK"
+      for name in ["ann", "bob"] { expect receive(name) == "" }
+      expect send("office", publish) == "OK"
+    } else {
+      expect send("office", "{withdraw}\n{publish}") == "OK\nOK"
+    }
+
+    expect receive("ann") == "ELIGIBLE travel 2031-01-20 Travel Fund"
+    expect receive("bob") == ""
+  })
+}
+
+test "an offer is still dropped in the last hour of its deadline" {
+  with_travel(() => {
+    (hour, notice) = each((23, "DROP travel withdrawn"), (24, ""))
+    move_clock(24h * 19 + 1h * (hour - 9))
+    expect send("office", "WITHDRAW travel") == "OK"
+    for name in ["ann", "bob"] { expect receive(name) == notice }
+  })
+}
+
 // ## Failures
 
 // Whether the reply to a write told the truth. After no reply, or `ERR unsure`, either is allowed.
