@@ -176,8 +176,17 @@ pub fn Feed.notice_for(edit self, name: Name, state: State, today: time.Date) ->
     result != "DROP {name} withdrawn\n"
   }
 
-  // Nothing else is dropped.
-  claim if (old self).offered(name) is none and @offered(name) is none { result is none }
+  // Nothing else is dropped, and no offer is once the deadline in its notice has passed.
+  claim if @offered(name) is none and result is not none {
+    (old self).offered(name) is some(held) and time.epoch_day(today) <= held.deadline
+  }
+
+  // An offer is remembered by its own call, and by the deadline that's in its notice.
+  claim if @offered(name) is some(held) {
+    state.call(name) is some(call)
+      and held.serial == call.serial
+      and held.deadline == time.epoch_day(call.posting.deadline)
+  }
 
   claim @researcher == old @researcher and identical(@profile, old @profile)
   claim every other: Name {

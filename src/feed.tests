@@ -125,7 +125,8 @@ fn World.send_one(edit self) {
       ["ASK", call, fact, "flag", "?"] => @screen[call].questions.push(fact)
       ["DROP", call, reason] => {
         expect reason != "withdrawn" or @withdrawn.has(call)
-        _ = @screen.swap_remove(call)
+        dropped = @screen.swap_remove(call)
+        expect dropped is some(shown) and shown.deadline >= @today
       }
       else => panic("that isn't a notice")
     }
