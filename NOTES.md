@@ -17,6 +17,7 @@
 10. I'm never asked for the kinds of my breaks by a call that deducts every kind.
 11. Only staff can extend a call, and its deadline never moves earlier.
 12. An extension changes no other call, and nothing that `SHOW` gives for this one but the date.
+13. Once the deadline in my notice has passed, I never get a `DROP` for that offer.
 
 ## Other rules
 - Anyone who can reach the port may join. Only its secret token opens a profile, and staff can't remove one.
@@ -35,7 +36,6 @@
 - Topics and facts are never removed, and a fact's kind and choices never change. So give a list of choices an `other`.
 - Rewording a question sends no notice. The new words are used in the next one.
 - No notice is sent when a call closes. It keeps its name, and `SHOW` finds it, until it's withdrawn.
-- An offer lapses after the deadline in its notice. If the call is then open again but no longer for that subscriber, they get no `DROP`.
 - A subscriber that's behind hears only of a call's latest deadline, and nothing if that has passed too.
 - Each `SUBSCRIBE` sends the open calls again, soonest deadline first, and still drops any offer on that connection that no longer holds. The broker doesn't record who has read what.
 - A subscriber that's behind gets the rest of the notices for its earlier profile before those for a change, or before `BYE left`.

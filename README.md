@@ -154,13 +154,12 @@ The finer rule, that nothing is asked for unless its answer could change the ver
 A subscriber is brought up to date in rounds. These are proved of each round (src/feed.stet, src/talk.stet):
 - It looks at every open call, unless it has already judged that call for the same profile. It also looks at each call that it has judged and that has since been withdrawn or has closed.
 - An open call of interest with an eligible or uncertain verdict gets its `ELIGIBLE` line, or its `UNCERTAIN` line and an `ASK` for each question, unless the same notice already stands. No other call is offered.
-- An offer that was sent on this connection gets a `DROP` if it no longer holds, unless the call has simply closed, or the deadline that was offered has passed. Nothing else does, so there's no `DROP` for an offer from an earlier connection. No request makes the connection forget an offer.
+- An offer that was sent on this connection gets a `DROP` if it no longer holds, unless the call has simply closed, or the deadline in its notice has passed. Nothing else does, so there's no `DROP` for an offer from an earlier connection. No request makes the connection forget an offer.
+- Once the deadline in its notice has passed, no `DROP` is made for an offer, whatever becomes of its call. One that was made in time may still be waiting for a slow client to read it.
 - A call that has only been extended is never said to be withdrawn.
 - Each notice is handed to the connection.
 
-These proofs take it on trust that the broker notes correctly which call and which deadline it has judged (`Call.edition`). So it's only tested that subscribers hear of an extension, or of a new call under an old name, and that the broker doesn't skip a `DROP` by mistaking the deadline that it offered.
-
-It's also only tested that a round begins whenever one is needed and uses today's date, that a second `SUBSCRIBE` repeats the offers, and that a client is right after many rounds, with changes in the middle of them. So are the reason in any other `DROP`, the order of notices, and how a fact's kind is spelled.
+It's only tested that a round begins whenever one is needed and uses today's date, that subscribers hear of an extension or of a new call under an old name, that a second `SUBSCRIBE` repeats the offers, and that a client is right after many rounds, with changes in the middle of them. So are the reason in any other `DROP`, the order of notices, and how a fact's kind is spelled.
 
 ### Privacy and access
 - What a profile holds makes no difference to anyone else's reply, refusal or notice, or to what their writes save (src/privacy.stet). The proof covers the functions that make those, and a test compares what the running server sends. Neither covers timing. Nor is it hidden that all 200,000 places are taken, or that memory is full.

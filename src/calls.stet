@@ -15,7 +15,9 @@ pub data Call { serial: Int, posting: Posting, criteria: Criteria }
 // feed keeps one for every open call, and a day number is smaller than a Date.
 pub data Edition { serial: Int, deadline: time.DayNumber }
 
-pub fn Call.edition(self) -> Edition { Edition { serial: @serial, deadline: @criteria.deadline } }
+pub fn Call.edition(self) -> Edition {
+  Edition { serial: @serial, deadline: @posting.deadline.day_number() }
+}
 
 pub fn Call.is_open(self, today: time.Date) -> Bool { today <= @posting.deadline }
 

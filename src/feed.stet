@@ -162,13 +162,13 @@ pub fn Feed.notice_for(edit self, name: Name, state: State, today: time.Date) ->
       and eligibility.assess(call.criteria, @profile) is not :ineligible)
     or ((result is not some(text) or text.starts_with("DROP ")) and @offered(name) is none)
 
-  // An offer that no longer holds is taken back, unless its call has simply closed. That call may
-  // have been extended since.
+  // An offer that no longer holds is taken back, unless it has lapsed or its call has closed.
   claim if (old self).offered(name) is some(held) and @offered(name) is none {
     (result is some(text) and text.starts_with("DROP {name} "))
+      or held.deadline < time.epoch_day(today)
       or (state.call(name) is some(call)
         and call.serial == held.serial
-        and (call.posting.deadline < today or held.deadline < today.day_number()))
+        and call.posting.deadline < today)
   }
 
   // Nobody is told that their call was withdrawn while it's still there, whatever its deadline.
@@ -194,11 +194,12 @@ pub fn Feed.notice_for(edit self, name: Name, state: State, today: time.Date) ->
   }
 
   earlier = @standings.swap_remove(name)
-  was_offered = earlier?.is_offered else false
-  call = state.call(name) else return drop_notice(name, "withdrawn", was_offered)
+  held = earlier?.held_on(today)
+  is_held = held is not none
+  call = state.call(name) else return drop_notice(name, "withdrawn", is_held)
   if not call.is_open(today) {
     // The client knows when its call closes, but this may be another that took the name.
-    return drop_notice(name, "withdrawn", was_offered and earlier?.edition.serial != call.serial)
+    return drop_notice(name, "withdrawn", is_held and held?.serial != call.serial)
   }
 
   verdict = verdict_on(call, @profile)
@@ -206,17 +207,17 @@ pub fn Feed.notice_for(edit self, name: Name, state: State, today: time.Date) ->
   @standings[name] = Standing { edition: call.edition(), is_offered, judged_for: @profile }
   if is_offered and earlier is some(standing) and standing.offer_on(call) == verdict { return none }
 
-  // An offer that ran out before its call opened again needn't be taken back.
-  has_lapsed = earlier?.edition is some(held)
-    and held.serial == call.serial
-    and held.deadline < today.day_number()
-  is_held = was_offered and not has_lapsed
   match verdict {
     some(:eligible) => "ELIGIBLE {name} {call.posting.deadline} {call.posting.title}\n"
     some(:uncertain(questions)) => uncertain_notice(name, call, questions, state)
     some(:ineligible) => drop_notice(name, "ineligible", is_held)
     none => drop_notice(name, "uninterested", is_held)
   }
+}
+
+// The edition that was offered, until its deadline has passed. After that there's nothing to drop.
+fn Standing.held_on(self, today: time.Date) -> Edition? {
+  if @is_offered and today.day_number() <= @edition.deadline { @edition } else { none }
 }
 
 // The verdict that this call was last offered with, unless it has to be offered afresh.
@@ -240,8 +241,8 @@ fn uncertain_notice(name: Name, call: Call, questions: List<Question>, state: St
   lines
 }
 
-fn drop_notice(name: Name, reason: Str, was_offered: Bool) -> Text? {
-  if was_offered { "DROP {name} {reason}\n" } else { none }
+fn drop_notice(name: Name, reason: Str, is_held: Bool) -> Text? {
+  if is_held { "DROP {name} {reason}\n" } else { none }
 }
 
 fn verdict_on(call: Call, profile: Profile) -> Verdict? {

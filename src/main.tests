@@ -1096,7 +1096,7 @@ test "an extension doesn't bring back a call that's withdrawn at the same time" 
 fn with_travel(scenario: fn()) {
   in_october(() => {
     _ = subscribe("ann", ["SET papers 5"])
-    _ = subscribe("bob", [])
+    _ = subscribe("bob", ["SET papers 0"])
     expect send("office", "PUBLISH travel 2030-10-20 all Travel Fund | anyone") == "OK"
     for name in ["ann", "bob"] { expect receive(name) == offers_travel }
     scenario()
