@@ -341,6 +341,54 @@ test "a date after the deadline isn't none, but a test of the time since it can 
     == "yes yes no"
 }
 
+// ## The order of choices
+
+const letters: List<Name> = ["a", "b", "c", "d", "e", "f", "g", "h"]
+const lists: List<Name> = ["list0", "list1", "list2", "list3"]
+
+fn Writer.tests_on_lists(edit self, count: Int) -> Text {
+  if count > 1 {
+    on_left = 1 + @rng.below(count - 1)
+    left = @tests_on_lists(on_left)
+    word = @pick(["and", "or", "and not", "or not"])
+    return "({left} {word} {@tests_on_lists(count - on_left)})"
+  }
+
+  list = @pick(lists)
+  chosen = List.filled_by(1 + @rng.below(letters.size), _ => @pick(letters))
+  match @rng.below(6) {
+    0 => @pick(["clinical", "years since doctorate > 7", seven])
+    1 => "{list} {@pick(["=", "!="])} {chosen[0]}"
+    else => "{list} in ({names.join(chosen)})"
+  }
+}
+
+type Outcome = refused(Text) | judged(eligibility.Verdict)
+
+// What comes of these conditions and answers, if each list has its choices in this order.
+fn outcome_in(order: [Name], text: Str, answers: [(Name, Name)]) -> Outcome {
+  kind = Kind.choice(order)
+  criteria = parse(text, facts.parse_date("2027-10-14"), name => {
+    if lists.has(name) { kind } else { test_kind(name) }
+  }) catch e {
+    return :refused(e.message)
+  }
+
+  var profile = Profile {}
+  for (list, choice) in answers { profile.answers[list] = kind.parse_answer(choice) }
+  :judged(eligibility.assess(criteria, profile))
+}
+
+test "the order of choices decides no refusal, verdict or question" (seed: u64) {
+  var writer = Writer { rng: random.new(seed) }, shuffled = copy letters
+  for count in 1..=16 {
+    text = writer.tests_on_lists(count)
+    answers = lists[..writer.rng.below(lists.size)].map(list => (list, writer.pick(letters)))
+    writer.rng.shuffle(edit shuffled)
+    expect outcome_in(shuffled, text, answers) == outcome_in(letters, text, answers)
+  }
+}
+
 // ## Linked times
 
 test "times that depend on each other are weighed together" {
