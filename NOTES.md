@@ -18,6 +18,7 @@
 11. Only staff can extend a call, and its deadline never moves earlier.
 12. An extension changes no other call, and nothing that `SHOW` gives for this one but the date.
 13. Once the deadline in my notice has passed, I never get a `DROP` for that offer.
+14. The order of a fact's choices never decides whether a call is accepted, who gets it, or which facts they're asked for.
 
 ## Other rules
 - Anyone who can reach the port may join. Only its secret token opens a profile, and staff can't remove one.

@@ -148,7 +148,7 @@ A new call's title is proved to hold no `|`. Otherwise, reading the text is only
 - A call that deducts every kind never asks for kinds, and doesn't need them for a definite verdict.
 - A question's words don't depend on the call that asks it.
 
-The finer rule, that nothing is asked for unless its answer could change the verdict, is only tested, against a model that tries every date, every break and both outcomes of each missing kind over a few days. That's what spares a question about a part that's only settled by several tests together, or by linked times, within the limits below. It's also only tested that an event after the deadline gives the same questions as `none`.
+The finer rule, that nothing is asked for unless its answer could change the verdict, is only tested, against a model that tries every date, every break and both outcomes of each missing kind over a few days. That's what spares a question about a part that's only settled by several tests together, or by linked times, within the limits below. It's also only tested that an event after the deadline gives the same questions as `none`, and that the order of a fact's choices never decides whether a call is accepted, who gets it or what they're asked.
 
 ### Notices
 A subscriber is brought up to date in rounds. These are proved of each round (src/feed.stet, src/talk.stet):
@@ -179,7 +179,7 @@ An extension is proved never to move a deadline earlier, and to change no other 
 Surviving crashes and disk faults is only tested, as are parsing requests and the limits below. That an earlier build's data gives the same notices was only tried by hand.
 
 ## Limits
-A line has up to 8,192 bytes, and a title or a question 500. There can be 1,000 topics, 1,000 facts, 300 choices in a fact, 2,000 open calls, 200,000 researchers and 100 breaks in a profile. One address may join 10,000 times a day. A call's conditions can have 64 tests, nested 32 deep, and the facts that they test more than once can make 1,024 cases.
+A line has up to 8,192 bytes, and a title or a question 500. There can be 1,000 topics, 1,000 facts, 300 choices in a fact, 2,000 open calls, 200,000 researchers and 100 breaks in a profile. One address may join 10,000 times a day. A call's conditions can have 64 tests, nested 32 deep, and the facts that they test more than once can make 1,024 cases. Choices that all of a call's tests treat alike count as one case, wherever they're listed.
 
 Linked times have two limits. Either can leave a needless question, but neither excludes or admits anyone:
 - While both the breaks and a date are missing, that date's times aren't weighed against another date's times. That also goes for `PUBLISH`, which knows neither.
@@ -191,4 +191,4 @@ There are two more while a break's kind is missing, unless the call deducts ever
 
 Connections get half of the memory limit, which is `STET_MEMORY` or else the machine's, at 1.5 MB each. That's enough for a subscriber at all of the limits above. So 2,000 connections need a limit of 6 GB, and any more get `BYE full`. The saved data should stay under a quarter of the limit.
 
-On one core, with 2,000 open calls, a subscriber caught up in about 30 ms, and a new call reached 2,000 subscribers in about a second, in 750 MB. Typical conditions take microseconds to assess, and the hardest that we could write about 10 ms.
+On one core, with 2,000 open calls, a subscriber caught up in about 30 ms, and a new call reached 2,000 subscribers in about a second, in 750 MB. Typical conditions take microseconds to assess, and the hardest that we could write about 30 ms.

@@ -174,8 +174,12 @@ pub fn Criteria.tests_breaks(self) -> Bool {
 }
 
 fn judge(criteria: Criteria, known: Known) -> Verdict {
-  remaining =
-    logic.reduce(criteria.condition, bounds_for(criteria, known), links_for(criteria, known))
+  remaining = logic.reduce(
+    criteria.condition,
+    bounds_for(criteria, known),
+    links_for(criteria, known),
+    criteria.choice_measures(),
+  )
   match remaining {
     :settled(true) => :eligible
     :settled(false) => :ineligible
@@ -232,7 +236,16 @@ pub fn Criteria.has_few_cases(self, counts_links: Bool = true) -> Bool {
   empty = Profile {}
   nobody = known_from(self, empty)
   links: List<Link> = if counts_links { all_links(self, nobody) } else { [] }
-  logic.has_few_cases(@condition, bounds_for(self, nobody), links, max_cases)
+  logic.has_few_cases(@condition, bounds_for(self, nobody), links, @choice_measures(), max_cases)
+}
+
+fn Criteria.choice_measures(self) -> List<Size> {
+  var positions = List<Size>()
+  for at, measure in @measures {
+    if measure is :answer(_, possible) and facts.are_choices(possible) { positions.push(at) }
+  }
+
+  positions
 }
 
 // A call that was saved before links counted towards the limit may have too many cases with them.

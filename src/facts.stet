@@ -98,6 +98,10 @@ pub fn Kind.answers(self) -> Range {
   }
 }
 
+// Whether these are the answers to a fact with three or more choices. A saved call has only their
+// range to tell that by. Two choices look like a flag, and have no order that could matter.
+pub fn are_choices(answers: Range) -> Bool { answers.low == 0 and 2 <= answers.high < max_choices }
+
 pub fn Kind.parse_answer(self, text: Str) -> Int {
   claim if succeeds { @answers().low <= result <= @answers().high }
 

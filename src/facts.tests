@@ -38,3 +38,10 @@ test "a kind has to be well formed" {
   text = each("text", "flag:a,b", "choice", "choice:", "choice:a", "choice:a,a", "choice:a,,b")
   expect Kind.parse(text) fails Rejection { code: :invalid, .. }
 }
+
+test "three or more choices can be told from any other kind by their range" {
+  count = each(2..=max_choices)
+  choices = List.filled_by(count, i => "c{i}").join(",")
+  expect are_choices(Kind.parse("choice:{choices}").answers()) == (count > 2)
+  expect not [Kind.flag, :number, :date, :event].any(kind => are_choices(kind.answers()))
+}

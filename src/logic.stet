@@ -3,7 +3,7 @@
 // A *world* gives each measure a value, and in it a condition is simply true or false. What's known
 // is a list of *bounds*, with the range that each measure's value has to be in, and of *links*,
 // which limit the values that two measures can have together.
-part proofs/logic
+part proofs/choices, proofs/logic
 
 import ./times { keeps_links, Link }
 
@@ -193,6 +193,10 @@ pub fn simplify(condition: Condition, bounds: [Range]) -> Condition {
     if has_edge(result, cut) { has_edge(condition, cut) }
   }
 
+  claim every test: Test {
+    if has_test(result, test) { has_test(condition, test) }
+  }
+
   match condition {
     :settled(_) => condition
     :check(test) => {
@@ -253,13 +257,29 @@ pub fn Condition.tells_apart(self, measure: Int, values: Range) -> Bool {
 // `(clinical and years <= 9) or (not clinical and years <= 7)` open at 5 years, though either
 // answer passes. So `reduce` tries each stretch of such a measure's values in turn. It does the
 // same for a linked measure, and leaves out the cases that a link rules out.
+//
+// The measures in `unordered` are choices, whose order mustn't matter. So their stretches are
+// gathered into groups, and each group is one case.
 
 // Divides a measure's values into those below `at`, and the rest.
 data Cut { measure: Size, at: Int }
 
+// Choices that every test treats alike, so that one can stand for them all.
+data Group { example: Int, members: List<Range> = [] }
+
+data Grouping { measure: Size, groups: List<Group> }
+
+// A measure has either a grouping or cuts.
+data Cases { groupings: List<Grouping>, cuts: List<Cut> }
+
 // Returns what's left to decide. It's settled if every possible world agrees, and otherwise it
 // mentions only the measures that could change the answer.
-pub fn reduce(condition: Condition, bounds: [Range], links: [Link]) -> Condition {
+pub fn reduce(
+  condition: Condition,
+  bounds: [Range],
+  links: [Link],
+  unordered: [Size],
+) -> Condition {
   claim every world: [Int] {
     if is_possible(world, bounds) and keeps_links(world, links) {
       holds(result, world) == holds(condition, world)
@@ -283,24 +303,141 @@ pub fn reduce(condition: Condition, bounds: [Range], links: [Link]) -> Condition
   proof has_a_world(bounds, links)
   open = simplify(condition, bounds)
   if open is :settled(_) { return open }
-  split(open, bounds, links, cuts_of(open, bounds, links))
+
+  cases = cases_of(open, bounds, links, unordered)
+  split_choices(open, bounds, links, cases.groupings, cases.cuts)
 }
 
 // Whether `reduce` tries at most `limit` cases, for these bounds or any narrower ones.
-pub fn has_few_cases(condition: Condition, bounds: [Range], links: [Link], limit: u32) -> Bool {
+pub fn has_few_cases(
+  condition: Condition,
+  bounds: [Range],
+  links: [Link],
+  unordered: [Size],
+  limit: u32,
+) -> Bool {
+  Cases { groupings, cuts } = cases_of(condition, bounds, links, unordered)
+  counts = groupings.map(grouping => grouping.groups.size)
+    + cuts.chunks_by(cut => cut.measure).map(own => own.size + 1)
+
   var cases = 1
-  for cuts in cuts_of(condition, bounds, links).chunks_by(cut => cut.measure) {
-    cases *= cuts.size + 1
+  for count in counts {
+    cases *= count
     if cases > limit { return false }
   }
 
-  true
+  cases <= limit
+}
+
+fn cases_of(condition: Condition, bounds: [Range], links: [Link], unordered: [Size]) -> Cases {
+  claim are_groupings_of(result.groupings, condition, bounds, links, result.cuts)
+  claim has_all_cases(result.groupings, result.cuts, condition, bounds, links)
+  claim every cut in result.cuts { depends_on(condition, cut.measure) }
+
+  var cuts = cuts_of(condition, bounds, links)
+  grouped = unordered.filter(measure => {
+    cuts.any(cut => cut.measure == measure) and not is_linked(measure, links)
+  })
+
+  groupings = grouped.map(measure => { grouping_of(condition, measure, bounds, cuts) })
+
+  prove every measure in grouped { has_cuts_for(measure, cuts, condition, bounds) }
+
+  cuts.retain(cut => not grouped.has(cut.measure))
+  Cases { groupings, cuts }
+}
+
+fn grouping_of(condition: Condition, measure: Size, bounds: [Range], cuts: [Cut]) -> Grouping {
+  claim result.measure == measure
+  claim if has_cuts_for(measure, cuts, condition, bounds) {
+    is_grouping_of(result, condition, bounds)
+  }
+
+  stretches = stretches_of(measure, bounds, cuts)
+  groups = group_choices(condition, measure, stretches)
+  proof groups_are_uniform(groups, stretches, condition, measure)
+  Grouping { measure, groups }
+}
+
+fn stretches_of(measure: Size, bounds: [Range], cuts: [Cut]) -> List<Range> {
+  spec known = bounds[measure]
+  claim every value in known.low..=known.high { is_among(value, result) }
+  claim every stretch in result {
+    known.low <= stretch.low <= stretch.high <= known.high and every cut in cuts {
+      cut.measure != measure or not stretch.low < cut.at <= stretch.high
+    }
+  }
+
+  var stretches = List<Range>(), rest = bounds[measure]
+  points = cuts.filter(cut => cut.measure == measure).map(cut => cut.at).sorted()
+  for done, at in points {
+    invariant known.low <= rest.low and rest.high == known.high
+    invariant every value in known.low..rest.low { is_among(value, stretches) }
+    invariant every point in points[..done] { point <= rest.low or point > rest.high }
+    invariant every stretch in stretches {
+      known.low <= stretch.low <= stretch.high <= known.high
+        and every point in points { not stretch.low < point <= stretch.high }
+    }
+
+    if rest.low < at <= rest.high {
+      stretches.push(Range { ..rest, high: at - 1 })
+      rest.low = at
+    }
+  }
+
+  if rest.low <= rest.high { stretches.push(rest) }
+  stretches
+}
+
+fn group_choices(condition: Condition, measure: Size, stretches: [Range]) -> List<Group> {
+  claim every stretch in stretches {
+    any group in result { group.members.has(stretch) }
+  }
+
+  claim every group in result { is_group_of(group, stretches, condition, measure) }
+
+  var groups = Map<List<Bool>, Group>()
+  for done, stretch in stretches {
+    invariant every earlier in stretches[..done] {
+      groups.get(results_of(condition, measure, earlier.low)) is some(group)
+        and group.members.has(earlier)
+    }
+
+    invariant every key, group in groups {
+      key == results_of(condition, measure, group.example)
+        and is_group_of(group, stretches, condition, measure)
+    }
+
+    var results = List<Bool>()
+    condition.list_results(measure, stretch.low, edit results)
+    groups.get_or_insert(results, Group { example: stretch.low }).members.push(stretch)
+  }
+
+  groups.values()
+}
+
+// Lists whether the value passes each of the measure's tests.
+fn Condition.list_results(self, measure: Size, value: Int, edit results: List<Bool>) {
+  claim results == old results + results_of(self, measure, value)
+
+  match self {
+    :settled(_) => {}
+    :check(test) => if test.measure == measure {
+      results.push(test.accepted.any(range => range.low <= value <= range.high))
+    }
+    :opposite(inner) => inner.list_results(measure, value, edit results)
+    :both(left, right) | :either(left, right) => {
+      left.list_results(measure, value, edit results)
+      right.list_results(measure, value, edit results)
+    }
+  }
 }
 
 // The points where a test's result changes, for each measure that has several tests or a link.
 fn cuts_of(condition: Condition, bounds: [Range], links: [Link]) -> List<Cut> {
   claim has_all_cuts(result, condition, bounds, links)
   claim every cut in result { depends_on(condition, cut.measure) }
+  claim every cut in result { makes_cases(cut.measure, condition, links) }
 
   var tests = List<Test>(), cuts = List<Cut>()
   condition.list_tests(edit tests)
@@ -313,6 +450,7 @@ fn cuts_of(condition: Condition, bounds: [Range], links: [Link]) -> List<Cut> {
     }
 
     invariant every cut in cuts { depends_on(condition, cut.measure) }
+    invariant every cut in cuts { makes_cases(cut.measure, condition, links) }
 
     is_repeated = tests.count(other => other.measure == test.measure) > 1
     if is_repeated or is_linked(test.measure, links) { test.list_cuts(bounds, edit cuts) }
@@ -364,6 +502,119 @@ fn can_keep(links: [Link], measure: Size, bounds: [Range]) -> Bool {
   claim if has_values(bounds) { result == can_hold_at(measure, bounds, links) }
 
   links.all(link => not link.joins(measure) or link.fits(bounds))
+}
+
+// Works out one choice from each group, and leaves the cuts to `split`. Every case takes the same
+// later groupings, so cases that mean the same come out equal, and then the choice doesn't matter.
+fn split_choices(
+  condition: Condition,
+  bounds: [Range],
+  links: [Link],
+  groupings: [Grouping],
+  cuts: [Cut],
+) -> Condition {
+  spec is_sound = are_groupings_of(groupings, condition, bounds, links, cuts)
+  spec is_complete = is_sound and is_ready_for_cases(condition, bounds, links, groupings, cuts)
+
+  claim every world: [Int] {
+    if is_sound and is_possible(world, bounds) and keeps_links(world, links) {
+      holds(result, world) == holds(condition, world)
+    }
+  }
+
+  claim adds_only_cuts(result, condition, cuts)
+  claim if is_settled_or_has_test(condition) { is_settled_or_has_test(result) }
+  claim every truth: Bool {
+    if is_complete and is_always(condition, bounds, links, truth) { result == :settled(truth) }
+  }
+
+  claim terminates
+  decreases groupings.size
+
+  Grouping { measure, groups } = groupings.first() else return split(condition, bounds, links, cuts)
+  later = groupings[1..]
+
+  // allow(deep-input): Each level uses up a grouping, and a call has fewer of those than tests.
+  if not condition.mentions(measure) { return split_choices(condition, bounds, links, later, cuts) }
+
+  var outcomes = List<Condition>()
+  for done, group in groups {
+    invariant outcomes.size == done
+    invariant every at, outcome in outcomes {
+      if is_sound {
+        stands_for(outcome, groups[at], measure, condition, bounds, links)
+      }
+    }
+
+    invariant every outcome in outcomes {
+      adds_only_cuts(outcome, condition, cuts) and is_settled_or_has_test(outcome)
+    }
+
+    invariant every truth: Bool {
+      if is_complete and is_always(condition, bounds, links, truth) {
+        every outcome in outcomes { outcome == :settled(truth) }
+      }
+    }
+
+    var narrow = copy bounds
+    narrow[measure] = exactly(group.example)
+    open = simplify(condition, narrow)
+    outcome = split_choices(open, narrow, links, later, cuts)
+    proof choosing_keeps_cases(condition, bounds, links, groupings, cuts, group, open, narrow)
+    proof example_stands_for_group(outcome, group, measure, condition, bounds, narrow, links)
+    outcomes.push(outcome)
+  }
+
+  join_outcomes(measure, groups, outcomes)
+}
+
+fn join_outcomes(measure: Size, groups: [Group], take outcomes: List<Condition>) -> Condition {
+  spec all = old outcomes
+  require groups.size == outcomes.size > 0
+
+  claim every world: [Int] {
+    if any group in groups { is_in_group(world, measure, group) } {
+      holds(result, world) == any at in 0..groups.size {
+        is_in_group(world, measure, groups[at]) and holds(all[at], world)
+      }
+    }
+  }
+
+  claim every other: Int {
+    if depends_on(result, other) {
+      other == measure or any outcome in all { depends_on(outcome, other) }
+    }
+  }
+
+  claim if every outcome in all { outcome == all[0] } {
+    result == all[0]
+  } else {
+    depends_on(result, measure)
+  }
+
+  if outcomes[1..].all(outcome => outcome == outcomes[0]) { return outcomes.swap_remove(0) }
+
+  var joined = Condition.settled(false)
+  for done, outcome in take outcomes {
+    invariant every world: [Int] {
+      holds(joined, world) == any at in 0..done {
+        is_in_group(world, measure, groups[at]) and holds(all[at], world)
+      }
+    }
+
+    invariant every other: Int {
+      if depends_on(joined, other) {
+        other == measure or any part in all { depends_on(part, other) }
+      }
+    }
+
+    invariant done == 0 or depends_on(joined, measure)
+
+    is_member = Condition.check(Test { measure, accepted: groups[done].members })
+    joined = :either(joined, :both(is_member, outcome))
+  }
+
+  joined
 }
 
 // Works out both sides of each cut. Both take the later cuts in the same order, so if they mean the

@@ -39,19 +39,20 @@ test "a value that's only partly known can settle a test" {
 test "a measure that's tested twice isn't open if its value can't matter" {
   condition =
     Condition.either(:both(flag(0), within(1, 0, 9)), :both(:opposite(flag(0)), within(1, 0, 7)))
-  expect reduce(condition, [unknown, Range { low: 5, high: 5 }], []) == :settled(true)
-  expect reduce(condition, [unknown, Range { low: 10, high: 20 }], []) == :settled(false)
+  expect reduce(condition, [unknown, Range { low: 5, high: 5 }], [], []) == :settled(true)
+  expect reduce(condition, [unknown, Range { low: 10, high: 20 }], [], []) == :settled(false)
 
-  undecided = reduce(condition, [unknown, Range { low: 8, high: 9 }], [])
+  undecided = reduce(condition, [unknown, Range { low: 8, high: 9 }], [], [])
   expect undecided.mentions(0) and not undecided.mentions(1)
 }
 
 test "only the measures that are tested twice add cases" {
   bounds = [unknown, Range { low: 0, high: 20 }]
-  expect has_few_cases(:both(flag(0), within(1, 2, 7)), bounds, [], 1)
+  expect has_few_cases(:both(flag(0), within(1, 2, 7)), bounds, [], [], 1)
 
   twice = Condition.both(:either(flag(0), within(1, 2, 7)), :either(flag(0), within(1, 0, 9)))
-  expect has_few_cases(twice, bounds, [], 2 * 4) and not has_few_cases(twice, bounds, [], 2 * 4 - 1)
+  expect has_few_cases(twice, bounds, [], [], 2 * 4)
+    and not has_few_cases(twice, bounds, [], [], 2 * 4 - 1)
 }
 
 // ## Against a model that tries every world
@@ -110,12 +111,12 @@ fn random_formula(edit rng: random.Rng, depth: Int) -> Formula {
   }
 }
 
-fn check_every_world(formula: Formula, bounds: [Range]) {
+fn check_every_world(formula: Formula, bounds: [Range], unordered: [Size]) {
   worlds = List.filled_by(256, world => world).filter(world => {
     [0, 1, 2, 3].all(at => bounds[at].low <= value_in(world, at) <= bounds[at].high)
   })
 
-  left = reduce(formula.condition(), bounds, [])
+  left = reduce(formula.condition(), bounds, [], unordered)
   expect (left == :settled(true)) == worlds.all(world => formula.is_true_in(world))
   expect (left == :settled(false)) == worlds.all(world => not formula.is_true_in(world))
   for measure in 0..4 {
@@ -133,9 +134,47 @@ test "what's left mentions exactly the measures that could change the answer" (
   ends: [(Small, Small); 4],
 ) {
   var rng = random.new(seed)
+  mixes: List<List<Size>> = [[], [1, 3], [0, 1, 2, 3]]
   for depth in 0..7 {
     formula = random_formula(edit rng, depth)
-    check_every_world(formula, ends.map(((a, b)) => Range { low: min(a, b), high: max(a, b) }))
-    check_every_world(formula, List.filled(4, Range { low: 0, high: 3 }))
+    for unordered in mixes {
+      check_every_world(
+        formula,
+        ends.map(((a, b)) => Range { low: min(a, b), high: max(a, b) }),
+        unordered,
+      )
+      check_every_world(formula, List.filled(4, Range { low: 0, high: 3 }), unordered)
+    }
+  }
+}
+
+// What each of the measure's tests makes of the value.
+fn Formula.results_for(self, measure: Int, value: Int) -> List<Bool> {
+  match self {
+    :one_of(tested, passes) => if tested == measure { [passes[value]] } else { [] }
+    :negated(inner) => inner.results_for(measure, value)
+    :all_of(left, right) | :any_of(left, right) =>
+      left.results_for(measure, value) + right.results_for(measure, value)
+  }
+}
+
+test "choices make one case for each way that their tests treat them" (seed: u64) {
+  var rng = random.new(seed)
+  bounds = List.filled(4, Range { low: 0, high: 3 })
+  unordered: List<Size> = [0, 1, 2, 3]
+  for depth in 0..7 {
+    formula = random_formula(edit rng, depth)
+    var cases = 1
+    for measure in unordered {
+      results = [0, 1, 2, 3].map(value => formula.results_for(measure, value))
+      if results[0].size > 1 { cases *= Set.of(results).size }
+    }
+
+    condition = formula.condition()
+    expect has_few_cases(condition, bounds, [], unordered, u32(cases))
+    expect not has_few_cases(condition, bounds, [], unordered, u32(cases - 1))
+
+    // Taking them in order never makes fewer.
+    expect not has_few_cases(condition, bounds, [], [], u32(cases - 1))
   }
 }

@@ -162,6 +162,7 @@ try:
     office = Client(f"STAFF {STAFF_TOKEN}")
     fill_vocabulary(office)
     check_hardest_calls(office, "flags", [f"flag{i}" for i in range(10)], 54)
+    check_hardest_calls(office, "scattered choices", [f"list{i} in ({','.join(CHOICES[::25])})" for i in range(10)], 54)
     check_hardest_links(office)
     largest = check_largest_profile()
     subscribers = check_fan_out(office)

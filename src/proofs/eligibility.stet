@@ -173,7 +173,12 @@ proof fn knowing_settles(criteria: Criteria, known: Known, later: Known) {
       and bounds_for(criteria, later) returns narrow
       and links_for(criteria, known) returns links
       and links_for(criteria, later) returns later_links
-      and logic.reduce(criteria.condition, wide, links) returns remaining
+      and logic.reduce(
+        criteria.condition,
+        wide,
+        links,
+        criteria.choice_measures(),
+      ) returns remaining
       and judge(criteria, known) returns :uncertain(questions)
       and every question in questions { knows(later, question) } {
     // Answers only rule worlds out, so what remained still means what the whole condition does.
@@ -220,7 +225,12 @@ proof fn knowing_settles(criteria: Criteria, known: Known, later: Known) {
 
     // Nothing that remained can go either way now, so all worlds agree, and `reduce` sees that.
     logic.known_measures_decide(remaining, narrow, any_time)
-    prove if logic.reduce(criteria.condition, narrow, later_links) returns rest {
+    prove if logic.reduce(
+      criteria.condition,
+      narrow,
+      later_links,
+      criteria.choice_measures(),
+    ) returns rest {
       rest is :settled(_)
     }
   }

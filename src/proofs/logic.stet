@@ -55,10 +55,12 @@ spec fn is_inside(cut: Cut, bounds: [Range]) -> Bool {
   bounds.get(cut.measure) is some(known) and known.low < cut.at <= known.high
 }
 
+spec fn makes_cases(measure: Size, condition: Condition, links: [Link]) -> Bool {
+  count_tests(condition, measure) > 1 or any link in links { link.joins(measure) }
+}
+
 spec fn needs_cut(condition: Condition, bounds: [Range], links: [Link], cut: Cut) -> Bool {
-  (count_tests(condition, cut.measure) > 1 or any link in links { link.joins(cut.measure) })
-    and has_edge(condition, cut)
-    and is_inside(cut, bounds)
+  makes_cases(cut.measure, condition, links) and has_edge(condition, cut) and is_inside(cut, bounds)
 }
 
 spec fn has_all_cuts(cuts: [Cut], condition: Condition, bounds: [Range], links: [Link]) -> Bool {
