@@ -209,3 +209,35 @@ test "nothing that happens partway through a round is missed" {
     }
   }
 }
+
+test "a call that was saved with a bar in its title is still offered and extended" {
+  var state = State.new(), feed = Feed(ann())
+  post = facts.Kind.parse("choice:a,b,c,d,e")
+  state.define_fact("post", Fact { kind: post, question: "?" })
+  state.define_fact("papers", Fact { kind: :number, question: "?" })
+
+  today = facts.parse_date("2030-10-01")
+  conditions = "post in (a, c) or (post = d and papers >= 3)"
+  posting = Posting {
+    deadline: today.with_day(14),
+    topics: [],
+    title: "Health | Round 2",
+    conditions,
+  }
+
+  state.publish("old", posting, today)
+
+  (choice, notice) = each(
+    ("c", "ELIGIBLE old DATE Health | Round 2\n"),
+    ("d", "UNCERTAIN old DATE 1 Health | Round 2\nASK old papers number ?\n"),
+    ("b", ""),
+  )
+  answer = post.parse_answer(choice)
+  state.add_profile(ann())
+  state.update_profile(ann(), profile => profile.answers["post"] = answer)
+  for date in ["2030-10-14", "2030-11-01"] {
+    state.extend("old", facts.parse_date(date), today)
+    expect feed.begin_round(state, today) == ["old"]
+    expect (feed.notice_for("old", state, today) else "") == notice.replace("DATE", date)
+  }
+}
