@@ -2,6 +2,7 @@
 """Times batches of changes on the built server. The calls that are already open mustn't slow them."""
 import datetime
 import os
+import random
 import resource
 import socket
 import subprocess
@@ -50,6 +51,19 @@ CHANGES = {
 }
 
 
+def draw_mix(count):
+    """Returns a valid run of every kind of write that staff can make, in any order."""
+    rng, names, requests = random.Random(0), set(), []
+    for step in range(count):
+        call = f"mixed-{rng.randrange(5)}"
+        changes = [f"EXTEND {call} {EXTENDED + datetime.timedelta(days=step)}", f"WITHDRAW {call}"]
+        request = rng.choice([f"TOPIC t{step}", f"DEFINE f{step} flag Well?", *(changes if call in names else [publish(call)])])
+        if request.startswith(("PUBLISH", "WITHDRAW")):
+            names ^= {call}
+        requests.append(request)
+    return requests
+
+
 def time_changes(open_calls):
     office = Client(f"STAFF {STAFF_TOKEN}", "TOPIC a", "TOPIC b", "DEFINE doctorate event When?")
     office.do(*(publish(f"call-{i}") for i in range(open_calls)))
@@ -63,9 +77,12 @@ def time_changes(open_calls):
         office.do(*changes)
         assert [researcher.input.readline() for _ in changes] == list(changes.values())
         seconds[what] = time.monotonic() - began
-        print(f"{what} {len(changes)} calls, with {open_calls} open: {seconds[what]:.2f} s", flush=True)
 
     assert not any(subscriber.notices() for subscriber in [researcher, *others])
+
+    began = time.monotonic()
+    office.do(*draw_mix(50))
+    seconds["a mix"] = time.monotonic() - began
     return seconds
 
 
@@ -92,6 +109,8 @@ _, max_files = resource.getrlimit(resource.RLIMIT_NOFILE)
 resource.setrlimit(resource.RLIMIT_NOFILE, (2 * SUBSCRIBERS, max_files))
 
 empty, full = run(0), run(1800)
-for what in CHANGES:
+for what in full:
+    print(f"{what}: {empty[what]:.2f} s with no calls open, and {full[what]:.2f} s with 1,800")
+
     # The margin is for a busy machine. Looking at every open call takes over ten times as long.
     assert full[what] < 3 * empty[what] + 2, what
