@@ -19,6 +19,7 @@
 12. An extension changes no other call, and nothing that `SHOW` gives for this one but the date.
 13. Once the deadline in my notice has passed, I never get a `DROP` for that offer.
 14. The order of a fact's choices never decides whether a call is accepted, who gets it, or which facts they're asked for.
+15. However fast staff change calls, I end up with the same open offers as a fresh subscriber with my profile.
 
 ## Other rules
 - Anyone who can reach the port may join. Only its secret token opens a profile, and staff can't remove one.

@@ -152,7 +152,7 @@ The finer rule, that nothing is asked for unless its answer could change the ver
 
 ### Notices
 A subscriber is brought up to date in rounds. These are proved of each round (src/feed.stet, src/talk.stet):
-- It looks at every open call, unless it has already judged that call for the same profile. It also looks at each call that it has judged and that has since been withdrawn or has closed.
+- It looks at every open call, unless it has already judged that call for the same profile. It also looks at each call that it has judged and that has since been withdrawn or has closed. That holds however many changes staff have made since the last round, given that the last one left the subscriber up to date.
 - An open call of interest with an eligible or uncertain verdict gets its `ELIGIBLE` line, or its `UNCERTAIN` line and an `ASK` for each question, unless the same notice already stands. No other call is offered.
 - An offer that was sent on this connection gets a `DROP` if it no longer holds, unless the call has simply closed, or the deadline in its notice has passed. Nothing else does, so there's no `DROP` for an offer from an earlier connection. No request makes the connection forget an offer.
 - Once the deadline in its notice has passed, no `DROP` is made for an offer, whatever becomes of its call. One that was made in time may still be waiting for a slow client to read it.
@@ -174,6 +174,8 @@ These are proved for every change, and checked again on each write (src/state.st
 - A call is judged at the deadline that it's listed with.
 - Each change to a call gets a new version, which is what subscribers watch for.
 
+It's also proved that no changed call is left out of the recent changes, by which most rounds find their calls. Those aren't saved. A subscriber that's over 2,000 changes behind looks at every open call instead.
+
 An extension is proved never to move a deadline earlier, and to change no other call, nor this one's topics, title or written conditions. Those conditions are read again for the new deadline. A refusal, or a repeat of the same date, changes nothing. It's only tested that a valid extension is accepted, and which error the others get.
 
 Surviving crashes and disk faults is only tested, as are parsing requests and the limits below. That an earlier build's data gives the same notices was only tried by hand.
@@ -192,3 +194,13 @@ There are two more while a break's kind is missing, unless the call deducts ever
 Connections get half of the memory limit, which is `STET_MEMORY` or else the machine's, at 1.5 MB each. That's enough for a subscriber at all of the limits above. So 2,000 connections need a limit of 6 GB, and any more get `BYE full`. The saved data should stay under a quarter of the limit.
 
 On one core, with 2,000 open calls, a subscriber caught up in about 30 ms, and a new call reached 2,000 subscribers in about a second, in 750 MB. Typical conditions take microseconds to assess, and the hardest that we could write about 30 ms.
+
+A change to a call takes time for each subscriber, but hardly any for each open call. With 2,000 subscribers, and calls that were for one other, test/batch.py measured these:
+
+| Sent at once | With no calls open | With 1,800 open |
+|-|-|-|
+| 200 `PUBLISH` | 4.0 s | 4.2 s |
+| 20 `EXTEND` | 0.40 s | 0.47 s |
+| 20 `WITHDRAW` | 0.39 s | 0.44 s |
+
+The 200 calls took 6.6 s when they were for all 2,000. Large profiles cost more: with 1,000 answers in each, a call took about 0.1 s.

@@ -22,10 +22,12 @@ data Standing {
   judged_for: Frozen<Profile>?,  // none if the client has asked to hear it again
 }
 
+data Round { calls_version: Int, day: time.Date }
+
 pub type Feed {
   pub readonly researcher: ResearcherId,
   profile: Frozen<Profile>,
-  calls_version: Int? = none,  // none until the first round after a SUBSCRIBE
+  last_round: Round? = none,  // none until the first round after a SUBSCRIBE
   standings: Map<Name, Standing> = Map(),
 }
 
@@ -39,6 +41,21 @@ pub fn Feed.new(researcher: ResearcherId) -> Feed {
 pub spec fn Feed.offered(self, name: Name) -> Edition? {
   standing = try @standings.get(name)
   if standing.is_offered { standing.edition } else { none }
+}
+
+// Whether the last round left the call judged, if it was open, and otherwise forgotten. That's not
+// asked of a call that has changed since. Each round makes this true, and the next relies on it.
+pub spec fn Feed.is_in_step(self, name: Name, state: State) -> Bool {
+  last = @last_round else return true
+  last.calls_version <= state.calls_version
+    and (state.may_have_changed(name, last.calls_version)
+      or @standings.get(name)?.edition == open_edition(name, state, last.day))
+}
+
+// No changes that staff make, however many, can slip past a feed.
+pub proof fn changes_keep_step(feed: Feed, name: Name, state: State, later: State) {
+  require feed.is_in_step(name, state), later.follows(state)
+  claim feed.is_in_step(name, later)
 }
 
 spec fn is_for(call: Call, profile: Profile, today: time.Date) -> Bool {
@@ -78,12 +95,13 @@ spec fn ask_line(call: Name, question: Question, state: State) -> [u8] {
 pub fn Feed.repeat_offers(edit self) {
   claim every name: Name { @offered(name) == (old self).offered(name) }
 
-  @calls_version = none
+  @last_round = none
   for _, edit standing in @standings { standing.judged_for = none }
 }
 
 pub fn Feed.is_behind(self, state: State) -> Bool {
-  @calls_version != state.calls_version or state.find_profile(@researcher) != @profile.value
+  @last_round?.calls_version != state.calls_version
+    or state.find_profile(@researcher) != @profile.value
 }
 
 // Returns the calls that may need a notice, each of which then has to go to `notice_for`. Returns
@@ -95,30 +113,72 @@ pub fn Feed.begin_round(edit self, state: State, today: time.Date) -> List<Name>
     result is not none and state.find_profile(@researcher) == @profile.value
   }
 
-  // An open call is only skipped if that very call has been judged, and the profile is the same.
+  // A call is only skipped if that very call has been judged, and the profile is the same, or if
+  // it isn't open and has been forgotten.
   claim if result is some(due) {
     every name: Name {
-      if state.call(name) is some(call) and today <= call.posting.deadline and not due.has(name) {
-        @profile == old @profile and @standings.get(name)?.edition == call.edition()
+      if (old self).is_in_step(name, state) and not due.has(name) {
+        @standings.get(name)?.edition == open_edition(name, state, today)
+          and (@profile == old @profile or not @standings.has(name))
       }
     }
   }
 
-  // It includes each call that has been withdrawn or has closed since it was judged.
-  claim if result is some(due) {
-    every name: Name {
-      if @standings.has(name) and not due.has(name) {
-        state.call(name) is some(call) and today <= call.posting.deadline
-      }
-    }
+  // The next round goes on from this one.
+  claim if result is not none {
+    @last_round == Round { calls_version: state.calls_version, day: today }
   }
 
   profile = try state.find_profile(@researcher)
   has_new_profile = profile != @profile.value
-  are_all_due = has_new_profile or @calls_version is none
   if has_new_profile { @profile = Frozen.of(profile) }
-  @calls_version = state.calls_version
+  last_round = replace(edit @last_round, Round { calls_version: state.calls_version, day: today })
+  are_all_due = has_new_profile or last_round is none
+
+  // Every feed has a round for each change, so most rounds mustn't cost more as more calls are
+  // open. A day's first does look at them all, to forget those that have closed.
+  if not are_all_due
+      and last_round is some(last)
+      and last.day == today
+      and state.calls_changed_since(last.calls_version) is some(changed) {
+    return @changes_due(changed, state, today)
+  }
+
   @calls_due(state.open_calls(today), are_all_due)
+}
+
+// Like `calls_due`, this puts the calls that have gone first, and then the soonest deadlines.
+fn Feed.changes_due(self, changed: Set<Name>, state: State, today: time.Date) -> List<Name> {
+  claim every name in changed {
+    result.has(name) or @standings.get(name)?.edition == open_edition(name, state, today)
+  }
+
+  var gone = List<Name>(), open = List<(time.DayNumber, Name)>()
+  for name in changed {
+    invariant every done in changed {
+      _rest.has(done)
+        or gone.has(done)
+        or (any listed in open { listed.1 == done })
+        or @standings.get(done)?.edition == open_edition(done, state, today)
+    }
+
+    edition = open_edition(name, state, today)
+    if @standings.get(name)?.edition == edition { continue }
+    if edition is some(latest) { open.push((latest.deadline, name)) } else { gone.push(name) }
+  }
+
+  gone + open.sorted().map(((_, name)) => name)
+}
+
+fn open_edition(name: Name, state: State, today: time.Date) -> Edition? {
+  claim if state.call(name) is some(call) and today <= call.posting.deadline {
+    result == call.edition()
+  } else {
+    result is none
+  }
+
+  call = try state.call(name)
+  if call.is_open(today) { call.edition() } else { none }
 }
 
 fn Feed.calls_due(self, open: [(Name, Frozen<Call>)], are_all_due: Bool) -> List<Name> {
@@ -188,7 +248,11 @@ pub fn Feed.notice_for(edit self, name: Name, state: State, today: time.Date) ->
       and held.deadline == time.epoch_day(call.posting.deadline)
   }
 
+  // The feed is then in step on this call.
+  claim @standings.get(name)?.edition == open_edition(name, state, today)
+
   claim @researcher == old @researcher and identical(@profile, old @profile)
+  claim @last_round == old @last_round
   claim every other: Name {
     other == name or @standings.get(other) == (old @standings).get(other)
   }

@@ -210,6 +210,25 @@ test "nothing that happens partway through a round is missed" {
   }
 }
 
+test "a client misses nothing, even if it falls further behind than the changes that are kept" {
+  first = each(Step.withdraw(:a), :extend(:a, 2), :publish(:a, :all, :needs_both, 1))
+  others = List.filled(each(1_000, 1_001), Step.publish(:b, :all, :anyone, 1))
+  run_steps([Step.publish(:a, :all, :anyone, 1), :catch_up, first] + others)
+}
+
+test "a round has the calls that have gone, and then the soonest deadlines" {
+  var world = World.new()
+  last = each(Step.withdraw(:b), :extend(:b, 1))
+  steps: List<Step> = [
+    :publish(:b, :all, :anyone, 0),
+    :catch_up,
+    :publish(:a, :all, :anyone, 2),
+    last,
+  ]
+  for step in steps { world.take_step(step) }
+  expect world.feed.begin_round(world.state, world.today) == ["b", "a"]
+}
+
 test "a call that was saved with a bar in its title is still offered and extended" {
   var state = State.new(), feed = Feed(ann())
   post = facts.Kind.parse("choice:a,b,c,d,e")

@@ -530,6 +530,48 @@ test "a call that's published while someone subscribes, or answers, reaches them
   })
 }
 
+// The offers that stand after these notices.
+fn offers_after(notices: Str) -> Map<Text, Text> {
+  var offers = Map<Text, Text>()
+  for line in notices.lines() {
+    match line.words().list() {
+      ["ELIGIBLE" | "UNCERTAIN", call, ..] => offers[call] = line
+      ["ASK", call, ..] => offers[call].add(line)
+      ["DROP", call, _] => expect offers.swap_remove(call) is not none
+      else => expect line == "OK"
+    }
+  }
+
+  offers
+}
+
+test "however fast several staff change calls, a subscriber ends up as a fresh one would" (
+  picks: [[u8; 8]; 3],
+) {
+  changes: List<Str> = [
+    "PUBLISH CALL 2030-10-14 all Open | anyone",
+    "PUBLISH CALL 2030-10-15 all Clinical | clinical",
+    "PUBLISH CALL 2030-10-16 all Senior | papers >= 3",
+    "PUBLISH CALL 2030-10-17 all Junior | papers < 3",
+    "EXTEND CALL 2030-11-01",
+    "EXTEND CALL 2030-12-01",
+    "WITHDRAW CALL",
+  ]
+  in_october(() => {
+    token = subscribe("ann", ["SET papers 1"])
+    var batches: List<(Text, Text)> = [("laptop", "LOGIN {token}\nSET papers 5")]
+    for i, own in picks {
+      sign_in_staff("staff{i}")
+      requests = own.map(pick => changes[Int(pick) % changes.size].replace("CALL", "c{pick % 3}"))
+      batches.push(("staff{i}", requests.join("\n")))
+    }
+
+    _ = simulate(only: [], () => tasks.map(batches, ((name, batch)) => send(name, batch)))
+    wait(1s)
+    expect offers_after(receive("ann")) == offers_after(send("fresh", "LOGIN {token}\nSUBSCRIBE"))
+  })
+}
+
 test "a subscriber who stops reading holds up nobody, and misses nothing" {
   with_server(() => {
     for connection in ["slow", "quick"] { _ = subscribe(connection, []) }

@@ -81,10 +81,12 @@ pub fn Session.respond(
     }
     :staff(command) => {
       if @role is not :staff { fail denied("only staff may do that") }
-      database.change(
-        rules.no_caller(),
-        (state, tx) => commands.run_staff_command(edit state, command, time.date(tx.now)),
-      )
+      database.change(rules.no_caller(), (state, tx) => {
+        // These add no call, so noting them for the feeds mustn't get them refused.
+        if command is :extend(_, _) | :withdraw(_) { tx.allow_when_full() }
+        commands.run_staff_command(edit state, command, time.date(tx.now))
+      })
+
       replies.line("OK")
     }
     :researcher(own_request) => {

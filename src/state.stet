@@ -15,6 +15,9 @@ const max_facts = 1_000
 const max_profiles = 200_000
 const max_open_calls = 2_000
 
+// A feed that's further behind than this looks at every open call, which is then no more work.
+const max_recent_changes = max_open_calls
+
 // The hash of a researcher's token. The token itself is never saved.
 pub type ResearcherId = distinct Text
 
@@ -35,6 +38,9 @@ pub type State {
   profiles: store.Table<ResearcherId, Profile> = store.Table(),
   calls: store.Table<Name, Frozen<Call>, store.InMemory, CallIndexes> = store.Table(),
   pub readonly calls_version: Int = 0,  // It goes up with each change to a call.
+
+  // The call that each recent version changed. Only feeds read it, and none outlives a restart.
+  recent_changes: store.Table<Int, Name, store.Unsaved> = store.Table(),
 }
 
 pub State is store.Tables
@@ -89,6 +95,11 @@ pub State is saved_state.Stored {
 
     kept_versions = tx.keeps_rule("each change to a call has a new version", feeds_will_notice)
     proved require kept_versions
+
+    // A feed may look only at the calls that are noted as changed. This is proved, but doesn't run.
+    if not tx.skips_proof {
+      proved require after.follows(before)
+    }
   }
 }
 
@@ -186,7 +197,7 @@ pub fn State.publish(edit self, name: Name, take posting: Posting, today: time.D
   criteria = criteria_of(posting, @facts)
   @check_room_for_call(today)
 
-  @calls_version += 1
+  @note_change(name)
   @calls.insert(name, Frozen.of(Call { serial: @calls_version, posting, criteria }))
 }
 
@@ -227,7 +238,7 @@ pub fn State.extend(edit self, name: Name, deadline: time.Date, today: time.Date
   criteria = criteria_of(posting, @facts, counts_links: call.criteria.has_few_cases())
   if not call.is_open(today) { @check_room_for_call(today) }
 
-  @calls_version += 1
+  @note_change(name)
   @calls.put(name, Frozen.of(Call { serial: call.serial, posting, criteria }))
 }
 
@@ -247,7 +258,7 @@ fn criteria_of(
 
 pub fn State.withdraw(edit self, name: Name) {
   if not @calls.has(name) { fail rejection.unknown("call", name) }
-  @calls_version += 1
+  @note_change(name)
   @calls.remove(name)
 }
 
@@ -275,6 +286,61 @@ pub fn State.open_calls(self, today: time.Date) -> List<(Name, Frozen<Call>)> {
   }
 
   open
+}
+
+// ## Recent changes
+
+// Whether a version after this one changed the call, or has been forgotten.
+pub spec fn State.may_have_changed(self, name: Name, version: Int) -> Bool {
+  any later in version + 1..=@calls_version {
+    @recent_changes.row(later) is not some(changed) or changed == name
+  }
+}
+
+// Whether this State accounts for each call that differs from an earlier State's.
+pub spec fn State.follows(self, earlier: State) -> Bool {
+  earlier.calls_version <= @calls_version
+    and (every name: Name {
+      identical(@calls.row(name), earlier.calls.row(name))
+        or @may_have_changed(name, earlier.calls_version)
+    })
+    and every version: Int {
+      if version <= earlier.calls_version and @recent_changes.row(version) is some(name) {
+        earlier.recent_changes.row(version) == name
+      }
+    }
+}
+
+// The rules say that of one change, so it's true of any number.
+pub proof fn changes_add_up(first: State, second: State, third: State) {
+  require second.follows(first), third.follows(second)
+  claim third.follows(first)
+}
+
+fn State.note_change(edit self, name: Name) {
+  @calls_version += 1
+  @recent_changes.put(@calls_version, name)
+  @recent_changes.remove(@calls_version - max_recent_changes)
+}
+
+// Returns none if that version was too long ago to tell.
+pub fn State.calls_changed_since(self, version: Int) -> Set<Name>? {
+  claim if result is some(changed) {
+    every name: Name { changed.has(name) == @may_have_changed(name, version) }
+  }
+
+  var changed = Set<Name>()
+  for later in version + 1..@calls_version + 1 {
+    invariant every done in version + 1..later {
+      @recent_changes.row(done) is some(name) and changed.has(name)
+    }
+
+    invariant every name in changed { @may_have_changed(name, version) }
+
+    changed.add(try @recent_changes.get(later))
+  }
+
+  changed
 }
 
 // ## Quotas

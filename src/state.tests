@@ -105,6 +105,21 @@ test "a call that has closed doesn't count against the quota" {
   expect state.open_calls(tomorrow).size == 1
 }
 
+test "only the most recent changes are remembered" {
+  var state = State.new()
+  posting = Posting { deadline: today, topics: [], title: "T", conditions: "anyone" }
+  state.publish("first", posting, today)
+  for _ in 0..max_recent_changes / 2 {
+    state.publish("other", posting, today)
+    state.withdraw("other")
+  }
+
+  expect state.recent_changes.size() == max_recent_changes
+  expect state.calls_changed_since(0) is none
+  expect state.calls_changed_since(1)?.keys() == ["other"]
+  expect state.calls_changed_since(state.calls_version)?.size == 0
+}
+
 // Has the call "a", as it could be saved before links counted towards the limit on cases. It makes
 // this test of each of 11 events.
 fn state_with_eleven(test_of: fn(Str) -> Text) -> State {

@@ -140,14 +140,29 @@ def check_lists(office):
         expect_in_turn(researchers, lines([f"OK {len(rows)}"] + rows))
 
 
-def run(check):
+def check_full_store(office):
+    """When there's no memory for another call, staff can still extend and withdraw those that they have."""
+    choices = [f"c{i}" for i in range(300)]
+    office.do(*(f"DEFINE list{i} choice:{','.join(choices)} Which?" for i in range(1000)))
+    conditions = " or ".join(f"list{i} in ({','.join(choices[::2])})" for i in range(11))
+    for count, call in enumerate(CALLS):
+        office.send(f"PUBLISH {call} {DEADLINE} all Call | {conditions}")
+        if (reply := office.input.readline()) != b"OK\n":
+            break
+
+    assert count > 0 and reply.startswith(b"ERR later"), (count, reply)
+    office.do(*(f"EXTEND {call} {DEADLINE + datetime.timedelta(days=1)}" for call in CALLS[:count]))
+    office.do(*(f"WITHDRAW {call}" for call in CALLS[:count]))
+
+
+def run(check, memory="128M"):
     server = subprocess.Popen(
         [os.environ["PROGRAM"], "--listen", f"127.0.0.1:{PORT}"],
         env={
             **os.environ,
             "STAFF_TOKENS": f"office:{STAFF_TOKEN}",
             "DATA": check.__name__,
-            "STET_MEMORY": "128M",
+            "STET_MEMORY": memory,
         },
         stdout=subprocess.PIPE,
     )
@@ -161,3 +176,4 @@ def run(check):
 
 run(check_lists)
 run(check_feeds)
+run(check_full_store, memory="64M")
