@@ -1,14 +1,10 @@
 # Notes
 
-## Open questions about the spec
-- Should someone keep a call if only its old deadline suited them? The ticket on `EXTEND` says that each holder gets their notice again, but rule 4 judges them at the new deadline, when they may be over a time limit. For now rule 4 wins, and they get `DROP call ineligible`. A funder that keeps its first date for eligibility would need a second date on the call.
-- Should `EXTEND` be refused if nobody could meet the conditions at the new date, or if they'd then make over 1,024 cases? The ticket doesn't say. For now it's `ERR invalid`, as from `PUBLISH`. The first would drop everyone and couldn't be undone, and the second could stall the broker.
-
 ## Rules that must always hold
 1. I'm never left out of a call because of a fact that I haven't given, and a break's kind is such a fact.
 2. If I'm told that I'm eligible, no answer or kind of break that I've yet to give could change that.
 3. No day of my career breaks is deducted more than once, however many breaks cover it, and a call never deducts more days than its cap.
-4. I'm judged as of the call's deadline, and not as of the day that it's sent. After an extension, that's the new deadline.
+4. I'm judged as of the call's deadline, and not as of the day that it's sent. After an extension, that's the new deadline, even if it drops me.
 5. I'm never asked for a fact that I've given, or about a part of the conditions that's already settled, within the limits that README.md gives for linked times and missing kinds. A part is settled when all possible answers to the missing facts, taken together, give it the same value under the call's rule.
 6. What the broker has confirmed survives a crash, and I get every open call that's for me, even if I was away when it was published.
 7. Only I can see or change my profile, and only staff can publish.
@@ -33,11 +29,14 @@
 - A call is of interest if it shares a topic with the researcher, or if either has `all`.
 - If the date and the breaks are both missing, an open test `less breaks` asks for both at once, so long as breaks within the call's cap could change the verdict for some date. One that no break could change, such as `>= 0`, asks for the date alone.
 - A call is refused if its deadline has passed, if it names an unknown topic, fact or choice, or if nobody could meet it under its rule, within the same limits as rule 5.
+- `EXTEND` is refused if nobody could meet the conditions at the new deadline, or if they'd then make too many cases.
 - A break that was saved before breaks had kinds is full-time, with no kind. A call that was saved before calls had rules means `; deduct all`.
+- A call that was saved with a `|` in its title keeps it, even when it's extended.
 - A time is a whole number of years or months, up to 150 years, and can't be compared with `=` or `!=`. A number is from 0 to 1,000,000,000,000.
 - Topics and facts are never removed, and a fact's kind and choices never change. So give a list of choices an `other`.
 - Rewording a question sends no notice. The new words are used in the next one.
 - No notice is sent when a call closes. It keeps its name, and `SHOW` finds it, until it's withdrawn.
+- There's no `DROP` for an offer from an earlier connection.
 - A subscriber that's behind hears only of a call's latest deadline, and nothing if that has passed too.
 - Each `SUBSCRIBE` sends the open calls again, soonest deadline first, and still drops any offer on that connection that no longer holds. The broker doesn't record who has read what.
 - A subscriber that's behind gets the rest of the notices for its earlier profile before those for a change, or before `BYE left`.

@@ -12,6 +12,8 @@ The broker is for a trusted network. Anyone who can reach the port may join, so 
 
 `STAFF_TOKENS` is a list of `name:token` with commas between them, and `DATA` is the folder that it saves to. It doesn't encrypt connections, so put a TLS tunnel in front of it before other machines use it. Clients of a tunnel share its address, so they share one limit on joins, and wrong staff tokens from a local address aren't slowed down. Make each staff token from 16 random bytes.
 
+**Cutting a data file short, or swapping the folder under a running broker, can lose confirmed writes.** Stop the broker before you move or restore its data.
+
 Connect with any line client, such as `nc 127.0.0.1 7000`. Here `>` marks what you type. First, as staff:
 
     > STAFF your-token
@@ -82,6 +84,10 @@ A subscriber gets these notices between replies. Each replaces what was said bef
 | `UNCERTAIN call deadline n title` | You might. n lines of `ASK call fact kind question` follow, which you answer with `SET` |
 | `DROP call reason` | A call that you were sent is now `withdrawn`, or you're `ineligible` or `uninterested` |
 
+An offer lapses after the deadline in its notice, and gets no `DROP` then or later.
+
+**After the broker's clock is set back, subscribe again.** Otherwise you may not hear of the calls that it had taken to be closed.
+
 ## Extending a deadline
 `EXTEND` changes only a call's date. Everyone is then judged at the new deadline, and each subscriber whom the call is for gets its notice once, with the new date. Nobody is told that it was withdrawn. But **an extension can change who is eligible**: someone who passes seven years in the added weeks gets `DROP call ineligible`, and someone whose doctorate falls in them may get the call for the first time.
 
@@ -100,6 +106,10 @@ Write `anyone`, or join tests with `and`, `or`, `not` and parentheses. Mixing `a
 | date, event | `doctorate >= 2020-01-01`, `doctorate = none`, `years since birth < 40`, `months since doctorate less breaks <= 84` |
 
 Times are exact to the day, so seven years and one day fails `<= 7`. A date that's `none` or after the deadline fails every `since` test. So for "no grant in the last three years", write `not years since last_grant < 3`.
+
+Two slips leave people out without a word:
+- **"Aged 35 or under" is `years since birth < 36`.** `<= 35` fails from the day after the 35th birthday.
+- **`none` fails `contract_end >= 2033-01-01`,** as it does any `<`, `<=`, `>` or `>=`. To include permanent posts, add `or contract_end = none`.
 
 A time less breaks is *linked* to every other test on its date, and to the other times that share the breaks. Linked tests are weighed together. So `years since doctorate > 7 and years since doctorate less breaks <= 7` isn't offered to someone who has said `breaks none`, and `PUBLISH` refuses a call that nobody could meet. There are limits on that, under Limits.
 
