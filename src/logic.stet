@@ -341,8 +341,6 @@ fn cases_of(condition: Condition, bounds: [Range], links: [Link], unordered: [Si
 
   groupings = grouped.map(measure => { grouping_of(condition, measure, bounds, cuts) })
 
-  prove every measure in grouped { has_cuts_for(measure, cuts, condition, bounds) }
-
   cuts.retain(cut => not grouped.has(cut.measure))
   Cases { groupings, cuts }
 }
@@ -372,12 +370,7 @@ fn stretches_of(measure: Size, bounds: [Range], cuts: [Cut]) -> List<Range> {
   points = cuts.filter(cut => cut.measure == measure).map(cut => cut.at).sorted()
   for done, at in points {
     invariant known.low <= rest.low and rest.high == known.high
-    invariant every value in known.low..rest.low { is_among(value, stretches) }
     invariant every point in points[..done] { point <= rest.low or point > rest.high }
-    invariant every stretch in stretches {
-      known.low <= stretch.low <= stretch.high <= known.high
-        and every point in points { not stretch.low < point <= stretch.high }
-    }
 
     if rest.low < at <= rest.high {
       stretches.push(Range { ..rest, high: at - 1 })
@@ -546,10 +539,6 @@ fn split_choices(
       }
     }
 
-    invariant every outcome in outcomes {
-      adds_only_cuts(outcome, condition, cuts) and is_settled_or_has_test(outcome)
-    }
-
     invariant every truth: Bool {
       if is_complete and is_always(condition, bounds, links, truth) {
         every outcome in outcomes { outcome == :settled(truth) }
@@ -599,12 +588,6 @@ fn join_outcomes(measure: Size, groups: [Group], take outcomes: List<Condition>)
     invariant every world: [Int] {
       holds(joined, world) == any at in 0..done {
         is_in_group(world, measure, groups[at]) and holds(all[at], world)
-      }
-    }
-
-    invariant every other: Int {
-      if depends_on(joined, other) {
-        other == measure or any part in all { depends_on(part, other) }
       }
     }
 

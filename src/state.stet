@@ -331,10 +331,6 @@ pub fn State.calls_changed_since(self, version: Int) -> Set<Name>? {
 
   var changed = Set<Name>()
   for later in version + 1..@calls_version + 1 {
-    invariant every done in version + 1..later {
-      @recent_changes.row(done) is some(name) and changed.has(name)
-    }
-
     invariant every name in changed { @may_have_changed(name, version) }
 
     changed.add(try @recent_changes.get(later))

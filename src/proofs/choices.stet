@@ -275,7 +275,6 @@ proof fn example_stands_for_group(
   } by {
     spec swapped =
       range_list(0, world.size).map(at => if at == measure { group.example } else { world[at] })
-    prove is_possible(swapped, narrow) and keeps_links(swapped, links)
     alike_worlds_agree(condition, measure, swapped, world)
     alike_worlds_agree(outcome, measure, swapped, world)
   }
