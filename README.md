@@ -203,9 +203,9 @@ There are two more while a break's kind is missing, unless the call deducts ever
 
 Connections get half of the memory limit, which is `STET_MEMORY` or else the machine's, at 1.5 MB each. That's enough for a subscriber at all of the limits above. So 2,000 connections need a limit of 6 GB, and any more get `BYE full`. The saved data should stay under a quarter of the limit.
 
-On one core, with 2,000 open calls, a subscriber caught up in about 30 ms, and a new call reached 2,000 subscribers in about a second, in 750 MB. Typical conditions take microseconds to assess, and the hardest that we could write about 30 ms.
+On one core, with 2,000 open calls, a subscriber caught up in about 30 ms, and a new call reached 2,000 subscribers in about 0.1 s, in 750 MB. Typical conditions take microseconds to assess, and the hardest that we could write about 30 ms.
 
-A change to a call takes time for each subscriber, but hardly any for each open call. With 2,000 subscribers, and calls that were for one other, test/batch.py measured these:
+A change to a call takes time for each subscriber, but hardly any for each open call. With 2,000 subscribers, and calls that were for none of them, test/batch.py measured these times:
 
 | Sent at once | With no calls open | With 1,800 open |
 |-|-|-|

@@ -52,7 +52,7 @@ pub spec fn Feed.is_in_step(self, name: Name, state: State) -> Bool {
       or @standings.get(name)?.edition == open_edition(name, state, last.day))
 }
 
-// No changes that staff make, however many, can slip past a feed.
+// Every change follows the State before it, so no run of changes can slip past a feed.
 pub proof fn changes_keep_step(feed: Feed, name: Name, state: State, later: State) {
   require feed.is_in_step(name, state), later.follows(state)
   claim feed.is_in_step(name, later)

@@ -339,8 +339,7 @@ fn cases_of(condition: Condition, bounds: [Range], links: [Link], unordered: [Si
     cuts.any(cut => cut.measure == measure) and not is_linked(measure, links)
   })
 
-  groupings = grouped.map(measure => { grouping_of(condition, measure, bounds, cuts) })
-
+  groupings = grouped.map(measure => grouping_of(condition, measure, bounds, cuts))
   cuts.retain(cut => not grouped.has(cut.measure))
   Cases { groupings, cuts }
 }

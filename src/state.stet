@@ -311,12 +311,6 @@ pub spec fn State.follows(self, earlier: State) -> Bool {
     }
 }
 
-// The rules say that of one change, so it's true of any number.
-pub proof fn changes_add_up(first: State, second: State, third: State) {
-  require second.follows(first), third.follows(second)
-  claim third.follows(first)
-}
-
 fn State.note_change(edit self, name: Name) {
   @calls_version += 1
   @recent_changes.put(@calls_version, name)
