@@ -84,7 +84,7 @@ A subscriber gets these notices between replies. Each replaces what was said bef
 | `UNCERTAIN call deadline n title` | You might. n lines of `ASK call fact kind question` follow, which you answer with `SET` |
 | `DROP call reason` | A call that you were sent is now `withdrawn`, or you're `ineligible` or `uninterested` |
 
-An offer lapses after the deadline in its notice, and gets no `DROP` then or later.
+An offer lapses after the deadline in its notice, and gets no `DROP` then or later. Nor is there a `DROP` for an offer from an earlier connection.
 
 **After the broker's clock is set back, subscribe again.** Otherwise you may not hear of the calls that it had taken to be closed.
 
@@ -136,8 +136,6 @@ A break with no kind is a missing fact, and each of its days may be of any kind.
 A call that deducts every kind never asks it. Someone who has given no list is only asked for their breaks. Nobody is asked about a part that no breaks within the cap could change, apart from the cases under Limits.
 
 `DEDUCTED call` has a line `fact least most` for each fact that the call tests `less breaks`, in order of name. Those are the fewest and the most days that it could deduct, given your profile. A missing date gives `fact unknown`, and one that's `none` or after the deadline gives `fact 0 0`. It works on any call that `SHOW` finds.
-
-Data from before breaks had kinds still opens, and gives the same notices. Going back to a build from before then takes a backup.
 
 ## What's proved, and what's tested
 The proofs cover calls that return, so they don't rule out a panic. They take Stet's store, calendar and token check on trust.
@@ -195,7 +193,7 @@ A line has up to 8,192 bytes, and a title or a question 500. There can be 1,000 
 
 Linked times have two limits. Either can leave a needless question, but neither excludes or admits anyone:
 - While both the breaks and a date are missing, that date's times aren't weighed against another date's times. That also goes for `PUBLISH`, which knows neither.
-- Linked tests count towards the 1,024 cases, as tests of one fact do. A call that was saved before they counted, and is now over the limit, stays open and can be extended, but its links aren't weighed.
+- Linked tests count towards the 1,024 cases, as tests of one fact do. The links of an older call that's over the limit aren't weighed (see Older data).
 
 There are two more while a break's kind is missing, unless the call deducts every kind. These too can only leave a needless question:
 - Times on different dates aren't fully weighed against each other, since a day with no kind may be taken to count for one and not for the other.
@@ -214,3 +212,9 @@ A change to a call takes time for each subscriber, but hardly any for each open 
 | 20 `WITHDRAW` | 0.39 s | 0.44 s |
 
 The 200 calls took 6.6 s when they were for all 2,000. Large profiles cost more: with 1,000 answers in each, a call took about 0.1 s.
+
+## Older data
+Data that an earlier build saved still opens.
+- Data from before breaks had kinds gives the same notices as it did. Its breaks are full-time, with no kind, and its calls mean `; deduct all`. **To go back to a build from before then, you need a backup.**
+- A call that was saved before linked tests counted towards the 1,024 cases may now be over that limit. It stays open and can be extended, but its links aren't weighed.
+- A call that was saved with a `|` in its title keeps it, even when it's extended.
