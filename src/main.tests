@@ -1,4 +1,4 @@
-// These tests run the real main on a simulated network, disk and clock. Each begins on 2027-03-01.
+// These tests run the real main on a simulated network, disk and clock.
 import tasks
 import server/rules
 import server/scenarios {
@@ -10,10 +10,11 @@ with scenarios
 
 const staff_token = "0123456789abcdef0123456789abcdef"
 
-// Starts the server, and signs the connection "office" in as staff.
+// Starts an empty server at 09:00 on 2030-10-01, and signs the connection "office" in as staff.
 fn with_server(scenario: fn()) {
   tokens = "STAFF_TOKENS=office:{staff_token}"
   scenarios.run(main, settings: ["--listen", "127.0.0.1:8090", tokens], () => {
+    move_clock(24h * 1_310)  // The simulated clock begins on 2027-03-01.
     sign_in_staff("office")
     scenario()
   })
@@ -50,23 +51,12 @@ fn with_office(scenario: fn()) {
     send_all("office", [
       "TOPIC art",
       "TOPIC biology",
-      "DEFINE doctorate date When was your doctorate awarded?",
-      "DEFINE clinical flag Are you a clinician?",
-      "DEFINE papers number How many papers have you published?",
-      "DEFINE post choice:postdoc,lecturer,other What is your post?",
-    ])
-    scenario()
-  })
-}
-
-// Like with_server, on 2030-10-01 and with some facts.
-fn in_october(scenario: fn()) {
-  with_server(() => {
-    move_clock(24h * 1_310)
-    send_all("office", [
       "DEFINE doctorate event When?",
       "DEFINE clinical flag Well?",
       "DEFINE papers number How many?",
+      "DEFINE degree date When did you graduate?",
+      "DEFINE hired date When were you hired?",
+      "DEFINE job choice:postdoc,lecturer,other What is your job?",
     ])
     scenario()
   })
@@ -129,7 +119,7 @@ test "topics survive a power failure" {
 test "a fact's question can be reworded, but its kind is fixed" {
   with_server(() => {
     expect send("office", "DEFINE post choice:postdoc,lecturer Post?") == "OK"
-    expect send("office", "DEFINE doctorate date When was your doctorate awarded?") == "OK"
+    expect send("office", "DEFINE degree date When did you graduate?") == "OK"
     expect send("office", "DEFINE post choice:postdoc,lecturer What is your post?") == "OK"
     expect send("office", "DEFINE post choice:lecturer,postdoc Post?")
       == "ERR exists post is already a choice:postdoc,lecturer"
@@ -139,7 +129,7 @@ test "a fact's question can be reworded, but its kind is fixed" {
       == "ERR invalid expected a question of 1 to 500 bytes"
     expect send("office", "FACTS") == """
       OK 2
-      doctorate date When was your doctorate awarded?
+      degree date When did you graduate?
       post choice:postdoc,lecturer What is your post?
       """
   })
@@ -153,9 +143,9 @@ test "a profile can be filled in bit by bit, and survives a power failure" {
     expect send("ann", "PROFILE") == "OK 1\nINTERESTS all"
     send_all("ann", [
       "INTERESTS biology,art",
-      "SET post lecturer",
+      "SET job lecturer",
       "SET papers 3",
-      "SET doctorate 2019-06-30",
+      "SET degree 2019-06-30",
       "SET breaks 2021-01-01..2021-06-30,2021-03-01..2021-09-30",
       "FORGET papers",
     ])
@@ -166,12 +156,12 @@ test "a profile can be filled in bit by bit, and survives a power failure" {
     expect send("later", "PROFILE") == """
       OK 4
       INTERESTS biology,art
-      SET doctorate 2019-06-30
-      SET post lecturer
+      SET degree 2019-06-30
+      SET job lecturer
       SET breaks 2021-01-01..2021-06-30,2021-03-01..2021-09-30
       """
 
-    send_all("later", ["INTERESTS all", "FORGET doctorate", "FORGET post", "SET breaks none"])
+    send_all("later", ["INTERESTS all", "FORGET degree", "FORGET job", "SET breaks none"])
     expect send("later", "PROFILE") == "OK 2\nINTERESTS all\nSET breaks none"
   })
 }
@@ -182,7 +172,7 @@ test "a slip in a profile is refused, and changes nothing" {
     expect send("ann", "INTERESTS art,biolgy") == "ERR unknown there's no topic named 'biolgy'"
     expect send("ann", "SET phd 2019-06-30") == "ERR unknown there's no fact named 'phd'"
     expect send("ann", "FORGET phd") == "ERR unknown there's no fact named 'phd'"
-    expect send("ann", "SET post dean") == "ERR invalid expected one of postdoc,lecturer,other"
+    expect send("ann", "SET job dean") == "ERR invalid expected one of postdoc,lecturer,other"
     expect send("ann", "SET breaks 2021-01-02..2021-01-01")
       == "ERR invalid a break can't end before it begins"
     expect send("ann", "SET breaks 2021-01-01..")
@@ -236,10 +226,10 @@ test "answers that are given at once on two connections are both kept" {
 
 test "breaks that are forgotten are unknown again, and not none" {
   with_office(() => {
-    _ = subscribe("ann", ["SET clinical yes", "SET doctorate 2015-01-01", "SET breaks none"])
+    _ = subscribe("ann", ["SET clinical yes", "SET doctorate 2018-01-01", "SET breaks none"])
     expect send("office", fellowship) == "OK"
     expect send("ann", "FORGET breaks")
-      == "OK\nUNCERTAIN fellowship 2027-10-14 1 Fellowship\n{ask_breaks}"
+      == "OK\nUNCERTAIN fellowship 2030-10-14 1 Fellowship\n{ask_breaks}"
   })
 }
 
@@ -262,17 +252,17 @@ test "an answer that's given while leaving doesn't bring the profile back" {
 test "a call is listed from when it's published until it's withdrawn or its deadline is over" {
   with_office(() => {
     send_all("office", [
-      "PUBLISH fellowship 2027-10-14 art,biology Fellowship, 5 years | years since doctorate <= 7",
-      "PUBLISH travel 2027-03-01 all Travel grant | anyone",
+      "PUBLISH fellowship 2030-10-14 art,biology Fellowship, 5 years | years since doctorate <= 7",
+      "PUBLISH travel 2030-10-01 all Travel grant | anyone",
     ])
     expect send("office", "SHOW fellowship")
-      == "OK 1\nfellowship 2027-10-14 art,biology Fellowship, 5 years | years since doctorate <= 7"
+      == "OK 1\nfellowship 2030-10-14 art,biology Fellowship, 5 years | years since doctorate <= 7"
 
     move_clock(14h + 50m)
     expect send("office", "CALLS") == """
       OK 2
-      travel 2027-03-01 all Travel grant
-      fellowship 2027-10-14 art,biology Fellowship, 5 years
+      travel 2030-10-01 all Travel grant
+      fellowship 2030-10-14 art,biology Fellowship, 5 years
       """
 
     move_clock(10m)
@@ -284,39 +274,39 @@ test "a call is listed from when it's published until it's withdrawn or its dead
 
 test "a long list is of the calls that were open when it was asked for" {
   with_server(() => {
-    rows = List.filled_by(300, i => "c{100 + i} 2027-05-01 all {"x".repeat(500)}")
+    rows = List.filled_by(300, i => "c{100 + i} 2030-12-01 all {"x".repeat(500)}")
     for row in rows { expect send("office", "PUBLISH {row} | anyone") == "OK" }
 
     // Ann stops reading partway through it.
     _ = join("ann")
     before = write_bytes("ann", "CALLS\n", 0s).bytes().utf8_lossy()
     wait(1s)
-    send_all("office", ["WITHDRAW c399", "PUBLISH z 2027-05-01 all Z | anyone"])
+    send_all("office", ["WITHDRAW c399", "PUBLISH z 2030-12-01 all Z | anyone"])
     expect before + receive("ann") == "OK 300\n{rows.join("\n")}"
   })
 }
 
 test "a call with a slip in it, or from a researcher, isn't published" {
   with_office(() => {
-    expect send("office", "PUBLISH a 2027-02-28 all A | anyone")
+    expect send("office", "PUBLISH a 2030-09-30 all A | anyone")
       == "ERR invalid that deadline has passed"
-    expect send("office", "PUBLISH a 2027-10-14 law A | anyone")
+    expect send("office", "PUBLISH a 2030-10-14 law A | anyone")
       == "ERR unknown there's no topic named 'law'"
-    expect send("office", "PUBLISH a 2027-10-14 all A | phd")
+    expect send("office", "PUBLISH a 2030-10-14 all A | phd")
       == "ERR unknown there's no fact named 'phd'"
-    expect send("office", "PUBLISH a 2027-10-14 all A")
+    expect send("office", "PUBLISH a 2030-10-14 all A")
       == "ERR invalid expected a title, '|' and the conditions"
     expect send("office", "WITHDRAW a") == "ERR unknown there's no call named 'a'"
 
     _ = join("ann")
-    expect send("ann", "PUBLISH a 2027-10-14 all A | anyone") == "ERR denied only staff may do that"
+    expect send("ann", "PUBLISH a 2030-10-14 all A | anyone") == "ERR denied only staff may do that"
     expect send("ann", "WITHDRAW a") == "ERR denied only staff may do that"
     expect send("ann", "CALLS") == "OK 0"
   })
 }
 
 test "a call with a second bar is refused, though a question may hold one" {
-  in_october(() => {
+  with_office(() => {
     _ = subscribe("ann", ["SET clinical yes", "SET papers 0"])
     for ending in [
       "Starting Grant | clinical || papers >= 3",
@@ -341,35 +331,35 @@ test "when two staff publish under one name at once, only one succeeds" {
   with_server(() => {
     sign_in_staff("annex")
     replies = simulate(only: [], () => {
-      tasks.map(["office", "annex"], name => send(name, "PUBLISH a 2027-10-14 all {name} | anyone"))
+      tasks.map(["office", "annex"], name => send(name, "PUBLISH a 2030-10-14 all {name} | anyone"))
     })
 
     expect replies.sorted() == ["ERR exists there's already a call named 'a'", "OK"]
 
     winner = if replies[0] == "OK" { "office" } else { "annex" }
-    expect send("office", "CALLS") == "OK 1\na 2027-10-14 all {winner}"
+    expect send("office", "CALLS") == "OK 1\na 2030-10-14 all {winner}"
   })
 }
 
 test "the most deeply nested conditions can be read back after a restart" {
   with_office(() => {
     conditions = "{"not ".repeat(31)}(clinical{" or clinical".repeat(63)})"
-    expect send("office", "PUBLISH deep 2027-10-14 all Deep | {conditions}") == "OK"
+    expect send("office", "PUBLISH deep 2030-10-14 all Deep | {conditions}") == "OK"
     power_loss()
     start([])
     sign_in_staff("after")
-    expect send("after", "SHOW deep") == "OK 1\ndeep 2027-10-14 all Deep | {conditions}"
+    expect send("after", "SHOW deep") == "OK 1\ndeep 2030-10-14 all Deep | {conditions}"
   })
 }
 
 // This runs many times, with a crash, a power loss or a disk fault at each step.
 test "whatever fails, a confirmed call is kept and a refused one isn't" {
   with_server(() => {
-    reply = simulate(() => reply_to("office", "PUBLISH a 2027-10-14 all A | anyone"))
+    reply = simulate(() => reply_to("office", "PUBLISH a 2030-10-14 all A | anyone"))
 
     sign_in_staff("after")
     listing = send("after", "CALLS")
-    was_saved = listing == "OK 1\na 2027-10-14 all A"
+    was_saved = listing == "OK 1\na 2030-10-14 all A"
     expect (was_saved and not reply.starts_with("ERR later"))
       or (listing == "OK 0" and reply != "OK")
   })
@@ -377,8 +367,8 @@ test "whatever fails, a confirmed call is kept and a refused one isn't" {
 
 // ## Subscriptions
 
-const fellowship = "PUBLISH fellowship 2027-10-14 biology Fellowship | (clinical or papers >= 3) and years since doctorate less breaks <= 7"
-const eligible = "ELIGIBLE fellowship 2027-10-14 Fellowship"
+const fellowship = "PUBLISH fellowship 2030-10-14 biology Fellowship | (clinical or papers >= 3) and years since doctorate less breaks <= 7"
+const eligible = "ELIGIBLE fellowship 2030-10-14 Fellowship"
 const ask_breaks = "ASK fellowship breaks periods Which career breaks have you had, or do you expect? Include part-time work, with the share of time away."
 
 fn subscribe(connection: Str, requests: [Str]) -> Text {
@@ -393,18 +383,18 @@ test "a new call reaches the eligible and the uncertain, and nobody else" {
     _ = subscribe("eligible", [
       "INTERESTS art,biology",
       "SET clinical yes",
-      "SET doctorate 2020-10-14",
+      "SET doctorate 2023-10-14",
     ])
 
     // This one is within seven years today, but won't be at the deadline.
-    _ = subscribe("uncertain", ["SET papers 3", "SET doctorate 2020-10-13"])
+    _ = subscribe("uncertain", ["SET papers 3", "SET doctorate 2023-10-13"])
     _ = subscribe("ineligible", ["SET papers 2", "SET clinical no"])
     _ = subscribe("uninterested", ["INTERESTS art"])
     _ = join("unsubscribed")
 
     expect send("office", fellowship) == "OK"
     expect receive("eligible") == eligible
-    expect receive("uncertain") == "UNCERTAIN fellowship 2027-10-14 1 Fellowship\n{ask_breaks}"
+    expect receive("uncertain") == "UNCERTAIN fellowship 2030-10-14 1 Fellowship\n{ask_breaks}"
     for connection in ["ineligible", "uninterested", "unsubscribed"] {
       expect receive(connection) == ""
     }
@@ -424,26 +414,26 @@ test "each answer narrows the questions, until there's a verdict" {
     _ = join("ann")
     expect send("ann", "SUBSCRIBE") == """
       OK
-      UNCERTAIN fellowship 2027-10-14 4 Fellowship
-      ASK fellowship clinical flag Are you a clinician?
-      ASK fellowship papers number How many papers have you published?
-      ASK fellowship doctorate date When was your doctorate awarded?
+      UNCERTAIN fellowship 2030-10-14 4 Fellowship
+      ASK fellowship clinical flag Well?
+      ASK fellowship papers number How many?
+      ASK fellowship doctorate event When?
       {ask_breaks}
       """
 
     expect send("ann", "SET papers 5") == """
       OK
-      UNCERTAIN fellowship 2027-10-14 2 Fellowship
-      ASK fellowship doctorate date When was your doctorate awarded?
+      UNCERTAIN fellowship 2030-10-14 2 Fellowship
+      ASK fellowship doctorate event When?
       {ask_breaks}
       """
 
-    expect send("ann", "SET post other") == "OK"
-    expect send("ann", "SET doctorate 2020-09-04")
-      == "OK\nUNCERTAIN fellowship 2027-10-14 1 Fellowship\n{ask_breaks}"
-    expect send("ann", "SET breaks 2022-03-01..2022-03-31,2022-03-20..2022-04-08")
+    expect send("ann", "SET job other") == "OK"
+    expect send("ann", "SET doctorate 2023-09-04")
+      == "OK\nUNCERTAIN fellowship 2030-10-14 1 Fellowship\n{ask_breaks}"
+    expect send("ann", "SET breaks 2025-03-01..2025-03-31,2025-03-20..2025-04-08")
       == "OK\nDROP fellowship ineligible"
-    expect send("ann", "SET breaks 2022-03-01..2022-03-31,2022-03-20..2022-04-09")
+    expect send("ann", "SET breaks 2025-03-01..2025-03-31,2025-03-20..2025-04-09")
       == "OK\n{eligible}"
     expect send("ann", "INTERESTS art") == "OK\nDROP fellowship uninterested"
     expect send("ann", "INTERESTS all\nPING") == "OK\n{eligible}\nOK"
@@ -457,44 +447,44 @@ test "someone who was away gets the calls that are still open, soonest first" {
     start([])
     sign_in_staff("after")
     send_all("after", [
-      "PUBLISH a 2027-05-01 all A | anyone",
-      "PUBLISH b 2027-03-02 all B | anyone",
-      "PUBLISH c 2027-03-01 all C | anyone",
+      "PUBLISH a 2030-12-01 all A | anyone",
+      "PUBLISH b 2030-10-02 all B | anyone",
+      "PUBLISH c 2030-10-01 all C | anyone",
     ])
 
     move_clock(24h)
     expect send("ann", "LOGIN {token}\nSUBSCRIBE")
-      == "OK\nOK\nELIGIBLE b 2027-03-02 B\nELIGIBLE a 2027-05-01 A"
+      == "OK\nOK\nELIGIBLE b 2030-10-02 B\nELIGIBLE a 2030-12-01 A"
   })
 }
 
 test "each SUBSCRIBE sends the same offers again, and no others" {
   with_office(() => {
     send_all("office", [
-      "PUBLISH a 2027-05-03 all A | anyone",
-      "PUBLISH b 2027-05-02 all B | papers > 0",
-      "PUBLISH c 2027-05-01 all C | clinical",
+      "PUBLISH a 2030-12-03 all A | anyone",
+      "PUBLISH b 2030-12-02 all B | papers > 0",
+      "PUBLISH c 2030-12-01 all C | clinical",
     ])
     _ = join("ann")
     expect send("ann", "SET clinical no") == "OK"
     for _ in 0..3 {
       expect send("ann", "SUBSCRIBE") == """
         OK
-        UNCERTAIN b 2027-05-02 1 B
-        ASK b papers number How many papers have you published?
-        ELIGIBLE a 2027-05-03 A
+        UNCERTAIN b 2030-12-02 1 B
+        ASK b papers number How many?
+        ELIGIBLE a 2030-12-03 A
         """
     }
 
-    expect send("ann", "SET post other") == "OK"
+    expect send("ann", "SET job other") == "OK"
   })
 }
 
 test "a subscriber may stay silent, and isn't asked about a call that has closed" {
   with_office(() => {
     _ = subscribe("ann", ["SET clinical yes"])
-    expect send("office", "PUBLISH a 2027-03-01 all A | clinical") == "OK"
-    expect receive("ann") == "ELIGIBLE a 2027-03-01 A"
+    expect send("office", "PUBLISH a 2030-10-01 all A | clinical") == "OK"
+    expect receive("ann") == "ELIGIBLE a 2030-10-01 A"
 
     wait(24h, jumps: 10)
     expect last_words("office", "") == "BYE idle\n"
@@ -504,10 +494,10 @@ test "a subscriber may stay silent, and isn't asked about a call that has closed
 
 test "a subscriber hears of changes that are made on their other connections" {
   with_office(() => {
-    expect send("office", "PUBLISH a 2027-05-01 all A | clinical") == "OK"
+    expect send("office", "PUBLISH a 2030-12-01 all A | clinical") == "OK"
     token = subscribe("desk", ["SET clinical no"])
     send_all("laptop", ["LOGIN {token}", "SET clinical yes"])
-    expect receive("desk") == "ELIGIBLE a 2027-05-01 A"
+    expect receive("desk") == "ELIGIBLE a 2030-12-01 A"
     expect send("laptop", "LEAVE") == "OK"
     expect last_words("desk", "") == "BYE left\n"
   })
@@ -522,11 +512,11 @@ test "a call that's published while someone subscribes, or answers, reaches them
       () => tasks.all(
         () => send("ann", "SUBSCRIBE"),
         () => send("bob", "SET clinical yes"),
-        () => send("office", "PUBLISH a 2027-05-01 all A | clinical"),
+        () => send("office", "PUBLISH a 2030-12-01 all A | clinical"),
       ),
     )
-    expect "{ann}\n{receive("ann")}".trim_end() == "OK\nELIGIBLE a 2027-05-01 A"
-    expect "{bob}\n{receive("bob")}".trim_end() == "OK\nELIGIBLE a 2027-05-01 A"
+    expect "{ann}\n{receive("ann")}".trim_end() == "OK\nELIGIBLE a 2030-12-01 A"
+    expect "{bob}\n{receive("bob")}".trim_end() == "OK\nELIGIBLE a 2030-12-01 A"
   })
 }
 
@@ -557,7 +547,7 @@ test "however fast several staff change calls, a subscriber ends up as a fresh o
     "EXTEND CALL 2030-12-01",
     "WITHDRAW CALL",
   ]
-  in_october(() => {
+  with_office(() => {
     token = subscribe("ann", ["SET papers 1"])
     var batches: List<(Text, Text)> = [("laptop", "LOGIN {token}\nSET papers 5")]
     for i, own in picks {
@@ -578,8 +568,8 @@ test "a subscriber who stops reading holds up nobody, and misses nothing" {
     title = "x".repeat(500)
     var notices = List<Text>()
     for i in 100..300 {
-      expect send("office", "PUBLISH c{i} 2027-05-01 all {title} | anyone") == "OK"
-      notices.push("ELIGIBLE c{i} 2027-05-01 {title}")
+      expect send("office", "PUBLISH c{i} 2030-12-01 all {title} | anyone") == "OK"
+      notices.push("ELIGIBLE c{i} 2030-12-01 {title}")
       expect receive("quick") == notices[notices.size - 1]
     }
 
@@ -589,9 +579,9 @@ test "a subscriber who stops reading holds up nobody, and misses nothing" {
 
 test "a call that's withdrawn just as someone subscribes again is still dropped" {
   with_server(() => {
-    expect send("office", "PUBLISH a 2027-04-01 all A | anyone") == "OK"
+    expect send("office", "PUBLISH a 2030-11-01 all A | anyone") == "OK"
     for i in 0..200 {
-      expect send("office", "PUBLISH c{i} 2027-05-01 all {"x".repeat(500)} | anyone") == "OK"
+      expect send("office", "PUBLISH c{i} 2030-12-01 all {"x".repeat(500)} | anyone") == "OK"
     }
 
     // Ann stops reading, so her second request is still waiting when the call is withdrawn.
@@ -600,7 +590,7 @@ test "a call that's withdrawn just as someone subscribes again is still dropped"
     expect send("office", "WITHDRAW a") == "OK"
     heard = before + receive("ann")
     expect heard.lines().filter(line => line.words().has("a"))
-      == ["ELIGIBLE a 2027-04-01 A", "DROP a withdrawn"]
+      == ["ELIGIBLE a 2030-11-01 A", "DROP a withdrawn"]
   })
 }
 
@@ -618,7 +608,7 @@ test "a call for EU members works though they're scattered among the countries" 
     (["SET nationality c1", "SET residence c2", "SET papers 4"], ""),
   ]
 
-  in_october(() => {
+  with_office(() => {
     for fact in ["nationality", "residence"] {
       expect send("office", "DEFINE {fact} choice:{countries} Where?") == "OK"
     }
@@ -650,15 +640,7 @@ test "scattered choices can make 1,024 cases, and no more" {
 
 // ## Linked times
 
-const far_apart = "years since degree less breaks >= 10 and years since doctorate less breaks <= 3"
-
-// Like with_office, with two more dates.
-fn with_dates(scenario: fn()) {
-  with_office(() => {
-    send_all("office", ["DEFINE degree date When?", "DEFINE hired date When?"])
-    scenario()
-  })
-}
+const far_apart = "years since degree less breaks >= 10 and years since hired less breaks <= 3"
 
 fn publish_call(name: Str, conditions: Str, deadline: Str = "2030-10-14") -> Text {
   send("office", "PUBLISH {name} {deadline} all Grant | {conditions}")
@@ -667,54 +649,54 @@ fn publish_call(name: Str, conditions: Str, deadline: Str = "2030-10-14") -> Tex
 // The notice for the call "a", when it has just this question.
 fn asks_only(question: Str) -> Text { "UNCERTAIN a 2030-10-14 1 Grant\nASK a {question}" }
 
-const for_doctorate = "doctorate date When was your doctorate awarded?"
+const for_degree = "degree date When did you graduate?"
 
 const for_breaks = "breaks periods Which career breaks have you had, or do you expect? Include part-time work, with the share of time away."
 
 test "breaks are only asked for if some could meet both times" {
-  with_dates(() => {
+  with_office(() => {
     expect publish_call("a", far_apart) == "OK"
-    _ = subscribe("ann", ["SET degree 2015-01-01", "SET doctorate 2019-01-01"])
-    expect send("ann", "SET doctorate 2021-12-31") == "OK\n{asks_only(for_breaks)}"
-    expect send("ann", "SET doctorate 2021-12-30") == "OK\nDROP a ineligible"
+    _ = subscribe("ann", ["SET degree 2015-01-01", "SET hired 2019-01-01"])
+    expect send("ann", "SET hired 2021-12-31") == "OK\n{asks_only(for_breaks)}"
+    expect send("ann", "SET hired 2021-12-30") == "OK\nDROP a ineligible"
   })
 }
 
 test "a part that two times settle is settled wherever it stands" {
-  with_dates(() => {
-    _ = subscribe("ann", ["SET degree 2015-01-01", "SET doctorate 2019-01-01"])
+  with_office(() => {
+    _ = subscribe("ann", ["SET degree 2015-01-01", "SET hired 2019-01-01"])
     expect publish_call("a", "clinical or ({far_apart})") == "OK"
-    expect receive("ann") == asks_only("clinical flag Are you a clinician?")
+    expect receive("ann") == asks_only("clinical flag Well?")
     expect publish_call("b", "not ({far_apart})") == "OK"
     expect receive("ann") == "ELIGIBLE b 2030-10-14 Grant"
   })
 }
 
 test "two times can settle the whole without being a part by themselves" {
-  with_dates(() => {
-    _ = subscribe("ann", ["SET doctorate 2020-01-01", "SET hired 2022-01-01"])
-    times = "years since doctorate less breaks <= 2 and years since hired less breaks >= 3"
+  with_office(() => {
+    _ = subscribe("ann", ["SET degree 2020-01-01", "SET hired 2022-01-01"])
+    times = "years since degree less breaks <= 2 and years since hired less breaks >= 3"
     expect publish_call("a", "clinical and {times}") == "OK"
     expect receive("ann") == ""
   })
 }
 
 test "a call for returners isn't offered to someone who has had no breaks" {
-  with_dates(() => {
-    returners = "years since doctorate > 7 and years since doctorate less breaks <= 7"
+  with_office(() => {
+    returners = "years since degree > 7 and years since degree less breaks <= 7"
     expect publish_call("a", returners) == "OK"
     _ = subscribe("ann", ["SET breaks none"])
-    expect send("ann", "SET breaks 2025-03-01..2025-03-01") == "OK\n{asks_only(for_doctorate)}"
-    expect send("ann", "SET doctorate 2023-10-13") == "OK\nELIGIBLE a 2030-10-14 Grant"
-    expect send("ann", "SET doctorate 2023-10-12") == "OK\nDROP a ineligible"
+    expect send("ann", "SET breaks 2025-03-01..2025-03-01") == "OK\n{asks_only(for_degree)}"
+    expect send("ann", "SET degree 2023-10-13") == "OK\nELIGIBLE a 2030-10-14 Grant"
+    expect send("ann", "SET degree 2023-10-12") == "OK\nDROP a ineligible"
   })
 }
 
 test "a call is refused if a time contradicts another test on its date" {
-  with_dates(() => {
+  with_office(() => {
     for conditions in [
-      "years since doctorate <= 2 and years since doctorate less breaks > 7",
-      "doctorate = none and years since doctorate less breaks <= 7",
+      "years since degree <= 2 and years since degree less breaks > 7",
+      "degree = none and years since degree less breaks <= 7",
     ] {
       expect publish_call("a", conditions) == "ERR invalid nobody could meet these conditions"
     }
@@ -722,10 +704,10 @@ test "a call is refused if a time contradicts another test on its date" {
 }
 
 test "a test that no break could change doesn't ask for breaks" {
-  with_dates(() => {
+  with_office(() => {
     _ = subscribe("ann", [])
-    expect publish_call("a", "years since doctorate less breaks >= 0") == "OK"
-    expect receive("ann") == asks_only(for_doctorate)
+    expect publish_call("a", "years since degree less breaks >= 0") == "OK"
+    expect receive("ann") == asks_only(for_degree)
   })
 }
 
@@ -768,10 +750,10 @@ test "an event counts as none for just those calls that close before it" {
 
 test "a plain date after the deadline is still a date" {
   with_office(() => {
-    _ = subscribe("ann", ["SET doctorate 2030-10-15"])
-    expect publish_call("a", "doctorate != none") == "OK"
-    expect publish_call("b", "doctorate >= 2030-10-15") == "OK"
-    expect publish_call("c", "doctorate = none") == "OK"
+    _ = subscribe("ann", ["SET hired 2030-10-15"])
+    expect publish_call("a", "hired != none") == "OK"
+    expect publish_call("b", "hired >= 2030-10-15") == "OK"
+    expect publish_call("c", "hired = none") == "OK"
     expect receive("ann") == "ELIGIBLE a 2030-10-14 Grant\nELIGIBLE b 2030-10-14 Grant"
   })
 }
@@ -780,30 +762,21 @@ test "a plain date after the deadline is still a date" {
 
 const seven = "years since doctorate less breaks <= 7"
 
-// Runs with "ann" subscribed, and gives the scenario her token. She needs 40 days to meet `seven`.
-fn with_applicant(scenario: fn(Text)) {
-  with_server(() => {
-    send_all("office", [
-      "DEFINE doctorate event When?",
-      "DEFINE hired date When?",
-      "DEFINE clinical flag Well?",
-    ])
-    scenario(subscribe("ann", ["SET doctorate 2023-09-04"]))
-  })
-}
+// Someone with this answer needs 40 days of breaks to meet `seven`.
+const needs_40_days = "SET doctorate 2023-09-04"
 
 test "the sum is shown for any call that can be, and only to a researcher" {
-  with_applicant(_ => {
-    send_all("office", ["TOPIC art", "TOPIC law"])
-    send_all("ann", ["INTERESTS art", "SET breaks 2027-02-20..2027-04-01"])
+  with_office(() => {
+    _ = subscribe("ann", [needs_40_days])
+    send_all("ann", ["INTERESTS art", "SET breaks 2030-09-22..2030-11-01"])
     conditions =
       "months since hired less breaks > 1 and {seven} and years since hired less breaks < 9"
-    expect send("office", "PUBLISH a 2027-03-01 law A | {conditions}") == "OK"
+    expect send("office", "PUBLISH a 2030-10-01 biology A | {conditions}") == "OK"
     expect send("office", "DEDUCTED a") == "ERR denied only a researcher may do that"
 
     move_clock(24h)
     expect send("ann", "CALLS") == "OK 0"
-    for (hired, days) in [("none", 0), ("2027-03-02", 0), ("2027-03-01", 0), ("2027-02-28", 1)] {
+    for (hired, days) in [("none", 0), ("2030-10-02", 0), ("2030-10-01", 0), ("2030-09-30", 1)] {
       expect send("ann", "SET hired {hired}\nDEDUCTED a")
         == "OK\nOK 2\ndoctorate 10 10\nhired {days} {days}"
     }
@@ -826,7 +799,8 @@ fn deducted(call: Str, connection: Str = "ann") -> Text? {
 }
 
 test "a call deducts only the kinds that it names" {
-  with_applicant(_ => {
+  with_office(() => {
+    _ = subscribe("ann", [needs_40_days])
     taken = "SET breaks 2025-03-01..2025-03-31:parental,2025-03-20..2025-04-09"
     expect send("ann", "{taken}:other") == "OK"
     expect notice_of("b", seven) == "ELIGIBLE b 2030-10-14 Grant"
@@ -841,7 +815,8 @@ test "a call deducts only the kinds that it names" {
 }
 
 test "a missing kind is asked for just while it could change the verdict" {
-  with_applicant(_ => {
+  with_office(() => {
+    _ = subscribe("ann", [needs_40_days])
     expect notice_of("a", "{seven}; deduct parental,illness") == asks_only(for_breaks)
     expect send("ann", "SET breaks 2025-03-01..2025-03-31:parental,2025-03-20..2025-04-09")
       == "OK\n{asks_only(for_kinds)}"
@@ -852,7 +827,8 @@ test "a missing kind is asked for just while it could change the verdict" {
 }
 
 test "part-time work counts for a pro rata call, rounded up, and for no other" {
-  with_applicant(_ => {
+  with_office(() => {
+    _ = subscribe("ann", [needs_40_days])
     expect notice_of("a", "{seven}; deduct all pro rata") == asks_only(for_breaks)
     expect send("ann", "SET breaks 2025-01-01..2025-04-08:40%") == "OK\n{offers_a}"
     expect notice_of("b", seven) == ""
@@ -863,7 +839,7 @@ test "part-time work counts for a pro rata call, rounded up, and for no other" {
 }
 
 test "calls ask for breaks in the same words, and one answer serves them all" {
-  in_october(() => {
+  with_office(() => {
     expect publish_call("starter", seven) == "OK"
     expect publish_call("flex", "{seven}; deduct all pro rata") == "OK"
     _ = join("ann")
@@ -884,7 +860,8 @@ test "calls ask for breaks in the same words, and one answer serves them all" {
 }
 
 test "overlapping shares are added up by each call's rule, and survive a power failure" {
-  with_applicant(token => {
+  with_office(() => {
+    token = subscribe("ann", [needs_40_days])
     taken = "SET breaks 2025-01-01..2025-01-10:caring:50%,2025-01-06..2025-01-15:illness:30%,2025-01-10..2025-01-11:parental"
     expect send("ann", "{taken}:100%") == "OK"
     calls = [
@@ -907,7 +884,8 @@ test "overlapping shares are added up by each call's rule, and survive a power f
 }
 
 test "nobody is asked for breaks if none within the cap could matter" {
-  with_applicant(_ => {
+  with_office(() => {
+    _ = subscribe("ann", [needs_40_days])
     expect send("ann", "SET doctorate 2021-10-14") == "OK"
     capped = "{seven}; deduct all up to 730 days"
     expect notice_of("a", capped) == asks_only(for_breaks)
@@ -918,7 +896,8 @@ test "nobody is asked for breaks if none within the cap could matter" {
 }
 
 test "a break with no kind could turn out to be several" {
-  with_applicant(_ => {
+  with_office(() => {
+    _ = subscribe("ann", [needs_40_days])
     send_all("ann", ["SET doctorate 2022-10-14", "SET breaks 2024-01-01..2026-12-31"])
     window = "years since doctorate less breaks >= 6 and {seven}"
     expect notice_of("a", "clinical or ({window}); deduct parental")
@@ -931,7 +910,8 @@ test "a break with no kind could turn out to be several" {
 }
 
 test "breaks with no kinds aren't asked about if the cap rules the call out" {
-  with_applicant(_ => {
+  with_office(() => {
+    _ = subscribe("ann", [needs_40_days])
     expect send("ann", "SET breaks 2025-03-01..2025-03-31,2025-03-20..2025-04-09") == "OK"
     both = "years since hired less breaks <= 6 and {seven}"
     expect notice_of("b", "{both}; deduct parental up to 35 days") == ""
@@ -946,7 +926,8 @@ test "breaks with no kinds aren't asked about if the cap rules the call out" {
 }
 
 test "a malformed break or rule is refused, and changes nothing" {
-  with_applicant(_ => {
+  with_office(() => {
+    _ = subscribe("ann", [needs_40_days])
     taken = "SET breaks 2025-03-01..2025-03-31"
     expect send("ann", taken) == "OK"
     for ending in [":holiday", ":0%", ":101%", ":50%:caring"] {
@@ -979,21 +960,17 @@ const starter = "biology Starting Grant | clinical and {seven}; deduct parental"
 const offers_travel = "ELIGIBLE travel 2030-10-20 Travel Fund"
 const offers_extended_starter = "ELIGIBLE starter 2030-11-01 Starting Grant"
 
-// Runs on 2030-10-01, with "ann" holding two calls, and gives the scenario her token.
-fn with_two_calls(scenario: fn(Text)) {
-  in_october(() => {
-    send_all("office", [
-      "TOPIC biology",
-      "TOPIC physics",
-      "PUBLISH starter 2030-10-14 {starter}",
-      "PUBLISH travel 2030-10-20 all Travel Fund | anyone",
-    ])
-    token = join("ann")
-    send_all("ann", ["SET clinical yes", "SET doctorate 2026-01-15"])
-    expect send("ann", "SUBSCRIBE")
-      == "OK\nELIGIBLE starter 2030-10-14 Starting Grant\n{offers_travel}"
-    scenario(token)
-  })
+// Has "ann" hold the calls "starter" and "travel", and returns her token.
+fn offer_two_calls() -> Text {
+  send_all("office", [
+    "PUBLISH starter 2030-10-14 {starter}",
+    "PUBLISH travel 2030-10-20 all Travel Fund | anyone",
+  ])
+  token = join("ann")
+  send_all("ann", ["SET clinical yes", "SET doctorate 2026-01-15"])
+  expect send("ann", "SUBSCRIBE")
+    == "OK\nELIGIBLE starter 2030-10-14 Starting Grant\n{offers_travel}"
+  token
 }
 
 // Like `subscribe`, for when there may already be calls to hear of.
@@ -1004,10 +981,11 @@ fn catch_up(connection: Str, requests: [Str]) {
 }
 
 test "an extension reaches those who hold the call, once, and nobody else" {
-  with_two_calls(_ => {
+  with_office(() => {
+    _ = offer_two_calls()
     catch_up("uncertain", ["SET doctorate 2026-01-15"])
     catch_up("ineligible", ["SET clinical no"])
-    catch_up("uninterested", ["INTERESTS physics"])
+    catch_up("uninterested", ["INTERESTS art"])
 
     expect send("office", "EXTEND starter 2030-11-01") == "OK"
     expect receive("ann") == offers_extended_starter
@@ -1020,7 +998,8 @@ test "an extension reaches those who hold the call, once, and nobody else" {
 }
 
 test "an extension changes just the date, and the call's place in the list" {
-  with_two_calls(_ => {
+  with_office(() => {
+    _ = offer_two_calls()
     expect send("office", "EXTEND starter 2030-11-01") == "OK"
     expect send("office", "SHOW starter") == "OK 1\nstarter 2030-11-01 {starter}"
     expect send("office", "CALLS")
@@ -1029,7 +1008,8 @@ test "an extension changes just the date, and the call's place in the list" {
 }
 
 test "an extension that's repeated or refused changes nothing, and sends nothing" {
-  with_two_calls(_ => {
+  with_office(() => {
+    _ = offer_two_calls()
     expect send("office", "EXTEND starter 2030-11-01") == "OK"
     expect receive("ann") == offers_extended_starter
     listing = send("office", "CALLS")
@@ -1039,7 +1019,7 @@ test "an extension that's repeated or refused changes nothing, and sends nothing
       ("EXTEND starter 2030-10-31", "ERR invalid a deadline can't move earlier"),
       ("EXTEND starter 2030-11-31", "ERR invalid expected a real date, as YYYY-MM-DD"),
       ("EXTEND starter", "ERR invalid expected a deadline"),
-      ("EXTEND starter 2030-12-01 physics", "ERR invalid there are too many arguments"),
+      ("EXTEND starter 2030-12-01 art", "ERR invalid there are too many arguments"),
       ("EXTEND nothing 2030-12-01", "ERR unknown there's no call named 'nothing'"),
     ] {
       expect send("office", request) == reply
@@ -1054,7 +1034,8 @@ test "an extension that's repeated or refused changes nothing, and sends nothing
 }
 
 test "an extension survives a crash" {
-  with_two_calls(token => {
+  with_office(() => {
+    token = offer_two_calls()
     expect send("office", "EXTEND starter 2030-11-01") == "OK"
     kill()
     start([])
@@ -1064,7 +1045,8 @@ test "an extension survives a crash" {
 }
 
 test "a closed call stays closed unless its new deadline is today or later" {
-  with_two_calls(_ => {
+  with_office(() => {
+    _ = offer_two_calls()
     expect send("office", "EXTEND starter 2030-11-01") == "OK"
     expect receive("ann") == offers_extended_starter
 
@@ -1080,7 +1062,8 @@ test "a closed call stays closed unless its new deadline is today or later" {
 
 test "a closed call needs room to open again, and an open one needs none" {
   set_time_limit(120s)
-  with_two_calls(_ => {
+  with_office(() => {
+    _ = offer_two_calls()
     expect send("office", "EXTEND starter 2030-11-01") == "OK"
     expect receive("ann") == offers_extended_starter
 
@@ -1102,7 +1085,8 @@ test "a closed call needs room to open again, and an open one needs none" {
 }
 
 test "times, events and breaks are all counted to the new deadline" {
-  with_two_calls(_ => {
+  with_office(() => {
+    _ = offer_two_calls()
     senior = ["SET clinical yes", "SET doctorate 2023-10-31"]
     catch_up("too late", senior + ["SET breaks none"])
     catch_up("in doubt", senior)
@@ -1120,7 +1104,8 @@ test "times, events and breaks are all counted to the new deadline" {
 }
 
 test "a call that opens again isn't dropped for someone whose offer had lapsed" {
-  with_two_calls(_ => {
+  with_office(() => {
+    _ = offer_two_calls()
     catch_up("bob", ["SET clinical yes", "SET doctorate 2023-10-31", "SET breaks none"])
     (days, notice) = each((13, "DROP starter ineligible"), (14, ""))
     move_clock(24h * days)
@@ -1131,7 +1116,8 @@ test "a call that opens again isn't dropped for someone whose offer had lapsed" 
 }
 
 test "a call isn't extended to a day when nobody could meet it" {
-  with_two_calls(_ => {
+  with_office(() => {
+    _ = offer_two_calls()
     expect publish_call("a", "doctorate <= 2023-10-31 and years since doctorate <= 7") == "OK"
     expect send("office", "EXTEND a 2030-11-01") == "ERR invalid nobody could meet these conditions"
     expect send("office", "EXTEND a 2030-10-31") == "OK"
@@ -1139,7 +1125,8 @@ test "a call isn't extended to a day when nobody could meet it" {
 }
 
 test "when two staff extend a call at once, the later deadline stands" {
-  with_two_calls(_ => {
+  with_office(() => {
+    _ = offer_two_calls()
     sign_in_staff("annex")
     (sooner, later) = simulate(
       only: [],
@@ -1159,7 +1146,8 @@ test "when two staff extend a call at once, the later deadline stands" {
 }
 
 test "an extension doesn't bring back a call that's withdrawn at the same time" {
-  with_two_calls(_ => {
+  with_office(() => {
+    _ = offer_two_calls()
     sign_in_staff("annex")
     (extended, withdrawn) = simulate(
       only: [],
@@ -1178,21 +1166,20 @@ test "an extension doesn't bring back a call that's withdrawn at the same time" 
 
 // ## Lapsed offers
 
-// Runs from 09:00 on 2030-10-01, with "ann" and "bob" each holding "travel".
-fn with_travel(scenario: fn()) {
-  in_october(() => {
-    _ = subscribe("ann", ["SET papers 5"])
-    _ = subscribe("bob", ["SET papers 0"])
-    expect send("office", "PUBLISH travel 2030-10-20 all Travel Fund | anyone") == "OK"
-    for name in ["ann", "bob"] { expect receive(name) == offers_travel }
-    scenario()
-  })
+fn offer_travel_to_ann_and_bob() {
+  _ = subscribe("ann", ["SET papers 5"])
+  _ = subscribe("bob", ["SET papers 0"])
+  expect send("office", "PUBLISH travel 2030-10-20 all Travel Fund | anyone") == "OK"
+  for name in ["ann", "bob"] {
+    expect receive(name) == "ELIGIBLE travel 2030-10-20 Travel Fund"
+  }
 }
 
 test "an offer that has lapsed isn't dropped when staff reuse its name" {
   withdraw = "WITHDRAW travel"
   publish = "PUBLISH travel 2031-01-20 all Travel Fund | papers >= 3"
-  with_travel(() => {
+  with_office(() => {
+    offer_travel_to_ann_and_bob()
     move_clock(24h * 21)
     if each(true, false) { expect send("bob", "SET papers 1") == "OK" }
     if each(true, false) {
@@ -1209,7 +1196,8 @@ test "an offer that has lapsed isn't dropped when staff reuse its name" {
 }
 
 test "an offer is still dropped in the last hour of its deadline" {
-  with_travel(() => {
+  with_office(() => {
+    offer_travel_to_ann_and_bob()
     (hour, notice) = each((23, "DROP travel withdrawn"), (24, ""))
     move_clock(24h * 19 + 1h * (hour - 9))
     expect send("office", "WITHDRAW travel") == "OK"
@@ -1254,7 +1242,7 @@ test "whatever fails, someone who's told that they've left has left" {
   })
 }
 
-fn publish_a() -> Text { reply_to("office", "PUBLISH a 2027-10-14 all A | anyone") }
+fn publish_a() -> Text { reply_to("office", "PUBLISH a 2030-10-14 all A | anyone") }
 
 fn check_subscriber_after(publish: fn() -> Text) {
   with_server(() => {
@@ -1268,7 +1256,7 @@ fn check_subscriber_after(publish: fn() -> Text) {
     was_saved = send("after", "CALLS") != "OK 0"
     expect is_honest(reply, was_saved)
 
-    notice = if was_saved { "ELIGIBLE a 2027-10-14 A\n" } else { "" }
+    notice = if was_saved { "ELIGIBLE a 2030-10-14 A\n" } else { "" }
     heard = write_bytes("ann", "", 1s)
     if heard.bytes().contains("ELIGIBLE") or not heard.is_closed() {
       expect heard.bytes().utf8_lossy().trim_suffix("BYE shutdown\n") == notice
@@ -1294,18 +1282,18 @@ test "a call that's saved after its connection was reset still reaches a subscri
 test "whatever fails, a confirmed extension is kept, and it's safe to ask again" {
   with_server(() => {
     expect publish_a() == "OK"
-    reply = simulate(() => reply_to("office", "EXTEND a 2027-11-01"))
+    reply = simulate(() => reply_to("office", "EXTEND a 2030-11-01"))
 
     // A write that got no answer may still be on its way to a slow disk.
     if reply.is_empty() or reply.starts_with("ERR unsure") { wait(1m) }
 
     sign_in_staff("after")
-    extended = "OK 1\na 2027-11-01 all A"
+    extended = "OK 1\na 2030-11-01 all A"
     listing = send("after", "CALLS")
-    expect listing == extended or listing == "OK 1\na 2027-10-14 all A"
+    expect listing == extended or listing == "OK 1\na 2030-10-14 all A"
     expect is_honest(reply, was_saved: listing == extended)
 
-    expect send("after", "EXTEND a 2027-11-01") == "OK"
+    expect send("after", "EXTEND a 2030-11-01") == "OK"
     power_loss()
     start([])
     sign_in_staff("last")
@@ -1318,14 +1306,14 @@ test "a repeated extension isn't confirmed until the first is on disk" {
     expect publish_a() == "OK"
     sign_in_staff("annex")
     set_disk_fault(:slow(2s))
-    _ = write_bytes("office", "EXTEND a 2027-11-01\n", 100ms)
-    expect send("annex", "EXTEND a 2027-11-01") == "OK"
+    _ = write_bytes("office", "EXTEND a 2030-11-01\n", 100ms)
+    expect send("annex", "EXTEND a 2030-11-01") == "OK"
 
     power_loss()
     set_disk_fault(:ok)
     start([])
     sign_in_staff("after")
-    expect send("after", "CALLS") == "OK 1\na 2027-11-01 all A"
+    expect send("after", "CALLS") == "OK 1\na 2030-11-01 all A"
   })
 }
 
@@ -1337,10 +1325,10 @@ const secret_requests: List<Text> = [
   "SET clinical yes",
   "SET clinical no",
   "SET papers 7",
-  "SET post other",
-  "SET doctorate 2015-01-01",
-  "SET breaks 2016-01-01..2022-01-01",
-  "SET breaks 2016-01-01..2022-01-01:illness:50%",
+  "SET job other",
+  "SET doctorate 2018-01-01",
+  "SET breaks 2019-01-01..2025-01-01",
+  "SET breaks 2019-01-01..2025-01-01:illness:50%",
   "INTERESTS art",
   "FORGET clinical",
   "SUBSCRIBE",
@@ -1354,15 +1342,15 @@ const outsider_requests: List<Text> = [
   "DEFINE clinical flag Clinical?",
   "DEFINE papers flag Any papers?",
   fellowship,
-  "EXTEND fellowship 2027-11-01",
+  "EXTEND fellowship 2030-11-01",
   "SHOW fellowship",
-  "SET doctorate 2014-01-01",
+  "SET doctorate 2017-01-01",
   "DEDUCTED fellowship",
   "PROFILE",
   "SUBSCRIBE",
   "SET clinical yes",
   "SET papers 7",
-  "SET post dean",
+  "SET job dean",
   "SET breaks none",
   "FORGET papers",
   "INTERESTS art,biology",
@@ -1401,7 +1389,7 @@ test "neither a token nor an answer is logged, and a token isn't saved" {
     since = checkpoint()
     token = join("desk")
     send_all("laptop", ["LOGIN {token}", "SET papers 424242"])
-    expect send("laptop", "SET post 424242").starts_with("ERR invalid")
+    expect send("laptop", "SET job 424242").starts_with("ERR invalid")
     for secret in [token[..], staff_token, "424242"] { expect not since.was_logged(secret) }
     for secret in [token[..], staff_token] { expect count_files_containing(secret) == 0 }
   })
