@@ -10,6 +10,8 @@ with scenarios
 
 const staff_token = "0123456789abcdef0123456789abcdef"
 
+// ## Starting a scene
+
 // Starts an empty server at 09:00 on 2030-10-01, and signs the connection "office" in as staff.
 fn with_server(scenario: fn()) {
   tokens = "STAFF_TOKENS=office:{staff_token}"
@@ -18,31 +20,6 @@ fn with_server(scenario: fn()) {
     sign_in_staff("office")
     scenario()
   })
-}
-
-// Sends a request on the named connection, which stays open, and returns all that comes back.
-fn send(connection: Str, request: Str) -> Text {
-  write_bytes(connection, "{request}\n", 10s).bytes().utf8_lossy().trim_end()
-}
-
-// Like `send`, without the goodbye that a shutdown may add.
-fn reply_to(connection: Str, request: Str) -> Text {
-  send(connection, request).trim_suffix("BYE shutdown").trim_end()
-}
-
-fn receive(connection: Str) -> Text {
-  write_bytes(connection, "", 1s).bytes().utf8_lossy().trim_end()
-}
-
-fn sign_in_staff(connection: Str) { expect send(connection, "STAFF {staff_token}") == "OK" }
-
-// Returns the new researcher's token.
-fn join(connection: Str) -> Text {
-  send(connection, "JOIN").strip_prefix("OK ") else panic("couldn't join")
-}
-
-fn send_all(connection: Str, requests: [Str]) {
-  for request in requests { expect send(connection, request) == "OK" }
 }
 
 // Like with_server, with some topics and facts.
@@ -62,11 +39,64 @@ fn with_office(scenario: fn()) {
   })
 }
 
+// ## Talking to the server
+
+// Sends a request on the named connection, which stays open, and returns all that comes back.
+fn send(connection: Str, request: Str) -> Text {
+  write_bytes(connection, "{request}\n", 10s).bytes().utf8_lossy().trim_end()
+}
+
+fn send_all(connection: Str, requests: [Str]) {
+  for request in requests { expect send(connection, request) == "OK" }
+}
+
+fn receive(connection: Str) -> Text {
+  write_bytes(connection, "", 1s).bytes().utf8_lossy().trim_end()
+}
+
 // Returns what the server says before it closes the connection, or none if it stays open.
 fn last_words(connection: Str, bytes: [u8]) -> Text? {
   reply = write_bytes(connection, bytes, 10s)
   if reply.is_closed() { reply.bytes().utf8_lossy() } else { none }
 }
+
+// ## Signing in
+
+fn sign_in_staff(connection: Str) { expect send(connection, "STAFF {staff_token}") == "OK" }
+
+// Returns the new researcher's token.
+fn join(connection: Str) -> Text {
+  send(connection, "JOIN").strip_prefix("OK ") else panic("couldn't join")
+}
+
+// Joins, makes these requests and subscribes. `hears` has the notices that should come at once, for
+// the calls that are already open. Returns the new researcher's token.
+fn subscribe(connection: Str, requests: [Str], hears: Str = "") -> Text {
+  token = join(connection)
+  send_all(connection, requests)
+  expect send(connection, "SUBSCRIBE") == "OK\n{hears}".trim_end()
+  token
+}
+
+// ## Calls and their notices
+
+const seven = "years since doctorate less breaks <= 7"
+
+const publish_fellowship =
+  "PUBLISH fellowship 2030-10-14 biology Fellowship | (clinical or papers >= 3) and {seven}"
+
+// Has the office publish a call on every topic, and returns the reply.
+fn publish(name: Str, conditions: Str, deadline: Str = "2030-10-14") -> Text {
+  send("office", "PUBLISH {name} {deadline} all Grant | {conditions}")
+}
+
+// The notice that someone gets after `publish("a", …)`, if they're eligible.
+const offers_a = "ELIGIBLE a 2030-10-14 Grant"
+
+// The notice for that call, if it has just this question for them.
+fn asks_only(question: Str) -> Text { "UNCERTAIN a 2030-10-14 1 Grant\nASK a {question}" }
+
+const for_breaks = "breaks periods Which career breaks have you had, or do you expect? Include part-time work, with the share of time away."
 
 // ## Connections
 
@@ -227,9 +257,9 @@ test "answers that are given at once on two connections are both kept" {
 test "breaks that are forgotten are unknown again, and not none" {
   with_office(() => {
     _ = subscribe("ann", ["SET clinical yes", "SET doctorate 2018-01-01", "SET breaks none"])
-    expect send("office", fellowship) == "OK"
+    expect send("office", publish_fellowship) == "OK"
     expect send("ann", "FORGET breaks")
-      == "OK\nUNCERTAIN fellowship 2030-10-14 1 Fellowship\n{ask_breaks}"
+      == "OK\nUNCERTAIN fellowship 2030-10-14 1 Fellowship\nASK fellowship {for_breaks}"
   })
 }
 
@@ -352,31 +382,9 @@ test "the most deeply nested conditions can be read back after a restart" {
   })
 }
 
-// This runs many times, with a crash, a power loss or a disk fault at each step.
-test "whatever fails, a confirmed call is kept and a refused one isn't" {
-  with_server(() => {
-    reply = simulate(() => reply_to("office", "PUBLISH a 2030-10-14 all A | anyone"))
-
-    sign_in_staff("after")
-    listing = send("after", "CALLS")
-    was_saved = listing == "OK 1\na 2030-10-14 all A"
-    expect (was_saved and not reply.starts_with("ERR later"))
-      or (listing == "OK 0" and reply != "OK")
-  })
-}
-
 // ## Subscriptions
 
-const fellowship = "PUBLISH fellowship 2030-10-14 biology Fellowship | (clinical or papers >= 3) and years since doctorate less breaks <= 7"
-const eligible = "ELIGIBLE fellowship 2030-10-14 Fellowship"
-const ask_breaks = "ASK fellowship breaks periods Which career breaks have you had, or do you expect? Include part-time work, with the share of time away."
-
-fn subscribe(connection: Str, requests: [Str]) -> Text {
-  token = join(connection)
-  send_all(connection, requests)
-  expect send(connection, "SUBSCRIBE") == "OK"
-  token
-}
+const offers_fellowship = "ELIGIBLE fellowship 2030-10-14 Fellowship"
 
 test "a new call reaches the eligible and the uncertain, and nobody else" {
   with_office(() => {
@@ -392,9 +400,10 @@ test "a new call reaches the eligible and the uncertain, and nobody else" {
     _ = subscribe("uninterested", ["INTERESTS art"])
     _ = join("unsubscribed")
 
-    expect send("office", fellowship) == "OK"
-    expect receive("eligible") == eligible
-    expect receive("uncertain") == "UNCERTAIN fellowship 2030-10-14 1 Fellowship\n{ask_breaks}"
+    expect send("office", publish_fellowship) == "OK"
+    expect receive("eligible") == offers_fellowship
+    expect receive("uncertain")
+      == "UNCERTAIN fellowship 2030-10-14 1 Fellowship\nASK fellowship {for_breaks}"
     for connection in ["ineligible", "uninterested", "unsubscribed"] {
       expect receive(connection) == ""
     }
@@ -410,7 +419,7 @@ test "a new call reaches the eligible and the uncertain, and nobody else" {
 
 test "each answer narrows the questions, until there's a verdict" {
   with_office(() => {
-    expect send("office", fellowship) == "OK"
+    expect send("office", publish_fellowship) == "OK"
     _ = join("ann")
     expect send("ann", "SUBSCRIBE") == """
       OK
@@ -418,25 +427,25 @@ test "each answer narrows the questions, until there's a verdict" {
       ASK fellowship clinical flag Well?
       ASK fellowship papers number How many?
       ASK fellowship doctorate event When?
-      {ask_breaks}
+      ASK fellowship {for_breaks}
       """
 
     expect send("ann", "SET papers 5") == """
       OK
       UNCERTAIN fellowship 2030-10-14 2 Fellowship
       ASK fellowship doctorate event When?
-      {ask_breaks}
+      ASK fellowship {for_breaks}
       """
 
     expect send("ann", "SET job other") == "OK"
     expect send("ann", "SET doctorate 2023-09-04")
-      == "OK\nUNCERTAIN fellowship 2030-10-14 1 Fellowship\n{ask_breaks}"
+      == "OK\nUNCERTAIN fellowship 2030-10-14 1 Fellowship\nASK fellowship {for_breaks}"
     expect send("ann", "SET breaks 2025-03-01..2025-03-31,2025-03-20..2025-04-08")
       == "OK\nDROP fellowship ineligible"
     expect send("ann", "SET breaks 2025-03-01..2025-03-31,2025-03-20..2025-04-09")
-      == "OK\n{eligible}"
+      == "OK\n{offers_fellowship}"
     expect send("ann", "INTERESTS art") == "OK\nDROP fellowship uninterested"
-    expect send("ann", "INTERESTS all\nPING") == "OK\n{eligible}\nOK"
+    expect send("ann", "INTERESTS all\nPING") == "OK\n{offers_fellowship}\nOK"
   })
 }
 
@@ -614,7 +623,7 @@ test "a call for EU members works though they're scattered among the countries" 
     }
 
     tokens = List.filled_by(cases.size, i => subscribe("before{i}", cases[i].0))
-    expect publish_call("a", "({in_eu} and papers >= 3) or (not {in_eu} and papers >= 5)") == "OK"
+    expect publish("a", "({in_eu} and papers >= 3) or (not {in_eu} and papers >= 5)") == "OK"
     for i, (_, notice) in cases { expect receive("before{i}") == notice }
 
     kill()
@@ -632,8 +641,8 @@ test "scattered choices can make 1,024 cases, and no more" {
     }
 
     parts = List.filled_by(11, i => "(f{i} in (a, c) or not f{i} in (b, d))")
-    expect publish_call("ten", parts[..10].join(" and ")) == "OK"
-    expect publish_call("eleven", parts.join(" and "))
+    expect publish("ten", parts[..10].join(" and ")) == "OK"
+    expect publish("eleven", parts.join(" and "))
       == "ERR invalid the facts that are tested twice make over 1024 cases"
   })
 }
@@ -641,21 +650,11 @@ test "scattered choices can make 1,024 cases, and no more" {
 // ## Linked times
 
 const far_apart = "years since degree less breaks >= 10 and years since hired less breaks <= 3"
-
-fn publish_call(name: Str, conditions: Str, deadline: Str = "2030-10-14") -> Text {
-  send("office", "PUBLISH {name} {deadline} all Grant | {conditions}")
-}
-
-// The notice for the call "a", when it has just this question.
-fn asks_only(question: Str) -> Text { "UNCERTAIN a 2030-10-14 1 Grant\nASK a {question}" }
-
 const for_degree = "degree date When did you graduate?"
-
-const for_breaks = "breaks periods Which career breaks have you had, or do you expect? Include part-time work, with the share of time away."
 
 test "breaks are only asked for if some could meet both times" {
   with_office(() => {
-    expect publish_call("a", far_apart) == "OK"
+    expect publish("a", far_apart) == "OK"
     _ = subscribe("ann", ["SET degree 2015-01-01", "SET hired 2019-01-01"])
     expect send("ann", "SET hired 2021-12-31") == "OK\n{asks_only(for_breaks)}"
     expect send("ann", "SET hired 2021-12-30") == "OK\nDROP a ineligible"
@@ -665,9 +664,9 @@ test "breaks are only asked for if some could meet both times" {
 test "a part that two times settle is settled wherever it stands" {
   with_office(() => {
     _ = subscribe("ann", ["SET degree 2015-01-01", "SET hired 2019-01-01"])
-    expect publish_call("a", "clinical or ({far_apart})") == "OK"
+    expect publish("a", "clinical or ({far_apart})") == "OK"
     expect receive("ann") == asks_only("clinical flag Well?")
-    expect publish_call("b", "not ({far_apart})") == "OK"
+    expect publish("b", "not ({far_apart})") == "OK"
     expect receive("ann") == "ELIGIBLE b 2030-10-14 Grant"
   })
 }
@@ -676,7 +675,7 @@ test "two times can settle the whole without being a part by themselves" {
   with_office(() => {
     _ = subscribe("ann", ["SET degree 2020-01-01", "SET hired 2022-01-01"])
     times = "years since degree less breaks <= 2 and years since hired less breaks >= 3"
-    expect publish_call("a", "clinical and {times}") == "OK"
+    expect publish("a", "clinical and {times}") == "OK"
     expect receive("ann") == ""
   })
 }
@@ -684,7 +683,7 @@ test "two times can settle the whole without being a part by themselves" {
 test "a call for returners isn't offered to someone who has had no breaks" {
   with_office(() => {
     returners = "years since degree > 7 and years since degree less breaks <= 7"
-    expect publish_call("a", returners) == "OK"
+    expect publish("a", returners) == "OK"
     _ = subscribe("ann", ["SET breaks none"])
     expect send("ann", "SET breaks 2025-03-01..2025-03-01") == "OK\n{asks_only(for_degree)}"
     expect send("ann", "SET degree 2023-10-13") == "OK\nELIGIBLE a 2030-10-14 Grant"
@@ -698,7 +697,7 @@ test "a call is refused if a time contradicts another test on its date" {
       "years since degree <= 2 and years since degree less breaks > 7",
       "degree = none and years since degree less breaks <= 7",
     ] {
-      expect publish_call("a", conditions) == "ERR invalid nobody could meet these conditions"
+      expect publish("a", conditions) == "ERR invalid nobody could meet these conditions"
     }
   })
 }
@@ -706,7 +705,7 @@ test "a call is refused if a time contradicts another test on its date" {
 test "a test that no break could change doesn't ask for breaks" {
   with_office(() => {
     _ = subscribe("ann", [])
-    expect publish_call("a", "years since degree less breaks >= 0") == "OK"
+    expect publish("a", "years since degree less breaks >= 0") == "OK"
     expect receive("ann") == asks_only(for_degree)
   })
 }
@@ -721,9 +720,8 @@ test "an event is a kind of its own, which a fact can't change to or from" {
     expect send("office", "FACTS") == "OK 2\nhired date When?\nviva event When is it?"
 
     _ = subscribe("ann", [])
-    expect publish_call("a", "viva >= 2030-10-15")
-      == "ERR invalid nobody could meet these conditions"
-    expect publish_call("a", "viva >= 2030-10-14") == "OK"
+    expect publish("a", "viva >= 2030-10-15") == "ERR invalid nobody could meet these conditions"
+    expect publish("a", "viva >= 2030-10-14") == "OK"
     expect receive("ann") == asks_only("viva event When is it?")
   })
 }
@@ -732,10 +730,10 @@ test "an event counts as none for just those calls that close before it" {
   with_server(() => {
     expect send("office", "DEFINE viva event When?") == "OK"
     token = subscribe("ann", ["SET viva 2030-10-15"])
-    expect publish_call("a", "viva = none") == "OK"
-    expect publish_call("b", "viva != none") == "OK"
-    expect publish_call("c", "viva >= 2020-01-01") == "OK"
-    expect publish_call("d", "viva != none", deadline: "2030-10-15") == "OK"
+    expect publish("a", "viva = none") == "OK"
+    expect publish("b", "viva != none") == "OK"
+    expect publish("c", "viva >= 2020-01-01") == "OK"
+    expect publish("d", "viva != none", deadline: "2030-10-15") == "OK"
     offers = "ELIGIBLE a 2030-10-14 Grant\nELIGIBLE d 2030-10-15 Grant"
     expect receive("ann") == offers
 
@@ -751,19 +749,25 @@ test "an event counts as none for just those calls that close before it" {
 test "a plain date after the deadline is still a date" {
   with_office(() => {
     _ = subscribe("ann", ["SET hired 2030-10-15"])
-    expect publish_call("a", "hired != none") == "OK"
-    expect publish_call("b", "hired >= 2030-10-15") == "OK"
-    expect publish_call("c", "hired = none") == "OK"
+    expect publish("a", "hired != none") == "OK"
+    expect publish("b", "hired >= 2030-10-15") == "OK"
+    expect publish("c", "hired = none") == "OK"
     expect receive("ann") == "ELIGIBLE a 2030-10-14 Grant\nELIGIBLE b 2030-10-14 Grant"
   })
 }
 
 // ## Each funder's own rule
 
-const seven = "years since doctorate less breaks <= 7"
-
 // Someone with this answer needs 40 days of breaks to meet `seven`.
 const needs_40_days = "SET doctorate 2023-09-04"
+
+const for_kinds = "breaks kinds:parental,caring,illness,service,training,other What kind was each of your career breaks?"
+
+// The fewest and the most days, for a call whose only time is since the doctorate.
+fn deducted(call: Str, connection: Str = "ann") -> Text? {
+  reply = send(connection, "DEDUCTED {call}")
+  reply.strip_prefix("OK 1\ndoctorate ")
+}
 
 test "the sum is shown for any call that can be, and only to a researcher" {
   with_office(() => {
@@ -783,29 +787,16 @@ test "the sum is shown for any call that can be, and only to a researcher" {
   })
 }
 
-const for_kinds = "breaks kinds:parental,caring,illness,service,training,other What kind was each of your career breaks?"
-const offers_a = "ELIGIBLE a 2030-10-14 Grant"
-
-// Publishes a call, and returns what Ann hears of it.
-fn notice_of(name: Str, conditions: Str) -> Text {
-  expect publish_call(name, conditions) == "OK"
-  receive("ann")
-}
-
-// The fewest and the most days, for a call whose only time is since the doctorate.
-fn deducted(call: Str, connection: Str = "ann") -> Text? {
-  reply = send(connection, "DEDUCTED {call}")
-  reply.strip_prefix("OK 1\ndoctorate ")
-}
-
 test "a call deducts only the kinds that it names" {
   with_office(() => {
     _ = subscribe("ann", [needs_40_days])
     taken = "SET breaks 2025-03-01..2025-03-31:parental,2025-03-20..2025-04-09"
     expect send("ann", "{taken}:other") == "OK"
-    expect notice_of("b", seven) == "ELIGIBLE b 2030-10-14 Grant"
+    expect publish("b", seven) == "OK"
+    expect receive("ann") == "ELIGIBLE b 2030-10-14 Grant"
     expect deducted("b") == "40 40"
-    expect notice_of("a", "{seven}; deduct parental,illness") == ""
+    expect publish("a", "{seven}; deduct parental,illness") == "OK"
+    expect receive("ann") == ""
     expect deducted("a") == "31 31"
     expect send("ann", "{taken}:illness") == "OK\n{offers_a}"
     expect deducted("a") == "40 40"
@@ -817,7 +808,8 @@ test "a call deducts only the kinds that it names" {
 test "a missing kind is asked for just while it could change the verdict" {
   with_office(() => {
     _ = subscribe("ann", [needs_40_days])
-    expect notice_of("a", "{seven}; deduct parental,illness") == asks_only(for_breaks)
+    expect publish("a", "{seven}; deduct parental,illness") == "OK"
+    expect receive("ann") == asks_only(for_breaks)
     expect send("ann", "SET breaks 2025-03-01..2025-03-31:parental,2025-03-20..2025-04-09")
       == "OK\n{asks_only(for_kinds)}"
     expect deducted("a") == "31 40"
@@ -829,9 +821,11 @@ test "a missing kind is asked for just while it could change the verdict" {
 test "part-time work counts for a pro rata call, rounded up, and for no other" {
   with_office(() => {
     _ = subscribe("ann", [needs_40_days])
-    expect notice_of("a", "{seven}; deduct all pro rata") == asks_only(for_breaks)
+    expect publish("a", "{seven}; deduct all pro rata") == "OK"
+    expect receive("ann") == asks_only(for_breaks)
     expect send("ann", "SET breaks 2025-01-01..2025-04-08:40%") == "OK\n{offers_a}"
-    expect notice_of("b", seven) == ""
+    expect publish("b", seven) == "OK"
+    expect receive("ann") == ""
     expect deducted("a") == "40 40" and deducted("b") == "0 0"
     expect send("ann", "SET breaks 2025-01-01..2025-04-07:40%") == "OK\nDROP a ineligible"
     expect deducted("a") == "39 39" and deducted("b") == "0 0"
@@ -840,18 +834,17 @@ test "part-time work counts for a pro rata call, rounded up, and for no other" {
 
 test "calls ask for breaks in the same words, and one answer serves them all" {
   with_office(() => {
-    expect publish_call("starter", seven) == "OK"
-    expect publish_call("flex", "{seven}; deduct all pro rata") == "OK"
+    expect publish("starter", seven) == "OK"
+    expect publish("flex", "{seven}; deduct all pro rata") == "OK"
     _ = join("ann")
     expect send("ann", "SET doctorate 2023-09-04") == "OK"
 
-    question = "breaks periods Which career breaks have you had, or do you expect? Include part-time work, with the share of time away."
     expect send("ann", "SUBSCRIBE") == """
       OK
       UNCERTAIN flex 2030-10-14 1 Grant
-      ASK flex {question}
+      ASK flex {for_breaks}
       UNCERTAIN starter 2030-10-14 1 Grant
-      ASK starter {question}
+      ASK starter {for_breaks}
       """
     expect send("ann", "SET breaks 2025-01-01..2025-12-31:caring:40%")
       == "OK\nELIGIBLE flex 2030-10-14 Grant\nDROP starter ineligible"
@@ -871,7 +864,8 @@ test "overlapping shares are added up by each call's rule, and survive a power f
       ("d", "all pro rata up to 6 days", "6 6"),
     ]
     for (name, rule, days) in calls {
-      expect notice_of(name, "{seven}; deduct {rule}") == ""
+      expect publish(name, "{seven}; deduct {rule}") == "OK"
+      expect receive("ann") == ""
       expect deducted(name) == days
     }
 
@@ -888,9 +882,11 @@ test "nobody is asked for breaks if none within the cap could matter" {
     _ = subscribe("ann", [needs_40_days])
     expect send("ann", "SET doctorate 2021-10-14") == "OK"
     capped = "{seven}; deduct all up to 730 days"
-    expect notice_of("a", capped) == asks_only(for_breaks)
+    expect publish("a", capped) == "OK"
+    expect receive("ann") == asks_only(for_breaks)
     expect deducted("a") == "0 730"
-    expect notice_of("b", capped.replace("<=", ">=")) == "ELIGIBLE b 2030-10-14 Grant"
+    expect publish("b", capped.replace("<=", ">=")) == "OK"
+    expect receive("ann") == "ELIGIBLE b 2030-10-14 Grant"
     expect send("ann", "SET doctorate 2021-10-13") == "OK\nDROP a ineligible"
   })
 }
@@ -900,7 +896,8 @@ test "a break with no kind could turn out to be several" {
     _ = subscribe("ann", [needs_40_days])
     send_all("ann", ["SET doctorate 2022-10-14", "SET breaks 2024-01-01..2026-12-31"])
     window = "years since doctorate less breaks >= 6 and {seven}"
-    expect notice_of("a", "clinical or ({window}); deduct parental")
+    expect publish("a", "clinical or ({window}); deduct parental") == "OK"
+    expect receive("ann")
       == "UNCERTAIN a 2030-10-14 2 Grant\nASK a clinical flag Well?\nASK a {for_kinds}"
     expect send("ann", "SET breaks 2024-01-01..2024-12-31:parental,2025-01-01..2026-12-31:other")
       == "OK\n{offers_a}"
@@ -914,12 +911,15 @@ test "breaks with no kinds aren't asked about if the cap rules the call out" {
     _ = subscribe("ann", [needs_40_days])
     expect send("ann", "SET breaks 2025-03-01..2025-03-31,2025-03-20..2025-04-09") == "OK"
     both = "years since hired less breaks <= 6 and {seven}"
-    expect notice_of("b", "{both}; deduct parental up to 35 days") == ""
+    expect publish("b", "{both}; deduct parental up to 35 days") == "OK"
+    expect receive("ann") == ""
     expect send("ann", "DEDUCTED b") == "OK 2\ndoctorate 0 35\nhired unknown"
     expect send("ann", "SET hired 2025-03-10\nDEDUCTED b") == "OK\nOK 2\ndoctorate 0 35\nhired 0 30"
-    expect notice_of("a", seven) == offers_a
+    expect publish("a", seven) == "OK"
+    expect receive("ann") == offers_a
 
-    _ = notice_of("c", "clinical")
+    expect publish("c", "clinical") == "OK"
+    expect receive("ann") == "UNCERTAIN c 2030-10-14 1 Grant\nASK c clinical flag Well?"
     expect send("ann", "DEDUCTED c") == "OK 0"
     expect send("ann", "DEDUCTED d") == "ERR unknown there's no call named 'd'"
   })
@@ -946,7 +946,7 @@ test "a malformed break or rule is refused, and changes nothing" {
         "nobody could meet these conditions",
       ),
     ] {
-      expect publish_call("a", conditions.replace("SEVEN", seven)) == "ERR invalid {message}"
+      expect publish("a", conditions.replace("SEVEN", seven)) == "ERR invalid {message}"
     }
 
     expect send("ann", "CALLS\nPROFILE")
@@ -958,6 +958,7 @@ test "a malformed break or rule is refused, and changes nothing" {
 
 const starter = "biology Starting Grant | clinical and {seven}; deduct parental"
 const offers_travel = "ELIGIBLE travel 2030-10-20 Travel Fund"
+const offers_both = "ELIGIBLE starter 2030-10-14 Starting Grant\n{offers_travel}"
 const offers_extended_starter = "ELIGIBLE starter 2030-11-01 Starting Grant"
 
 // Has "ann" hold the calls "starter" and "travel", and returns her token.
@@ -966,31 +967,24 @@ fn offer_two_calls() -> Text {
     "PUBLISH starter 2030-10-14 {starter}",
     "PUBLISH travel 2030-10-20 all Travel Fund | anyone",
   ])
-  token = join("ann")
-  send_all("ann", ["SET clinical yes", "SET doctorate 2026-01-15"])
-  expect send("ann", "SUBSCRIBE")
-    == "OK\nELIGIBLE starter 2030-10-14 Starting Grant\n{offers_travel}"
-  token
-}
-
-// Like `subscribe`, for when there may already be calls to hear of.
-fn catch_up(connection: Str, requests: [Str]) {
-  _ = join(connection)
-  send_all(connection, requests)
-  expect send(connection, "SUBSCRIBE").starts_with("OK")
+  subscribe("ann", ["SET clinical yes", "SET doctorate 2026-01-15"], hears: offers_both)
 }
 
 test "an extension reaches those who hold the call, once, and nobody else" {
   with_office(() => {
     _ = offer_two_calls()
-    catch_up("uncertain", ["SET doctorate 2026-01-15"])
-    catch_up("ineligible", ["SET clinical no"])
-    catch_up("uninterested", ["INTERESTS art"])
+    asks_clinical = "1 Starting Grant\nASK starter clinical flag Well?"
+    _ = subscribe(
+      "uncertain",
+      ["SET doctorate 2026-01-15"],
+      hears: "UNCERTAIN starter 2030-10-14 {asks_clinical}\n{offers_travel}",
+    )
+    _ = subscribe("ineligible", ["SET clinical no"], hears: offers_travel)
+    _ = subscribe("uninterested", ["INTERESTS art"], hears: offers_travel)
 
     expect send("office", "EXTEND starter 2030-11-01") == "OK"
     expect receive("ann") == offers_extended_starter
-    expect receive("uncertain")
-      == "UNCERTAIN starter 2030-11-01 1 Starting Grant\nASK starter clinical flag Well?"
+    expect receive("uncertain") == "UNCERTAIN starter 2030-11-01 {asks_clinical}"
     for connection in ["ann", "uncertain", "ineligible", "uninterested"] {
       expect send(connection, "PING") == "OK"
     }
@@ -1068,9 +1062,7 @@ test "a closed call needs room to open again, and an open one needs none" {
     expect receive("ann") == offers_extended_starter
 
     move_clock(24h * 21)
-    for i in 0..1_999 {
-      expect publish_call("c{i}", "not clinical", "2030-12-31") == "OK"
-    }
+    for i in 0..1_999 { expect publish("c{i}", "not clinical", "2030-12-31") == "OK" }
 
     expect send("office", "EXTEND travel 2030-10-20") == "OK"
     expect send("office", "EXTEND travel 2030-10-22")
@@ -1088,17 +1080,25 @@ test "times, events and breaks are all counted to the new deadline" {
   with_office(() => {
     _ = offer_two_calls()
     senior = ["SET clinical yes", "SET doctorate 2023-10-31"]
-    catch_up("too late", senior + ["SET breaks none"])
-    catch_up("in doubt", senior)
-    catch_up("on leave", senior + ["SET breaks 2030-11-01..2030-12-31:parental"])
-    catch_up("graduate", ["SET clinical yes", "SET doctorate 2030-11-01"])
+    _ = subscribe("too late", senior + ["SET breaks none"], hears: offers_both)
+    _ = subscribe("in doubt", senior, hears: offers_both)
+    _ = subscribe(
+      "on leave",
+      senior + ["SET breaks 2030-11-01..2030-12-31:parental"],
+      hears: offers_both,
+    )
+    _ = subscribe(
+      "graduate",
+      ["SET clinical yes", "SET doctorate 2030-11-01"],
+      hears: offers_travel,
+    )
 
     expect send("office", "EXTEND starter 2030-11-01") == "OK"
     expect receive("too late") == "DROP starter ineligible"
     expect receive("in doubt")
       == "UNCERTAIN starter 2030-11-01 1 Starting Grant\nASK starter {for_breaks}"
     expect receive("on leave") == offers_extended_starter
-    expect deducted("starter", "on leave") == "1 1"
+    expect send("on leave", "DEDUCTED starter") == "OK 1\ndoctorate 1 1"
     expect receive("graduate") == offers_extended_starter
   })
 }
@@ -1106,7 +1106,11 @@ test "times, events and breaks are all counted to the new deadline" {
 test "a call that opens again isn't dropped for someone whose offer had lapsed" {
   with_office(() => {
     _ = offer_two_calls()
-    catch_up("bob", ["SET clinical yes", "SET doctorate 2023-10-31", "SET breaks none"])
+    _ = subscribe(
+      "bob",
+      ["SET clinical yes", "SET doctorate 2023-10-31", "SET breaks none"],
+      hears: offers_both,
+    )
     (days, notice) = each((13, "DROP starter ineligible"), (14, ""))
     move_clock(24h * days)
     expect send("office", "EXTEND starter 2030-11-01") == "OK"
@@ -1118,7 +1122,7 @@ test "a call that opens again isn't dropped for someone whose offer had lapsed" 
 test "a call isn't extended to a day when nobody could meet it" {
   with_office(() => {
     _ = offer_two_calls()
-    expect publish_call("a", "doctorate <= 2023-10-31 and years since doctorate <= 7") == "OK"
+    expect publish("a", "doctorate <= 2023-10-31 and years since doctorate <= 7") == "OK"
     expect send("office", "EXTEND a 2030-11-01") == "ERR invalid nobody could meet these conditions"
     expect send("office", "EXTEND a 2030-10-31") == "OK"
   })
@@ -1177,7 +1181,7 @@ fn offer_travel_to_ann_and_bob() {
 
 test "an offer that has lapsed isn't dropped when staff reuse its name" {
   withdraw = "WITHDRAW travel"
-  publish = "PUBLISH travel 2031-01-20 all Travel Fund | papers >= 3"
+  publish_again = "PUBLISH travel 2031-01-20 all Travel Fund | papers >= 3"
   with_office(() => {
     offer_travel_to_ann_and_bob()
     move_clock(24h * 21)
@@ -1185,9 +1189,9 @@ test "an offer that has lapsed isn't dropped when staff reuse its name" {
     if each(true, false) {
       expect send("office", withdraw) == "OK"
       for name in ["ann", "bob"] { expect receive(name) == "" }
-      expect send("office", publish) == "OK"
+      expect send("office", publish_again) == "OK"
     } else {
-      expect send("office", "{withdraw}\n{publish}") == "OK\nOK"
+      expect send("office", "{withdraw}\n{publish_again}") == "OK\nOK"
     }
 
     expect receive("ann") == "ELIGIBLE travel 2031-01-20 Travel Fund"
@@ -1214,9 +1218,29 @@ fn is_honest(reply: Str, was_saved: Bool) -> Bool {
   true
 }
 
+// A shutdown may add its goodbye to a reply.
+fn without_goodbye(heard: Str) -> Text { heard.trim_suffix("BYE shutdown").trim_end() }
+
+// A write that got no answer may still be on its way to a slow disk.
+fn wait_if_unsure(reply: Str) {
+  if reply.is_empty() or reply.starts_with("ERR unsure") { wait(1m) }
+}
+
+test "whatever fails, a confirmed call is kept and a refused one isn't" {
+  with_server(() => {
+    reply = without_goodbye(simulate(() => publish("a", "anyone")))
+
+    sign_in_staff("after")
+    listing = send("after", "CALLS")
+    was_saved = listing == "OK 1\na 2030-10-14 all Grant"
+    expect was_saved or listing == "OK 0"
+    expect is_honest(reply, was_saved)
+  })
+}
+
 test "whatever fails, a token that's been given out works" {
   with_server(() => {
-    reply = simulate(() => reply_to("ann", "JOIN"))
+    reply = without_goodbye(simulate(() => send("ann", "JOIN")))
     if reply.strip_prefix("OK ") is some(token) { expect send("after", "LOGIN {token}") == "OK" }
   })
 }
@@ -1225,7 +1249,7 @@ test "whatever fails, a confirmed answer is kept and a refused one isn't" {
   with_office(() => {
     token = join("ann")
     expect send("ann", "SET papers 2") == "OK"
-    reply = simulate(() => reply_to("ann", "SET papers 3"))
+    reply = without_goodbye(simulate(() => send("ann", "SET papers 3")))
 
     profile = send("after", "LOGIN {token}\nPROFILE")
     was_saved = profile.ends_with("3")
@@ -1237,26 +1261,22 @@ test "whatever fails, a confirmed answer is kept and a refused one isn't" {
 test "whatever fails, someone who's told that they've left has left" {
   with_server(() => {
     token = join("ann")
-    reply = simulate(() => reply_to("ann", "LEAVE"))
+    reply = without_goodbye(simulate(() => send("ann", "LEAVE")))
     expect is_honest(reply, was_saved: send("after", "LOGIN {token}").starts_with("ERR token"))
   })
 }
 
-fn publish_a() -> Text { reply_to("office", "PUBLISH a 2030-10-14 all A | anyone") }
-
-fn check_subscriber_after(publish: fn() -> Text) {
+fn check_subscriber_after(try_to_publish: fn() -> Text) {
   with_server(() => {
     token = subscribe("ann", [])
-    reply = publish()
-
-    // A write that got no answer may still be on its way to a slow disk.
-    if reply.is_empty() or reply.starts_with("ERR unsure") { wait(1m) }
+    reply = without_goodbye(try_to_publish())
+    wait_if_unsure(reply)
 
     sign_in_staff("after")
     was_saved = send("after", "CALLS") != "OK 0"
     expect is_honest(reply, was_saved)
 
-    notice = if was_saved { "ELIGIBLE a 2030-10-14 A\n" } else { "" }
+    notice = if was_saved { "ELIGIBLE a 2030-10-14 Grant\n" } else { "" }
     heard = write_bytes("ann", "", 1s)
     if heard.bytes().contains("ELIGIBLE") or not heard.is_closed() {
       expect heard.bytes().utf8_lossy().trim_suffix("BYE shutdown\n") == notice
@@ -1267,30 +1287,28 @@ fn check_subscriber_after(publish: fn() -> Text) {
 }
 
 test "whatever fails, a subscriber gets a call that was saved, and never one that wasn't" {
-  check_subscriber_after(() => simulate(() => publish_a()))
+  check_subscriber_after(() => simulate(() => publish("a", "anyone")))
 }
 
 test "a call that's saved after its connection was reset still reaches a subscriber" {
   check_subscriber_after(
     () => simulate(
       replay: "random_fault(step, 1), random_fault(step, 2), random_fault(step, 7), order(4078161472), dice(214234)",
-      () => publish_a(),
+      () => publish("a", "anyone"),
     )
   )
 }
 
 test "whatever fails, a confirmed extension is kept, and it's safe to ask again" {
   with_server(() => {
-    expect publish_a() == "OK"
-    reply = simulate(() => reply_to("office", "EXTEND a 2030-11-01"))
-
-    // A write that got no answer may still be on its way to a slow disk.
-    if reply.is_empty() or reply.starts_with("ERR unsure") { wait(1m) }
+    expect publish("a", "anyone") == "OK"
+    reply = without_goodbye(simulate(() => send("office", "EXTEND a 2030-11-01")))
+    wait_if_unsure(reply)
 
     sign_in_staff("after")
-    extended = "OK 1\na 2030-11-01 all A"
+    extended = "OK 1\na 2030-11-01 all Grant"
     listing = send("after", "CALLS")
-    expect listing == extended or listing == "OK 1\na 2030-10-14 all A"
+    expect listing == extended or listing == "OK 1\na 2030-10-14 all Grant"
     expect is_honest(reply, was_saved: listing == extended)
 
     expect send("after", "EXTEND a 2030-11-01") == "OK"
@@ -1303,7 +1321,7 @@ test "whatever fails, a confirmed extension is kept, and it's safe to ask again"
 
 test "a repeated extension isn't confirmed until the first is on disk" {
   with_server(() => {
-    expect publish_a() == "OK"
+    expect publish("a", "anyone") == "OK"
     sign_in_staff("annex")
     set_disk_fault(:slow(2s))
     _ = write_bytes("office", "EXTEND a 2030-11-01\n", 100ms)
@@ -1313,7 +1331,7 @@ test "a repeated extension isn't confirmed until the first is on disk" {
     set_disk_fault(:ok)
     start([])
     sign_in_staff("after")
-    expect send("after", "CALLS") == "OK 1\na 2030-11-01 all A"
+    expect send("after", "CALLS") == "OK 1\na 2030-11-01 all Grant"
   })
 }
 
@@ -1341,7 +1359,7 @@ const outsider_requests: List<Text> = [
   "TOPIC art",
   "DEFINE clinical flag Clinical?",
   "DEFINE papers flag Any papers?",
-  fellowship,
+  publish_fellowship,
   "EXTEND fellowship 2030-11-01",
   "SHOW fellowship",
   "SET doctorate 2017-01-01",
