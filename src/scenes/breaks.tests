@@ -1,16 +1,14 @@
 // Each funder's own rule on career breaks.
 import server/scenarios { move_clock, power_loss, start }
 import ./helpers {
-  asks_only, for_breaks, join, offers_a, publish, receive, send, send_all, seven, subscribe,
-  with_office,
+  asks_only, for_breaks, for_kinds, join, offers_a, publish, receive, send, send_all, seven,
+  subscribe, with_office,
 }
 
 with scenarios
 
 // Someone with this answer needs 40 days of breaks to meet `seven`.
 const needs_40_days = "SET doctorate 2023-09-04"
-
-const for_kinds = "breaks kinds:parental,caring,illness,service,training,other What kind was each of your career breaks?"
 
 // The fewest and the most days, for a call whose only time is since the doctorate.
 fn deducted(call: Str, connection: Str = "ann") -> Text? {

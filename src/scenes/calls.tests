@@ -7,6 +7,9 @@ import ./helpers {
 
 with scenarios
 
+const second_bar =
+  "ERR invalid expected only one '|': a title can't hold one, and conditions use 'or'"
+
 test "a call is listed from when it's published until it's withdrawn or its deadline is over" {
   with_office(() => {
     send_all("office", [
@@ -27,6 +30,21 @@ test "a call is listed from when it's published until it's withdrawn or its dead
     expect send("office", "WITHDRAW fellowship") == "OK"
     expect send("office", "CALLS") == "OK 0"
     expect send("office", "SHOW fellowship") == "ERR unknown there's no call named 'fellowship'"
+  })
+}
+
+test "a closed call can still be shown, and keeps its name" {
+  with_office(() => {
+    travel = "travel 2030-10-20 all Travel Fund | anyone"
+    expect send("office", "PUBLISH {travel}") == "OK"
+    _ = subscribe("ann", [], hears: "ELIGIBLE travel 2030-10-20 Travel Fund")
+
+    move_clock(24h * 21)
+    expect send("office", "CALLS") == "OK 0"
+    expect send("office", "SHOW travel") == "OK 1\n{travel}"
+    expect send("office", "PUBLISH travel 2031-01-20 all Travel Fund | anyone")
+      == "ERR exists there's already a call named 'travel'"
+    expect receive("ann") == ""
   })
 }
 
@@ -63,6 +81,28 @@ test "a call with a slip in it, or from a researcher, isn't published" {
   })
 }
 
+test "a call with several slips is refused for one at a time" {
+  with_office(() => {
+    for (posting, refusal) in [
+      ("2020-01-01 law A | phd || clinical", second_bar),
+      ("2020-01-01 law A | phd", "ERR invalid that deadline has passed"),
+      ("2030-10-14 law A | phd", "ERR unknown there's no topic named 'law'"),
+      ("2030-10-14 art A | phd", "ERR unknown there's no fact named 'phd'"),
+    ] {
+      expect send("office", "PUBLISH a {posting}") == refusal
+    }
+  })
+}
+
+test "the limit on a title counts bytes" {
+  with_office(() => {
+    title = "é".repeat(250)
+    expect send("office", "PUBLISH a 2030-10-14 all {title} | anyone") == "OK"
+    expect send("office", "PUBLISH b 2030-10-14 all {title}x | anyone")
+      == "ERR invalid expected a title of 1 to 500 bytes"
+  })
+}
+
 test "a call with a second bar is refused, though a question may hold one" {
   with_office(() => {
     _ = subscribe("ann", ["SET clinical yes", "SET papers 0"])
@@ -72,8 +112,7 @@ test "a call with a second bar is refused, though a question may hold one" {
       "Starting Grant || clinical",
       "Health|Round 2 | anyone",
     ] {
-      expect send("office", "PUBLISH grant 2030-10-14 all {ending}")
-        == "ERR invalid expected only one '|': a title can't hold one, and conditions use 'or'"
+      expect send("office", "PUBLISH grant 2030-10-14 all {ending}") == second_bar
     }
 
     expect send("ann", "CALLS") == "OK 0"

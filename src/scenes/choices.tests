@@ -1,7 +1,8 @@
 // Choices that a call treats alike, which count as one case.
 import server/scenarios { kill, start }
 import ./helpers {
-  asks_only, offers_a, publish, receive, send, subscribe, with_office, with_server,
+  asks_only, for_kinds, offers_a, publish, receive, send, send_all, seven, subscribe, with_office,
+  with_server,
 }
 
 with scenarios
@@ -32,6 +33,26 @@ test "a call for EU members works though they're scattered among the countries" 
     for i, (_, notice) in cases {
       expect send("after{i}", "LOGIN {tokens[i]}\nSUBSCRIBE") == "OK\nOK\n{notice}".trim_end()
     }
+  })
+}
+
+test "a choice can decide whether the kinds of breaks matter" {
+  with_office(() => {
+    conditions = "(post in (a, c) and {seven}) or (post in (b, d) and years since doctorate <= 7)"
+    send_all("office", [
+      "DEFINE post choice:a,b,c,d,e Post?",
+      "PUBLISH a 2030-10-14 all A | {conditions}; deduct parental",
+    ])
+
+    _ = subscribe(
+      "ann",
+      ["SET doctorate 2023-09-04", "SET breaks 2025-03-01..2025-04-09"],
+      hears: "UNCERTAIN a 2030-10-14 2 A\nASK a post choice:a,b,c,d,e Post?\nASK a {for_kinds}",
+    )
+    expect send("ann", "SET post c") == "OK\nUNCERTAIN a 2030-10-14 1 A\nASK a {for_kinds}"
+    expect send("ann", "SET breaks 2025-03-01..2025-04-09:parental")
+      == "OK\nELIGIBLE a 2030-10-14 A"
+    expect send("ann", "SET post d") == "OK\nDROP a ineligible"
   })
 }
 

@@ -7,10 +7,11 @@ pub const staff_token = "0123456789abcdef0123456789abcdef"
 
 // ## Starting a scene
 
-// Starts an empty server at 09:00 on 2030-10-01, and signs the connection "office" in as staff.
-pub fn with_server(scenario: fn()) {
+// Starts the server at 09:00 on 2030-10-01, and signs the connection "office" in as staff. It has
+// no data, unless that's among the `files` that its disk begins with.
+pub fn with_server(files: [(Str, [u8])] = [], scenario: fn()) {
   tokens = "STAFF_TOKENS=office:{staff_token}"
-  scenarios.run(main.main, settings: ["--listen", "127.0.0.1:8090", tokens], () => {
+  scenarios.run(main.main, settings: ["--listen", "127.0.0.1:8090", tokens], files: files, () => {
     move_clock(24h * 1_310)  // The simulated clock begins on 2027-03-01.
     sign_in_staff("office")
     scenario()
@@ -92,3 +93,5 @@ pub const offers_a = "ELIGIBLE a 2030-10-14 Grant"
 pub fn asks_only(question: Str) -> Text { "UNCERTAIN a 2030-10-14 1 Grant\nASK a {question}" }
 
 pub const for_breaks = "breaks periods Which career breaks have you had, or do you expect? Include part-time work, with the share of time away."
+
+pub const for_kinds = "breaks kinds:parental,caring,illness,service,training,other What kind was each of your career breaks?"

@@ -41,6 +41,7 @@ test "a slip in a profile is refused, and changes nothing" {
   with_office(() => {
     _ = join("ann")
     expect send("ann", "INTERESTS art,biolgy") == "ERR unknown there's no topic named 'biolgy'"
+    expect send("ann", "INTERESTS art,art") == "ERR invalid 'art' is listed twice"
     expect send("ann", "SET phd 2019-06-30") == "ERR unknown there's no fact named 'phd'"
     expect send("ann", "FORGET phd") == "ERR unknown there's no fact named 'phd'"
     expect send("ann", "SET job dean") == "ERR invalid expected one of postdoc,lecturer,other"

@@ -1,6 +1,6 @@
 // Which notices a subscriber gets, and when.
 import tasks
-import server/scenarios { move_clock, power_loss, start, wait, write_bytes }
+import server/scenarios { close, move_clock, power_loss, start, wait, write_bytes }
 import ./helpers {
   for_breaks, join, last_words, publish_fellowship, receive, send, send_all, sign_in_staff,
   subscribe, with_office, with_server,
@@ -125,6 +125,51 @@ test "each SUBSCRIBE sends the same offers again, and no others" {
     }
 
     expect send("ann", "SET job other") == "OK"
+  })
+}
+
+test "a question's new words aren't sent until the next notice" {
+  with_office(() => {
+    expect send("office", "PUBLISH a 2030-10-14 all A | clinical") == "OK"
+    asks = "UNCERTAIN a 2030-10-14 1 A\nASK a clinical flag"
+    _ = subscribe("ann", [], hears: "{asks} Well?")
+
+    expect send("office", "DEFINE clinical flag Are you a clinician?") == "OK"
+    expect receive("ann") == ""
+    expect send("ann", "SET papers 1") == "OK"
+    expect send("ann", "SUBSCRIBE") == "OK\n{asks} Are you a clinician?"
+  })
+}
+
+test "an offer from an earlier connection isn't dropped" {
+  with_office(() => {
+    token = subscribe("before", [])
+    send_all("office", [
+      "PUBLISH a 2030-10-14 all A | anyone",
+      "PUBLISH b 2030-10-14 all B | anyone",
+    ])
+    expect receive("before") == "ELIGIBLE a 2030-10-14 A\nELIGIBLE b 2030-10-14 B"
+    close("before")
+
+    expect send("office", "WITHDRAW a") == "OK"
+    expect send("after", "LOGIN {token}\nSUBSCRIBE") == "OK\nOK\nELIGIBLE b 2030-10-14 B"
+  })
+}
+
+test "calls are listed, offered and dropped by deadline, and then by name" {
+  with_office(() => {
+    send_all("office", [
+      "PUBLISH c 2030-10-14 all C | clinical",
+      "PUBLISH a 2030-10-20 all A | clinical",
+      "PUBLISH b 2030-10-14 all B | clinical",
+    ])
+    expect send("office", "CALLS")
+      == "OK 3\nb 2030-10-14 all B\nc 2030-10-14 all C\na 2030-10-20 all A"
+
+    offers = "ELIGIBLE b 2030-10-14 B\nELIGIBLE c 2030-10-14 C\nELIGIBLE a 2030-10-20 A"
+    _ = subscribe("ann", ["SET clinical yes"], hears: offers)
+    expect send("ann", "SET clinical no")
+      == "OK\nDROP b ineligible\nDROP c ineligible\nDROP a ineligible"
   })
 }
 

@@ -14,6 +14,12 @@ test "topics survive a power failure" {
   })
 }
 
+test "no topic can be named `all`" {
+  with_server(() => {
+    expect send("office", "TOPIC all") == "ERR invalid 'all' can't be a topic's name"
+  })
+}
+
 test "a fact's question can be reworded, but its kind is fixed" {
   with_server(() => {
     expect send("office", "DEFINE post choice:postdoc,lecturer Post?") == "OK"
@@ -30,5 +36,14 @@ test "a fact's question can be reworded, but its kind is fixed" {
       degree date When did you graduate?
       post choice:postdoc,lecturer What is your post?
       """
+  })
+}
+
+test "a fact can have 300 choices, and no more" {
+  with_server(() => {
+    choices = List.filled_by(300, i => "c{i}").join(",")
+    expect send("office", "DEFINE most choice:{choices} Which?") == "OK"
+    expect send("office", "DEFINE more choice:{choices},extra Which?")
+      == "ERR invalid a fact has 2 to 300 choices"
   })
 }
