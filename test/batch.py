@@ -1,42 +1,14 @@
 #!/usr/bin/env python3
 """Times batches of changes on the built server. The calls that are already open mustn't slow them."""
 import datetime
-import os
 import random
 import resource
-import socket
-import subprocess
 import time
 
-PORT = int(os.environ["PORT"])
-STAFF_TOKEN = "0123456789abcdef0123456789abcdef"
-TODAY = datetime.date.today()
-DEADLINE = TODAY + datetime.timedelta(days=90)
-EXTENDED = DEADLINE + datetime.timedelta(days=30)
+from broker import DEADLINE, EXTENDED, TODAY, join, running, sign_in_staff
+
 SUBSCRIBERS = 2000
 BATCH = [f"new-{i:03}" for i in range(200)]
-
-
-class Client:
-    def __init__(self, *requests):
-        self.socket = socket.create_connection(("127.0.0.1", PORT), timeout=120)
-        self.input = self.socket.makefile()
-        self.do(*requests)
-
-    def do(self, *requests):
-        self.socket.sendall("".join(f"{request}\n" for request in requests).encode())
-        for _ in requests:
-            reply = self.input.readline()
-            assert reply.startswith("OK"), reply
-
-    def notices(self):
-        """Returns all that arrives before the reply to a PING."""
-        self.socket.sendall(b"PING\n")
-        lines = []
-        while (line := self.input.readline()) != "OK\n":
-            assert line, "the connection was closed"
-            lines.append(line)
-        return lines
 
 
 def publish(call):
@@ -45,9 +17,9 @@ def publish(call):
 
 # Each request, with the notice that it causes.
 CHANGES = {
-    "publishing": {publish(call): f"ELIGIBLE {call} {DEADLINE} Title\n" for call in BATCH},
-    "extending": {f"EXTEND {call} {EXTENDED}": f"ELIGIBLE {call} {EXTENDED} Title\n" for call in BATCH[:20]},
-    "withdrawing": {f"WITHDRAW {call}": f"DROP {call} withdrawn\n" for call in BATCH[20:40]},
+    "publishing": {publish(call): f"ELIGIBLE {call} {DEADLINE} Title" for call in BATCH},
+    "extending": {f"EXTEND {call} {EXTENDED}": f"ELIGIBLE {call} {EXTENDED} Title" for call in BATCH[:20]},
+    "withdrawing": {f"WITHDRAW {call}": f"DROP {call} withdrawn" for call in BATCH[20:40]},
 }
 
 
@@ -65,17 +37,17 @@ def draw_mix(count):
 
 
 def time_changes(open_calls):
-    office = Client(f"STAFF {STAFF_TOKEN}", "TOPIC a", "TOPIC b", "DEFINE doctorate event When?")
+    office = sign_in_staff("TOPIC a", "TOPIC b", "DEFINE doctorate event When?")
     office.do(*(publish(f"call-{i}") for i in range(open_calls)))
-    others = [Client("JOIN", "INTERESTS b", "SUBSCRIBE", "PING") for _ in range(SUBSCRIBERS)]
-    researcher = Client("JOIN", "INTERESTS a", f"SET doctorate {TODAY}", "SUBSCRIBE")
+    others = [join("INTERESTS b", "SUBSCRIBE", "PING") for _ in range(SUBSCRIBERS)]
+    researcher = join("INTERESTS a", f"SET doctorate {TODAY}", "SUBSCRIBE")
     assert len(researcher.notices()) == open_calls
 
     seconds = {}
     for what, changes in CHANGES.items():
         began = time.monotonic()
         office.do(*changes)
-        assert [researcher.input.readline() for _ in changes] == list(changes.values())
+        assert researcher.read(len(changes)) == list(changes.values())
         seconds[what] = time.monotonic() - began
 
     assert not any(subscriber.notices() for subscriber in [researcher, *others])
@@ -87,22 +59,9 @@ def time_changes(open_calls):
 
 
 def run(open_calls):
-    server = subprocess.Popen(
-        [os.environ["PROGRAM"], "--listen", f"127.0.0.1:{PORT}"],
-        env={
-            **os.environ,
-            "STAFF_TOKENS": f"office:{STAFF_TOKEN}",
-            "DATA": f"data{open_calls}",
-            "STET_MEMORY": "8G",  # This makes room for the connections, which use far less.
-        },
-        stdout=subprocess.PIPE,
-    )
-    try:
-        assert server.stdout.readline().startswith(b"listening on")
+    # The memory limit makes room for the connections, which use far less.
+    with running(data=f"data{open_calls}", memory="8G"):
         return time_changes(open_calls)
-    finally:
-        server.kill()
-        server.wait()
 
 
 _, max_files = resource.getrlimit(resource.RLIMIT_NOFILE)

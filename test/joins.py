@@ -1,41 +1,22 @@
 #!/usr/bin/env python3
 """Joins the built server from several loopback addresses, until it reaches both limits."""
-import os
-import socket
-import struct
-import subprocess
+from broker import Client, running
 
-PORT = int(os.environ["PORT"])
 JOINS_PER_ADDRESS = 10_000
 MAX_PROFILES = 200_000
 BATCH = 200  # Joins that arrive together share one write to the disk.
 
 
-def start():
-    server = subprocess.Popen(
-        [os.environ["PROGRAM"], "--listen", f"127.0.0.1:{PORT}"],
-        env={**os.environ, "STAFF_TOKENS": f"office:{'0123456789abcdef' * 2}", "DATA": "data"},
-        stdout=subprocess.PIPE,
-    )
-    assert server.stdout.readline().startswith(b"listening on")
-    return server
-
-
 def send(address, requests):
-    client = socket.socket()
-    client.settimeout(120)
-
-    # Closing with a reset frees the port at once.
-    client.setsockopt(socket.SOL_SOCKET, socket.SO_LINGER, struct.pack("ii", 1, 0))
-    client.bind((f"127.0.1.{address}", 0))
-    client.connect(("127.0.0.1", PORT))
-    client.sendall("".join(f"{request}\n" for request in requests).encode())
+    client = Client(source=f"127.0.1.{address}")
+    client.send(*requests)
     return client
 
 
 def read_and_close(client, count):
-    with client, client.makefile() as lines:
-        return [lines.readline().rstrip("\n") for _ in range(count)]
+    replies = client.read(count)
+    client.reset()
+    return replies
 
 
 def ask(address, *requests):
@@ -58,8 +39,7 @@ def use_up_joins(address):
     return [reply.removeprefix("OK ") for reply in replies]
 
 
-server = start()
-try:
+with running():
     addresses = range(1, MAX_PROFILES // JOINS_PER_ADDRESS + 1)
     tokens = [token for address in addresses for token in use_up_joins(address)]
     assert len(set(tokens)) == MAX_PROFILES
@@ -72,10 +52,7 @@ try:
     assert ask(1, f"LOGIN {tokens[0]}", "SET breaks none", "LEAVE") == ["OK"] * 3
     assert ask(newcomer, "JOIN")[0].startswith("OK ")
 
-    server.kill()
-    server.wait()
-    server = start()
+# The limit on profiles still holds after a crash.
+with running():
     assert ask(newcomer, "JOIN") == [full]
     assert ask(newcomer, f"LOGIN {tokens[-1]}") == ["OK"]
-finally:
-    server.kill()

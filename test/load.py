@@ -1,16 +1,11 @@
 #!/usr/bin/env python3
 """Runs the built server on real sockets, at the sizes that its limits allow."""
-import datetime
 import os
 import signal
-import socket
-import subprocess
 import time
 
-PORT = int(os.environ["PORT"])
-STAFF_TOKEN = "0123456789abcdef0123456789abcdef"
-DEADLINE = datetime.date.today() + datetime.timedelta(days=90)
-EXTENDED = DEADLINE + datetime.timedelta(days=30)
+from broker import DEADLINE, EXTENDED, TODAY, Client, join, running, sign_in_staff
+
 MAX_OPEN_CALLS = 2000
 SUBSCRIBERS = int(os.environ.get("SUBSCRIBERS", 200))
 HARD_CALLS = int(os.environ.get("HARD_CALLS", 100))
@@ -19,52 +14,6 @@ BREAKS = ",".join(f"{year}-01-01..{year + 1}-06-30" for year in range(1920, 2020
 
 # Each is inside the last, with a larger share, and every other one has no kind.
 NESTED_BREAKS = ",".join(f"{1820 + i}-01-01..{2020 - i}-06-30{':parental' * (1 - i % 2)}:{i + 1}%" for i in range(100))
-
-
-class Client:
-    def __init__(self, sign_in):
-        self.socket = socket.create_connection(("127.0.0.1", PORT), timeout=120)
-        self.input = self.socket.makefile()
-        [reply] = self.ask(sign_in)
-        assert reply.startswith("OK"), reply
-        self.token = reply[3:]
-
-    def send(self, *requests):
-        self.socket.sendall("".join(f"{request}\n" for request in requests).encode())
-
-    def read(self, count):
-        return [self.input.readline().rstrip("\n") for _ in range(count)]
-
-    def ask(self, *requests):
-        self.send(*requests)
-        return self.read(len(requests))
-
-    def do(self, *requests):
-        replies = self.ask(*requests)
-        assert set(replies) == {"OK"}, set(replies)
-
-    def listing(self, request):
-        [reply] = self.ask(request)
-        return self.read(int(reply.removeprefix("OK ")))
-
-    def notices(self):
-        """Returns all that arrives before the reply to a PING."""
-        self.send("PING")
-        lines = []
-        while (line := self.read(1)[0]) != "OK":
-            assert line, "the connection was closed"
-            lines.append(line)
-        return lines
-
-
-def start():
-    server = subprocess.Popen(
-        [os.environ["PROGRAM"], "--listen", f"127.0.0.1:{PORT}"],
-        env={**os.environ, "STAFF_TOKENS": f"office:{STAFF_TOKEN}", "DATA": "data"},
-        stdout=subprocess.PIPE,
-    )
-    assert server.stdout.readline().startswith(b"listening on")
-    return server
 
 
 def report(what, since):
@@ -89,7 +38,7 @@ def check_hardest_calls(office, what, tests, questions, answers=(), rule=""):
     others = " or ".join(f"flag{30 + i}" for i in range(24))
     office.do(*(f"PUBLISH hard{i} {DEADLINE} all Hard | {others} or {repeated}{rule}" for i in range(HARD_CALLS)))
 
-    researcher = Client("JOIN")
+    researcher = join()
     began = time.monotonic()
     researcher.do(*answers, "SUBSCRIBE")
     office.do("PING")
@@ -119,7 +68,7 @@ def check_hardest_links(office):
 
 
 def check_largest_profile():
-    researcher = Client("JOIN")
+    researcher = join()
     researcher.do(f"SET breaks {BREAKS}", f"INTERESTS {','.join(f'topic{i}' for i in range(900))}")
     researcher.do(*(f"SET list{i} {CHOICES[-1]}" for i in range(935)))
     assert len(researcher.listing("PROFILE")) == 937
@@ -131,9 +80,9 @@ def check_fan_out(office):
     office.do(*(f"PUBLISH c{i} {DEADLINE} all Call | {conditions}" for i in range(MAX_OPEN_CALLS - 1)))
 
     began = time.monotonic()
-    subscribers = [Client("JOIN") for _ in range(SUBSCRIBERS)]
+    subscribers = [join() for _ in range(SUBSCRIBERS)]
     for subscriber in subscribers:
-        subscriber.send("SET flag0 yes", f"SET doctorate {datetime.date.today()}", "SUBSCRIBE")
+        subscriber.send("SET flag0 yes", f"SET doctorate {TODAY}", "SUBSCRIBE")
     for subscriber in subscribers:
         assert subscriber.read(3) == ["OK"] * 3
         assert len(subscriber.notices()) == MAX_OPEN_CALLS - 1
@@ -142,13 +91,13 @@ def check_fan_out(office):
     began = time.monotonic()
     office.do(f"PUBLISH last {DEADLINE} all Last | {conditions}")
     for subscriber in subscribers:
-        assert subscriber.read(1) == [f"ELIGIBLE last {DEADLINE} Last"]
+        assert subscriber.read_line() == f"ELIGIBLE last {DEADLINE} Last"
     report("one more call reaching them all", began)
 
     began = time.monotonic()
     office.do(f"EXTEND c0 {EXTENDED}")
     for subscriber in subscribers:
-        assert subscriber.read(1) == [f"ELIGIBLE c0 {EXTENDED} Call"]
+        assert subscriber.read_line() == f"ELIGIBLE c0 {EXTENDED} Call"
     report("an extension reaching them all", began)
     assert not any(subscriber.notices() for subscriber in subscribers)
 
@@ -157,9 +106,8 @@ def check_fan_out(office):
     return subscribers
 
 
-server = start()
-try:
-    office = Client(f"STAFF {STAFF_TOKEN}")
+with running():
+    office = sign_in_staff()
     fill_vocabulary(office)
     check_hardest_calls(office, "flags", [f"flag{i}" for i in range(10)], 54)
     check_hardest_calls(office, "scattered choices", [f"list{i} in ({','.join(CHOICES[::25])})" for i in range(10)], 54)
@@ -167,15 +115,12 @@ try:
     largest = check_largest_profile()
     subscribers = check_fan_out(office)
 
-    server.kill()
-    server.wait()
-    server = start()
-    researcher = Client(f"LOGIN {largest.token}")
-    researcher.do("SUBSCRIBE")
+# It's all still there after a crash.
+with running() as server:
+    researcher = Client()
+    researcher.do_one_by_one(f"LOGIN {largest.token}", "SUBSCRIBE")
     assert len(researcher.notices()) == MAX_OPEN_CALLS * (1 + 3)
 
     server.send_signal(signal.SIGTERM)
-    assert researcher.read(1) == ["BYE shutdown"]
+    assert researcher.read_line() == "BYE shutdown"
     assert server.wait(30) == 0
-finally:
-    server.kill()

@@ -1,13 +1,8 @@
 #!/usr/bin/env python3
 """Takes every place on a built server with little memory. It has to serve all whom it lets in."""
 import datetime
-import os
-import socket
-import subprocess
 
-PORT = int(os.environ["PORT"])
-STAFF_TOKEN = "0123456789abcdef0123456789abcdef"
-DEADLINE = datetime.date.today() + datetime.timedelta(days=90)
+from broker import DEADLINE, Client, encode, join, running, sign_in_staff
 
 # There are as many of each as the limits allow, with the longest names that fit.
 CALLS = [f"call{i:04}".ljust(40, "x") for i in range(2000)]
@@ -25,36 +20,11 @@ FACTS = {
 }
 
 
-class Client:
-    def __init__(self, sign_in):
-        self.socket = socket.create_connection(("127.0.0.1", PORT), timeout=120)
-        self.input = self.socket.makefile("rb")
-        self.send(sign_in)
-        self.greeting = self.input.readline().decode().rstrip("\n")
-
-    def send(self, *requests):
-        self.socket.sendall("".join(f"{request}\n" for request in requests).encode())
-
-    def expect(self, text):
-        received = self.input.read(len(text))
-        assert len(received) == len(text), f"cut off after {len(received)} of {len(text)} bytes"
-        assert received == text, received[:200]
-
-    def do(self, *requests):
-        for request in requests:
-            self.send(request)
-            self.expect(b"OK\n")
-
-
-def lines(texts):
-    return "".join(f"{text}\n" for text in texts).encode()
-
-
-def take_every_place(sign_in):
+def take_every_place(token):
     clients = []
-    while (client := Client(sign_in)).greeting.startswith("OK"):
+    while (replies := (client := Client()).ask(f"LOGIN {token}")) == ["OK"]:
         clients.append(client)
-    assert client.greeting == "BYE full", client.greeting
+    assert replies == ["BYE full"], replies
     assert len(clients) >= 40, len(clients)
     return clients
 
@@ -64,7 +34,7 @@ def publish(office, call, facts):
 
 
 def offers(calls, facts):
-    return lines(
+    return encode(
         line
         for call in calls
         for line in [f"UNCERTAIN {call} {DEADLINE} {len(facts)} Call"]
@@ -73,12 +43,12 @@ def offers(calls, facts):
 
 
 def join_with_largest_profile():
-    """Returns the request that signs in to it."""
-    researcher = Client("JOIN")
+    """Returns its token."""
+    researcher = join()
     breaks = ",".join(f"{year}-01-01..{year}-06-30" for year in range(1920, 2020))
-    researcher.do(f"SET breaks {breaks}", f"INTERESTS {','.join(TOPICS)}")
-    researcher.do(*(f"SET {fact} 1" for fact in NUMBERS))
-    return researcher.greeting.replace("OK", "LOGIN")
+    researcher.do_one_by_one(f"SET breaks {breaks}", f"INTERESTS {','.join(TOPICS)}")
+    researcher.do_one_by_one(*(f"SET {fact} 1" for fact in NUMBERS))
+    return researcher.token
 
 
 def expect_in_turn(clients, text):
@@ -91,8 +61,8 @@ def expect_in_turn(clients, text):
 
 def check_feeds(office):
     """Every question is open on every call, and calls arrive both together and one by one."""
-    office.do(*(f"TOPIC {topic}" for topic in TOPICS))
-    office.do(*(f"DEFINE {name} {fact}" for name, fact in FACTS.items()))
+    office.do_one_by_one(*(f"TOPIC {topic}" for topic in TOPICS))
+    office.do_one_by_one(*(f"DEFINE {name} {fact}" for name, fact in FACTS.items()))
     subscribers = take_every_place(join_with_largest_profile())
 
     longest, early, late = CALLS[:20], CALLS[20:-20], CALLS[-20:]
@@ -121,13 +91,13 @@ def check_lists(office):
     facts = [f"list{i:03} {LONGEST_FACT}" for i in range(1000)]
     calls = [f"{call} {DEADLINE} {','.join(topics[:180])} {'T' * 500}" for call in CALLS]
     answers = [f"SET list{i:03} {CHOICES[-1]}" for i in range(1000)]
-    office.do(*(f"TOPIC {topic}" for topic in topics))
-    office.do(*(f"DEFINE {fact}" for fact in facts))
-    office.do(*(f"PUBLISH {call} | anyone" for call in calls))
+    office.do_one_by_one(*(f"TOPIC {topic}" for topic in topics))
+    office.do_one_by_one(*(f"DEFINE {fact}" for fact in facts))
+    office.do_one_by_one(*(f"PUBLISH {call} | anyone" for call in calls))
 
-    owner = Client("JOIN")
-    owner.do(*answers)
-    researchers = take_every_place(owner.greeting.replace("OK", "LOGIN"))
+    owner = join()
+    owner.do_one_by_one(*answers)
+    researchers = take_every_place(owner.token)
     for request, rows in [
         ("TOPICS", topics),
         ("CALLS", calls),
@@ -137,41 +107,27 @@ def check_lists(office):
     ]:
         for researcher in researchers:
             researcher.send(request)
-        expect_in_turn(researchers, lines([f"OK {len(rows)}"] + rows))
+        expect_in_turn(researchers, encode([f"OK {len(rows)}"] + rows))
 
 
 def check_full_store(office):
     """When there's no memory for another call, staff can still extend and withdraw those that they have."""
     choices = [f"c{i}" for i in range(300)]
-    office.do(*(f"DEFINE list{i} choice:{','.join(choices)} Which?" for i in range(1000)))
+    office.do_one_by_one(*(f"DEFINE list{i} choice:{','.join(choices)} Which?" for i in range(1000)))
     conditions = " or ".join(f"list{i} in ({','.join(choices[::2])})" for i in range(11))
     for count, call in enumerate(CALLS):
-        office.send(f"PUBLISH {call} {DEADLINE} all Call | {conditions}")
-        if (reply := office.input.readline()) != b"OK\n":
+        [reply] = office.ask(f"PUBLISH {call} {DEADLINE} all Call | {conditions}")
+        if reply != "OK":
             break
 
-    assert count > 0 and reply.startswith(b"ERR later"), (count, reply)
-    office.do(*(f"EXTEND {call} {DEADLINE + datetime.timedelta(days=1)}" for call in CALLS[:count]))
-    office.do(*(f"WITHDRAW {call}" for call in CALLS[:count]))
+    assert count > 0 and reply.startswith("ERR later"), (count, reply)
+    office.do_one_by_one(*(f"EXTEND {call} {DEADLINE + datetime.timedelta(days=1)}" for call in CALLS[:count]))
+    office.do_one_by_one(*(f"WITHDRAW {call}" for call in CALLS[:count]))
 
 
 def run(check, memory="128M"):
-    server = subprocess.Popen(
-        [os.environ["PROGRAM"], "--listen", f"127.0.0.1:{PORT}"],
-        env={
-            **os.environ,
-            "STAFF_TOKENS": f"office:{STAFF_TOKEN}",
-            "DATA": check.__name__,
-            "STET_MEMORY": memory,
-        },
-        stdout=subprocess.PIPE,
-    )
-    try:
-        assert server.stdout.readline().startswith(b"listening on")
-        check(Client(f"STAFF {STAFF_TOKEN}"))
-    finally:
-        server.kill()
-        server.wait()
+    with running(data=check.__name__, memory=memory):
+        check(sign_in_staff())
 
 
 run(check_lists)
