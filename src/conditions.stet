@@ -7,10 +7,10 @@ import scan
 import time
 import ./breaks { BreakKind }
 import ./deductions { Cap, max_cap, Rule }
-import ./eligibility { Criteria, max_cases }
+import ./eligibility { Criteria }
 import ./facts { Kind }
 import ./names { Name }
-import ./profiles { Profile }
+import ./profiles
 import ./rejection { Rejection }
 import ./requirements { Comparison, FactTest, Requirement, TimeLimit, Unit }
 
@@ -28,12 +28,8 @@ data Reading { requirement: Requirement, rule: Rule? }
 
 type Parser { input: scan.Scanner, tests: Int = 0 }
 
-pub fn parse(
-  text: Str,
-  deadline: time.Date,
-  kind_of: Kinds,
-  counts_links: Bool = true,
-) -> Criteria {
+// Whether a call may have these conditions is left to `Criteria.check_acceptable`.
+pub fn parse(text: Str, deadline: time.Date, kind_of: Kinds) -> Criteria {
   // The criteria are the translation of what was read, at this deadline.
   claim if succeeds {
     reading = read(text, kind_of)
@@ -46,14 +42,6 @@ pub fn parse(
   criteria = requirements.translate(requirement, rule else Rule {}, deadline)
   if rule is not none and not criteria.tests_breaks() {
     fail rejection.invalid("a rule on breaks needs a test with 'less breaks'")
-  }
-
-  if not criteria.has_few_cases(counts_links) {
-    fail rejection.invalid("the facts that are tested twice make over {max_cases} cases")
-  }
-
-  if eligibility.assess(criteria, Profile {}) is :ineligible {
-    fail rejection.invalid("nobody could meet these conditions")
   }
 
   criteria

@@ -1,5 +1,6 @@
 import random
 import ./eligibility { Question }
+import ./profiles { Profile }
 
 fn test_kind(name: Name) -> Kind {
   if name.starts_with("flag") { return :flag }
@@ -14,8 +15,15 @@ fn test_kind(name: Name) -> Kind {
   }
 }
 
+// Reads conditions and checks them, as PUBLISH does.
+fn accepted_criteria(text: Str, deadline: Str, kind_of: Kinds) -> Criteria {
+  criteria = parse(text, facts.parse_date(deadline), kind_of)
+  criteria.check_acceptable()
+  criteria
+}
+
 fn criteria_for(text: Str, deadline: Str = "2027-10-14") -> Criteria {
-  parse(text, facts.parse_date(deadline), name => test_kind(name))
+  accepted_criteria(text, deadline, name => test_kind(name))
 }
 
 // Assesses a profile such as "papers=3 breaks=none". Returns "yes", "no" or the open questions.
@@ -368,7 +376,7 @@ type Outcome = refused(Text) | judged(eligibility.Verdict)
 // What comes of these conditions and answers, if each list has its choices in this order.
 fn outcome_in(order: [Name], text: Str, answers: [(Name, Name)]) -> Outcome {
   kind = Kind.choice(order)
-  criteria = parse(text, facts.parse_date("2027-10-14"), name => {
+  criteria = accepted_criteria(text, "2027-10-14", name => {
     if lists.has(name) { kind } else { test_kind(name) }
   }) catch e {
     return :refused(e.message)
@@ -501,7 +509,7 @@ test "a slip in a rule is refused" {
 test "a rule's words are still free to be facts' names" {
   fact = each("deduct", "all", "pro", "rata", "up", "to", "days", "kinds", "parental", "other")
   text = "years since {fact} less breaks <= 7 or {fact} = none; deduct all pro rata up to 9 days"
-  criteria = parse(text, facts.parse_date("2027-10-14"), _ => test_kind("date"))
+  criteria = accepted_criteria(text, "2027-10-14", _ => test_kind("date"))
   expect eligibility.assess(criteria, Profile {}) == :uncertain([:fact(fact), :breaks])
 }
 

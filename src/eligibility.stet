@@ -9,10 +9,11 @@ import ./facts { Kind }
 import ./logic { Condition, Range }
 import ./names { Name }
 import ./profiles { Profile }
+import ./rejection
 import ./times { Link, Tie }
 
 // This keeps the work of assessing one researcher small.
-pub const max_cases = 1_024
+const max_cases = 1_024
 
 // A number that conditions can test. The days since a date are negative if it's after the deadline.
 pub type Measure = answer(fact: Name, possible: Range) | days_since_less_breaks(fact: Name)
@@ -230,15 +231,6 @@ fn Measure.bounds(self, known: Known) -> Range {
   }
 }
 
-// Whether `assess` tries at most `max_cases` cases for anyone. The empty profile has the widest
-// bounds, and every profile links the same measures.
-pub fn Criteria.has_few_cases(self, counts_links: Bool = true) -> Bool {
-  empty = Profile {}
-  nobody = known_from(self, empty)
-  links: List<Link> = if counts_links { all_links(self, nobody) } else { [] }
-  logic.has_few_cases(@condition, bounds_for(self, nobody), links, @choice_measures(), max_cases)
-}
-
 fn Criteria.choice_measures(self) -> List<Size> {
   var positions = List<Size>()
   for at, measure in @measures {
@@ -248,10 +240,9 @@ fn Criteria.choice_measures(self) -> List<Size> {
   positions
 }
 
-// A call that was saved before links counted towards the limit may have too many cases with them.
 fn links_for(criteria: Criteria, known: Known) -> List<Link> {
   links = all_links(criteria, known)
-  if links.is_empty() or criteria.has_few_cases() { links } else { [] }
+  if links.is_empty() or criteria.is_exempt_from_links() { [] } else { links }
 }
 
 fn all_links(criteria: Criteria, known: Known) -> List<Link> {
@@ -339,6 +330,47 @@ fn questions_about(remaining: Condition, criteria: Criteria, known: Known) -> Li
   }
 
   questions
+}
+
+// ## Which calls are accepted
+
+// `before` has the call's present criteria, if it's being extended.
+pub fn Criteria.check_acceptable(self, before: read Criteria? = none) {
+  has_few_cases = if before is some(earlier) and earlier.is_exempt_from_links() {
+    @has_few_cases_without_links()
+  } else {
+    @has_few_cases()
+  }
+
+  if not has_few_cases {
+    fail rejection.invalid("the facts that are tested twice make over {max_cases} cases")
+  }
+
+  if assess(self, Profile {}) is :ineligible {
+    fail rejection.invalid("nobody could meet these conditions")
+  }
+}
+
+// Links didn't always count towards `max_cases`, so a call that was saved before they did may be
+// over the limit. No other saved call can be, which is how to tell one. Its links aren't weighed,
+// since that could take too long, and they don't count when it's extended, or it never could be.
+pub fn Criteria.is_exempt_from_links(self) -> Bool { not @has_few_cases() }
+
+// Whether `assess` tries at most `max_cases` cases for anyone. The empty profile has the widest
+// bounds, and every profile links the same measures.
+fn Criteria.has_few_cases(self) -> Bool {
+  empty = Profile {}
+  nobody = known_from(self, empty)
+  @has_few_cases_for(nobody, all_links(self, nobody))
+}
+
+fn Criteria.has_few_cases_without_links(self) -> Bool {
+  empty = Profile {}
+  @has_few_cases_for(known_from(self, empty), links: [])
+}
+
+fn Criteria.has_few_cases_for(self, known: Known, links: [Link]) -> Bool {
+  logic.has_few_cases(@condition, bounds_for(self, known), links, @choice_measures(), max_cases)
 }
 
 // ## Answering

@@ -95,7 +95,7 @@ test "a saved call with too many linked cases is still assessed, with each time 
     criteria.condition = :either(criteria.condition, :both(tests[0], tests[1]))
   }
 
-  expect not criteria.has_few_cases()
+  expect criteria.is_exempt_from_links()
   expect assess(criteria, profile) == :uncertain([:breaks])
   expect assess(criteria, Profile { ..profile, breaks: [] }) == :ineligible
 }

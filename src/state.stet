@@ -195,6 +195,7 @@ pub fn State.publish(edit self, name: Name, take posting: Posting, today: time.D
   if posting.deadline < today { fail rejection.invalid("that deadline has passed") }
   @check_topics(posting.topics)
   criteria = criteria_of(posting, @facts)
+  criteria.check_acceptable()
   @check_room_for_call(today)
 
   @note_change(name)
@@ -222,9 +223,7 @@ pub fn State.extend(edit self, name: Name, deadline: time.Date, today: time.Date
   } else {
     today <= deadline
       and @calls.row(name) is some(later)
-      and (if criteria_of(later.posting, @facts, counts_links: false) returns fresh {
-        later.criteria == fresh
-      })
+      and (if criteria_of(later.posting, @facts) returns fresh { later.criteria == fresh })
   }
 
   call = @calls.get(name) else fail rejection.unknown("call", name)
@@ -232,10 +231,10 @@ pub fn State.extend(edit self, name: Name, deadline: time.Date, today: time.Date
   if deadline < call.posting.deadline { fail rejection.invalid("a deadline can't move earlier") }
   if deadline < today { fail rejection.invalid("that deadline has passed") }
 
-  // Times and events were translated for the old deadline, so the conditions are read again. A
-  // call that was saved before links counted towards the limit on cases keeps its exemption.
+  // Times and events were translated for the old deadline, so the conditions are read again.
   posting = Posting { ..call.posting, deadline }
-  criteria = criteria_of(posting, @facts, counts_links: call.criteria.has_few_cases())
+  criteria = criteria_of(posting, @facts)
+  criteria.check_acceptable(before: call.criteria)
   if not call.is_open(today) { @check_room_for_call(today) }
 
   @note_change(name)
@@ -243,17 +242,8 @@ pub fn State.extend(edit self, name: Name, deadline: time.Date, today: time.Date
 }
 
 // This is given only the facts, so that the proof of privacy needn't look inside the parser.
-fn criteria_of(
-  posting: Posting,
-  known: store.Table<Name, Fact>,
-  counts_links: Bool = true,
-) -> Criteria {
-  conditions.parse(
-    posting.conditions,
-    posting.deadline,
-    name => fact_in(known, name).kind,
-    counts_links,
-  )
+fn criteria_of(posting: Posting, known: store.Table<Name, Fact>) -> Criteria {
+  conditions.parse(posting.conditions, posting.deadline, name => fact_in(known, name).kind)
 }
 
 pub fn State.withdraw(edit self, name: Name) {

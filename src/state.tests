@@ -131,14 +131,14 @@ fn state_with_eleven(test_of: fn(Str) -> Text) -> State {
 
   text = events.map(event => test_of(event)).join(" or ")
   posting = Posting { deadline: today, topics: [], title: "T", conditions: text }
-  criteria = criteria_of(posting, state.facts, counts_links: false)
+  criteria = criteria_of(posting, state.facts)
   state.calls.put("a", Frozen.of(Call { serial: 0, posting, criteria }))
   state
 }
 
 test "an old call whose links make too many cases can still be extended" {
   var state = state_with_eleven(event => "years since {event} less breaks >= 5")
-  expect state.call("a") is some(call) and not call.criteria.has_few_cases()
+  expect state.call("a") is some(call) and call.criteria.is_exempt_from_links()
   state.extend("a", today.with_day(2), today)
   expect state.call("a")?.posting.deadline == today.with_day(2)
 }
