@@ -64,14 +64,8 @@ pub fn parse(bytes: [u8]) -> Request {
     "CALLS" => :query(:calls)
     "SHOW" => :query(:show_call(arguments.name("a call")))
     "PUBLISH" => {
-      if arguments.rest.count("|") > 1 {
-        fail rejection.invalid(
-          "expected only one '|': a title can't hold one, and conditions use 'or'"
-        )
-      }
-
-      name = arguments.name("a call's name")
-      :staff(:publish(name, parse_posting(edit arguments)))
+      (name, posting) = parse_posting(edit arguments)
+      :staff(:publish(name, posting))
     }
     "EXTEND" => {
       name = arguments.name("a call")
@@ -103,21 +97,29 @@ pub fn parse(bytes: [u8]) -> Request {
   request
 }
 
-fn parse_posting(edit arguments: Arguments) -> Posting {
+// Reads `call deadline TOPICS title | conditions`.
+fn parse_posting(edit arguments: Arguments) -> (Name, Posting) {
   // Conditions follow a bar, so a title that held one could have swallowed some of them.
-  claim if succeeds { not result.title.has('|') }
+  claim if succeeds { not result.1.title.has('|') }
 
+  if arguments.rest.count("|") > 1 {
+    fail rejection.invalid("expected only one '|': a title can't hold one, and conditions use 'or'")
+  }
+
+  name = arguments.name("a call's name")
   deadline = facts.parse_date(arguments.word("a deadline"))
   topics = names.parse_topics(arguments.word("topics"))
   rest = arguments.all()
   (title, some(conditions)) =
     rest.cut('|') else fail rejection.invalid("expected a title, '|' and the conditions")
-  Posting {
+  posting = Posting {
     deadline,
     topics,
     title: free_text(title.trim(), "a title"),
     conditions: conditions.trim(),
   }
+
+  (name, posting)
 }
 
 fn edit_profile(take change: ProfileEdit) -> Request { :researcher(:edit_profile(change)) }
