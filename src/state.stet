@@ -49,51 +49,28 @@ pub fn State.new() -> State { State {} }
 
 pub const database = saved_state.Database<State>.new()
 
+// ## Rules
+
 pub State is saved_state.Stored {
   // These are proved for every change that the program can make. They also run after each one, and
-  // nothing is saved if a rule is broken.
+  // nothing is saved if a rule is broken. A `proved require` can't move to its rule's function,
+  // where it would have to hold of any two States.
   fn rules(before: State, after: State, edit tx: saved_state.Tx) {
-    // Answers are saved as numbers, so under another kind they would mean something else.
-    kinds_are_fixed = after.facts.all_changes(
-      before.facts,
-      (_, old_fact, new_fact) => old_fact is none or old_fact?.kind == new_fact?.kind,
+    kept_kinds = tx.keeps_rule(
+      "a fact is never removed, and its kind never changes",
+      kinds_are_fixed(before, after),
     )
-    kept_kinds =
-      tx.keeps_rule("a fact is never removed, and its kind never changes", kinds_are_fixed)
     proved require kept_kinds
 
-    // An answer outside its kind would fail every test, and so exclude its owner.
-    answers_fit = after.profiles.all_changes(before.profiles, (_, old_profile, new_profile) => {
-      profile = new_profile else return true
-      profile.answers.all((name, answer) => {
-        (old_profile is some(earlier) and earlier.answers.get(name) == answer)
-          or after.is_answer_to(name, answer)
-      })
-    })
-
-    kept_answers = tx.keeps_rule("an answer is of its fact's kind", answers_fit)
+    kept_answers = tx.keeps_rule("an answer is of its fact's kind", answers_fit(before, after))
     proved require kept_answers
 
-    is_judged_at_deadline = after.calls.all_changes(before.calls, (_, _, new_call) => {
-      new_call is not some(call) or call.criteria.deadline == call.posting.deadline.day_number()
-    })
-
-    kept_deadlines = tx.keeps_rule("a call is judged at its own deadline", is_judged_at_deadline)
+    kept_deadlines =
+      tx.keeps_rule("a call is judged at its own deadline", deadlines_match(before, after))
     proved require kept_deadlines
 
-    // A feed only looks when the version moves, and only at calls whose edition is new to it. So a
-    // call can only keep its serial if it's extended.
-    feeds_will_notice = after.calls_version >= before.calls_version
-      and after.calls.all_changes(before.calls, (_, old_call, new_call) => {
-        if old_call is some(earlier) and new_call is some(call) and call.is_extension_of(earlier) {
-          return before.calls_version < after.calls_version
-        }
-
-        serial = new_call?.serial else after.calls_version
-        before.calls_version < serial <= after.calls_version
-      })
-
-    kept_versions = tx.keeps_rule("each change to a call has a new version", feeds_will_notice)
+    kept_versions =
+      tx.keeps_rule("each change to a call has a new version", feeds_will_notice(before, after))
     proved require kept_versions
 
     // A feed may look only at the calls that are noted as changed. This is proved, but doesn't run.
@@ -103,8 +80,47 @@ pub State is saved_state.Stored {
   }
 }
 
+// Answers are saved as numbers, so under another kind they would mean something else.
+fn kinds_are_fixed(before: State, after: State) -> Bool {
+  after.facts.all_changes(
+    before.facts,
+    (_, old_fact, new_fact) => old_fact is none or old_fact?.kind == new_fact?.kind,
+  )
+}
+
+// An answer outside its kind would fail every test, and so exclude its owner.
+fn answers_fit(before: State, after: State) -> Bool {
+  after.profiles.all_changes(before.profiles, (_, old_profile, new_profile) => {
+    profile = new_profile else return true
+    profile.answers.all((name, answer) => {
+      (old_profile is some(earlier) and earlier.answers.get(name) == answer)
+        or after.is_answer_to(name, answer)
+    })
+  })
+}
+
 fn State.is_answer_to(self, name: Name, answer: Int) -> Bool {
   @facts.get(name) is some(fact) and fact.kind.answers().low <= answer <= fact.kind.answers().high
+}
+
+fn deadlines_match(before: State, after: State) -> Bool {
+  after.calls.all_changes(before.calls, (_, _, new_call) => {
+    new_call is not some(call) or call.criteria.deadline == call.posting.deadline.day_number()
+  })
+}
+
+// A feed only looks when the version moves, and only at calls whose edition is new to it. So a call
+// can only keep its serial if it's extended.
+fn feeds_will_notice(before: State, after: State) -> Bool {
+  after.calls_version >= before.calls_version
+    and after.calls.all_changes(before.calls, (_, old_call, new_call) => {
+      if old_call is some(earlier) and new_call is some(call) and call.is_extension_of(earlier) {
+        return before.calls_version < after.calls_version
+      }
+
+      serial = new_call?.serial else after.calls_version
+      before.calls_version < serial <= after.calls_version
+    })
 }
 
 // ## Topics
