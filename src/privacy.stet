@@ -5,7 +5,6 @@
 // same goes for any run of requests. Add a function here for each new way to read or edit the
 // State.
 import time
-import ./calls { Posting }
 import ./commands
 import ./feed { Feed }
 import ./names { Name }
@@ -111,34 +110,6 @@ pub fn hidden_from_staff(
 ) -> ProofOnly<Bool> fails nothing {
   claim result
 
-  // The next two functions cover these.
-  if command is :publish(_, _) | :extend(_, _) { return proof_only(true) }
-  writes_alike(state, secret, draft => commands.run_staff_command(edit draft, command, today))
-}
-
-pub fn hidden_from_publishing(
-  state: State,
-  secret: Secret,
-  name: Name,
-  posting: Posting,
-  today: time.Date,
-) -> ProofOnly<Bool> fails nothing {
-  claim result
-
-  command = StaffCommand.publish(name, posting)
-  writes_alike(state, secret, draft => commands.run_staff_command(edit draft, command, today))
-}
-
-pub fn hidden_from_extending(
-  state: State,
-  secret: Secret,
-  name: Name,
-  deadline: time.Date,
-  today: time.Date,
-) -> ProofOnly<Bool> fails nothing {
-  claim result
-
-  command = StaffCommand.extend(name, deadline)
   writes_alike(state, secret, draft => commands.run_staff_command(edit draft, command, today))
 }
 
