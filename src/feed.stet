@@ -24,6 +24,9 @@ data Standing {
 
 data Round { calls_version: Int, day: time.Date }
 
+// Why a call isn't offered. One that has closed is told from others of its name by its serial.
+type NoOffer = withdrawn | closed(serial: Int) | uninterested | ineligible
+
 pub type Feed {
   pub readonly researcher: ResearcherId,
   profile: Frozen<Profile>,
@@ -258,30 +261,39 @@ pub fn Feed.notice_for(edit self, name: Name, state: State, today: time.Date) ->
   }
 
   earlier = @standings.swap_remove(name)
-  held = earlier?.held_on(today)
-  is_held = held is not none
-  call = state.call(name) else return drop_notice(name, "withdrawn", is_held)
-  if not call.is_open(today) {
-    // The client knows when its call closes, but this may be another that took the name.
-    return drop_notice(name, "withdrawn", is_held and held?.serial != call.serial)
+  why: NoOffer = match state.call(name) {
+    none => :withdrawn
+    some(call) if not call.is_open(today) => :closed(call.serial)
+    some(call) => {
+      verdict = verdict_on(call, @profile)
+      is_offered = verdict is some(:eligible | :uncertain(_))
+      @standings[name] = Standing { edition: call.edition(), is_offered, judged_for: @profile }
+      if is_offered and earlier is some(standing) and standing.offer_on(call) == verdict {
+        return none
+      }
+
+      match verdict {
+        some(:eligible) => return "ELIGIBLE {name} {call.posting.deadline} {call.posting.title}\n"
+        some(:uncertain(questions)) => return uncertain_notice(name, call, questions, state)
+        some(:ineligible) => :ineligible
+        none => :uninterested
+      }
+    }
   }
 
-  verdict = verdict_on(call, @profile)
-  is_offered = verdict is some(:eligible | :uncertain(_))
-  @standings[name] = Standing { edition: call.edition(), is_offered, judged_for: @profile }
-  if is_offered and earlier is some(standing) and standing.offer_on(call) == verdict { return none }
-
-  match verdict {
-    some(:eligible) => "ELIGIBLE {name} {call.posting.deadline} {call.posting.title}\n"
-    some(:uncertain(questions)) => uncertain_notice(name, call, questions, state)
-    some(:ineligible) => drop_notice(name, "ineligible", is_held)
-    none => drop_notice(name, "uninterested", is_held)
-  }
+  earlier?.drop_notice(name, why, today)
 }
 
-// The edition that was offered, until its deadline has passed. After that there's nothing to drop.
-fn Standing.held_on(self, today: time.Date) -> Edition? {
-  if @is_offered and today.day_number() <= @edition.deadline { @edition } else { none }
+// A DROP is only owed for an offer that was sent, and only until the deadline in its notice.
+fn Standing.drop_notice(self, name: Name, why: NoOffer, today: time.Date) -> Text? {
+  if not @is_offered or @edition.deadline < today.day_number() { return none }
+  match why {
+    // Nothing is said when the offered call closes. If another has its name, it was withdrawn.
+    :closed(serial) if serial == @edition.serial => none
+    :closed(_) | :withdrawn => "DROP {name} withdrawn\n"
+    :uninterested => "DROP {name} uninterested\n"
+    :ineligible => "DROP {name} ineligible\n"
+  }
 }
 
 // The verdict that this call was last offered with, unless it has to be offered afresh.
@@ -303,10 +315,6 @@ fn uncertain_notice(name: Name, call: Call, questions: List<Question>, state: St
   }
 
   lines
-}
-
-fn drop_notice(name: Name, reason: Str, is_held: Bool) -> Text? {
-  if is_held { "DROP {name} {reason}\n" } else { none }
 }
 
 fn verdict_on(call: Call, profile: Profile) -> Verdict? {
