@@ -24,13 +24,16 @@ data Standing {
 
 data Round { calls_version: Int, day: time.Date }
 
+// A call that a round looks at. It has no edition if it has gone, by closing or being withdrawn.
+data Candidate { name: Name, edition: Edition? }
+
 // Why a call isn't offered. One that has closed is told from others of its name by its serial.
 type NoOffer = withdrawn | closed(serial: Int) | uninterested | ineligible
 
 pub type Feed {
   pub readonly researcher: ResearcherId,
   profile: Frozen<Profile>,
-  last_round: Round? = none,  // none until the first round after a SUBSCRIBE
+  last_round: Round? = none,  // none if every call has to be judged afresh
   standings: Map<Name, Standing> = Map(),
 }
 
@@ -92,7 +95,7 @@ spec fn ask_line(call: Name, question: Question, state: State) -> [u8] {
   }
 }
 
-// ## Catching up
+// ## Choosing a round's calls
 
 // Has the next round offer every call again.
 pub fn Feed.repeat_offers(edit self) {
@@ -133,44 +136,64 @@ pub fn Feed.begin_round(edit self, state: State, today: time.Date) -> List<Name>
   }
 
   profile = try state.find_profile(@researcher)
-  has_new_profile = profile != @profile.value
-  if has_new_profile { @profile = Frozen.of(profile) }
-  last_round = replace(edit @last_round, Round { calls_version: state.calls_version, day: today })
-  are_all_due = has_new_profile or last_round is none
-
-  // Every feed has a round for each change, so most rounds mustn't cost more as more calls are
-  // open. A day's first does look at them all, to forget those that have closed.
-  if not are_all_due
-      and last_round is some(last)
-      and last.day == today
-      and state.calls_changed_since(last.calls_version) is some(changed) {
-    return @changes_due(changed, state, today)
+  if profile != @profile.value {
+    @profile = Frozen.of(profile)
+    @last_round = none
   }
 
-  @calls_due(state.open_calls(today), are_all_due)
+  due = match @last_round {
+    none => @all_calls(state, today)
+    some(last) => @keep_stale(last.calls_changed(state, today) else @all_calls(state, today))
+  }
+
+  @last_round = Round { calls_version: state.calls_version, day: today }
+  names_in_order(due)
 }
 
-// Like `calls_due`, this puts the calls that have gone first, and then the soonest deadlines.
-fn Feed.changes_due(self, changed: Set<Name>, state: State, today: time.Date) -> List<Name> {
-  claim every name in changed {
-    result.has(name) or @standings.get(name)?.edition == open_edition(name, state, today)
+// The calls that the feed has judged and that have gone since, and all that are open.
+fn Feed.all_calls(self, state: State, today: time.Date) -> List<Candidate> {
+  claim every name: Name {
+    if @standings.has(name) or open_edition(name, state, today) is not none {
+      result.has(Candidate { name, edition: open_edition(name, state, today) })
+    }
   }
 
-  var gone = List<Name>(), open = List<(time.DayNumber, Name)>()
-  for name in changed {
-    invariant every done in changed {
-      _rest.has(done)
-        or gone.has(done)
-        or (any listed in open { listed.1 == done })
-        or @standings.get(done)?.edition == open_edition(done, state, today)
+  open = state.open_calls(today)
+  spec all_open = open
+  var unlisted = copy @standings, listed = List<Candidate>()
+  for done, (name, call) in take open {
+    invariant every (earlier, _) in all_open[..done] {
+      listed.has(Candidate { name: earlier, edition: open_edition(earlier, state, today) })
     }
 
-    edition = open_edition(name, state, today)
-    if @standings.get(name)?.edition == edition { continue }
-    if edition is some(latest) { open.push((latest.deadline, name)) } else { gone.push(name) }
+    invariant every judged: Name {
+      if @standings.has(judged) and not unlisted.has(judged) {
+        open_edition(judged, state, today) is not none
+      }
+    }
+
+    unlisted.swap_remove(name)
+    listed.push(Candidate { name, edition: call.edition() })
   }
 
-  gone + open.sorted().map(((_, name)) => name)
+  unlisted.map((name, _) => Candidate { name, edition: none }) + listed
+}
+
+// The calls that staff have changed since this round. Every feed has a round for each change, so
+// most rounds mustn't cost more as more calls are open. Returns none if a new day has begun, when
+// any call may have closed, or if the changes are too old to be remembered.
+fn Round.calls_changed(self, state: State, today: time.Date) -> List<Candidate>? {
+  claim if result is some(candidates) {
+    @day == today and every name: Name {
+      if state.may_have_changed(name, @calls_version) {
+        candidates.has(Candidate { name, edition: open_edition(name, state, today) })
+      }
+    }
+  }
+
+  if @day != today { return none }
+  changed = try state.calls_changed_since(@calls_version)
+  changed.map(name => Candidate { name, edition: open_edition(name, state, today) })
 }
 
 fn open_edition(name: Name, state: State, today: time.Date) -> Edition? {
@@ -184,25 +207,27 @@ fn open_edition(name: Name, state: State, today: time.Date) -> Edition? {
   if call.is_open(today) { call.edition() } else { none }
 }
 
-fn Feed.calls_due(self, open: [(Name, Frozen<Call>)], are_all_due: Bool) -> List<Name> {
-  claim every (name, call) in open {
-    result.has(name) or (not are_all_due and @standings.get(name)?.edition == call.edition())
-  }
-
-  claim every name: Name {
-    if @standings.has(name) and not result.has(name) {
-      any listed in open { listed.0 == name }
-    }
-  }
-
-  var due = List<Name>(), unlisted = copy @standings
-  for (name, call) in open {
-    judged = unlisted.swap_remove(name)?.edition
-    if are_all_due or judged != call.edition() { due.push(name) }
-  }
-
-  unlisted.keys() + due
+fn Feed.keep_stale(self, take candidates: List<Candidate>) -> List<Candidate> {
+  candidates.retain(candidate => @standings.get(candidate.name)?.edition != candidate.edition)
+  candidates
 }
+
+fn names_in_order(take candidates: List<Candidate>) -> List<Name> {
+  claim every candidate in old candidates { result.has(candidate.name) }
+
+  candidates.sort_by(candidate => candidate.place())
+  var ordered = List<Name>()
+  ordered.reserve(candidates.size)
+  for candidate in take candidates { ordered.push(candidate.name) }
+  ordered
+}
+
+// A round takes the calls that have gone first, and then the rest by deadline and name.
+fn Candidate.place(self) -> (Int, Str) {
+  if @edition is some(open) { (open.deadline, @name) } else { (Int.min_value(), "") }
+}
+
+// ## One call's notice
 
 // Returns the lines to send about a call, or none if there's nothing new to say.
 pub fn Feed.notice_for(edit self, name: Name, state: State, today: time.Date) -> Text? {
