@@ -111,12 +111,12 @@ fn random_formula(edit rng: random.Rng, depth: Int) -> Formula {
   }
 }
 
-fn check_every_world(formula: Formula, bounds: [Range], unordered: [Size]) {
+fn check_every_world(formula: Formula, bounds: [Range], choice_measures: [Size]) {
   worlds = List.filled_by(256, world => world).filter(world => {
     [0, 1, 2, 3].all(at => bounds[at].low <= value_in(world, at) <= bounds[at].high)
   })
 
-  left = reduce(formula.condition(), bounds, [], unordered)
+  left = reduce(formula.condition(), bounds, [], choice_measures)
   expect (left == :settled(true)) == worlds.all(world => formula.is_true_in(world))
   expect (left == :settled(false)) == worlds.all(world => not formula.is_true_in(world))
   for measure in 0..4 {
@@ -137,13 +137,13 @@ test "what's left mentions exactly the measures that could change the answer" (
   mixes: List<List<Size>> = [[], [1, 3], [0, 1, 2, 3]]
   for depth in 0..7 {
     formula = random_formula(edit rng, depth)
-    for unordered in mixes {
+    for choice_measures in mixes {
       check_every_world(
         formula,
         ends.map(((a, b)) => Range { low: min(a, b), high: max(a, b) }),
-        unordered,
+        choice_measures,
       )
-      check_every_world(formula, List.filled(4, Range { low: 0, high: 3 }), unordered)
+      check_every_world(formula, List.filled(4, Range { low: 0, high: 3 }), choice_measures)
     }
   }
 }
@@ -161,18 +161,18 @@ fn Formula.results_for(self, measure: Int, value: Int) -> List<Bool> {
 test "choices make one case for each way that their tests treat them" (seed: u64) {
   var rng = random.new(seed)
   bounds = List.filled(4, Range { low: 0, high: 3 })
-  unordered: List<Size> = [0, 1, 2, 3]
+  choice_measures: List<Size> = [0, 1, 2, 3]
   for depth in 0..7 {
     formula = random_formula(edit rng, depth)
     var cases = 1
-    for measure in unordered {
+    for measure in choice_measures {
       results = [0, 1, 2, 3].map(value => formula.results_for(measure, value))
       if results[0].size > 1 { cases *= Set.of(results).size }
     }
 
     condition = formula.condition()
-    expect has_few_cases(condition, bounds, [], unordered, u32(cases))
-    expect not has_few_cases(condition, bounds, [], unordered, u32(cases - 1))
+    expect has_few_cases(condition, bounds, [], choice_measures, u32(cases))
+    expect not has_few_cases(condition, bounds, [], choice_measures, u32(cases - 1))
 
     // Taking them in order never makes fewer.
     expect not has_few_cases(condition, bounds, [], [], u32(cases - 1))

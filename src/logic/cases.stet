@@ -18,7 +18,7 @@ pub fn reduce(
   condition: Condition,
   bounds: [Range],
   links: [Link],
-  unordered: [Size],
+  choice_measures: [Size],
 ) -> Condition {
   claim every world: [Int] {
     if is_possible(world, bounds) and keeps_links(world, links) {
@@ -44,8 +44,8 @@ pub fn reduce(
   open = simplify(condition, bounds)
   if open is :settled(_) { return open }
 
-  cases = cases_of(open, bounds, links, unordered)
-  split_choices(open, bounds, links, cases.groupings, cases.cuts)
+  cases = cases_of(open, bounds, links, choice_measures)
+  split_by_groups(open, bounds, links, cases.groupings, cases.cuts)
 }
 
 // Whether `reduce` tries at most `limit` cases, for these bounds or any narrower ones.
@@ -53,10 +53,10 @@ pub fn has_few_cases(
   condition: Condition,
   bounds: [Range],
   links: [Link],
-  unordered: [Size],
+  choice_measures: [Size],
   limit: u32,
 ) -> Bool {
-  Cases { groupings, cuts } = cases_of(condition, bounds, links, unordered)
+  Cases { groupings, cuts } = cases_of(condition, bounds, links, choice_measures)
   counts = groupings.map(grouping => grouping.groups.size)
     + cuts.chunks_by(cut => cut.measure).map(own => own.size + 1)
 
@@ -69,13 +69,18 @@ pub fn has_few_cases(
   cases <= limit
 }
 
-fn cases_of(condition: Condition, bounds: [Range], links: [Link], unordered: [Size]) -> Cases {
+fn cases_of(
+  condition: Condition,
+  bounds: [Range],
+  links: [Link],
+  choice_measures: [Size],
+) -> Cases {
   claim are_groupings_of(result.groupings, condition, bounds, links, result.cuts)
   claim has_all_cases(result.groupings, result.cuts, condition, bounds, links)
   claim every cut in result.cuts { depends_on(condition, cut.measure) }
 
   var cuts = cuts_of(condition, bounds, links)
-  grouped = unordered.filter(measure => {
+  grouped = choice_measures.filter(measure => {
     cuts.any(cut => cut.measure == measure) and not is_linked(measure, links)
   })
 

@@ -88,9 +88,10 @@ fn Condition.list_results(self, measure: Size, value: Int, edit results: List<Bo
   }
 }
 
-// Works out one choice from each group, and leaves the cuts to `split`. Every case takes the same
-// later groupings, so cases that mean the same come out equal, and then the choice doesn't matter.
-fn split_choices(
+// Works out one choice from each group, and leaves the cuts to `split_at_cuts`. Every case takes
+// the same later groupings, so cases that mean the same come out equal, and then the choice doesn't
+// matter.
+fn split_by_groups(
   condition: Condition,
   bounds: [Range],
   links: [Link],
@@ -115,11 +116,14 @@ fn split_choices(
   claim terminates
   decreases groupings.size
 
-  Grouping { measure, groups } = groupings.first() else return split(condition, bounds, links, cuts)
+  Grouping { measure, groups } =
+    groupings.first() else return split_at_cuts(condition, bounds, links, cuts)
   later = groupings[1..]
 
   // allow(deep-input): Each level uses up a grouping, and a call has fewer of those than tests.
-  if not condition.mentions(measure) { return split_choices(condition, bounds, links, later, cuts) }
+  if not condition.mentions(measure) {
+    return split_by_groups(condition, bounds, links, later, cuts)
+  }
 
   var outcomes = List<Condition>()
   for done, group in groups {
@@ -139,7 +143,7 @@ fn split_choices(
     var narrow = copy bounds
     narrow[measure] = exactly(group.example)
     open = simplify(condition, narrow)
-    outcome = split_choices(open, narrow, links, later, cuts)
+    outcome = split_by_groups(open, narrow, links, later, cuts)
     proof choosing_keeps_cases(condition, bounds, links, groupings, cuts, group, open, narrow)
     proof example_stands_for_group(outcome, group, measure, condition, bounds, narrow, links)
     outcomes.push(outcome)

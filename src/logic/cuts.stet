@@ -77,7 +77,7 @@ fn can_keep(links: [Link], measure: Size, bounds: [Range]) -> Bool {
 
 // Works out both sides of each cut. Both take the later cuts in the same order, so if they mean the
 // same they come out equal, and then the cut doesn't matter.
-fn split(condition: Condition, bounds: [Range], links: [Link], cuts: [Cut]) -> Condition {
+fn split_at_cuts(condition: Condition, bounds: [Range], links: [Link], cuts: [Cut]) -> Condition {
   claim every world: [Int] {
     if is_possible(world, bounds) and keeps_links(world, links) {
       holds(result, world) == holds(condition, world)
@@ -92,7 +92,7 @@ fn split(condition: Condition, bounds: [Range], links: [Link], cuts: [Cut]) -> C
 
   claim if is_settled_or_has_test(condition) { is_settled_or_has_test(result) }
 
-  claim if is_ready_to_split(condition, bounds, links, cuts) {
+  claim if is_ready_for_cuts(condition, bounds, links, cuts) {
     every truth: Bool {
       if is_always(condition, bounds, links, truth) { result == :settled(truth) }
     }
@@ -124,13 +124,13 @@ fn split(condition: Condition, bounds: [Range], links: [Link], cuts: [Cut]) -> C
   later_cuts = cuts[next + 1..]
   if not can_keep(links, measure, lower_bounds) {
     // allow(deep-input): Each level uses up a cut, and `has_few_cases` limits those in a call.
-    return split(simplify(condition, upper_bounds), upper_bounds, links, later_cuts)
+    return split_at_cuts(simplify(condition, upper_bounds), upper_bounds, links, later_cuts)
   }
 
-  if_lower = split(simplify(condition, lower_bounds), lower_bounds, links, later_cuts)
+  if_lower = split_at_cuts(simplify(condition, lower_bounds), lower_bounds, links, later_cuts)
   if not can_keep(links, measure, upper_bounds) { return if_lower }
 
-  if_upper = split(simplify(condition, upper_bounds), upper_bounds, links, later_cuts)
+  if_upper = split_at_cuts(simplify(condition, upper_bounds), upper_bounds, links, later_cuts)
   if if_lower == if_upper { return if_lower }
 
   is_lower = Condition.check(Test { measure, accepted: [lower] })

@@ -1,8 +1,8 @@
 // Why `reduce` settles all that can be settled.
 //
-// An open test has an edge inside its measure's bounds. So when `split` has no cut left, no measure
-// has two tests, and no linked measure has any. Each test can then be passed or failed without
-// regard to the others, and so the whole condition can be made true or false.
+// An open test has an edge inside its measure's bounds. So when `split_at_cuts` has no cut left, no
+// measure has two tests, and no linked measure has any. Each test can then be passed or failed
+// without regard to the others, and so the whole condition can be made true or false.
 part of logic
 
 spec fn tests_in(condition: Condition) -> [Test] {
@@ -79,7 +79,7 @@ spec fn has_only_open_tests(condition: Condition, bounds: [Range]) -> Bool {
   }
 }
 
-spec fn is_ready_to_split(
+spec fn is_ready_for_cuts(
   condition: Condition,
   bounds: [Range],
   links: [Link],
@@ -198,11 +198,11 @@ proof fn can_be(condition: Condition, bounds: [Range], links: [Link], start: [In
 
 proof fn can_go_either_way(condition: Condition, bounds: [Range], links: [Link]) {
   require bounds.size <= 1 << 48, condition is not :settled(_)
-  claim if is_ready_to_split(condition, bounds, links, []) {
+  claim if is_ready_for_cuts(condition, bounds, links, []) {
     every truth: Bool { not is_always(condition, bounds, links, truth) }
   }
 
-  if is_ready_to_split(condition, bounds, links, []) {
+  if is_ready_for_cuts(condition, bounds, links, []) {
     has_a_world(bounds, links)
     prove every start: [Int] {
       if is_possible(start, bounds) and keeps_links(start, links) {
