@@ -33,15 +33,15 @@ pub type Condition =
 pub spec fn holds(condition: Condition, world: [Int]) -> Bool {
   match condition {
     :settled(truth) => truth
-    :check(test) => world.get(test.measure) is some(value) and passes(value, test)
+    :check(test) => world.get(test.measure) is some(value) and is_among(value, test.accepted)
     :opposite(inner) => not holds(inner, world)
     :both(left, right) => holds(left, world) and holds(right, world)
     :either(left, right) => holds(left, world) or holds(right, world)
   }
 }
 
-spec fn passes(value: Int, test: Test) -> Bool {
-  any range in test.accepted { range.low <= value <= range.high }
+pub spec fn is_among(value: Int, ranges: [Range]) -> Bool {
+  any range in ranges { range.low <= value <= range.high }
 }
 
 pub spec fn is_possible(world: [Int], bounds: [Range]) -> Bool {
@@ -64,8 +64,8 @@ pub spec fn treats_alike(condition: Condition, measure: Int, values: Range) -> B
   match condition {
     :settled(_) => true
     :check(test) => test.measure != measure
-      or (every value in values.low..=values.high { passes(value, test) })
-      or (every value in values.low..=values.high { not passes(value, test) })
+      or (every value in values.low..=values.high { is_among(value, test.accepted) })
+      or (every value in values.low..=values.high { not is_among(value, test.accepted) })
     :opposite(inner) => treats_alike(inner, measure, values)
     :both(left, right) | :either(left, right) =>
       treats_alike(left, measure, values) and treats_alike(right, measure, values)
@@ -79,6 +79,15 @@ pub spec fn is_settled_or_has_test(condition: Condition) -> Bool {
 pub spec fn is_always(condition: Condition, bounds: [Range], links: [Link], truth: Bool) -> Bool {
   every world: [Int] {
     if is_possible(world, bounds) and keeps_links(world, links) { holds(condition, world) == truth }
+  }
+}
+
+// Whether the two mean the same in every possible world.
+spec fn agree(outcome: Condition, condition: Condition, bounds: [Range], links: [Link]) -> Bool {
+  every world: [Int] {
+    if is_possible(world, bounds) and keeps_links(world, links) {
+      holds(outcome, world) == holds(condition, world)
+    }
   }
 }
 

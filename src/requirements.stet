@@ -7,7 +7,7 @@ import ./breaks { Break }
 import ./deductions { Rule }
 import ./eligibility { Criteria, Measure }
 import ./facts { Kind }
-import ./logic { Condition, Range, Test }
+import ./logic { Condition, is_among, Range, Test }
 import ./names { Name }
 import ./profiles { Profile }
 import ./rejection
@@ -243,7 +243,7 @@ fn add_test(
 
 fn FactTest.accepted(self, deadline: time.Date) -> List<Range> {
   claim every answer: Int {
-    if @kind.allows(answer) { is_in(answer, result) == passes(answer, self, deadline) }
+    if @kind.allows(answer) { is_among(answer, result) == passes(answer, self, deadline) }
   }
 
   claim logic.are_apart(result)
@@ -277,13 +277,13 @@ fn Comparison.select(self, value: Int, all: Range) -> List<Range> {
 
 // Joins neighboring choices into one range.
 fn runs_of(choices: [Int]) -> List<Range> {
-  claim every value: Int { choices.has(value) == is_in(value, result) }
+  claim every value: Int { choices.has(value) == is_among(value, result) }
   claim logic.are_apart(result)
 
   sorted = choices.sorted()
   var ranges = List<Range>()
   for done, choice in sorted {
-    invariant every value: Int { sorted[..done].has(value) == is_in(value, ranges) }
+    invariant every value: Int { sorted[..done].has(value) == is_among(value, ranges) }
     invariant if ranges.last() is some(last) { done > 0 and last.high == sorted[done - 1] }
     invariant every range in ranges { range.low <= range.high }
     invariant every j in 0..ranges.size {
@@ -310,8 +310,10 @@ fn TimeLimit.accepted(self, deadline: time.Date) -> List<Range> {
     every truth: Profile {
       every rule: Rule {
         if truth.answers.get(@fact) is some(date) and Kind.date.allows(date) {
-          is_in(eligibility.true_value(@measure(), rule, time.epoch_day(deadline), truth), result)
-            == keeps_to(self, date, truth.breaks else [], rule, deadline)
+          is_among(
+            eligibility.true_value(@measure(), rule, time.epoch_day(deadline), truth),
+            result,
+          ) == keeps_to(self, date, truth.breaks else [], rule, deadline)
         }
       }
     }

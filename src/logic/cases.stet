@@ -20,12 +20,7 @@ pub fn reduce(
   links: [Link],
   choice_measures: [Size],
 ) -> Condition {
-  claim every world: [Int] {
-    if is_possible(world, bounds) and keeps_links(world, links) {
-      holds(result, world) == holds(condition, world)
-    }
-  }
-
+  claim agree(result, condition, bounds, links)
   claim if truth_of(condition, bounds) is some(truth) { result == :settled(truth) }
   claim every measure: Int {
     if depends_on(result, measure) { is_open(condition, bounds, measure) }

@@ -101,12 +101,7 @@ fn split_by_groups(
   spec is_sound = are_groupings_of(groupings, condition, bounds, links, cuts)
   spec is_complete = is_sound and is_ready_for_cases(condition, bounds, links, groupings, cuts)
 
-  claim every world: [Int] {
-    if is_sound and is_possible(world, bounds) and keeps_links(world, links) {
-      holds(result, world) == holds(condition, world)
-    }
-  }
-
+  claim if is_sound { agree(result, condition, bounds, links) }
   claim adds_only_cuts(result, condition, cuts)
   claim if is_settled_or_has_test(condition) { is_settled_or_has_test(result) }
   claim every truth: Bool {

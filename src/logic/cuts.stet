@@ -78,18 +78,8 @@ fn can_keep(links: [Link], measure: Size, bounds: [Range]) -> Bool {
 // Works out both sides of each cut. Both take the later cuts in the same order, so if they mean the
 // same they come out equal, and then the cut doesn't matter.
 fn split_at_cuts(condition: Condition, bounds: [Range], links: [Link], cuts: [Cut]) -> Condition {
-  claim every world: [Int] {
-    if is_possible(world, bounds) and keeps_links(world, links) {
-      holds(result, world) == holds(condition, world)
-    }
-  }
-
-  claim every measure: Int {
-    if depends_on(result, measure) {
-      depends_on(condition, measure) or any cut in cuts { cut.measure == measure }
-    }
-  }
-
+  claim agree(result, condition, bounds, links)
+  claim adds_only_cuts(result, condition, cuts)
   claim if is_settled_or_has_test(condition) { is_settled_or_has_test(result) }
 
   claim if is_ready_for_cuts(condition, bounds, links, cuts) {

@@ -20,7 +20,7 @@ spec fn has_test(condition: Condition, test: Test) -> Bool {
 spec fn are_alike(first: Int, second: Int, condition: Condition, measure: Int) -> Bool {
   every test: Test {
     if has_test(condition, test) and test.measure == measure {
-      passes(first, test) == passes(second, test)
+      is_among(first, test.accepted) == is_among(second, test.accepted)
     }
   }
 }
@@ -30,7 +30,7 @@ spec fn results_of(condition: Condition, measure: Int, value: Int) -> [Bool] {
 
   match condition {
     :settled(_) => []
-    :check(test) => if test.measure == measure { [passes(value, test)] } else { [] }
+    :check(test) => if test.measure == measure { [is_among(value, test.accepted)] } else { [] }
     :opposite(inner) => results_of(inner, measure, value)
     :both(left, right) | :either(left, right) =>
       results_of(left, measure, value) + results_of(right, measure, value)
@@ -92,10 +92,6 @@ proof fn alike_worlds_agree(condition: Condition, measure: Int, world: [Int], ot
 }
 
 // ## Making the groups
-
-spec fn is_among(value: Int, ranges: [Range]) -> Bool {
-  any range in ranges { range.low <= value <= range.high }
-}
 
 spec fn has_cuts_for(measure: Int, cuts: [Cut], condition: Condition, bounds: [Range]) -> Bool {
   every cut: Cut {
@@ -207,24 +203,8 @@ spec fn is_ready_for_cases(
     and has_all_cases(groupings, cuts, condition, bounds, links)
 }
 
-spec fn adds_only_cuts(outcome: Condition, condition: Condition, cuts: [Cut]) -> Bool {
-  every measure: Int {
-    if depends_on(outcome, measure) {
-      depends_on(condition, measure) or any cut in cuts { cut.measure == measure }
-    }
-  }
-}
-
 spec fn is_in_group(world: [Int], measure: Int, group: Group) -> Bool {
   world.get(measure) is some(value) and is_among(value, group.members)
-}
-
-spec fn agree(outcome: Condition, condition: Condition, bounds: [Range], links: [Link]) -> Bool {
-  every world: [Int] {
-    if is_possible(world, bounds) and keeps_links(world, links) {
-      holds(outcome, world) == holds(condition, world)
-    }
-  }
 }
 
 // Whether the outcome means what the condition does, for all of the group's choices.
@@ -254,7 +234,8 @@ proof fn example_stands_for_group(
   narrow: [Range],
   links: [Link],
 ) {
-  require measure < bounds.size <= 1 << 48,
+  require measure < bounds.size,
+    fits_in_a_list(bounds),
     is_side(narrow, bounds, measure, group.example, group.example)
 
   spec is_right_for_example = is_uniform(group, condition, measure)

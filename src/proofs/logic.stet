@@ -5,6 +5,10 @@
 // without regard to the others, and so the whole condition can be made true or false.
 part of logic
 
+// A proof's lists can be of any size, but the program's hold 2^48 items at most. Real bounds always
+// fit, and a lemma has to be told so before it can make a world for them.
+pub spec fn fits_in_a_list(bounds: [Range]) -> Bool { bounds.size <= 1 << 48 }
+
 spec fn tests_in(condition: Condition) -> [Test] {
   claim every measure: Int {
     result.count(test => test.measure == measure) == count_tests(condition, measure)
@@ -66,6 +70,15 @@ spec fn needs_cut(condition: Condition, bounds: [Range], links: [Link], cut: Cut
 spec fn has_all_cuts(cuts: [Cut], condition: Condition, bounds: [Range], links: [Link]) -> Bool {
   every cut: Cut {
     if needs_cut(condition, bounds, links, cut) { cuts.has(cut) }
+  }
+}
+
+// Whether the outcome tests no measures but the condition's and those that are cut.
+spec fn adds_only_cuts(outcome: Condition, condition: Condition, cuts: [Cut]) -> Bool {
+  every measure: Int {
+    if depends_on(outcome, measure) {
+      depends_on(condition, measure) or any cut in cuts { cut.measure == measure }
+    }
   }
 }
 
@@ -176,7 +189,7 @@ proof fn open_test_has_edge(condition: Condition, bounds: [Range], measure: Int)
 // `start` gives a value to each measure that the condition doesn't test.
 proof fn can_be(condition: Condition, bounds: [Range], links: [Link], start: [Int], truth: Bool) {
   require is_well_formed(condition), has_only_open_tests(condition, bounds)
-  require bounds.size <= 1 << 48, is_possible(start, bounds), keeps_links(start, links)
+  require fits_in_a_list(bounds), is_possible(start, bounds), keeps_links(start, links)
   require has_all_cuts([], condition, bounds, links)
   claim not is_always(condition, bounds, links, not truth)
 
@@ -197,7 +210,7 @@ proof fn can_be(condition: Condition, bounds: [Range], links: [Link], start: [In
 }
 
 proof fn can_go_either_way(condition: Condition, bounds: [Range], links: [Link]) {
-  require bounds.size <= 1 << 48, condition is not :settled(_)
+  require fits_in_a_list(bounds), condition is not :settled(_)
   claim if is_ready_for_cuts(condition, bounds, links, []) {
     every truth: Bool { not is_always(condition, bounds, links, truth) }
   }
@@ -217,7 +230,7 @@ proof fn can_go_either_way(condition: Condition, bounds: [Range], links: [Link])
 }
 
 proof fn has_a_world(bounds: [Range], links: [Link]) {
-  require bounds.size <= 1 << 48
+  require fits_in_a_list(bounds)
   claim if are_consistent(bounds, links) {
     any world: [Int] { is_possible(world, bounds) and keeps_links(world, links) }
   }
@@ -248,7 +261,7 @@ proof fn sides_keep_links(
   lower: [Range],
   upper: [Range],
 ) {
-  require bounds.size <= 1 << 48, is_inside(cut, bounds)
+  require fits_in_a_list(bounds), is_inside(cut, bounds)
   require is_side(lower, bounds, cut.measure, bounds[cut.measure].low, cut.at - 1)
   require is_side(upper, bounds, cut.measure, cut.at, bounds[cut.measure].high)
   claim every world: [Int] {
@@ -274,7 +287,7 @@ proof fn sides_keep_links(
 
 // A condition has one value in every world, once it can't tell any measure's values apart.
 pub proof fn known_measures_decide(condition: Condition, bounds: [Range], alike: Range) {
-  require bounds.size <= 1 << 48
+  require fits_in_a_list(bounds)
 
   spec are_known = every at in 0..bounds.size {
     if depends_on(condition, at) and bounds[at].low != bounds[at].high {

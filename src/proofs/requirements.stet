@@ -1,10 +1,6 @@
 // Terms for the proof that a translation keeps a requirement's meaning.
 part of requirements
 
-spec fn is_in(value: Int, ranges: [Range]) -> Bool {
-  any range in ranges { range.low <= value <= range.high }
-}
-
 spec fn has_possible_answers(truth: Profile, measures: [Measure]) -> Bool {
   every measure in measures {
     possible = eligibility.possible_answers(measure)

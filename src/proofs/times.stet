@@ -169,7 +169,7 @@ proof fn least_values_keep_gap(links: [Link], bounds: [Range], from: Int, to: In
 }
 
 pub proof fn hold_together(links: [Link], bounds: [Range]) {
-  require bounds.size <= 1 << 48, logic.has_values(bounds), are_complete(links)
+  require logic.fits_in_a_list(bounds), logic.has_values(bounds), are_complete(links)
   require every link in links { can_hold(link, bounds) }
   claim any world: [Int] {
     logic.is_possible(world, bounds) and keeps_links(world, links)
