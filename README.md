@@ -1,20 +1,18 @@
 # Funding call eligibility broker
 
-A TCP server that sends each funding call only to the researchers who may be eligible for it. Staff publish calls with conditions, and researchers subscribe with their interests and as much of a profile as they like. Each call is judged true, false or unknown at its own deadline. Eligible people get the call, and uncertain ones get it with the questions that are still open.
+When a grants office sends every funding call to everyone, few people read them. This broker is a TCP server that sends each call only to the researchers who may be eligible for it.
 
-## Running it
+Staff publish calls with conditions, such as "at most seven years since a doctorate, less career breaks". Researchers subscribe with their interests and as much of a profile as they like. The broker judges each call at its own deadline. Those who are eligible get the call, and those who might be get it with the questions that would settle it. A missing fact never leaves anyone out.
+
+## Trying it
+Build the broker, make a secret token for staff, and start it. It saves its data in the folder `data`.
 
     stet build
     TOKEN=$(openssl rand -hex 16)
+    echo $TOKEN
     STAFF_TOKENS=office:$TOKEN DATA=data tmp/main --listen 127.0.0.1:7000
 
-The broker is for a trusted network. Anyone who can reach the port may join, so one client can take every connection or fill the store.
-
-`STAFF_TOKENS` is a list of `name:token` with commas between them, and `DATA` is the folder that it saves to. It doesn't encrypt connections, so put a TLS tunnel in front of it before other machines use it. Clients of a tunnel share its address, so they share one limit on joins, and wrong staff tokens from a local address aren't slowed down. Make each staff token from 16 random bytes.
-
-**Cutting a data file short, or swapping the folder under a running broker, can lose confirmed writes.** Stop the broker before you move or restore its data.
-
-Connect with any line client, such as `nc 127.0.0.1 7000`. Here `>` marks what you type. First, as staff:
+In another terminal, connect with any line client, such as `nc 127.0.0.1 7000`. Below, `>` marks the lines that you type, and isn't part of them. First sign in as staff and publish a call. In place of `your-token`, type the token that `echo` printed.
 
     > STAFF your-token
     OK
@@ -29,7 +27,7 @@ Connect with any line client, such as `nc 127.0.0.1 7000`. Here `>` marks what y
     > PUBLISH starter 2030-10-14 biology Starting Grant | (clinical or papers >= 3) and years since doctorate less breaks <= 7
     OK
 
-Then, on another connection, as a researcher. Keep the token that `JOIN` gives you, for `LOGIN`.
+Then open a second connection, and join as a researcher. `JOIN` gives a different token each time, so yours won't be the one shown. Keep it, since `LOGIN` needs it to open your profile again.
 
     > JOIN
     OK 6f1c0d0e5b7a49c2a3d8e4f19b20c7d5
@@ -49,6 +47,13 @@ Then, on another connection, as a researcher. Keep the token that `JOIN` gives y
     ELIGIBLE starter 2030-10-14 Starting Grant
 
 Five papers settle the first part, so nobody asks whether they're a clinician. The two breaks cover 40 days, which is just enough.
+
+## Running it for real
+`STAFF_TOKENS` is a list of `name:token` with commas between them. Make each token from 16 random bytes, as above. `DATA` is the folder that the broker saves to.
+
+- **The broker is for a trusted network.** Anyone who can reach the port may join, so one client can take every connection or fill the store.
+- **It doesn't encrypt connections,** so put a TLS tunnel in front of it before other machines use it. Clients of a tunnel share its address, so they share one limit on joins, and wrong staff tokens from a local address aren't slowed down.
+- **Cutting a data file short, or swapping the folder under a running broker, can lose confirmed writes.** Stop the broker before you move or restore its data.
 
 ## The protocol
 A request is one line of UTF-8. A name is 1 to 40 of `a-z`, `0-9`, `-` and `_`. `TOPICS` in an argument means names with commas between them, or `all`.
@@ -84,7 +89,7 @@ A subscriber gets these notices between replies. Each replaces what was said bef
 | `UNCERTAIN call deadline n title` | You might. n lines of `ASK call fact kind question` follow, which you answer with `SET` |
 | `DROP call reason` | A call that you were sent is now `withdrawn`, or you're `ineligible` or `uninterested` |
 
-An offer lapses after the deadline in its notice, and gets no `DROP` then or later. Nor is there a `DROP` for an offer from an earlier connection.
+An offer lapses after the deadline in its notice, and gets no `DROP` then or later, though one that was made in time may still be waiting for a slow client to read it. There's no `DROP` for an offer from an earlier connection.
 
 **After the broker's clock is set back, subscribe again.** Otherwise you may not hear of the calls that it had taken to be closed.
 
@@ -137,56 +142,46 @@ A call that deducts every kind never asks it. Someone who has given no list is o
 
 `DEDUCTED call` has a line `fact least most` for each fact that the call tests `less breaks`, in order of name. Those are the fewest and the most days that it could deduct, given your profile. A missing date gives `fact unknown`, and one that's `none` or after the deadline gives `fact 0 0`. It works on any call that `SHOW` finds.
 
-## What's proved, and what's tested
-The proofs cover calls that return, so they don't rule out a panic. They take Stet's store, calendar and token check on trust.
+## What's proved, and what's only tested
+`stet prove --thorough` checks the proofs, and `stet test --thorough --scripts` runs the tests.
 
-### Verdicts
-These are proved for any conditions and any rule on breaks, once their text has been read (src/requirements.stet, src/eligibility.stet, src/deductions.stet, src/calls.stet):
-- Nobody is found ineligible if the facts that they haven't given could meet the conditions, and nobody is found eligible if those facts could fail them. That covers each comparison, `in`, `not`, `and`, `or`, counting years and months back from the deadline, an event after the deadline, a missing date that turns out to be `none`, and a break with no kind that turns out to be several.
-- The days deducted are exactly those that the rule gives, as under Career breaks. No day is deducted more than once, and never more days than the cap.
-- While the breaks or their kinds are missing, the broker allows for every number of days that could really be deducted, and no other.
-- Adding or removing breaks of kinds that a call doesn't deduct, in a list that has been given, changes neither its verdict, its questions nor its lines of `DEDUCTED`.
-- A flag, number, date, event or choice is read as it was written, and no valid one is refused.
+### Proved
+These hold for every input. The proofs don't rule out an internal error that stops a request, and they take Stet's library on trust for storage, sorting, the calendar and checking tokens.
 
-A new call's title is proved to hold no `|`. Otherwise, reading the text is only tested: that a second `|` is refused, and what the conditions, a rule or a list of breaks say. It's also only tested that valid conditions are accepted, that a request saves the call, the new deadline or the answer that was sent, and that `DEDUCTED` puts the right facts and numbers in its lines.
+**Verdicts,** once a call's conditions have been read:
+- You're never found ineligible if the facts that you haven't given could meet the conditions, or eligible if they could fail them.
+- You're judged at the deadline that the call is listed with.
+- The days deducted are exactly those described under Career breaks, so no day counts twice, and the cap is kept. While your breaks or their kinds are missing, the broker allows for just the numbers of days that are possible.
+- Once you've listed your breaks, those of a kind that a call doesn't deduct don't affect its verdict, its questions or `DEDUCTED`.
 
-### Questions
-- Nobody is asked for a fact that they've given, or about a part of the conditions that's settled when each test is taken by itself. A test is settled if no missing answer could change its result.
-- An uncertain verdict has at least one question, and answering them all gives a definite verdict, whatever else is missing. For that, an answer about breaks has to give each one's kind, and earlier answers have to stand.
-- A call that deducts every kind never asks for kinds, and doesn't need them for a definite verdict.
-- A question's words don't depend on the call that asks it.
+**Questions:**
+- You're never asked for a fact that you've given, or about a part of the conditions that's settled when each test is taken by itself.
+- An uncertain verdict has at least one question. Answering them all gives a definite verdict, if your earlier answers stand and you give each break's kind. A call that deducts every kind never asks for kinds, or needs them.
+- Every call asks a question in the same words.
 
-The finer rule, that nothing is asked for unless its answer could change the verdict, is only tested, against a model that tries every date, every break and both outcomes of each missing kind over a few days. That's what spares a question about a part that's only settled by several tests together, or by linked times, within the limits below. It's also only tested that an event after the deadline gives the same questions as `none`, and that the order of a fact's choices never decides whether a call is accepted, who gets it or what they're asked.
-
-### Notices
-A subscriber is brought up to date in rounds. These are proved of each round (src/feed.stet, src/talk.stet):
-- It looks at every open call, unless it has already judged that call for the same profile. It also looks at each call that it has judged and that has since been withdrawn or has closed. That holds however many changes staff have made since the last round, given that the last one left the subscriber up to date.
-- An open call of interest with an eligible or uncertain verdict gets its `ELIGIBLE` line, or its `UNCERTAIN` line and an `ASK` for each question, unless the same notice already stands. No other call is offered.
-- An offer that was sent on this connection gets a `DROP` if it no longer holds, unless the call has simply closed, or the deadline in its notice has passed. Nothing else does, so there's no `DROP` for an offer from an earlier connection. No request makes the connection forget an offer.
-- Once the deadline in its notice has passed, no `DROP` is made for an offer, whatever becomes of its call. One that was made in time may still be waiting for a slow client to read it.
+**Notices,** each time that the broker updates a subscriber, provided that its last update left them up to date:
+- You're sent each open call of interest that you are or might be eligible for, with all its questions, unless you already have that notice. You're offered no other call.
+- You get a `DROP` just when an offer on this connection no longer holds, unless its call has simply closed or the deadline in its notice has passed.
 - A call that has only been extended is never said to be withdrawn.
-- Each notice is handed to the connection.
 
-It's only tested that a round begins whenever one is needed and uses today's date, that subscribers hear of an extension or of a new call under an old name, that a second `SUBSCRIBE` repeats the offers, and that a client is right after many rounds, with changes in the middle of them. So are the reason in any other `DROP`, the order of notices, and how a fact's kind is spelled.
+**Access and privacy:**
+- Only a staff token lets anyone change topics, facts or calls. Only the connection that created a profile, or one that gave its token, can see, change, remove or subscribe to it.
+- What your profile holds makes no difference to the replies and notices worked out for anyone else, even staff, or to what their requests save. That doesn't cover timing, or hide that memory is full or that all 200,000 places are taken.
 
-### Privacy and access
-- What a profile holds makes no difference to anyone else's reply, refusal or notice, or to what their writes save (src/privacy.stet). The proof covers the functions that make those, and a test compares what the running server sends. Neither covers timing. Nor is it hidden that all 200,000 places are taken, or that memory is full.
-- A connection becomes staff only by a staff token, and a researcher only by that profile's token or by creating it (src/session.stet).
-- Only staff add topics, define facts, and publish, extend or withdraw calls. A profile is only shown, added up, changed, removed or subscribed to for its owner.
+**Saved data:**
+- No fact is removed or changes its kind, and each saved answer is of its fact's kind. A valid flag, number, date, event or choice is always read as it was written.
+- An extension never moves a deadline earlier, and changes no other call, nor this one's topics, title or written conditions. One that's refused or repeated changes nothing.
+- A new call's title holds no `|`.
 
-It's only tested that those who may do something succeed, that tokens stay out of the log and the files, and that a profile is erased after `LEAVE`.
-
-### Saved data
-These are proved for every change, and checked again on each write (src/state.stet):
-- No fact is removed or changes its kind, and each answer that's saved is of its fact's kind.
-- A call is judged at the deadline that it's listed with.
-- Each change to a call gets a new version, which is what subscribers watch for.
-
-It's also proved that no changed call is left out of the recent changes, by which most rounds find their calls. Those aren't saved. A subscriber that's over 2,000 changes behind looks at every open call instead.
-
-An extension is proved never to move a deadline earlier, and to change no other call, nor this one's topics, title or written conditions. Those conditions are read again for the new deadline. A refusal, or a repeat of the same date, changes nothing. It's only tested that a valid extension is accepted, and which error the others get.
-
-Surviving crashes and disk faults is only tested, as are parsing requests and the limits below. That an earlier build's data gives the same notices was only tried by hand.
+### Only tested
+- **Requests.** Commands, conditions, rules and lists of breaks are read correctly, and a second `|` is refused. A valid request from someone who may make it succeeds and saves what was sent, and any other gets the right error. `DEDUCTED` lists the right facts and numbers.
+- **Needless questions.** Nothing is asked unless its answer could change the verdict, even where only several tests together settle a part, apart from the cases under Limits. An event after the deadline gives the same questions as `none`.
+- **Choices.** Their order never decides whether a call is accepted, who gets it or what they're asked.
+- **Staying up to date.** An update begins whenever one is needed, and uses today's date. You hear of an extension or of a new call under an old name, and a second `SUBSCRIBE` repeats your offers. However fast calls change, you end up with the offers that a fresh subscriber would get.
+- **The details of notices.** They come in the right order, give the right reason for a `DROP` and spell a fact's kind correctly.
+- **Secrets.** What the running server sends to others doesn't depend on your profile. Tokens stay out of the log and the files, and a profile is erased after `LEAVE`.
+- **Failures and limits.** Confirmed writes survive crashes and disk faults, and the limits below are kept.
+- **Older data.** One earlier build's files give the same answers, and the older calls described below can be extended. Files from before breaks had kinds were only tried by hand.
 
 ## Limits
 A line has up to 8,192 bytes, and a title or a question 500. There can be 1,000 topics, 1,000 facts, 300 choices in a fact, 2,000 open calls, 200,000 researchers and 100 breaks in a profile. One address may join 10,000 times a day. A call's conditions can have 64 tests, nested 32 deep, and the facts that they test more than once can make 1,024 cases. Choices that all of a call's tests treat alike count as one case, wherever they're listed.
@@ -203,7 +198,7 @@ Connections get half of the memory limit, which is `STET_MEMORY` or else the mac
 
 On one core, with 2,000 open calls, a subscriber caught up in about 30 ms, and a new call reached 2,000 subscribers in about 0.1 s, in 750 MB. Typical conditions take microseconds to assess, and the hardest that we could write about 30 ms.
 
-A change to a call takes time for each subscriber, but hardly any for each open call. With 2,000 subscribers, and calls that were for none of them, test/batch.py measured these times:
+A change to a call takes time for each subscriber, but hardly any for each open call, unless the subscriber is over 2,000 changes behind. With 2,000 subscribers, and calls that were for none of them, test/batch.py measured these times:
 
 | Sent at once | With no calls open | With 1,800 open |
 |-|-|-|
