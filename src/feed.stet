@@ -161,6 +161,7 @@ fn Feed.all_calls(self, state: State, today: time.Date) -> List<Candidate> {
   open = state.open_calls(today)
   spec all_open = open
   var unlisted = copy @standings, listed = List<Candidate>()
+  listed.reserve(open.size)
   for done, (name, call) in take open {
     invariant every (earlier, _) in all_open[..done] {
       listed.has(Candidate { name: earlier, edition: open_edition(earlier, state, today) })
@@ -215,7 +216,7 @@ fn Feed.keep_stale(self, take candidates: List<Candidate>) -> List<Candidate> {
 fn names_in_order(take candidates: List<Candidate>) -> List<Name> {
   claim every candidate in old candidates { result.has(candidate.name) }
 
-  candidates.sort_by(candidate => candidate.place())
+  candidates.sort_with((first, second) => first.place() < second.place())
   var ordered = List<Name>()
   ordered.reserve(candidates.size)
   for candidate in take candidates { ordered.push(candidate.name) }
